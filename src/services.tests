@@ -1,0 +1,39 @@
+import ./entries { Entry, FileId, Folder }
+
+test stem {
+  "lab.pid"            => "lab"
+  "lab.sock.lock"      => "lab"
+  "Lab.PID"            => "Lab"
+  "php8.2-fpm.sock"    => "php8.2-fpm"
+  ".s.PGSQL.5432.lock" => ".s.PGSQL.5432"
+  "röntgen.ctl"        => "röntgen"
+  ".lock"              => ".lock"
+  "initctl"            => "initctl"
+}
+
+fn services_of(paths: [Str]) -> List<Text> {
+  id = FileId { device: 1, inode: 1 }
+  grouping = Grouping.of(Listing {
+    folders: ["", "lab", "lab/worker", "php", "lock", "tmp"].map(path => {
+      Folder { path, id, is_sticky: path == "tmp" }
+    }),
+    entries: paths.map(path => Entry {
+      path,
+      kind: if path.ends_with("pid") { :pid_file } else { :socket },
+      id,
+      modified: Moment.epoch(),
+    }),
+  })
+
+  paths.map(path => grouping.service_of(path))
+}
+
+test "a folder is one service, together with the files of its name beside it" {
+  expect services_of(["lab.sock", "lab/main.pid", "lab/api", "lab/worker/pid"])
+    == ["lab", "lab", "lab", "lab/worker"]
+}
+
+test "a folder that several services share is split by name" {
+  expect services_of(["php/a.pid", "php/a.sock", "php/b.pid"]) == ["php/a", "php/a", "php/b"]
+  expect services_of(["lock/a.lock", "tmp/a.sock"]) == ["lock/a", "tmp/a"]
+}
