@@ -1,0 +1,47 @@
+// What a survey has seen of each service. The verdicts are drawn from this alone.
+import ./entries { Entry, Kind, Unexamined }
+
+// Linux gives out no higher number than its PID_MAX_LIMIT.
+pub type Pid = Int where 1 <= it <= 4_194_304
+
+// A supplied process that is running.
+pub data Process { pid: Pid, name: Text = "" }
+
+// How a process has an entry open. Any reader may open a file, and a connection can outlast the
+// socket's listener, so only some grips show whose the entry is.
+pub table Grip | is_ownership: Bool {
+  bound        | true
+  locked       | true
+  writing      | true
+  pipe_end     | true
+  connected    | false
+  open         | false
+}
+
+pub data Holder { process: Process, grip: Grip }
+
+// A way in which an entry might be in use without the survey seeing it.
+pub type BlindSpot =
+  | uninspected(pid: Pid, why: Text)
+  | opening_pipe(pid: Pid)     // A pipe has no descriptor while its opener waits for a partner.
+  | foreign_sockets(pid: Pid)  // The kernel only describes this network namespace's sockets.
+  | no_socket_table(why: Text)
+
+pub table hides(spot: BlindSpot, kind: Kind) -> Bool {
+  :uninspected(_, _)  | _       => true
+  :opening_pipe(_)    | :pipe   => true
+  :foreign_sockets(_) | :socket => true
+  :no_socket_table(_) | :socket => true
+  _                   | _       => false
+}
+
+// An entry, and what's known of its use.
+pub data Item {
+  entry: Entry,
+  holders: List<Holder> = [],
+  is_held_by_other: Bool = false,  // The kernel has it bound or locked, by none of the holders.
+}
+
+pub fn Item.is_owned(self) -> Bool { @holders.any(holder => holder.grip.is_ownership) }
+
+pub data Service { name: Text, items: List<Item> = [], unexamined: List<Unexamined> = [] }
