@@ -5,7 +5,28 @@ import ./entries { Entry, Kind, Unexamined }
 pub type Pid = Int where 1 <= it <= 4_194_304
 
 // A supplied process that is running.
-pub data Process { pid: Pid, name: Text = "" }
+pub data Process {
+  pid: Pid,
+  name: Text = "",
+  started: Moment? = none,    // none if it couldn't be read
+  ancestors: List<Pid> = [],  // without process 1, from which everything descends
+}
+
+// File times are coarse, to a whole second on some disks.
+pub const clock_margin = 2s
+
+// Whether the process may already have been running at that time.
+pub fn Process.may_predate(self, time: Moment) -> Bool {
+  claim (not result) == (@started is some(start) and start > time + 2s)
+
+  started = @started else return true
+  started <= time + clock_margin
+}
+
+// Siblings aren't related, since two launches often have the same parent.
+pub fn Process.is_related_to(self, other: Process) -> Bool {
+  @pid == other.pid or @ancestors.has(other.pid) or other.ancestors.has(@pid)
+}
 
 // How a process has an entry open. Any reader may open a file, and a connection can outlast the
 // socket's listener, so only some grips show whose the entry is.
@@ -35,13 +56,27 @@ pub table hides(spot: BlindSpot, kind: Kind) -> Bool {
   _                   | _       => false
 }
 
+// The process number in a file, and who goes by that number now.
+pub data Number {
+  pid: Pid,
+  bearers: List<Process> = [],  // There may be several, since containers have their own numbers.
+  has_unsupplied_bearer: Bool = false,
+}
+
+pub type Contents = nothing | number(Number) | unrecognized | unreadable(why: Text)
+
 // An entry, and what's known of its use.
 pub data Item {
   entry: Entry,
+  contents: Contents = :nothing,
   holders: List<Holder> = [],
   is_held_by_other: Bool = false,  // The kernel has it bound or locked, by none of the holders.
 }
 
 pub fn Item.is_owned(self) -> Bool { @holders.any(holder => holder.grip.is_ownership) }
+
+pub fn Item.is_owned_by(self, pid: Pid) -> Bool {
+  @holders.any(holder => holder.grip.is_ownership and holder.process.pid == pid)
+}
 
 pub data Service { name: Text, items: List<Item> = [], unexamined: List<Unexamined> = [] }

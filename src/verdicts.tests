@@ -1,8 +1,10 @@
 import ./entries { Entry, FileId, Kind, Unexamined }
-import ./facts { Grip, Holder, Process }
+import ./facts { Contents, Grip, Holder }
 
 const noon = Moment.from_seconds(1_800_000_000)
-const lab = Process { pid: 10 }
+const lab = Process { pid: 10, started: noon - 1s }
+const worker = Process { pid: 11, started: noon, ancestors: [10] }
+const stranger = Process { pid: 20, started: noon - 1h }
 const denied: BlindSpot = :uninspected(30, "access is denied")
 
 fn unused(kind: Kind, modified: Moment = noon) -> Item {
@@ -11,6 +13,10 @@ fn unused(kind: Kind, modified: Moment = noon) -> Item {
 
 fn Item.held(self, process: Process, grip: Grip) -> Item {
   Item { ..self, holders: @holders + [Holder { process, grip }] }
+}
+
+fn pid_file(pid: Pid, bearers: [Process], modified: Moment = noon) -> Item {
+  Item { ..unused(:pid_file, modified), contents: :number(Number { pid, bearers }) }
 }
 
 fn verdict(items: [Item], blind_spots: [BlindSpot] = []) -> Verdict {
@@ -53,4 +59,49 @@ test "a service with an unexamined part is unknown" {
   unexamined = [Unexamined { path: "lab", why: "access is denied" }]
   item = each(unused(:pipe), unused(:pipe).held(lab, :pipe_end))
   expect judge(Service { name: "lab", items: [item], unexamined }, []).verdict == :unknown
+}
+
+test "a matching number alone is unknown" {
+  expect verdict([pid_file(10, [lab])]) == :unknown
+  expect verdict([pid_file(10, [lab]), unused(:socket)]) == :unknown
+  expect verdict([pid_file(10, [lab]).held(lab, :open)]) == :unknown
+  expect verdict([pid_file(10, [Process { pid: 10 }])], [denied]) == :unknown
+}
+
+test "a number is confirmed when that process or its worker owns an entry" {
+  expect verdict([pid_file(10, [lab]), unused(:socket).held(each(lab, worker), :bound)]) == :live
+  expect verdict([pid_file(10, [stranger, lab]).held(lab, :locked)]) == :live
+}
+
+test "a number that nobody has is stale, unless a process couldn't be inspected" {
+  expect verdict([pid_file(10, []), unused(:socket)]) == :stale
+  expect verdict([pid_file(10, [])], [denied]) == :unknown
+}
+
+test "a number is reused if its process started over two seconds after the file was written" {
+  expect verdict([pid_file(10, [lab], noon - 3001ms)]) == :stale
+  expect verdict([pid_file(10, [lab], noon - 3s)]) == :unknown
+  expect verdict([pid_file(10, [lab], noon + 1_000_000h)]) == :unknown
+}
+
+test "a process that holds its own file is live, even if the clock has been set since" {
+  expect verdict([pid_file(10, [lab], noon - 1h).held(lab, :locked)]) == :live
+}
+
+test "a file that names someone other than the owner is inconsistent" {
+  socket = unused(:socket).held(worker, :bound)
+  expect verdict([pid_file(10, []), socket], each([], [denied])) == :inconsistent
+  expect verdict([pid_file(10, []).held(worker, :locked)]) == :inconsistent
+  expect verdict([pid_file(10, [lab], noon - 1h), socket]) == :inconsistent
+  expect verdict([pid_file(20, [stranger]), socket]) == :inconsistent
+}
+
+test "a file is unknown if it names an unsupplied process, or can't be understood" {
+  contents: Contents = each(
+    :number(Number { pid: 10, has_unsupplied_bearer: true }),
+    :unrecognized,
+    :unreadable("why"),
+  )
+
+  expect verdict([Item { ..unused(:pid_file), contents }]) == :unknown
 }
