@@ -79,4 +79,13 @@ pub fn Item.is_owned_by(self, pid: Pid) -> Bool {
   @holders.any(holder => holder.grip.is_ownership and holder.process.pid == pid)
 }
 
-pub data Service { name: Text, items: List<Item> = [], unexamined: List<Unexamined> = [] }
+// A socket that a process bound at `path`, which now leads to another file or to none.
+pub data Displaced { path: Text, owner: Process }
+
+pub data Service {
+  name: Text,
+  items: List<Item> = [],
+  displaced: List<Displaced> = [],
+  unexamined: List<Unexamined> = [],
+  changed: List<Text> = [],  // the paths of entries that came, went or changed during the survey
+}

@@ -6,6 +6,8 @@ pub type Verdict = live | stale | inconsistent | unknown
 
 pub type Finding =
   | owned
+  | owned_apart_from(Process)  // Its owners aren't related to the process that leads the service.
+  | idle                       // Nobody has it now, but it dates from an owner's lifetime.
   | unused
   | open_but_unowned
   | held_by_other
@@ -34,9 +36,11 @@ pub fn judge(service: Service, blind_spots: [BlindSpot]) -> Judgment {
     every spot in blind_spots { spot is not :uninspected(_, _) }
   }
 
-  // Nothing is stale while it's seen in use, or while part of it is unexamined.
+  // Nothing is stale while it's seen in use, or while part of it is unexamined or changing.
   claim if result.verdict is :stale {
-    service.unexamined.is_empty()
+    service.displaced.is_empty()
+      and service.unexamined.is_empty()
+      and service.changed.is_empty()
       and every item in service.items { item.holders.is_empty() and not item.is_held_by_other }
   }
 
@@ -52,10 +56,19 @@ pub fn judge(service: Service, blind_spots: [BlindSpot]) -> Judgment {
     every item in service.items { not may_name_its_writer(item) }
   }
 
+  // A live service has no replaced or dead socket, and no file that names a dead or newer process.
+  claim if result.verdict is :live {
+    service.displaced.is_empty() and every item in service.items { is_current(item) }
+  }
+
+  // Debris is called stale when there's no reason for doubt.
+  claim if blind_spots.is_empty() and is_debris(service) { result.verdict is :stale }
+
   owners = owners_of(service.items)
+  leaders = leaders_of(service.items, owners)
   has_owner = service.items.any(item => item.is_owned())
   evidence = service.items.map(item => {
-    finding = examine(item, owners)
+    finding = examine(item, owners, leaders)
     is_hidden = blind_spots.any(spot => facts.hides(spot, item.entry.kind))
     Evidence { finding, is_hidden, points_to: weigh(finding, has_owner, is_hidden) }
   })
@@ -73,13 +86,36 @@ spec fn may_name_its_writer(item: Item) -> Bool {
   }
 }
 
+spec fn is_current(item: Item) -> Bool {
+  match item.contents {
+    :number(number) => any process in number.bearers {
+      process.may_predate(item.entry.modified) or item.is_owned_by(process.pid)
+    }
+    else => item.entry.kind is not :socket or item.is_owned()
+  }
+}
+
+spec fn is_debris(service: Service) -> Bool {
+  service.displaced.is_empty()
+    and service.unexamined.is_empty()
+    and service.changed.is_empty()
+    and every item in service.items {
+      item.holders.is_empty() and not item.is_held_by_other and not may_name_its_writer(item)
+    }
+}
+
 // Returns each process that owns any of the items, once.
 fn owners_of(items: [Item]) -> List<Process> {
-  claim result.is_empty() or items.any(item => item.is_owned())
+  claim result.is_empty() == not items.any(item => item.is_owned())
 
   var owners = List<Process>(), seen = Set<Pid>()
-  for item in items {
+  for at, item in items {
+    invariant owners.size == seen.size
+    invariant owners.is_empty() == not items[..at].any(each => each.is_owned())
+
     for holder in item.holders {
+      invariant owners.size == seen.size
+
       if holder.grip.is_ownership and not seen.has(holder.process.pid) {
         seen.add(holder.process.pid)
         owners.push(holder.process)
@@ -90,7 +126,23 @@ fn owners_of(items: [Item]) -> List<Process> {
   owners
 }
 
-fn examine(item: Item, owners: [Process]) -> Finding {
+// Returns the processes that stand for the service's launch: the one that a file rightly names, or
+// else those that own a lock. Without either, a service may be the work of unrelated processes.
+fn leaders_of(items: [Item], owners: [Process]) -> List<Process> {
+  for item in items {
+    :number(number) = item.contents else continue
+    if examine_number(item, number, owners) is :names_owner(process) { return [process] }
+  }
+
+  lock = items.first_where(item => item.entry.kind is :lock_file | :pid_file and item.is_owned())
+  if lock is some(item) { owners_of([item]) } else { [] }
+}
+
+fn examine(item: Item, owners: [Process], leaders: [Process]) -> Finding {
+  if leaders.first() is some(leader) and item.is_owned() and not is_led_by(item, leaders) {
+    return :owned_apart_from(leader)
+  }
+
   // Once the service has an owner, what matters most about a file is whom it names.
   if item.contents is :number(number) and not owners.is_empty() {
     return examine_number(item, number, owners)
@@ -103,8 +155,19 @@ fn examine(item: Item, owners: [Process]) -> Finding {
     :number(number) => examine_number(item, number, owners)
     :unrecognized => :unrecognized
     :unreadable(why) => :unreadable(why)
-    :nothing => :unused
+    :nothing => if is_idle(item, owners) { :idle } else { :unused }
   }
+}
+
+fn is_led_by(item: Item, leaders: [Process]) -> Bool {
+  item.holders.any(holder => {
+    holder.grip.is_ownership and leaders.any(leader => leader.is_related_to(holder.process))
+  })
+}
+
+// A service may open a pipe or take a lock now and then, but a socket can't be bound again.
+fn is_idle(item: Item, owners: [Process]) -> Bool {
+  item.entry.kind is not :socket and owners.any(owner => owner.may_predate(item.entry.modified))
 }
 
 fn examine_number(item: Item, number: Number, owners: [Process]) -> Finding {
@@ -123,14 +186,18 @@ fn examine_number(item: Item, number: Number, owners: [Process]) -> Finding {
 
 // `has_owner` is whether a supplied process owns any entry of the service.
 table weigh(finding: Finding, has_owner: Bool, is_hidden: Bool) -> Verdict {
-  :owned or :names_owner(_)           | true             | _     => :live
+  :owned or :idle or :names_owner(_)  | true             | _     => :live
   :names_nobody(_) or :names_newer(_) | true             | _     => :inconsistent
+  :owned_apart_from(_)                | true             | false => :inconsistent
   :unused or :names_bystander(_)      | true             | false => :inconsistent
   :unused or :names_nobody(_) or :names_newer(_) | false | false => :stale
   _                                   | _                | _     => :unknown
 }
 
 fn conclude(service: Service, evidence: [Evidence]) -> Verdict {
+  // What was seen of a service that's starting or stopping may never have been true all at once.
+  if not service.changed.is_empty() { return :unknown }
+  if not service.displaced.is_empty() { return :inconsistent }
   if evidence.any(each => each.points_to is :inconsistent) { return :inconsistent }
   if not service.unexamined.is_empty() { return :unknown }
   if evidence.any(each => each.points_to is :unknown) { return :unknown }

@@ -1,5 +1,5 @@
 import ./entries { Entry, FileId, Kind, Unexamined }
-import ./facts { Contents, Grip, Holder }
+import ./facts { Contents, Displaced, Grip, Holder }
 
 const noon = Moment.from_seconds(1_800_000_000)
 const lab = Process { pid: 10, started: noon - 1s }
@@ -104,4 +104,37 @@ test "a file is unknown if it names an unsupplied process, or can't be understoo
   )
 
   expect verdict([Item { ..unused(:pid_file), contents }]) == :unknown
+}
+
+test "entries that unrelated processes own are from two launches" {
+  socket = unused(:socket).held(stranger, :bound)
+  lock = unused(:lock_file).held(lab, :locked)
+  expect verdict([socket, lock]) == :inconsistent
+  expect verdict([pid_file(20, [stranger]), socket, lock]) == :inconsistent
+  expect verdict([pid_file(10, [lab]), unused(:socket).held(lab, :bound), socket]) == :inconsistent
+  expect verdict([socket, lock], [denied]) == :unknown
+}
+
+test "a worker or a supervisor that shares a socket isn't another launch" {
+  lock = unused(:lock_file).held(lab, :locked)
+  expect verdict([lock, unused(:socket).held(worker, :bound)]) == :live
+  expect verdict([lock, unused(:socket).held(stranger, :bound).held(lab, :bound)]) == :live
+}
+
+test "without a lock or a number, a service's sockets may have unrelated owners" {
+  expect verdict([lab, stranger].map(owner => unused(:socket).held(owner, :bound))) == :live
+}
+
+test "an unused pipe or lock is from another launch only if it's older than every owner" {
+  socket = unused(:socket).held(lab, :bound)
+  kind: Kind = each(:pipe, :lock_file)
+  expect verdict([socket, unused(kind)]) == :live
+  expect verdict([socket, unused(kind, noon - 1h)]) == :inconsistent
+}
+
+test "a displaced socket is inconsistent, whatever is at its path now" {
+  items: List<Item> = each([], [unused(:socket)], [unused(:socket).held(stranger, :bound)])
+  service = Service { name: "lab", items, displaced: [Displaced { path: "lab", owner: lab }] }
+  expect judge(service, []).verdict == :inconsistent
+  expect judge(Service { ..service, changed: ["lab"] }, []).verdict == :unknown
 }
