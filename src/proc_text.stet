@@ -1,0 +1,86 @@
+// Parses the files in /proc, as proc(5) describes them.
+import ./facts { Pid }
+
+// A file in /proc isn't as expected. Guessing at it could hide a user of an entry.
+pub data Malformed { file: Text }
+
+pub Malformed is Shown {
+  fn text(self) -> LogLine { "/proc gave a {@file} file that can't be understood" }
+}
+
+pub data Stat {
+  name: List<u8>,
+  parent: Pid?,
+  is_exiting: Bool,  // This thread has begun to exit, and may have let go of the open files.
+  has_exited: Bool,  // All of its threads have, and it's only waiting to be reaped.
+  start: Duration,   // since boot
+}
+
+const exiting_flag = 0x4  // PF_EXITING
+const tick = 10ms         // USER_HZ
+
+fn number(word: [u8]?, radix: Int = 10) -> Int? {
+  require 2 <= radix <= 16
+
+  Int.of(try (try word).parse_digits(radix))
+}
+
+pub fn stat(text: [u8]) -> Stat { try_stat(text) else fail Malformed { file: "stat" } }
+
+fn try_stat(text: [u8]) -> Stat? {
+  // A process chooses its own name, which may have spaces, brackets and newlines in it.
+  (head, tail) = text.cut_last(')')
+  name = try head.cut('(').1
+  fields = (try tail).words().list()
+  state = try fields.get(0)
+  flags = try number(fields.get(6))
+  threads = try number(fields.get(17))
+  Stat {
+    name,
+    parent: Pid.of(try number(fields.get(1))),
+    is_exiting: (flags & exiting_flag) != 0,
+    has_exited: (state == "Z" or state == "X") and threads <= 1,
+    start: tick * (try number(fields.get(19))),
+  }
+}
+
+// Returns what follows the label on each line that begins with it.
+fn values(text: [u8], label: Str) -> List<[u8]> {
+  text.split('\n').filter_map(line => line.strip_prefix(label)?.trim())
+}
+
+// Returns a process's number in each PID namespace that it's in, from its status file. A kernel
+// without namespaces lists none.
+pub fn namespace_pids(status: [u8]) -> List<Pid> {
+  line = values(status, "NSpid:").first() else return []
+  line.words().map(word => {
+    Pid.of(number(word) else fail Malformed { file: "status" })
+      else fail Malformed { file: "status" }
+  })
+}
+
+pub type Access = path_only | reading | writing
+pub data Descriptor { access: Access, is_locked: Bool }
+
+const path_only_flag = 0o10000000  // O_PATH
+const write_flags = 0o3            // O_WRONLY and O_RDWR
+
+pub fn descriptor(fdinfo: [u8]) -> Descriptor {
+  flags = number(values(fdinfo, "flags:").first(), 8) else fail Malformed { file: "fdinfo" }
+  access: Access = if (flags & path_only_flag) != 0 {
+    :path_only
+  } else if (flags & write_flags) != 0 {
+    :writing
+  } else {
+    :reading
+  }
+
+  Descriptor { access, is_locked: values(fdinfo, "lock:").any(line => not is_lease(line)) }
+}
+
+fn is_lease(lock: [u8]) -> Bool { lock.words().any(word => word == "LEASE" or word == "DELEG") }
+
+// Whether a thread with this wchan file is opening a named pipe that has no other end yet.
+pub fn is_opening_pipe(wchan: [u8]) -> Bool {
+  wchan.starts_with("wait_for_partner") or wchan.starts_with("fifo_open")
+}

@@ -1,0 +1,122 @@
+// Inspects a supplied process through /proc. It only looks at the metadata of what's open there.
+import codec
+import file_details
+import io
+import system
+import unix { Metadata }
+import ./entries { FileId }
+import ./facts { BlindSpot, Grip, Pid, Process }
+import ./kernel { Kernel }
+import ./proc_text
+
+pub data Hold { file: FileId, grip: Grip }
+
+pub data Inspection {
+  process: Process,
+  parent: Pid? = none,
+  inner_pids: List<Pid> = [],  // its numbers inside containers
+  holds: List<Hold> = [],
+  blind_spots: List<BlindSpot> = [],
+}
+
+data Interrupted {}
+
+Interrupted is Shown {
+  fn text(self) -> LogLine { "it was exiting or changing" }
+}
+
+pub fn boot_time() -> Moment {
+  since_boot = unix.Process.read_clock(:since_boot)
+  Clock.now() - 1us * (since_boot / 1000)
+}
+
+// Finds which of the `wanted` files a process holds. Returns none if it isn't running. A process
+// that may be running, but can't be inspected to the end, has an :uninspected blind spot.
+pub fn inspect(pid: Pid, wanted: Set<FileId>, boot: Moment) -> Inspection? {
+  var inspection = Inspection { process: Process { pid } }
+  is_running = inspection.fill(wanted, boot) catch e {
+    why = match e {
+      io.Error(failure) => "{failure.unquoted()}"
+      proc_text.Malformed(failure) => "{failure}"
+      Interrupted(failure) => "{failure}"
+    }
+
+    inspection.blind_spots.push(:uninspected(pid, why))
+    Kernel.has_process(pid)
+  }
+
+  if is_running { inspection } else { none }
+}
+
+// Returns false if the process has exited.
+fn Inspection.fill(edit self, wanted: Set<FileId>, boot: Moment) -> Bool {
+  pid = @process.pid
+  stat = proc_text.stat(io.read("/proc/{pid}/stat"))
+  if stat.has_exited { return false }
+
+  @parent = stat.parent
+  @process.name = codec.escape_bytes(stat.name)
+  @process.started = start_time(pid, boot + stat.start)
+  @inner_pids = proc_text.namespace_pids(io.read("/proc/{pid}/status")).filter(each => each != pid)
+
+  threads = io.list_names("/proc/{pid}/task")
+  if threads.any(thread => is_opening_pipe(pid, thread)) { @blind_spots.push(:opening_pipe(pid)) }
+
+  // Threads share their open files, but one that has exited shows none, even if it was the first.
+  for thread in threads {
+    started = start_of_working_thread(pid, thread) else continue
+    @add_open_files(thread, wanted)
+    if start_of_working_thread(pid, thread) == started { return true }
+    break
+  }
+
+  fail Interrupted {}
+}
+
+// Setting the clock forward makes every process seem to have started later, and so to have reused
+// its own number. But its folder in /proc keeps the time at which someone first looked at it.
+fn start_time(pid: Pid, by_clock: Moment) -> Moment {
+  folder = file_details.metadata("/proc/{pid}", false) else fail Interrupted {}
+  min(by_clock, folder.modified.moment())
+}
+
+fn read_if_there(path: Path) -> List<u8>? {
+  io.read(path) catch io.Error { reason: :missing, .. } { none }
+}
+
+fn is_opening_pipe(pid: Pid, thread: Str) -> Bool {
+  read_if_there("/proc/{pid}/task/{thread}/wchan") is some(text) and proc_text.is_opening_pipe(text)
+}
+
+fn start_of_working_thread(pid: Pid, thread: Str) -> Duration? {
+  stat = proc_text.stat(try read_if_there("/proc/{pid}/task/{thread}/stat"))
+  if stat.is_exiting { none } else { stat.start }
+}
+
+// Follows one of a process's links in /proc, which may lead anywhere, without opening its target.
+fn metadata_through(link: Str) -> Metadata? {
+  file_details.metadata(system.any_path("/proc/{link}"), true)
+}
+
+fn Inspection.add_open_files(edit self, thread: Str, wanted: Set<FileId>) {
+  pid = @process.pid
+  for fd in io.list_names("/proc/{pid}/task/{thread}/fd") {
+    metadata = metadata_through("{pid}/task/{thread}/fd/{fd}") else continue  // It's been closed.
+    file = FileId.of(metadata)
+    if wanted.has(file) {
+      grip: Grip = match read_if_there("/proc/{pid}/task/{thread}/fdinfo/{fd}") {
+        some(fdinfo) => grip_of(metadata.kind, proc_text.descriptor(fdinfo))
+        none => :open
+      }
+
+      @holds.push(Hold { file, grip })
+    }
+  }
+}
+
+fn grip_of(kind: system.FileKind, descriptor: proc_text.Descriptor) -> Grip {
+  if descriptor.access is :path_only { return :open }
+  if kind is :pipe { return :pipe_end }
+  if descriptor.is_locked { return :locked }
+  if descriptor.access is :writing { :writing } else { :open }
+}

@@ -1,0 +1,81 @@
+import system { FakeDisk }
+import unix { FileControl, FileInfo }
+import ./fake_machine { FakeKernel, add_open_file, add_process, add_thread, put, stat_text }
+
+with Fs, Disk, FileInfo, FileControl = FakeDisk.new(), Kernel = FakeKernel {}
+
+fn id_of(path: Path) -> FileId {
+  FileId.of(file_details.metadata(path, false) else panic("it's there"))
+}
+
+const boot = Moment.from_seconds(1_803_888_000)  // an hour before a test begins
+
+// Inspects process 10 for run/a.lock.
+fn inspect_lab() -> Inspection? { inspect(10, Set.of([id_of("run/a.lock")]), boot) }
+
+fn grips(inspection: Inspection?) -> List<Grip> {
+  (inspection?.holds else []).map(hold => hold.grip)
+}
+
+fn is_uninspected(inspection: Inspection?) -> Bool {
+  (inspection?.blind_spots else []).any(spot => spot is :uninspected(10, _))
+}
+
+test "a process's parent, numbers, start and hold on the wanted files are found" {
+  for path in ["run/a.lock", "run/other"] { put(path, "") }
+  add_process(10, stat_text("S", parent: 5, ticks: 6000))
+  put("/proc/10/status", "NSpid:\t10\t2\n")
+  add_open_file(10, "run/other", fake_machine.writing)
+  add_open_file(10, "run/a.lock", fake_machine.locking)
+  expect inspect_lab() == Inspection {
+    process: Process { pid: 10, name: "labd", started: boot + 1m },
+    parent: 5,
+    inner_pids: [2],
+    holds: [Hold { file: id_of("run/a.lock"), grip: :locked }],
+  }
+}
+
+test "a process didn't start later than it was first seen in /proc" {
+  put("run/a.lock", "")
+  add_process(10, stat_text("S", ticks: 720_000))
+  expect inspect_lab()?.process.started == io.stat("/proc/10")?.modified.moment()
+}
+
+test "a process that's gone or a zombie isn't running" {
+  put("run/a.lock", "")
+  expect inspect_lab() is none
+  add_process(10, stat_text("Z"))
+  expect inspect_lab() is none
+}
+
+test "a process that /proc hides is uninspected, and not gone" {
+  put("run/a.lock", "")
+  Kernel.hidden_pids = [10]
+  expect is_uninspected(inspect_lab())
+}
+
+test "a process whose first thread has exited is inspected through another" {
+  put("run/a.lock", "")
+  add_process(10, stat_text("Z", threads: 2))
+  expect is_uninspected(inspect_lab())
+  add_thread(10, 11, stat_text("S"))
+  add_open_file(10, "run/a.lock", fake_machine.writing, thread: 11)
+  expect grips(inspect_lab()) == [:writing] and not is_uninspected(inspect_lab())
+}
+
+test "a thread that's waiting to open a pipe is a blind spot" {
+  put("run/a.lock", "")
+  add_process(10)
+  put("/proc/10/task/11/wchan", "wait_for_partner")
+  expect inspect_lab()?.blind_spots == [:opening_pipe(10)]
+}
+
+test "whichever call fails, a holder is either seen or uninspected" {
+  put("run/a.lock", "")
+  add_process(10)
+  add_open_file(10, "run/a.lock", fake_machine.locking)
+  wanted = Set.of([id_of("run/a.lock")])
+  Fs.failing_calls = [each(0..20)]
+  inspection = inspect(10, wanted, boot)
+  expect grips(inspection) == [:locked] or is_uninspected(inspection)
+}
