@@ -11,6 +11,17 @@ pub FakeKernel is Kernel {
   fn has_process(self, pid: Pid) -> Bool {
     @hidden_pids.has(pid) or (io.exists("/proc/{pid}") catch _ { true })
   }
+
+  fn read_regular_file(self, path: [u8], _device: Int, _inode: Int, max_bytes: u16) -> List<u8> {
+    contents = {
+      file = io.open(system.any_path(system.decode_file_name(path)))
+      file.read_exact(0, min(file.size(), max_bytes))
+    } catch _ {
+      none
+    }
+
+    contents else fail kernel.Failure.system(5)
+  }
 }
 
 pub fn put(path: Str, contents: Str) {

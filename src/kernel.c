@@ -2,8 +2,56 @@
 // cc:
 #include "stet.h"
 #include <errno.h>
+#include <fcntl.h>
+#include <stdio.h>
+#include <sys/stat.h>
 #include <unistd.h>
+
+static StetOutcome fail_with_errno(int number) {
+  return fail_with_Failure((Failure){.kind = Failure_system, .system = number});
+}
+
+static StetOutcome close_and_fail(int fd, int number) {
+  close(fd);
+  return fail_with_errno(number);
+}
 
 static bool kernel_has_process(int64_t pid) {
   return getpgid((pid_t)pid) >= 0 || errno != ESRCH;
+}
+
+static StetOutcome kernel_read_regular_file(Bytes path, int64_t device, int64_t inode,
+                                            uint16_t max_bytes, StetOutcome ok(Bytes result)) {
+  char *name = stet_allocate(path.size + 1);
+  for (size_t i = 0; i < path.size; i++) name[i] = (char)path.data[i];
+
+  // O_PATH pins whatever has the name without opening it, so a pipe's other end sees nothing.
+  int pin = open(name, O_PATH | O_NOFOLLOW | O_CLOEXEC);
+  if (pin < 0) return fail_with_errno(errno);
+  struct stat found;
+  if (fstat(pin, &found) < 0) return close_and_fail(pin, errno);
+  if (!S_ISREG(found.st_mode) || found.st_dev != (dev_t)device || found.st_ino != (ino_t)inode) {
+    close(pin);
+    return fail_with_Failure((Failure){.kind = Failure_not_that_file});
+  }
+
+  // Only root and the file's owner may read it without moving its access time.
+  char pinned[32];
+  snprintf(pinned, sizeof pinned, "/proc/self/fd/%d", pin);
+  int flags = O_RDONLY | O_NONBLOCK | O_CLOEXEC;
+  int fd = open(pinned, flags | O_NOATIME);
+  if (fd < 0 && errno == EPERM) fd = open(pinned, flags);
+  if (fd < 0) return close_and_fail(pin, errno);
+  close(pin);
+
+  uint8_t *start = stet_allocate((size_t)max_bytes + 1);
+  size_t size = 0;
+  while (size < max_bytes) {
+    ssize_t count = read(fd, start + size, max_bytes - size);
+    if (count == 0) break;
+    if (count < 0 && errno != EINTR) return close_and_fail(fd, errno);
+    if (count > 0) size += (size_t)count;
+  }
+  close(fd);
+  return ok((Bytes){start, size});
 }

@@ -1,7 +1,15 @@
 // The few questions for the kernel that std can't ask. kernel.c answers them.
 import ./facts { Pid }
 
+pub type Failure = not_that_file | system(error_number: Int)
+
 pub port Kernel {
   // Whether any process has this number, even one that /proc hides. It sends no signal.
   has_process(pid: Pid) readonly -> Bool
+
+  // Reads the start of a file, if `path` still leads to a regular file with that device and inode.
+  // Nothing else is ever opened, whereas std would open a pipe that took the name as it looked.
+  read_regular_file(path: [u8], device: Int, inode: Int, max_bytes: u16) readonly -> List<u8>
+    fails Failure
+    require not path.has(0)
 }

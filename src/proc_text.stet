@@ -84,3 +84,47 @@ fn is_lease(lock: [u8]) -> Bool { lock.words().any(word => word == "LEASE" or wo
 pub fn is_opening_pipe(wchan: [u8]) -> Bool {
   wchan.starts_with("wait_for_partner") or wchan.starts_with("fifo_open")
 }
+
+// How the kernel's tables name a file. Its table of sockets only has the low half of an inode.
+pub data KernelId { device: Int, inode: u32 }
+
+pub type Major = Int where 0 <= it < 1 << 12
+pub type Minor = Int where 0 <= it < 1 << 20
+
+// Returns the number that stat gives for a device, as makedev does.
+pub fn device_number(major: Major, minor: Minor) -> Int {
+  (major << 8) | (minor & 0xff) | ((minor >> 8) << 20)
+}
+
+fn device(major: [u8]?, minor: [u8]?, radix: Int) -> Int? {
+  require 2 <= radix <= 16
+
+  device_number(try Major.of(try number(major, radix)), try Minor.of(try number(minor, radix)))
+}
+
+pub data Lock { file: KernelId, is_lease: Bool }
+
+// Returns the locks in /proc/locks, without the requests that are waiting for one.
+pub fn locks(text: [u8]) -> List<Lock> {
+  var found = List<Lock>()
+  for line in text.split('\n') {
+    if line.is_empty() or line.contains("->") { continue }
+    file = line.words().filter_map(word => locked_file(word)).first()
+      else fail Malformed { file: "locks" }
+    found.push(Lock { file, is_lease: is_lease(line) })
+  }
+
+  found
+}
+
+fn locked_file(word: [u8]) -> KernelId? {
+  [major, minor, inode] = word.split(':').list() else return none
+  KernelId { device: try device(major, minor, 16), inode: u32.wrap(try inode.to_u64()) }
+}
+
+// Returns the device of a mount's file system, if the mount is listed.
+pub fn mount_device(mountinfo: [u8], mount: Int) -> Int? {
+  line = try values(mountinfo, "{mount} ").first()
+  (major, minor) = (line.words().get(1) else fail Malformed { file: "mountinfo" }).cut(':')
+  device(major, minor, 10) else fail Malformed { file: "mountinfo" }
+}

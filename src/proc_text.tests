@@ -40,3 +40,25 @@ test "a lock counts, and a lease doesn't" {
   fdinfo = "pos:\t0\nflags:\t00\nlock:\t1: {kind}  ADVISORY  WRITE 25 fe:00:99 0 EOF\n"
   expect descriptor(fdinfo).is_locked == (kind != "LEASE")
 }
+
+test "locks and leases are listed, and waiting requests aren't" {
+  text = """
+    1: POSIX  ADVISORY  WRITE 2565 fe:00:9977957 0 EOF
+    1: -> POSIX  ADVISORY  WRITE 2566 fe:00:9977957 0 EOF
+    2: LEASE  ACTIVE    WRITE 77 00:12c:4294967301 0 EOF
+    2: -> LEASE  BREAKER   READ 78 <none>:0 0 EOF
+    """
+
+  expect locks(text) == [
+    Lock { file: KernelId { device: 65024, inode: 9977957 }, is_lease: false },
+    Lock { file: KernelId { device: 0x10002c, inode: 5 }, is_lease: true },
+  ]
+
+  expect locks("1: POSIX\n") fails Malformed { file: "locks" }
+}
+
+test "a mount's device is found by the mount's whole id" {
+  mountinfo = "320 2 0:24 / /proc rw - proc proc rw\n32 2 254:1 / / rw - ext4 /dev/vda rw\n"
+  expect mount_device(mountinfo, 32) == 65025
+  expect mount_device(mountinfo, 2) is none
+}

@@ -1,0 +1,38 @@
+import system { FakeDisk }
+import unix { FileControl, FileInfo }
+import ./fake_machine { FakeKernel }
+
+test parse {
+  "412"                    => :number(Number { pid: 412, .. })
+  "       412\n"           => :number(Number { pid: 412, .. })
+  "412\r\n/var/lib/data\n" => :number(Number { pid: 412, .. })
+  "4194304\n"              => :number(Number { pid: 4194304, .. })
+  ""                       => :nothing
+  "\0\0\0\n"               => :nothing
+  "0\n"                    => :unrecognized
+  "-1\n"                   => :unrecognized
+  "4194305\n"              => :unrecognized
+  "99999999999999999999"   => :unrecognized
+  "412 413\n"              => :unrecognized
+  "\n412\n"                => :unrecognized
+  "pid=412\n"              => :unrecognized
+}
+
+expect parse(" ".repeat(start_size)) == :unrecognized
+
+with Fs, Disk, FileInfo, FileControl = FakeDisk.new(), Kernel = FakeKernel {}
+
+const id = FileId { device: 1, inode: 1 }
+const lab_pid = Entry { path: "lab.pid", kind: :pid_file, id, modified: Moment.epoch() }
+
+test "a file's number is read, and a failure is reported" {
+  expect read("run", lab_pid, Set()) == :unreadable("input/output error")
+  fake_machine.put("run/lab.pid", "412\n")
+  expect read("run", lab_pid, Set()) == :number(Number { pid: 412 })
+}
+
+test "a socket, a pipe and a leased file aren't opened" {
+  expect read("run", Entry { ..lab_pid, kind: each(:socket, :pipe) }, Set()) == :nothing
+  expect read("run", lab_pid, Set.of([id])) is :unreadable(_)
+  expect Kernel.read_regular_file never called
+}
