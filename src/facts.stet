@@ -30,13 +30,13 @@ pub fn Process.is_related_to(self, other: Process) -> Bool {
 
 // How a process has an entry open. Any reader may open a file, and a connection can outlast the
 // socket's listener, so only some grips show whose the entry is.
-pub table Grip | is_ownership: Bool {
-  bound        | true
-  locked       | true
-  writing      | true
-  pipe_end     | true
-  connected    | false
-  open         | false
+pub table Grip | is_ownership: Bool | label: Str {
+  bound        | true               | "bound by"
+  locked       | true               | "locked by"
+  writing      | true               | "open for writing in"
+  pipe_end     | true               | "held open by"
+  connected    | false              | "has a connection in"
+  open         | false              | "open in"
 }
 
 pub data Holder { process: Process, grip: Grip }
@@ -88,4 +88,11 @@ pub data Service {
   displaced: List<Displaced> = [],
   unexamined: List<Unexamined> = [],
   changed: List<Text> = [],  // the paths of entries that came, went or changed during the survey
+}
+
+pub data Survey {
+  services: List<Service>,
+  blind_spots: List<BlindSpot> = [],
+  not_running: List<Pid> = [],  // of those that were supplied
+  other_disks: List<Text> = [],
 }

@@ -1,5 +1,4 @@
 // Inspects a supplied process through /proc. It only looks at the metadata of what's open there.
-import codec
 import file_details
 import io
 import system
@@ -55,7 +54,7 @@ fn Inspection.fill(edit self, wanted: Set<FileId>, boot: Moment) -> Bool {
   if stat.has_exited { return false }
 
   @parent = stat.parent
-  @process.name = codec.escape_bytes(stat.name)
+  @process.name = system.decode_file_name(stat.name)
   @process.started = start_time(pid, boot + stat.start)
   @inner_pids = proc_text.namespace_pids(io.read("/proc/{pid}/status")).filter(each => each != pid)
 
