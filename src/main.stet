@@ -1,24 +1,30 @@
-// leftovers FOLDER
+// leftovers FOLDER PID...
 import cli
 import io
-import ./entries
-import ./services
+import ./facts { Pid }
+import ./report
+import ./survey
 
-// Lists the sockets, pipes, lock files and process number files in FOLDER, by service.
-data Options { folder: cli.File }
+// Groups the sockets, pipes, lock files and process number files in FOLDER by service, and says
+// whether each service is live, stale, inconsistent or unknown. Exits with 0 if all are live, with
+// 1 if any isn't, and with 2 if the survey couldn't be made.
+data Options {
+  folder: cli.File,  // the runtime folder, such as /run
+  pids: Pids,        // the processes that might be using it
+}
 
-Options is cli.Cli { folder as "FOLDER" }
+// With none, as after a failed pgrep, files would be called stale with nobody having been checked.
+type Pids = List<Pid> where it.size > 0
+
+Options is cli.Cli { folder as "FOLDER", pids as "PID" }
 
 fn main() -> u8 {
   options = cli.read<Options>("leftovers") catch e { return cli.report(e) }
-  listing = entries.list(io.Folder.open_to_read(options.folder.path())) catch e {
+  found = survey.run(options.folder.path(), options.pids) catch e {
     return io.report(2, "leftovers: {e}")
   }
 
-  grouping = services.Grouping.of(listing)
-  for entry in listing.entries {
-    Console.line("{grouping.service_of(entry.path)}: {entry.path} ({entry.kind.label})")
-  }
-
-  0
+  output = report.of(found)
+  io.write_stdout(output.text) catch e { return io.report(2, "leftovers: output was lost: {e}") }
+  if output.is_all_live { 0 } else { 1 }
 }

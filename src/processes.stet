@@ -14,7 +14,7 @@ pub data Inspection {
   process: Process,
   parent: Pid? = none,
   inner_pids: List<Pid> = [],  // its numbers inside containers
-  holds: List<Hold> = [],
+  holds: Set<Hold> = Set(),
   blind_spots: List<BlindSpot> = [],
 }
 
@@ -24,14 +24,39 @@ Interrupted is Shown {
   fn text(self) -> LogLine { "it was exiting or changing" }
 }
 
-pub fn boot_time() -> Moment {
+// Inspects each process, and leaves out those that aren't running.
+pub fn inspect_all(pids: Set<Pid>, wanted: Set<FileId>) -> List<Inspection> {
+  boot = boot_time()
+  var inspections = pids.filter_map(pid => inspect(pid, wanted, boot))
+  parents = Map.of(inspections, each => (each.process.pid, each.parent))
+  for edit each in inspections {
+    each.process.ancestors = ancestors(each.process.pid, parents)
+  }
+
+  inspections
+}
+
+// Follows the chain of parents as far as the first that wasn't supplied.
+fn ancestors(pid: Pid, parents: Map<Pid, Pid?>) -> List<Pid> {
+  var found = List<Pid>(), child = pid
+
+  // The parents weren't all read at one instant, so a reused number could make a loop of them.
+  while parents.get(child) is some(some(parent)) and parent != 1 and not found.has(parent) {
+    found.push(parent)
+    child = parent
+  }
+
+  found
+}
+
+fn boot_time() -> Moment {
   since_boot = unix.Process.read_clock(:since_boot)
   Clock.now() - 1us * (since_boot / 1000)
 }
 
 // Finds which of the `wanted` files a process holds. Returns none if it isn't running. A process
 // that may be running, but can't be inspected to the end, has an :uninspected blind spot.
-pub fn inspect(pid: Pid, wanted: Set<FileId>, boot: Moment) -> Inspection? {
+fn inspect(pid: Pid, wanted: Set<FileId>, boot: Moment) -> Inspection? {
   var inspection = Inspection { process: Process { pid } }
   is_running = inspection.fill(wanted, boot) catch e {
     why = match e {
@@ -108,7 +133,7 @@ fn Inspection.add_open_files(edit self, thread: Str, wanted: Set<FileId>) {
         none => :open
       }
 
-      @holds.push(Hold { file, grip })
+      @holds.add(Hold { file, grip })
     }
   }
 }

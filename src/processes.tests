@@ -14,7 +14,7 @@ const boot = Moment.from_seconds(1_803_888_000)  // an hour before a test begins
 fn inspect_lab() -> Inspection? { inspect(10, Set.of([id_of("run/a.lock")]), boot) }
 
 fn grips(inspection: Inspection?) -> List<Grip> {
-  (inspection?.holds else []).map(hold => hold.grip)
+  (inspection?.holds else Set()).map(hold => hold.grip)
 }
 
 fn is_uninspected(inspection: Inspection?) -> Bool {
@@ -31,7 +31,7 @@ test "a process's parent, numbers, start and hold on the wanted files are found"
     process: Process { pid: 10, name: "labd", started: boot + 1m },
     parent: 5,
     inner_pids: [2],
-    holds: [Hold { file: id_of("run/a.lock"), grip: :locked }],
+    holds: Set.of([Hold { file: id_of("run/a.lock"), grip: :locked }]),
   }
 }
 
@@ -78,4 +78,11 @@ test "whichever call fails, a holder is either seen or uninspected" {
   Fs.failing_calls = [each(0..20)]
   inspection = inspect(10, wanted, boot)
   expect grips(inspection) == [:locked] or is_uninspected(inspection)
+}
+
+test "ancestors end at process 1, at an unsupplied parent and at a loop" {
+  parents: Map<Pid, Pid?> = Map.of_pairs([(4, 3), (3, 2), (2, 1), (6, 5), (7, 8), (8, 7)])
+  expect ancestors(4, parents) == [3, 2]
+  expect ancestors(6, parents) == [5]
+  expect ancestors(7, parents) == [8, 7]
 }

@@ -8,7 +8,7 @@ const socket_and_pipe_endings: List<Text> = [
 const endings: List<Text> = entries.pid_endings + entries.lock_endings + socket_and_pipe_endings
 
 // In a shared folder, each file's name says whose it is. Any other folder is one service's.
-pub type Grouping { shared_folders: Set<Text> }
+pub type Grouping { folders: Set<Text>, shared_folders: Set<Text> }
 
 pub fn Grouping.of(listing: Listing) -> Grouping {
   var shared_folders = Set<Text>(), folders_with_pid_file = Set<Text>()
@@ -24,10 +24,11 @@ pub fn Grouping.of(listing: Listing) -> Grouping {
     folders_with_pid_file.add(folder)
   }
 
-  Grouping { shared_folders }
+  Grouping { folders: Set.of(listing.folders.map(folder => folder.path)), shared_folders }
 }
 
 pub fn Grouping.service_of(self, path: Str) -> Text {
+  if @folders.has(path) { return path }
   (folder, name) = split_path(path)
   if @shared_folders.has(folder) { entries.join(folder, stem(name)) } else { folder }
 }

@@ -37,3 +37,7 @@ test "a folder that several services share is split by name" {
   expect services_of(["php/a.pid", "php/a.sock", "php/b.pid"]) == ["php/a", "php/a", "php/b"]
   expect services_of(["lock/a.lock", "tmp/a.sock"]) == ["lock/a", "tmp/a"]
 }
+
+test "a folder itself belongs to the service that's in it" {
+  expect services_of(["lab/worker"]) == ["lab/worker"]
+}

@@ -19,12 +19,26 @@ expect_text() {
 }
 
 mkdir run
-: > run/lab.pid
-expect_exit 0 "$PROGRAM" run
-expect_text out lab.pid
+expect_exit 0 "$PROGRAM" run $$
+expect_text out '0 services'
 
-expect_exit 2 "$PROGRAM" missing
+: > run/lab.pid
+expect_exit 1 "$PROGRAM" run $$
+expect_text out 'lab: stale'
+expect_exit 2 sh -c '"$PROGRAM" run $$ > /dev/full'
+
+expect_exit 2 "$PROGRAM" missing $$
 expect_text err 'no such file or folder'
+
+# A pipe in the folder's place would hang the survey if it were opened.
+mkfifo pipe
+expect_exit 2 timeout 20 "$PROGRAM" pipe $$
+expect_text err "isn't a folder"
+
+for pids in '' 0 -1 4194305 lab; do
+  expect_exit 2 "$PROGRAM" run $pids
+  expect_text err PID
+done
 
 expect_exit 0 "$PROGRAM" --help
 expect_text out usage

@@ -1,0 +1,54 @@
+// Gathers the facts about a folder and the supplied processes.
+import io
+import ./contents
+import ./entries { Listing }
+import ./facts { Contents, Item, Pid, Service, Survey }
+import ./kernel { Kernel }
+import ./kernel_tables { Translator }
+import ./matching { Index }
+import ./processes
+import ./services { Grouping }
+
+pub fn run(path: Path, pids: [Pid]) -> Survey {
+  top = io.Folder.open_to_read(path)
+  listing = entries.list(top)
+  translator = Translator.new(listing.entries, kernel_tables.disk_of(top))
+  locks = kernel_tables.read_locks(translator)
+  top_path = io.real_path(path)
+  all_contents = listing.entries.map(entry => contents.read(top_path, entry, locks.leased))
+
+  supplied = Set.of(pids)
+  wanted = Set.of(listing.entries.map(entry => entry.id))
+  inspections = processes.inspect_all(supplied, wanted)
+  running = Set.of(inspections.map(each => each.process.pid))
+
+  index = Index.new(inspections, locks.locked, unsupplied_numbers(all_contents, supplied))
+  var items = List<Item>()
+  for at, entry in listing.entries { items.push(index.item(entry, all_contents[at])) }
+
+  Survey {
+    services: group(listing, items),
+    blind_spots: inspections.flat_map(each => each.blind_spots) + [:no_socket_table("not asked")],
+    not_running: supplied.difference(running).keys(),
+    other_disks: listing.other_disks,
+  }
+}
+
+fn unsupplied_numbers(all_contents: [Contents], supplied: Set<Pid>) -> Set<Pid> {
+  named = all_contents.filter_map(each => if each is :number(number) { number.pid } else { none })
+  Set.of(named.filter(pid => not supplied.has(pid) and Kernel.has_process(pid)))
+}
+
+type Groups { grouping: Grouping, services: Map<Text, Service> = Map() }
+
+fn Groups.service_of(edit self, path: Str) -> edit Service {
+  name = @grouping.service_of(path)
+  @services.get_or_insert(name, Service { name })
+}
+
+fn group(listing: Listing, take items: List<Item>) -> List<Service> {
+  var groups = Groups { grouping: Grouping.of(listing) }
+  for item in take items { groups.service_of(item.entry.path).items.push(item) }
+  for part in listing.unexamined { groups.service_of(part.path).unexamined.push(part) }
+  groups.services.values().sorted_by(service => service.name[..])
+}

@@ -1,0 +1,92 @@
+#!/usr/bin/env python3
+"""Surveys the lock files, pipes and process number files of real processes."""
+import threading
+
+from harness import *
+
+
+class Files(Case):
+    def test_a_service_is_live_until_it_crashes(self):
+        lab = start(write_pid("lab.pid"), lock("lab.lock"), hold_pipe("lab.fifo"))
+        self.expect([lab], "live", f"lab.lock: lock file; locked by process {lab} (labd)")
+        crash(lab)
+        self.expect([lab], "stale", f"names process {lab}, which isn't running")
+
+    def test_a_zombie_is_not_running(self):
+        lab = start(write_pid("lab.pid"), lock("lab.pid", fcntl.lockf))
+        self.expect([lab], "live")
+        os.kill(lab, signal.SIGKILL)
+        os.waitid(os.P_PID, lab, os.WEXITED | os.WNOWAIT)
+        self.expect([lab], "stale", f"Supplied but not running: {lab}")
+
+    def test_a_matching_number_alone_proves_nothing(self):
+        lab = start(write_pid("lab.pid"))
+        self.expect([lab], "unknown", "no open file confirms that")
+
+    def test_a_reused_number(self):
+        newcomer = start()
+        write("lab.pid", newcomer, age=60)
+        self.expect([newcomer], "stale", f"reused by process {newcomer}")
+
+    def test_an_unsupplied_process_is_not_taken_for_dead(self):
+        lab = start(write_pid("lab.pid"))
+        self.expect([start()], "unknown", "exists but wasn't supplied")
+        crash(lab)
+        start(lock("lab.lock"))
+        self.expect([start()], "unknown", "not by a process that was inspected")
+
+    def test_an_uninspected_process_keeps_debris_from_being_stale(self):
+        crash(start(write_pid("lab.pid"), hold_pipe("lab.fifo")))
+        secretive = start(forbid_inspection)
+        self.expect([start()], "stale")
+        why = f"process {secretive} couldn't be inspected"
+        self.expect([secretive], "unknown", why, preexec_fn=give_up_tracing)
+
+    def test_a_number_left_by_an_earlier_launch(self):
+        crash(start(write_pid("lab.pid")))
+        self.expect([start(lock("lab.lock"))], "inconsistent")
+
+    def test_a_second_launch_that_waits_for_the_lock(self):
+        first = start(lock("lab.lock"))
+        second = start(write_pid("lab.pid"), hold("lab.lock", os.O_RDWR))
+        self.expect([first, second], "inconsistent", f"open in process {second}")
+
+    def test_a_worker_holds_the_lock_for_its_parent(self):
+        parent = start(write_pid("lab.pid"), lambda: start(write_pid("worker"), lock("lab.lock")))
+        self.expect([parent, int(read("worker"))], "live")
+
+    def test_a_file_is_known_by_its_identity(self):
+        lab = start(lock("elsewhere"))
+        os.link("elsewhere", "lab.lock")
+        self.expect([lab], "live")
+        os.remove("lab.lock")
+        write("lab.lock", "")
+        self.expect([lab], "stale")
+
+    def test_a_reader_is_not_an_owner(self):
+        crash(start(write_pid("lab.pid")))
+        self.expect([start(hold("lab.pid", os.O_RDONLY))], "unknown")
+
+    def test_a_process_whose_first_thread_has_exited(self):
+        def exit_first_thread(_signal, _frame):
+            threading.Thread(target=wait_for_script_to_end).start()
+            libc.pthread_exit(None)
+
+        lab = start(hold_pipe("lab.fifo"), lambda: signal.signal(signal.SIGUSR1, exit_first_thread))
+        os.kill(lab, signal.SIGUSR1)
+        wait_until(lambda: ") Z " in read(f"/proc/{lab}/stat"))
+        self.expect([lab], "live")
+
+    def test_a_process_that_waits_to_open_a_pipe(self):
+        os.mkfifo("lab.fifo")
+        lab = start(lambda: threading.Thread(target=hold("lab.fifo", os.O_RDONLY)).start())
+        wait_until(lambda: is_opening_pipe(lab))
+        self.expect([lab], "unknown", "waiting to open a pipe")
+        self.assertTrue(is_opening_pipe(lab))
+
+    def test_odd_names(self):
+        lab = start(lock(b"\xff\nx: stale.pid"), lambda: libc.prctl(PR_SET_NAME, b") Z\ny: stale"))
+        self.assertEqual(self.survey(lab), {r"\xff\nx: stale": "live"})
+
+
+unittest.main()

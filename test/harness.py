@@ -1,0 +1,129 @@
+"""Helpers for the scripts that survey real processes. Every child ends when its script does."""
+import ctypes
+import fcntl
+import os
+import re
+import signal
+import subprocess
+import tempfile
+import time
+import traceback
+import unittest
+
+PROGRAM = os.environ["PROGRAM"]
+START, SCRIPT = os.getcwd(), os.getpid()
+PR_SET_DUMPABLE, PR_SET_NAME, PR_CAPBSET_DROP, CAP_SYS_PTRACE = 4, 15, 24, 19
+libc = ctypes.CDLL(None)
+lifeline, lifeline_writer = os.pipe()
+
+
+def wait_for_script_to_end():
+    os.read(lifeline, 1)
+    os._exit(0)
+
+
+def start(*steps):
+    """Starts a process named labd, which takes the steps and then keeps what they return."""
+    ready, ready_writer = os.pipe()
+    pid = os.fork()
+    if pid == 0:
+        try:
+            signal.alarm(300)
+            libc.prctl(PR_SET_NAME, b"labd")
+            if os.getppid() == SCRIPT:
+                os.close(lifeline_writer)
+            _kept = [step() for step in steps]
+            os.write(ready_writer, b".")
+            wait_for_script_to_end()
+        except BaseException:
+            traceback.print_exc()
+        os._exit(1)
+    os.close(ready_writer)
+    assert os.read(ready, 1) == b".", "a child's step failed"
+    os.close(ready)
+    return pid
+
+
+def crash(pid):
+    os.kill(pid, signal.SIGKILL)
+    os.waitpid(pid, 0)
+    return pid
+
+
+def wait_until(condition):
+    deadline = time.monotonic() + 30
+    while not condition():
+        assert time.monotonic() < deadline, "timed out"
+        time.sleep(0.01)
+
+
+def read(path):
+    with open(path) as file:
+        return file.read()
+
+
+def is_opening_pipe(pid):
+    waits = [read(f"/proc/{pid}/task/{thread}/wchan") for thread in os.listdir(f"/proc/{pid}/task")]
+    return "wait_for_partner" in waits or "fifo_open" in waits
+
+
+def write(path, text, age=0):
+    with open(path, "w") as file:
+        file.write(f"{text}\n")
+    if age:
+        os.utime(path, (time.time() - age,) * 2)
+
+
+# Steps for a child.
+
+
+def write_pid(path):
+    return lambda: write(path, os.getpid())
+
+
+def hold(path, flags):
+    return lambda: os.open(path, flags | os.O_CREAT)
+
+
+def lock(path, how=fcntl.flock):
+    def step():
+        fd = os.open(path, os.O_RDWR | os.O_CREAT)
+        how(fd, fcntl.LOCK_EX)
+
+    return step
+
+
+def hold_pipe(path):
+    return lambda: (os.mkfifo(path), os.open(path, os.O_RDONLY | os.O_NONBLOCK))
+
+
+def forbid_inspection():
+    libc.prctl(PR_SET_DUMPABLE, 0)
+
+
+def give_up_tracing():
+    """Root may inspect any process, unless it gives up this capability."""
+    libc.prctl(PR_CAPBSET_DROP, CAP_SYS_PTRACE)
+
+
+class Case(unittest.TestCase):
+    """Each test runs in an empty folder, which is the one that's surveyed."""
+
+    def setUp(self):
+        os.chdir(tempfile.mkdtemp(dir=START))
+
+    def survey(self, *pids, **options):
+        """Returns each service's verdict, and keeps the whole report."""
+        command = [PROGRAM, ".", *map(str, pids)]
+        done = subprocess.run(command, capture_output=True, text=True, timeout=120, **options)
+        self.report = done.stdout
+        verdicts = dict(re.findall(r"^(\S.*): (live|stale|inconsistent|unknown)$", done.stdout, re.M))
+        is_all_live = all(verdict == "live" for verdict in verdicts.values())
+        self.assertEqual((done.returncode, done.stderr), (0 if is_all_live else 1, ""))
+        return verdicts
+
+    def expect(self, pids, verdict, *evidence, **options):
+        """Expects lab to be the only service."""
+        self.assertEqual(self.survey(*pids, **options), {"lab": verdict}, self.report)
+        for text in evidence:
+            self.assertIn(text, self.report)
