@@ -4,10 +4,16 @@ import io
 import system
 import ./facts { Pid }
 import ./kernel { Kernel }
+import ./proc_text { KernelId }
 
-pub shared type FakeKernel { pub hidden_pids: List<Pid> = [] }
+pub shared type FakeKernel { pub hidden_pids: List<Pid> = [], pub lists_sockets: Bool = true }
 
 pub FakeKernel is Kernel {
+  fn unix_sockets(self) -> List<u8> {
+    if not @lists_sockets { fail kernel.Failure.system(2) }
+    []
+  }
+
   fn has_process(self, pid: Pid) -> Bool {
     @hidden_pids.has(pid) or (io.exists("/proc/{pid}") catch _ { true })
   }
@@ -55,4 +61,35 @@ pub fn add_open_file(pid: Pid, path: Str, fdinfo: Str, thread: Pid? = none) {
   fd = io.list_names(system.any_path("{folder}/fd")).size
   file_details.make_symlink(system.any_path("/here/{path}"), system.any_path("{folder}/fd/{fd}"))
   put("{folder}/fdinfo/{fd}", fdinfo)
+}
+
+// Returns a socket's sock_diag message. By default it's a stream socket that's listening.
+pub fn socket_message(
+  inode: u32,
+  name: Str,
+  file: KernelId?,
+  socket_type: u8 = 1,
+  state: u8 = 10,
+) -> List<u8> {
+  var body: List<u8> = [1, socket_type, state, 0]
+  body.put_le32(inode)
+  body.grow_by(8, 0)
+  add_attribute(edit body, 0, "{name}\0")
+  if file is some(id) {
+    major = (id.device >> 8) & 0xfff
+    minor = (id.device & 0xff) | ((id.device >> 20) << 8)
+    add_attribute(edit body, 1, concat([
+      id.inode.le_bytes(),
+      u32((major << 20) | minor).le_bytes(),
+    ]))
+  }
+
+  concat([u32(16 + body.size).le_bytes(), List.filled(12, u8(0)), body])
+}
+
+fn add_attribute(edit body: List<u8>, attribute: u16, value: [u8]) {
+  body.put_le16(u16(4 + value.size))
+  body.put_le16(attribute)
+  body.extend(value)
+  body.grow_to(body.size.round_up(4), 0)
 }

@@ -3,7 +3,11 @@
 #include "stet.h"
 #include <errno.h>
 #include <fcntl.h>
+#include <linux/netlink.h>
+#include <linux/sock_diag.h>
+#include <linux/unix_diag.h>
 #include <stdio.h>
+#include <sys/socket.h>
 #include <sys/stat.h>
 #include <unistd.h>
 
@@ -54,4 +58,40 @@ static StetOutcome kernel_read_regular_file(Bytes path, int64_t device, int64_t 
   }
   close(fd);
   return ok((Bytes){start, size});
+}
+
+static StetOutcome kernel_unix_sockets(StetOutcome ok(Bytes result)) {
+  int fd = socket(AF_NETLINK, SOCK_DGRAM | SOCK_CLOEXEC, NETLINK_SOCK_DIAG);
+  if (fd < 0) return fail_with_errno(errno);
+
+  struct {
+    struct nlmsghdr header;
+    struct unix_diag_req body;
+  } request = {
+      {.nlmsg_len = sizeof request,
+       .nlmsg_type = SOCK_DIAG_BY_FAMILY,
+       .nlmsg_flags = NLM_F_REQUEST | NLM_F_DUMP},
+      {.sdiag_family = AF_UNIX, .udiag_states = ~0u, .udiag_show = UDIAG_SHOW_NAME | UDIAG_SHOW_VFS},
+  };
+  if (send(fd, &request, sizeof request, 0) < 0) return close_and_fail(fd, errno);
+
+  enum { capacity = 1 << 16 };  // The kernel sends at most 32 KiB at a time.
+  struct nlmsghdr *batch = stet_allocate(capacity);
+  Bytes messages = {0};
+  for (;;) {
+    ssize_t left = recv(fd, batch, capacity, MSG_TRUNC);
+    if (left < 0 && errno == EINTR) continue;
+    if (left < 0) return close_and_fail(fd, errno);
+    if (left > capacity) return close_and_fail(fd, EMSGSIZE);
+
+    for (struct nlmsghdr *each = batch; NLMSG_OK(each, left); each = NLMSG_NEXT(each, left)) {
+      if (each->nlmsg_type == NLMSG_DONE || each->nlmsg_type == NLMSG_ERROR) {
+        int status = *(int *)NLMSG_DATA(each);
+        if (status < 0) return close_and_fail(fd, -status);
+        close(fd);
+        return ok(messages);
+      }
+      stet_append(&messages, (const uint8_t *)each, NLMSG_ALIGN(each->nlmsg_len));
+    }
+  }
 }

@@ -12,4 +12,8 @@ pub port Kernel {
   read_regular_file(path: [u8], device: Int, inode: Int, max_bytes: u16) readonly -> List<u8>
     fails Failure
     require not path.has(0)
+
+  // Returns the kernel's sock_diag messages, one for each Unix socket in this network namespace.
+  // It asks over netlink, and doesn't touch the sockets themselves.
+  unix_sockets() readonly -> List<u8> fails Failure
 }
