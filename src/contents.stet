@@ -1,6 +1,5 @@
 // Reads the process number in a lock file or a process number file.
 import system
-import unix { SystemError }
 import ./entries { Entry, FileId }
 import ./facts { Contents, Number, Pid }
 import ./kernel { Kernel }
@@ -17,10 +16,7 @@ pub fn read(top: Str, entry: Entry, leased: Set<FileId>) -> Contents {
 
   path = system.raw_name_bytes("{top}/{entry.path}")
   start = Kernel.read_regular_file(path, entry.id.device, entry.id.inode, start_size) catch e {
-    return :unreadable(match e {
-      :not_that_file => "another file has taken its name"
-      :system(number) => "{SystemError { number }}"
-    })
+    return :unreadable(e.message())
   }
 
   parse(start)

@@ -44,14 +44,15 @@ pub data Holder { process: Process, grip: Grip }
 // A way in which an entry might be in use without the survey seeing it.
 pub type BlindSpot =
   | uninspected(pid: Pid, why: Text)
-  | opening_pipe(pid: Pid)     // A pipe has no descriptor while its opener waits for a partner.
-  | foreign_sockets(pid: Pid)  // The kernel only describes this network namespace's sockets.
+  | opening_pipe(pid: Pid)  // A pipe has no descriptor while its opener waits for a partner.
+  // The kernel only gives the files of this network namespace's sockets.
+  | untraced_socket(pid: Pid)
   | no_socket_table(why: Text)
 
 pub table hides(spot: BlindSpot, kind: Kind) -> Bool {
   :uninspected(_, _)  | _       => true
   :opening_pipe(_)    | :pipe   => true
-  :foreign_sockets(_) | :socket => true
+  :untraced_socket(_) | :socket => true
   :no_socket_table(_) | :socket => true
   _                   | _       => false
 }

@@ -1,7 +1,15 @@
 // The few questions for the kernel that std can't ask. kernel.c answers them.
+import unix { SystemError }
 import ./facts { Pid }
 
 pub type Failure = not_that_file | system(error_number: Int)
+
+pub fn Failure.message(self) -> Text {
+  match self {
+    :not_that_file => "another file has taken its name"
+    :system(number) => "{SystemError { number }}"
+  }
+}
 
 pub port Kernel {
   // Whether any process has this number, even one that /proc hides. It sends no signal.

@@ -6,12 +6,12 @@ import ./processes { Inspection }
 pub type Index {
   holders: Map<FileId, List<Holder>>,
   bearers: Map<Pid, List<Process>>,
-  locked: Set<FileId>,   // by any process at all
+  taken: Set<FileId>,    // locked or bound, by any process at all
   unsupplied: Set<Pid>,  // numbers that are in use by processes that weren't supplied
 }
 
-pub fn Index.new(inspections: [Inspection], locked: Set<FileId>, unsupplied: Set<Pid>) -> Index {
-  var index = Index { holders: Map(), bearers: Map(), locked, unsupplied }
+pub fn Index.new(inspections: [Inspection], taken: Set<FileId>, unsupplied: Set<Pid>) -> Index {
+  var index = Index { holders: Map(), bearers: Map(), taken, unsupplied }
   for inspection in inspections {
     process = inspection.process
     for pid in [process.pid] + inspection.inner_pids {
@@ -20,7 +20,7 @@ pub fn Index.new(inspections: [Inspection], locked: Set<FileId>, unsupplied: Set
 
     for hold in inspection.holds {
       // While a file is locked, whoever else has it open may be a second launch that's waiting.
-      grip = if hold.grip is :writing and locked.has(hold.file) { :open } else { hold.grip }
+      grip = if hold.grip is :writing and taken.has(hold.file) { :open } else { hold.grip }
       index.holders.get_or_insert(hold.file, []).push(Holder { process, grip })
     }
   }
@@ -34,7 +34,8 @@ pub fn Index.item(self, entry: Entry, contents: Contents) -> Item {
     entry,
     contents: if contents is :number(number) { :number(@look_up(number.pid)) } else { contents },
     holders,
-    is_held_by_other: @locked.has(entry.id) and not holders.any(holder => holder.grip is :locked),
+    is_held_by_other: @taken.has(entry.id)
+      and not holders.any(holder => holder.grip is :locked | :bound | :connected),
   }
 }
 

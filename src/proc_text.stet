@@ -128,3 +128,17 @@ pub fn mount_device(mountinfo: [u8], mount: Int) -> Int? {
   (major, minor) = (line.words().get(1) else fail Malformed { file: "mountinfo" }).cut(':')
   device(major, minor, 10) else fail Malformed { file: "mountinfo" }
 }
+
+// Linux has shown this line, for Unix sockets alone, since 5.6.
+pub fn is_unix_socket(fdinfo: [u8]) -> Bool { not values(fdinfo, "scm_fds:").is_empty() }
+
+// Returns the sockets in a net/unix file that are unnamed or abstract, or are only connections.
+// A line that isn't a socket's is the heading, or the rest of a name that has a newline in it.
+pub fn fileless_sockets(text: [u8]) -> List<Int> {
+  text.split('\n').filter_map(line => {
+    fields = line.words().list()
+    is_connection = (try fields.get(4)) != "0002" and (try fields.get(5)) == "03"
+    has_file = fields.get(7) is some(name) and not name.starts_with("@")
+    if is_connection or not has_file { number(fields.get(6)) } else { none }
+  })
+}

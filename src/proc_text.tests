@@ -62,3 +62,16 @@ test "a mount's device is found by the mount's whole id" {
   expect mount_device(mountinfo, 32) == 65025
   expect mount_device(mountinfo, 2) is none
 }
+
+test "only listeners and datagram sockets with a path may serve a file" {
+  text = """
+    Num       RefCount Protocol Flags    Type St Inode Path
+    000000008116b531: 00000002 00000000 00010000 0001 01  1 /run/a b
+    000000008116b531: 00000002 00000000 00000000 0001 03  2 /run/a b
+    000000008116b531: 00000002 00000000 00000000 0002 03  3 log
+    000000008116b531: 00000002 00000000 00010000 0001 01  4 @abstract
+    000000008116b531: 00000002 00000000 00000000 0002 01  5
+    """
+
+  expect fileless_sockets(text) == [2, 4, 5]
+}

@@ -13,7 +13,9 @@ pub data Hold { file: FileId, grip: Grip }
 pub data Inspection {
   process: Process,
   parent: Pid? = none,
-  inner_pids: List<Pid> = [],  // its numbers inside containers
+  inner_pids: List<Pid> = [],       // its numbers inside containers
+  view: Text = "",                  // the folder in /proc through which its open files were seen
+  sockets: Map<Int, Text> = Map(),  // a descriptor for each socket's inode
   holds: Set<Hold> = Set(),
   blind_spots: List<BlindSpot> = [],
 }
@@ -89,7 +91,8 @@ fn Inspection.fill(edit self, wanted: Set<FileId>, boot: Moment) -> Bool {
   // Threads share their open files, but one that has exited shows none, even if it was the first.
   for thread in threads {
     started = start_of_working_thread(pid, thread) else continue
-    @add_open_files(thread, wanted)
+    @view = "{pid}/task/{thread}"
+    @add_open_files(wanted)
     if start_of_working_thread(pid, thread) == started { return true }
     break
   }
@@ -104,7 +107,7 @@ fn start_time(pid: Pid, by_clock: Moment) -> Moment {
   min(by_clock, folder.modified.moment())
 }
 
-fn read_if_there(path: Path) -> List<u8>? {
+pub fn read_if_there(path: Path) -> List<u8>? {
   io.read(path) catch io.Error { reason: :missing, .. } { none }
 }
 
@@ -117,23 +120,25 @@ fn start_of_working_thread(pid: Pid, thread: Str) -> Duration? {
   if stat.is_exiting { none } else { stat.start }
 }
 
-// Follows one of a process's links in /proc, which may lead anywhere, without opening its target.
-fn metadata_through(link: Str) -> Metadata? {
-  file_details.metadata(system.any_path("/proc/{link}"), true)
-}
+// A process's links in /proc may lead anywhere, which an ordinary Path wouldn't allow.
+pub fn in_proc(path: Str) -> Path { system.any_path("/proc/{path}") }
 
-fn Inspection.add_open_files(edit self, thread: Str, wanted: Set<FileId>) {
-  pid = @process.pid
-  for fd in io.list_names("/proc/{pid}/task/{thread}/fd") {
-    metadata = metadata_through("{pid}/task/{thread}/fd/{fd}") else continue  // It's been closed.
+// Follows links, but doesn't open what they lead to.
+pub fn metadata_in_proc(path: Str) -> Metadata? { file_details.metadata(in_proc(path), true) }
+
+fn Inspection.add_open_files(edit self, wanted: Set<FileId>) {
+  for fd in io.list_names(in_proc("{@view}/fd")) {
+    metadata = metadata_in_proc("{@view}/fd/{fd}") else continue  // It's been closed.
     file = FileId.of(metadata)
     if wanted.has(file) {
-      grip: Grip = match read_if_there("/proc/{pid}/task/{thread}/fdinfo/{fd}") {
+      grip: Grip = match read_if_there(in_proc("{@view}/fdinfo/{fd}")) {
         some(fdinfo) => grip_of(metadata.kind, proc_text.descriptor(fdinfo))
         none => :open
       }
 
       @holds.add(Hold { file, grip })
+    } else if metadata.kind is :socket {
+      @sockets[metadata.inode] = fd
     }
   }
 }

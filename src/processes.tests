@@ -31,6 +31,7 @@ test "a process's parent, numbers, start and hold on the wanted files are found"
     process: Process { pid: 10, name: "labd", started: boot + 1m },
     parent: 5,
     inner_pids: [2],
+    view: "10/task/10",
     holds: Set.of([Hold { file: id_of("run/a.lock"), grip: :locked }]),
   }
 }

@@ -96,7 +96,8 @@ fn describe_blind_spot(spot: BlindSpot) -> Text {
     :uninspected(pid, why) => "process {pid} couldn't be inspected: {why}"
     :opening_pipe(pid) =>
       "process {pid} is waiting to open a pipe, and the kernel doesn't say which"
-    :foreign_sockets(pid) => "process {pid} has sockets bound in another network namespace"
+    :untraced_socket(pid) =>
+      "process {pid} has a socket that can't be traced, as from another network namespace"
     :no_socket_table(why) => "the kernel didn't list its sockets: {why}"
   }
 }

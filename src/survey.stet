@@ -1,13 +1,15 @@
 // Gathers the facts about a folder and the supplied processes.
 import io
+import ./bindings
 import ./contents
 import ./entries { Listing }
-import ./facts { Contents, Item, Pid, Service, Survey }
+import ./facts { BlindSpot, Contents, Item, Pid, Service, Survey }
 import ./kernel { Kernel }
 import ./kernel_tables { Translator }
 import ./matching { Index }
 import ./processes
 import ./services { Grouping }
+import ./socket_table
 
 pub fn run(path: Path, pids: [Pid]) -> Survey {
   top = io.Folder.open_to_read(path)
@@ -19,16 +21,27 @@ pub fn run(path: Path, pids: [Pid]) -> Survey {
 
   supplied = Set.of(pids)
   wanted = Set.of(listing.entries.map(entry => entry.id))
-  inspections = processes.inspect_all(supplied, wanted)
+  var inspections = processes.inspect_all(supplied, wanted)
   running = Set.of(inspections.map(each => each.process.pid))
 
-  index = Index.new(inspections, locks.locked, unsupplied_numbers(all_contents, supplied))
+  var blind_spots = List<BlindSpot>()
+  messages = Kernel.unix_sockets() catch e {
+    blind_spots.push(:no_socket_table(e.message()))
+    []
+  }
+
+  sockets = socket_table.parse(messages)
+  bindings.trace_all(edit inspections, sockets, translator)
+  bound = Set.of(sockets.flat_map(socket => translator.files_for(socket.file)))
+
+  index =
+    Index.new(inspections, locks.locked.union(bound), unsupplied_numbers(all_contents, supplied))
   var items = List<Item>()
   for at, entry in listing.entries { items.push(index.item(entry, all_contents[at])) }
 
   Survey {
     services: group(listing, items),
-    blind_spots: inspections.flat_map(each => each.blind_spots) + [:no_socket_table("not asked")],
+    blind_spots: blind_spots + inspections.flat_map(each => each.blind_spots),
     not_running: supplied.difference(running).keys(),
     other_disks: listing.other_disks,
   }

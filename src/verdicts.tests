@@ -39,7 +39,7 @@ test "a narrow blind spot only hides its own kind of entry" {
   kind = each(Kind.all)
   expect verdict([unused(kind)], [:opening_pipe(30)])
     == if kind is :pipe { :unknown } else { :stale }
-  expect verdict([unused(kind)], [each(:foreign_sockets(30), :no_socket_table("why"))])
+  expect verdict([unused(kind)], [each(:untraced_socket(30), :no_socket_table("why"))])
     == if kind is :socket { :unknown } else { :stale }
 }
 

@@ -4,6 +4,7 @@ import fcntl
 import os
 import re
 import signal
+import socket
 import subprocess
 import tempfile
 import time
@@ -89,6 +90,17 @@ def lock(path, how=fcntl.flock):
     def step():
         fd = os.open(path, os.O_RDWR | os.O_CREAT)
         how(fd, fcntl.LOCK_EX)
+
+    return step
+
+
+def bind(path, kind=socket.SOCK_STREAM):
+    def step():
+        server = socket.socket(socket.AF_UNIX, kind)
+        server.bind(path)
+        if kind != socket.SOCK_DGRAM:
+            server.listen()
+        return server
 
     return step
 

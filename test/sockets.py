@@ -1,0 +1,52 @@
+#!/usr/bin/env python3
+"""Surveys the sockets of real processes."""
+from harness import *
+
+
+class Sockets(Case):
+    def test_a_socket_is_live_until_its_owner_crashes(self):
+        for kind in [socket.SOCK_STREAM, socket.SOCK_DGRAM, socket.SOCK_SEQPACKET]:
+            lab = start(bind("lab.sock", kind), write_pid("lab.pid"))
+            self.expect([lab], "live", f"lab.sock: socket; bound by process {lab} (labd)")
+            self.expect([crash(lab)], "stale")
+            os.remove("lab.sock")
+
+    def test_a_socket_that_was_renamed_into_place(self):
+        lab = start(bind("new"), lambda: os.rename("new", "lab.sock"))
+        self.expect([lab], "live")
+
+    def test_a_socket_of_an_unsupplied_process(self):
+        start(bind("lab.sock"))
+        self.expect([start()], "unknown", "not by a process that was inspected")
+
+    def test_other_sockets_do_not_keep_debris_from_being_stale(self):
+        crash(start(bind("lab.sock")))
+        busy = start(socket.socket, socket.socketpair, bind(f"\0{os.getcwd()}"), bind("../other"))
+        self.expect([busy], "stale")
+
+    def test_a_connection_that_outlasts_its_listener(self):
+        def accept_and_close():
+            with bind("lab.sock")() as server:
+                client = socket.socket(socket.AF_UNIX)
+                client.connect("lab.sock")
+                return client, server.accept()
+
+        self.expect([start(accept_and_close)], "unknown", "has a connection in")
+
+    def test_a_dead_socket_beside_a_new_launch(self):
+        crash(start(bind("lab.sock")))
+        self.expect([start(write_pid("lab.pid"), lock("lab.lock"))], "inconsistent")
+
+    def test_two_living_launches(self):
+        first = start(write_pid("lab.pid"), lock("lab.lock"))
+        second = start(write_pid("lab.pid"), bind("lab.sock"))
+        self.expect([first, second], "inconsistent", f"not from the same launch as process {second}")
+
+    def test_services_are_judged_apart(self):
+        os.mkdir("pacs")
+        pacs = start(bind("pacs/api"), write_pid("pacs.pid"))
+        crash(start(bind("pager.sock"), write_pid("pager.pid")))
+        self.assertEqual(self.survey(pacs), {"pacs": "live", "pager": "stale"})
+
+
+unittest.main()
