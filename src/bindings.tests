@@ -25,7 +25,7 @@ fn traced(inode: Int, table: [BoundSocket] = []) -> Inspection {
     Inspection { process: Process { pid: 10 }, view: "10", sockets: Map.of_pairs([(inode, "3")]) },
   ]
 
-  trace_all(edit inspections, table, Translator.new([entry], none))
+  trace_all(edit inspections, table, Translator.new([entry], 1))
   inspections[0]
 }
 

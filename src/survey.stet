@@ -2,8 +2,9 @@
 import io
 import ./bindings
 import ./contents
+import ./displacement
 import ./entries { Listing }
-import ./facts { BlindSpot, Contents, Item, Pid, Service, Survey }
+import ./facts { BlindSpot, Contents, Displaced, Item, Pid, Service, Survey }
 import ./kernel { Kernel }
 import ./kernel_tables { Translator }
 import ./matching { Index }
@@ -32,6 +33,7 @@ pub fn run(path: Path, pids: [Pid]) -> Survey {
 
   sockets = socket_table.parse(messages)
   bindings.trace_all(edit inspections, sockets, translator)
+  displaced = displacement.find_all(edit inspections, sockets, listing, translator)
   bound = Set.of(sockets.flat_map(socket => translator.files_for(socket.file)))
 
   index =
@@ -40,7 +42,7 @@ pub fn run(path: Path, pids: [Pid]) -> Survey {
   for at, entry in listing.entries { items.push(index.item(entry, all_contents[at])) }
 
   Survey {
-    services: group(listing, items),
+    services: group(listing, items, displaced),
     blind_spots: blind_spots + inspections.flat_map(each => each.blind_spots),
     not_running: supplied.difference(running).keys(),
     other_disks: listing.other_disks,
@@ -59,9 +61,10 @@ fn Groups.service_of(edit self, path: Str) -> edit Service {
   @services.get_or_insert(name, Service { name })
 }
 
-fn group(listing: Listing, take items: List<Item>) -> List<Service> {
+fn group(listing: Listing, take items: List<Item>, displaced: [Displaced]) -> List<Service> {
   var groups = Groups { grouping: Grouping.of(listing) }
   for item in take items { groups.service_of(item.entry.path).items.push(item) }
+  for socket in displaced { groups.service_of(socket.path).displaced.push(socket) }
   for part in listing.unexamined { groups.service_of(part.path).unexamined.push(part) }
   groups.services.values().sorted_by(service => service.name[..])
 }

@@ -42,6 +42,32 @@ class Sockets(Case):
         second = start(write_pid("lab.pid"), bind("lab.sock"))
         self.expect([first, second], "inconsistent", f"not from the same launch as process {second}")
 
+    def test_a_socket_replaced_under_its_owner(self):
+        first = start(bind(os.path.abspath("lab.sock")))
+        replaced = f"lab.sock: replaced or removed under process {first}"
+        os.remove("lab.sock")
+        self.expect([first], "inconsistent", replaced)
+        second = start(bind(os.path.abspath("lab.sock")))
+        self.expect([first, second], "inconsistent", replaced, f"bound by process {second}")
+        self.expect([first, crash(second)], "inconsistent", replaced)
+        self.expect([crash(first)], "stale")
+
+    def test_a_replaced_socket_that_was_bound_through_a_link(self):
+        os.symlink(os.getcwd(), "../var-run")
+        first = start(bind(os.path.abspath("../var-run/lab.sock")))
+        os.rename("lab.sock", "../moved")
+        self.expect([first, start(bind("lab.sock"))], "inconsistent", "replaced or removed")
+
+    def test_a_socket_whose_folder_was_removed(self):
+        os.mkdir("lab")
+        lab = start(bind("./lab//api"))
+        os.remove("lab/api")
+        os.rmdir("lab")
+        self.expect([lab], "inconsistent", "lab/api: replaced or removed")
+
+    def test_a_process_that_replaces_its_own_socket(self):
+        self.expect([start(bind("lab.sock"), lambda: os.remove("lab.sock"), bind("lab.sock"))], "live")
+
     def test_services_are_judged_apart(self):
         os.mkdir("pacs")
         pacs = start(bind("pacs/api"), write_pid("pacs.pid"))
