@@ -1,9 +1,10 @@
 // Gathers the facts about a folder and the supplied processes.
 import io
+import tasks
 import ./bindings
 import ./contents
 import ./displacement
-import ./entries { Listing }
+import ./entries { Entry, Listing }
 import ./facts { BlindSpot, Contents, Displaced, Item, Pid, Service, Survey }
 import ./kernel { Kernel }
 import ./kernel_tables { Translator }
@@ -12,9 +13,16 @@ import ./processes
 import ./services { Grouping }
 import ./socket_table
 
+// The clock that stamps files ticks at least every 10 ms.
+const longer_than_a_tick = 20ms
+
 pub fn run(path: Path, pids: [Pid]) -> Survey {
   top = io.Folder.open_to_read(path)
   listing = entries.list(top)
+
+  // Inodes are reused at once. After this, a file that's made again has another time at least.
+  _ = tasks.sleep(longer_than_a_tick)
+
   translator = Translator.new(listing.entries, kernel_tables.disk_of(top))
   locks = kernel_tables.read_locks(translator)
   top_path = io.real_path(path)
@@ -41,8 +49,11 @@ pub fn run(path: Path, pids: [Pid]) -> Survey {
   var items = List<Item>()
   for at, entry in listing.entries { items.push(index.item(entry, all_contents[at])) }
 
+  // A service that started after its processes were inspected would otherwise look like debris.
+  changed = changed_paths(items, entries.list(top).entries)
+
   Survey {
-    services: group(listing, items, displaced),
+    services: group(listing, items, displaced, changed),
     blind_spots: blind_spots + inspections.flat_map(each => each.blind_spots),
     not_running: supplied.difference(running).keys(),
     other_disks: listing.other_disks,
@@ -54,6 +65,25 @@ fn unsupplied_numbers(all_contents: [Contents], supplied: Set<Pid>) -> Set<Pid> 
   Set.of(named.filter(pid => not supplied.has(pid) and Kernel.has_process(pid)))
 }
 
+// Returns the paths of the entries that have come, gone or changed since the items were listed.
+fn changed_paths(items: [Item], now: [Entry]) -> List<Text> {
+  var unmatched = Map.of(now, entry => (entry.path, entry)), changed = List<Text>()
+  for item in items {
+    is_same = unmatched.swap_remove(item.entry.path) is some(entry) and is_unchanged(item, entry)
+    if not is_same { changed.push(item.entry.path) }
+  }
+
+  changed + unmatched.keys()
+}
+
+// Traffic moves a pipe's time. That's only news if no supplied process has the pipe open.
+fn is_unchanged(item: Item, now: Entry) -> Bool {
+  is_open_pipe = item.entry.kind is :pipe and item.is_owned()
+  now.id == item.entry.id
+    and now.kind == item.entry.kind
+    and (is_open_pipe or now.modified == item.entry.modified)
+}
+
 type Groups { grouping: Grouping, services: Map<Text, Service> = Map() }
 
 fn Groups.service_of(edit self, path: Str) -> edit Service {
@@ -61,10 +91,16 @@ fn Groups.service_of(edit self, path: Str) -> edit Service {
   @services.get_or_insert(name, Service { name })
 }
 
-fn group(listing: Listing, take items: List<Item>, displaced: [Displaced]) -> List<Service> {
+fn group(
+  listing: Listing,
+  take items: List<Item>,
+  displaced: [Displaced],
+  changed: [Text],
+) -> List<Service> {
   var groups = Groups { grouping: Grouping.of(listing) }
   for item in take items { groups.service_of(item.entry.path).items.push(item) }
   for socket in displaced { groups.service_of(socket.path).displaced.push(socket) }
   for part in listing.unexamined { groups.service_of(part.path).unexamined.push(part) }
+  for path in changed { groups.service_of(path).changed.push(path) }
   groups.services.values().sorted_by(service => service.name[..])
 }

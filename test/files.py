@@ -89,4 +89,4 @@ class Files(Case):
         self.assertEqual(self.survey(lab), {r"\xff\nx: stale": "live"})
 
 
-unittest.main()
+main()

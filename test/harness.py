@@ -122,7 +122,9 @@ class Case(unittest.TestCase):
     """Each test runs in an empty folder, which is the one that's surveyed."""
 
     def setUp(self):
-        os.chdir(tempfile.mkdtemp(dir=START))
+        folder = os.path.join(tempfile.mkdtemp(dir=START), "run")
+        os.mkdir(folder)
+        os.chdir(folder)
 
     def survey(self, *pids, **options):
         """Returns each service's verdict, and keeps the whole report."""
@@ -139,3 +141,7 @@ class Case(unittest.TestCase):
         self.assertEqual(self.survey(*pids, **options), {"lab": verdict}, self.report)
         for text in evidence:
             self.assertIn(text, self.report)
+
+
+def main():
+    unittest.main(warnings="ignore")  # Children leave files open on purpose.

@@ -75,4 +75,4 @@ class Sockets(Case):
         self.assertEqual(self.survey(pacs), {"pacs": "live", "pager": "stale"})
 
 
-unittest.main()
+main()
