@@ -1,9 +1,18 @@
 // leftovers FOLDER PID...
 import cli
 import io
+import unix
 import ./facts { Pid }
+import ./kernel { Kernel }
 import ./report
 import ./survey
+
+// The survey disturbs nothing. These don't see into kernel.c, which test/harmless.py watches.
+claim never uses network except [Kernel]
+claim never uses programs except [Kernel]
+claim never uses unix.ProcessControl except [Kernel]
+claim never uses unix.Process.is_alive except [Kernel]
+claim never uses files except [files.read, Kernel]
 
 // Groups the sockets, pipes, lock files and process number files in FOLDER by service, and says
 // whether each service is live, stale, inconsistent or unknown. Exits with 0 if all are live, with
@@ -25,6 +34,9 @@ fn main() -> u8 {
   }
 
   output = report.of(found)
-  io.write_stdout(output.text) catch e { return io.report(2, "leftovers: output was lost: {e}") }
+  io.with_stdout(add => add(output.text)) catch e {
+    return io.report(2, "leftovers: output was lost: {e}")
+  }
+
   if output.is_all_live { 0 } else { 1 }
 }
