@@ -1,0 +1,33 @@
+#!/usr/bin/env python3
+"""Surveys far more than a real runtime folder holds, so that a quadratic step would time out."""
+import collections
+
+from harness import *
+
+PROCESSES, SERVICES_EACH, DEAD_SERVICES = 100, 100, 20_000
+
+
+class Large(Case):
+    def test_many_services(self):
+        dead = crash(start())
+        for number in range(DEAD_SERVICES):
+            write(f"dead{number}.pid", dead, age=60)
+        labs = []
+        for process in range(PROCESSES):
+            names = [f"lab{process}-{number}" for number in range(SERVICES_EACH)]
+            steps = [(bind(f"{name}.sock"), lock(f"{name}.lock"), write_pid(f"{name}.pid")) for name in names]
+            labs.append(start(*[step for three in steps for step in three]))
+        counts = collections.Counter(self.survey(*labs, dead).values())
+        self.assertEqual(counts, {"live": PROCESSES * SERVICES_EACH, "stale": DEAD_SERVICES})
+
+    def test_one_service_with_many_workers_and_entries(self):
+        os.mkdir("lab")
+        sockets = [bind(f"lab/{number}") for number in range(300)]
+        workers = lambda: write("workers", " ".join(str(start()) for _ in range(300)))
+        lab = start(write_pid("lab/pid"), *sockets, workers)
+        for number in range(20_000):
+            os.mkfifo(f"lab/{number}.fifo")
+        self.expect([lab, *read("workers").split()], "live")
+
+
+main()
