@@ -18,6 +18,7 @@ pub fn find_all(
   by_inode = Map.of(servers, socket => (socket.inode, socket))
   folders = Map.of(listing.folders, folder => (folder.id, folder.path))
   files = Map.of(listing.entries, entry => (entry.path, entry.id))
+  unexamined = Set.of(listing.unexamined.map(part => part.path))
 
   var displaced = List<Displaced>()
   for edit inspection in inspections {
@@ -29,6 +30,8 @@ pub fn find_all(
       }
 
       path = place else continue
+      if unexamined.has(path) or unexamined.has(path.cut_last('/').0) { continue }
+
       is_displaced = match files.get(path) {
         // A process that has bound the new socket too has replaced its own.
         some(file) => not inspection.holds.has(Hold { file, grip: :bound })

@@ -13,7 +13,8 @@ import unittest
 
 PROGRAM = os.environ["PROGRAM"]
 START, SCRIPT = os.getcwd(), os.getpid()
-PR_SET_DUMPABLE, PR_SET_NAME, PR_CAPBSET_DROP, CAP_SYS_PTRACE = 4, 15, 24, 19
+PR_SET_DUMPABLE, PR_SET_NAME, PR_CAPBSET_DROP = 4, 15, 24
+CAP_DAC_OVERRIDE, CAP_DAC_READ_SEARCH, CAP_SYS_PTRACE = 1, 2, 19
 libc = ctypes.CDLL(None)
 lifeline, lifeline_writer = os.pipe()
 
@@ -116,6 +117,11 @@ def forbid_inspection():
 def give_up_tracing():
     """Root may inspect any process, unless it gives up this capability."""
     libc.prctl(PR_CAPBSET_DROP, CAP_SYS_PTRACE)
+
+
+def obey_file_modes():
+    for capability in [CAP_DAC_OVERRIDE, CAP_DAC_READ_SEARCH]:
+        libc.prctl(PR_CAPBSET_DROP, capability)
 
 
 class Case(unittest.TestCase):

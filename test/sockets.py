@@ -68,6 +68,14 @@ class Sockets(Case):
     def test_a_process_that_replaces_its_own_socket(self):
         self.expect([start(bind("lab.sock"), lambda: os.remove("lab.sock"), bind("lab.sock"))], "live")
 
+    def test_a_socket_that_cannot_be_seen_is_not_taken_for_removed(self):
+        os.mkdir("lab")
+        self.addCleanup(os.chmod, os.path.abspath("lab"), 0o700)
+        lab = start(bind("lab/api"))
+        for mode in [0o100, 0o400]:
+            os.chmod("lab", mode)
+            self.expect([lab], "unknown", "couldn't be examined", preexec_fn=obey_file_modes)
+
     def test_services_are_judged_apart(self):
         os.mkdir("pacs")
         pacs = start(bind("pacs/api"), write_pid("pacs.pid"))
