@@ -1,5 +1,13 @@
+import file_details
+import system { FakeDisk }
+import unix { FakeProcess, FileControl, FileInfo }
 import ./entries { FileId, Kind }
 import ./facts { Holder, Process }
+import ./fake_machine { FakeKernel, add_open_file, add_process, put, stat_text }
+import ./verdicts { Verdict }
+
+with Fs, Disk, FileInfo, FileControl = FakeDisk.new(), Kernel = FakeKernel {}
+with unix.Process = FakeProcess.new()
 
 fn entry(path: Str, kind: Kind = :socket, inode: Int = 1, seconds: u8 = 0) -> Entry {
   Entry { path, kind, id: FileId { device: 1, inode }, modified: Moment.from_seconds(seconds) }
@@ -17,4 +25,75 @@ test "traffic through a pipe is only a change if no supplied process has it open
   held = Item { ..unheld, holders: [Holder { process: Process { pid: 10 }, grip: :pipe_end }] }
   expect changed_paths([unheld], now) == ["in"]
   expect changed_paths([held], now).is_empty()
+}
+
+fn boot() {
+  put("/proc/locks", "")
+  put("/proc/self/mountinfo", "")
+  io.make_folders("run")
+}
+
+fn verdicts_for(pids: [Pid]) -> List<(Text, Verdict)> {
+  survey = run("run", pids)
+  survey.services.map(
+    service => (service.name, verdicts.judge(service, survey.blind_spots).verdict)
+  )
+}
+
+test "a number that a process has inside its container isn't taken for dead" {
+  boot()
+  put("run/lab.pid", "7\n")
+  add_process(10)
+  expect verdicts_for([10]) == [("lab", :stale)]
+  put("/proc/10/status", "NSpid:\t10\t7\n")
+  expect verdicts_for([10]) == [("lab", :unknown)]
+  add_open_file(10, "run/lab.pid", fake_machine.locking)
+  expect verdicts_for([10]) == [("lab", :live)]
+}
+
+test "a kernel that won't list its sockets is a blind spot" {
+  boot()
+  Kernel.lists_sockets = false
+  expect run("run", [10]).blind_spots == [:no_socket_table("no such file or directory")]
+}
+
+test "whichever call fails, a file that's in use is neither stale nor left out" {
+  boot()
+  put("run/lab/lock", "")
+  add_process(10)
+  add_open_file(10, "run/lab/lock", fake_machine.locking)
+  Fs.failing_calls = [each(0..60)]
+  found = verdicts_for([10]) catch io.Error { .. } { return }
+  expect found is [("lab", :live | :unknown)]
+}
+
+// The model is SPEC.md's sentences, for one process and a service with a number and a pipe.
+type State = gone | hidden | running(holds_pipe: Bool)
+
+test "every small case agrees with the spec" {
+  state: State = each(:gone, :hidden, :running(false), :running(true))
+  is_named = each(false, true)
+  is_newer_than_files = each(false, true)
+
+  boot()
+  put("run/lab.pid", if is_named { "10" } else { "99" })
+  file_details.make_pipe("run/lab.fifo", 0o600)
+  if is_newer_than_files {
+    long_ago = system.FileTime.from_seconds(0)
+    for name in ["lab.pid", "lab.fifo"] { file_details.set_times("run/{name}", long_ago, long_ago) }
+  }
+
+  if state is :hidden { Kernel.hidden_pids = [10] }
+  if state is :running(_) { add_process(10, stat_text("S")) }
+  if state is :running(true) { add_open_file(10, "run/lab.fifo", fake_machine.reading) }
+
+  wrote_number = is_named and not is_newer_than_files
+  expected: Verdict = match state {
+    :gone => :stale
+    :hidden => :unknown
+    :running(false) => if wrote_number { :unknown } else { :stale }
+    :running(true) => if wrote_number { :live } else { :inconsistent }
+  }
+
+  expect verdicts_for([10, 10]) == [("lab", expected)]
 }

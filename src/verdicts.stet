@@ -36,6 +36,19 @@ pub fn judge(service: Service, blind_spots: [BlindSpot]) -> Judgment {
     every spot in blind_spots { spot is not :uninspected(_, _) }
   }
 
+  // Nor is a pipe that a process may be opening, or a socket that may be bound out of sight.
+  claim if result.verdict is :stale {
+    every item in service.items {
+      every spot in blind_spots {
+        match spot {
+          :uninspected(_, _) => false
+          :opening_pipe(_) => item.entry.kind is not :pipe
+          :untraced_socket(_) | :no_socket_table(_) => item.entry.kind is not :socket
+        }
+      }
+    }
+  }
+
   // Nothing is stale while it's seen in use, or while part of it is unexamined or changing.
   claim if result.verdict is :stale {
     service.displaced.is_empty()
