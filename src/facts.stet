@@ -74,9 +74,17 @@ pub data Item {
   is_held_by_other: Bool = false,  // The kernel has it bound or locked, by none of the holders.
 }
 
-pub fn Item.is_owned(self) -> Bool { @holders.any(holder => holder.grip.is_ownership) }
+pub fn Item.is_owned(self) -> Bool {
+  claim result == any holder in @holders { holder.grip is :bound | :locked | :writing | :pipe_end }
+
+  @holders.any(holder => holder.grip.is_ownership)
+}
 
 pub fn Item.is_owned_by(self, pid: Pid) -> Bool {
+  claim result == any holder in @holders {
+    holder.process.pid == pid and holder.grip is :bound | :locked | :writing | :pipe_end
+  }
+
   @holders.any(holder => holder.grip.is_ownership and holder.process.pid == pid)
 }
 
