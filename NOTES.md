@@ -22,3 +22,24 @@
 6. Debris is called stale when every supplied process was inspected, even if its process number has
    gone to a newer process.
 7. Every socket, pipe, lock file and process number file is reported once, with its evidence.
+
+## Other rules
+- At least one PID is required, so that a failed `pgrep` can't make everything look stale.
+- Sockets and pipes are known by their type. A regular file is a process number file if it's named
+  `pid` or ends in `.pid`, `-pid`, `_pid` or `.pidfile`. It's a lock file if it's named `lock`, ends in
+  `.lock`, `-lock`, `_lock`, `.lockfile` or `.lck`, or begins with `LCK..`. Others are passed over.
+- Links in the folder aren't followed or reported. Other file systems in it are named, not entered.
+- Either kind of file names a process if its first line is a number from 1 to 4,194,304. A blank
+  file names nobody. One with anything else in it is unknown, unless a process owns it.
+- A number counts as reused if its process started over two seconds after the file was last written.
+- A number also matches a supplied process that has it inside a container.
+- A zombie isn't running, unless some of its threads are.
+- Two processes are of one launch if one descends from the other, by way of supplied processes.
+  Descent from process 1 doesn't count.
+- While a file is locked, a process that merely has it open for writing doesn't own it.
+- An unused pipe or blank lock file leaves a service live if it dates from an owner's lifetime. If
+  it's older than every owner, it's from an earlier launch, and the service is inconsistent.
+- A socket that was bound by a relative name is looked for from its owner's present working folder.
+- A service that changes during the survey is unknown, whatever else was seen. Otherwise
+  inconsistent comes before unknown.
+- Times are in UTC. Control characters, backslashes and bytes that aren't UTF-8 in names are escaped.
