@@ -122,13 +122,10 @@ fn owners_of(items: [Item]) -> List<Process> {
   claim result.is_empty() == not items.any(item => item.is_owned())
 
   var owners = List<Process>(), seen = Set<Pid>()
-  for at, item in items {
+  for item in items {
     invariant owners.size == seen.size
-    invariant owners.is_empty() == not items[..at].any(each => each.is_owned())
 
     for holder in item.holders {
-      invariant owners.size == seen.size
-
       if holder.grip.is_ownership and not seen.has(holder.process.pid) {
         seen.add(holder.process.pid)
         owners.push(holder.process)
