@@ -84,6 +84,24 @@ class Files(Case):
         self.expect([lab], "unknown", "waiting to open a pipe")
         self.assertTrue(is_opening_pipe(lab))
 
+    def test_whole_reports_on_numbers_that_no_supplied_process_has(self):
+        dead = "  lab.pid: process number file; names process 4194304, which isn't running\n"
+        unsupplied = "names process 1, which exists but wasn't supplied\n"
+        odd = "  lab.pid: process number file; holds something other than a process number\n"
+        for files, verdict, evidence in [
+            ({"lab.pid": 4194304}, "stale", dead),
+            ({"lab.pid": 1}, "unknown", f"  lab.pid: process number file; {unsupplied}"),
+            ({"lab.pid": 4194304, "lab.lock": 1}, "unknown", f"  lab.lock: lock file; {unsupplied}{dead}"),
+            ({"lab.pid": "thread 12"}, "unknown", odd),
+        ]:
+            self.setUp()
+            for path, text in files.items():
+                write(path, text)
+            self.survey(4194303)
+            stale = int(verdict == "stale")
+            counts = f"1 service: 0 live, {stale} stale, 0 inconsistent, {1 - stale} unknown\n"
+            self.assertEqual(self.report, f"lab: {verdict}\n{evidence}\nSupplied but not running: 4194303\n{counts}")
+
     def test_odd_names(self):
         lab = start(lock(b"\xff\nx: stale.pid"), lambda: libc.prctl(PR_SET_NAME, b") Z\ny: stale"))
         self.assertEqual(self.survey(lab), {r"\xff\nx: stale": "live"})
