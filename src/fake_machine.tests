@@ -40,15 +40,24 @@ pub fn stat_text(state: Str, parent: Int = 1, threads: Int = 1, ticks: Int = 0) 
   "9 (labd) {state} {parent} 9 9 0 -1 {flags} 0 0 0 0 0 0 0 0 20 0 {threads} 0 {ticks} 0\n"
 }
 
-pub fn add_thread(pid: Pid, thread: Pid, stat: Str) {
-  put("/proc/{pid}/task/{thread}/stat", stat)
+// `inner` is its number inside a container.
+fn status_text(pid: Pid, thread: Pid, inner: Pid?) -> Text {
+  numbers = if inner is some(number) { "{thread}\t{number}" } else { "{thread}" }
+  "Tgid:\t{pid}\nNSpid:\t{numbers}\n"
+}
+
+// As in Linux, a thread also answers at the top of /proc.
+pub fn add_thread(pid: Pid, thread: Pid, stat: Str, inner: Pid? = none) {
+  for folder in ["/proc/{thread}", "/proc/{pid}/task/{thread}"] {
+    put("{folder}/stat", stat)
+    put("{folder}/status", status_text(pid, thread, inner))
+  }
+
   io.make_folders("/proc/{pid}/task/{thread}/fd")
 }
 
-pub fn add_process(pid: Pid, stat: Str = stat_text("S")) {
-  put("/proc/{pid}/stat", stat)
-  put("/proc/{pid}/status", "NSpid:\t{pid}\n")
-  add_thread(pid, pid, stat)
+pub fn add_process(pid: Pid, stat: Str = stat_text("S"), inner: Pid? = none) {
+  add_thread(pid, pid, stat, inner)
 }
 
 pub const reading = "flags:\t0100000\n"

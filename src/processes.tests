@@ -23,8 +23,7 @@ fn is_uninspected(inspection: Inspection?) -> Bool {
 
 test "a process's parent, numbers, start and hold on the wanted files are found" {
   for path in ["run/a.lock", "run/other"] { put(path, "") }
-  add_process(10, stat_text("S", parent: 5, ticks: 6000))
-  put("/proc/10/status", "NSpid:\t10\t2\n")
+  add_process(10, stat_text("S", parent: 5, ticks: 6000), inner: 2)
   add_open_file(10, "run/other", fake_machine.writing)
   add_open_file(10, "run/a.lock", fake_machine.locking)
   expect inspect_lab() == Inspection {

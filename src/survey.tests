@@ -3,7 +3,8 @@ import system { FakeDisk }
 import unix { FakeProcess, FileControl, FileInfo }
 import ./entries { FileId, Kind }
 import ./facts { Holder, Process }
-import ./fake_machine { FakeKernel, add_open_file, add_process, put, stat_text }
+import ./fake_machine { FakeKernel, add_open_file, add_process, add_thread, put, stat_text }
+import ./report
 import ./verdicts { Verdict }
 
 with Fs, Disk, FileInfo, FileControl = FakeDisk.new(), Kernel = FakeKernel {}
@@ -45,7 +46,7 @@ test "a number that a process has inside its container isn't taken for dead" {
   put("run/lab.pid", "7\n")
   add_process(10)
   expect verdicts_for([10]) == [("lab", :stale)]
-  put("/proc/10/status", "NSpid:\t10\t7\n")
+  add_process(10, inner: 7)
   expect verdicts_for([10]) == [("lab", :unknown)]
   add_open_file(10, "run/lab.pid", fake_machine.locking)
   expect verdicts_for([10]) == [("lab", :live)]
@@ -96,4 +97,86 @@ test "every small case agrees with the spec" {
   }
 
   expect verdicts_for([10, 10]) == [("lab", expected)]
+}
+
+type Second = Int where 0 <= it <= 5  // since boot
+type ThreadStarts = List<Second> where 1 <= it.size <= 3
+data Program { starts: ThreadStarts, is_supplied: Bool, is_in_container: Bool }
+type Programs = List<Program> where 1 <= it.size <= 3
+
+// A thread, which may be the first of its process, and every number that it goes by.
+data Task { pid: Pid, thread: Pid, inner: Pid?, start: Second, is_supplied: Bool }
+
+fn tasks_of(programs: [Program]) -> List<Task> {
+  var all = List<Task>()
+  for program in programs {
+    pid = Pid(all.size + 2)
+    for at, start in program.starts {
+      inner: Pid? = if program.is_in_container { Pid(at + 1) } else { none }
+      all.push(Task { pid, thread: Pid(pid + at), inner, start, is_supplied: program.is_supplied })
+    }
+  }
+
+  all
+}
+
+fn Task.describe(self) -> Text {
+  if @thread == @pid {
+    "process {@pid} (labd)"
+  } else {
+    "thread {@thread} of process {@pid} (labd)"
+  }
+}
+
+test "a number is judged by whichever process or thread has it" (programs: Programs) {
+  booted = Clock.now() - 1us * (unix.Process.read_clock(:since_boot) / 1000)
+  _ = tasks.sleep(1m)
+  boot()
+  all = tasks_of(programs)
+  for task in all {
+    add_thread(task.pid, task.thread, stat_text("S", ticks: 100 * task.start), task.inner)
+  }
+
+  // Each number in use, and one more, is in a file of each age.
+  var files = Map<Text, (Int, Int)>()
+  for named in 1..=all.size + 2 {
+    for written in 0..=3 {
+      name = "lab{files.size}"
+      files[name] = (named, written)
+      put("run/{name}.pid", "{named}\n")
+      time = system.FileTime.of(booted + 1s * written)
+      file_details.set_times("run/{name}.pid", time, time)
+    }
+  }
+
+  survey = run("run", all.filter(task => task.is_supplied).map(task => task.pid))
+  expect survey.services.size == files.size
+  for service in survey.services {
+    (named, written) = files.get(service.name) else panic("each service has a file")
+    text = report.of(Survey { ..survey, services: [Service { ..service, name: "lab" }] }).text
+    expect_judged(text, all, named, written, booted)
+  }
+}
+
+// The model of what's said of a lone file that nobody holds.
+fn expect_judged(text: Str, all: [Task], named: Int, written: Int, booted: Moment) {
+  supplied = all.filter(task => task.is_supplied)
+  bearers = supplied.filter(task => task.thread == named or task.inner == named)
+  writers = bearers.filter(task => task.start <= written + 2)
+  if all.any(task => task.thread == named and not task.is_supplied) {
+    expect text.starts_with("lab: unknown\n")
+    expect text.contains("names process {named}, which exists but wasn't supplied")
+  } else if not writers.is_empty() {
+    expect text.starts_with("lab: unknown\n")
+    expect writers.any(task => text.contains("names {task.describe()}, but no open file"))
+  } else if not bearers.is_empty() {
+    expect text.starts_with("lab: stale\n")
+    expect bearers.any(task => {
+      started = "{(booted + 1s * task.start).round_down(1s)}".replace(".000Z", "Z")
+      text.contains("reused by {task.describe()}, started {started}")
+    })
+  } else {
+    expect text.starts_with("lab: stale\n")
+    expect text.contains("names process {named}, which isn't running")
+  }
 }
