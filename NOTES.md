@@ -1,30 +1,30 @@
 # Notes
 
 ## Open questions about the spec
-- **What is a service?** The spec doesn't say how entries are grouped. They go by folder and by
-  name, as README.md says, so a service that spreads unrelated names over the top folder shows as
-  several.
-- **Is a process number with a fitting start time enough to be live?** Here it isn't. A service that
-  leaves only a process number file, and doesn't keep it open, is unknown while that process runs.
-- **Which uninspected processes "might be using" a file?** Here all of them, since any process can
-  inherit a file or be sent one. So one such process keeps every service from being stale.
-- **What about processes that weren't supplied?** They aren't inspected. But if the kernel says that
-  a socket is bound, a file is locked or a named process exists, the service isn't called stale.
+- **When did a thread start, if the clock was set forward while its process ran?** Nothing says
+  whether that came before or after the thread's start, so rules 6 and 8 can clash. Rule 8 wins: the
+  thread's start is put back by as much as its process's is. So such debris may stay unknown.
 
 ## Rules that must always hold
 1. The survey disturbs nothing. It never connects to a socket, opens a named pipe, signals a process
    or changes a file.
 2. Nothing is called stale while a supplied process that couldn't be inspected might be using it.
 3. Nothing is called stale while a process is seen to use it, or while part of it couldn't be read.
-4. A matching process number alone never makes a service live.
+4. A matching number alone, whether a process's or a thread's, never makes a service live.
 5. A service whose socket was replaced under a living owner, or whose files come from two launches,
    is never called live.
 6. Debris is called stale when every supplied process was inspected, even if its process number has
-   gone to a newer process.
+   gone to a newer process, or to a newer thread of a supplied one.
 7. Every socket, pipe, lock file and process number file is reported once, with its evidence.
+8. A file that may have been written while the process or thread that it names was running is never
+   stale, so long as that still runs.
 
 ## Other rules
 - At least one PID is required, so that a failed `pgrep` can't make everything look stale.
+- Any supplied process that couldn't be inspected might be using any file, so one such process keeps
+  every service from being stale.
+- Processes that weren't supplied aren't inspected. But if the kernel says that a socket is bound, a
+  file is locked or a named process or thread exists, the service isn't called stale.
 - Sockets and pipes are known by their type. A regular file is a process number file if it's named
   `pid` or ends in `.pid`, `-pid`, `_pid` or `.pidfile`. It's a lock file if it's named `lock`, ends in
   `.lock`, `-lock`, `_lock`, `.lockfile` or `.lck`, or begins with `LCK..`. Others are passed over.
@@ -32,7 +32,13 @@
 - Either kind of file names a process if its first line is a number from 1 to 4,194,304. A blank
   file names nobody. One with anything else in it is unknown, unless a process owns it.
 - A number counts as reused if its process started over two seconds after the file was last written.
-- A number also matches a supplied process that has it inside a container.
+  With a start that fits, and no open file to confirm it, the number is only unknown.
+- The number of a supplied process's thread is judged like the process's own, but by the thread's
+  start. The evidence names its bearer as `thread 9283 of process 9280 (java)`. A thread of a process
+  that wasn't supplied is reported as a process that exists but wasn't supplied.
+- A thread's number that's supplied as a PID, without its process, is taken for a process's. It
+  doesn't supply the other threads.
+- A number also matches a supplied process, or a thread of one, that has it inside a container.
 - A zombie isn't running, unless some of its threads are.
 - Two processes are of one launch if one descends from the other, by way of supplied processes.
   Descent from process 1 doesn't count.

@@ -19,13 +19,34 @@ pub const clock_margin = 2s
 pub fn Process.may_predate(self, time: Moment) -> Bool {
   claim (not result) == (@started is some(start) and start > time + 2s)
 
-  started = @started else return true
-  started <= time + clock_margin
+  may_have_started_by(@started, time)
+}
+
+fn may_have_started_by(started: Moment?, time: Moment) -> Bool {
+  start = started else return true
+  start <= time + clock_margin
 }
 
 // Siblings aren't related, since two launches often have the same parent.
 pub fn Process.is_related_to(self, other: Process) -> Bool {
   @pid == other.pid or @ancestors.has(other.pid) or other.ancestors.has(@pid)
+}
+
+// Any thread but a process's first. Threads draw on the same numbers as processes.
+pub data Thread { id: Pid, started: Moment }
+
+// What goes by a number: a supplied process, or one of its threads.
+pub data Bearer { process: Process, thread: Thread? = none }
+
+pub fn Bearer.started(self) -> Moment? { @thread?.started else @process.started }
+
+pub fn Bearer.may_predate(self, time: Moment) -> Bool {
+  claim result == match @thread {
+    some(thread) => thread.started <= time + 2s
+    none => @process.may_predate(time)
+  }
+
+  may_have_started_by(@started(), time)
 }
 
 // How a process has an entry open. Any reader may open a file, and a connection can outlast the
@@ -60,7 +81,7 @@ pub table hides(spot: BlindSpot, kind: Kind) -> Bool {
 // The process number in a file, and who goes by that number now.
 pub data Number {
   pid: Pid,
-  bearers: List<Process> = [],  // There may be several, since containers have their own numbers.
+  bearers: List<Bearer> = [],  // There may be several, since containers have their own numbers.
   has_unsupplied_bearer: Bool = false,
 }
 

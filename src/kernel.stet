@@ -12,7 +12,7 @@ pub fn Failure.message(self) -> Text {
 }
 
 pub port Kernel {
-  // Whether any process has this number, even one that /proc hides. It sends no signal.
+  // Whether any process or thread has this number, even one that /proc hides. It sends no signal.
   has_process(pid: Pid) readonly -> Bool
 
   // Reads the start of a file, if `path` still leads to a regular file with that device and inode.

@@ -25,6 +25,10 @@ fn number(word: [u8]?, radix: Int = 10) -> Int? {
   Int.of(try (try word).parse_digits(radix))
 }
 
+fn pid_in(file: Str, word: [u8]?) -> Pid {
+  Pid.of(number(word) else fail Malformed { file }) else fail Malformed { file }
+}
+
 pub fn stat(text: [u8]) -> Stat { try_stat(text) else fail Malformed { file: "stat" } }
 
 fn try_stat(text: [u8]) -> Stat? {
@@ -53,11 +57,14 @@ fn values(text: [u8], label: Str) -> List<[u8]> {
 // without namespaces lists none.
 pub fn namespace_pids(status: [u8]) -> List<Pid> {
   line = values(status, "NSpid:").first() else return []
-  line.words().map(word => {
-    Pid.of(number(word) else fail Malformed { file: "status" })
-      else fail Malformed { file: "status" }
-  })
+  line.words().map(word => pid_in("status", word))
 }
+
+// Returns the process that a thread belongs to, from its status file.
+pub fn thread_group(status: [u8]) -> Pid { pid_in("status", values(status, "Tgid:").first()) }
+
+// `name` is that of a thread's folder.
+pub fn thread_id(name: [u8]) -> Pid { pid_in("task", name) }
 
 pub type Access = path_only | reading | writing
 pub data Descriptor { access: Access, is_locked: Bool }

@@ -22,12 +22,15 @@ test "a file that's cut short is refused" {
   expect stat(running.first_bytes(each(0, 4, 18, 60))) fails Malformed { file: "stat" }
   expect descriptor("pos:\t0\n") fails Malformed { file: "fdinfo" }
   expect namespace_pids("NSpid:\tx\n") fails Malformed { file: "status" }
+  expect thread_group("Name:\ta\n") fails Malformed { file: "status" }
 }
 
 test namespace_pids {
   "Name:\ta\nNSpid:\t4321\t7\nNSsid:\t1\n" => [4321, 7]
   "Name:\ta\n"                             => []
 }
+
+expect thread_group("Name:\tTgid: 5\nTgid:\t9280\nPid:\t9283\n") == 9280
 
 test descriptor {
   "flags:\t0100000\n"   => Descriptor { access: :reading, is_locked: false }

@@ -4,7 +4,7 @@ import io
 import system
 import unix { Metadata }
 import ./entries { FileId }
-import ./facts { BlindSpot, Grip, Pid, Process }
+import ./facts { BlindSpot, Grip, Pid, Process, Thread }
 import ./kernel { Kernel }
 import ./proc_text
 
@@ -18,6 +18,7 @@ pub data Inspection {
   sockets: Map<Int, Text> = Map(),  // a descriptor for each socket's inode
   holds: Set<Hold> = Set(),
   blind_spots: List<BlindSpot> = [],
+  named_threads: List<(Thread, List<Pid>)> = [],  // those that a file names, with all their numbers
 }
 
 data Interrupted {}
@@ -26,16 +27,21 @@ Interrupted is Shown {
   fn text(self) -> LogLine { "it was exiting or changing" }
 }
 
-// Inspects each process, and leaves out those that aren't running.
-pub fn inspect_all(pids: Set<Pid>, wanted: Set<FileId>) -> List<Inspection> {
+// Inspects each process, and leaves out those that aren't running. `named` is the numbers that
+// the folder's files hold.
+pub fn inspect_all(pids: Set<Pid>, wanted: Set<FileId>, named: Set<Pid>) -> List<Inspection> {
   boot = boot_time()
-  var inspections = pids.filter_map(pid => inspect(pid, wanted, boot))
+  var inspections = pids.filter_map(pid => inspect(pid, wanted, named, boot))
   parents = Map.of(inspections, each => (each.process.pid, each.parent))
   for edit each in inspections {
     each.process.ancestors = ancestors(each.process.pid, parents)
   }
 
   inspections
+}
+
+pub fn thread_ids(inspections: [Inspection]) -> Set<Pid> {
+  Set.of(inspections.flat_map(each => each.named_threads.map(((thread, _)) => thread.id)))
 }
 
 // Follows the chain of parents as far as the first that wasn't supplied.
@@ -58,9 +64,9 @@ fn boot_time() -> Moment {
 
 // Finds which of the `wanted` files a process holds. Returns none if it isn't running. A process
 // that may be running, but can't be inspected to the end, has an :uninspected blind spot.
-fn inspect(pid: Pid, wanted: Set<FileId>, boot: Moment) -> Inspection? {
+fn inspect(pid: Pid, wanted: Set<FileId>, named: Set<Pid>, boot: Moment) -> Inspection? {
   var inspection = Inspection { process: Process { pid } }
-  is_running = inspection.fill(wanted, boot) catch e {
+  is_running = inspection.fill(wanted, named, boot) catch e {
     why = match e {
       io.Error(failure) => "{failure.unquoted()}"
       proc_text.Malformed(failure) => "{failure}"
@@ -75,36 +81,82 @@ fn inspect(pid: Pid, wanted: Set<FileId>, boot: Moment) -> Inspection? {
 }
 
 // Returns false if the process has exited.
-fn Inspection.fill(edit self, wanted: Set<FileId>, boot: Moment) -> Bool {
+fn Inspection.fill(edit self, wanted: Set<FileId>, named: Set<Pid>, boot: Moment) -> Bool {
   pid = @process.pid
   stat = proc_text.stat(io.read("/proc/{pid}/stat"))
   if stat.has_exited { return false }
 
   @parent = stat.parent
   @process.name = system.decode_file_name(stat.name)
-  @process.started = start_time(pid, boot + stat.start)
-  @inner_pids = proc_text.namespace_pids(io.read("/proc/{pid}/status")).filter(each => each != pid)
+  started = start_time("/proc/{pid}", boot + stat.start)
+  @process.started = started
+  status = io.read("/proc/{pid}/status")
+  numbers = proc_text.namespace_pids(status)
+  @inner_pids = numbers.filter(each => each != pid)
 
   threads = io.list_names("/proc/{pid}/task")
+
+  // /proc answers to a thread's number too, but supplying one doesn't supply the other threads.
+  if proc_text.thread_group(status) == pid {
+    // Few programs look at a thread's folder, so any setting of the clock that the process's folder
+    // shows is taken off its threads' starts as well.
+    @add_named_threads(
+      threads,
+      named,
+      is_in_container: numbers.size > 1,
+      boot: started - stat.start,
+    )
+  }
+
   if threads.any(thread => is_opening_pipe(pid, thread)) { @blind_spots.push(:opening_pipe(pid)) }
 
   // Threads share their open files, but one that has exited shows none, even if it was the first.
   for thread in threads {
-    started = start_of_working_thread(pid, thread) else continue
+    start = start_of_working_thread(pid, thread) else continue
     @view = "{pid}/task/{thread}"
     @add_open_files(wanted)
-    if start_of_working_thread(pid, thread) == started { return true }
+    if start_of_working_thread(pid, thread) == start { return true }
     break
   }
 
   fail Interrupted {}
 }
 
+fn Inspection.add_named_threads(
+  edit self,
+  threads: [Text],
+  named: Set<Pid>,
+  is_in_container: Bool,
+  boot: Moment,
+) {
+  pid = @process.pid
+  for name in threads {
+    id = proc_text.thread_id(name)
+    if id == pid { continue }
+
+    folder: Path = "/proc/{pid}/task/{id}"
+    {
+      numbers: List<Pid> = if is_in_container {
+        proc_text.namespace_pids(io.read("{folder}/status"))
+      } else {
+        [id]
+      }
+
+      if numbers.any(number => named.has(number)) {
+        started = start_time(folder, boot + proc_text.stat(io.read("{folder}/stat")).start)
+        @named_threads.push((Thread { id, started }, numbers))
+      }
+    } catch e {
+      if io.exists(folder) { fail e }  // Otherwise the thread has ended, and its number is free.
+    }
+  }
+}
+
 // Setting the clock forward makes every process seem to have started later, and so to have reused
 // its own number. But its folder in /proc keeps the time at which someone first looked at it.
-fn start_time(pid: Pid, by_clock: Moment) -> Moment {
-  folder = file_details.metadata("/proc/{pid}", false) else fail Interrupted {}
-  min(by_clock, folder.modified.moment())
+fn start_time(folder: Path, by_clock: Moment) -> Moment {
+  metadata = file_details.metadata(folder, false) else fail Interrupted {}
+  min(by_clock, metadata.modified.moment())
 }
 
 pub fn read_if_there(path: Path) -> List<u8>? {

@@ -10,8 +10,10 @@ fn id_of(path: Path) -> FileId {
 
 const boot = Moment.from_seconds(1_803_888_000)  // an hour before a test begins
 
-// Inspects process 10 for run/a.lock.
-fn inspect_lab() -> Inspection? { inspect(10, Set.of([id_of("run/a.lock")]), boot) }
+// Inspects process 10 for run/a.lock and the number 11.
+fn inspect_lab() -> Inspection? {
+  inspect(10, Set.of([id_of("run/a.lock")]), Set.of([11]), boot)
+}
 
 fn grips(inspection: Inspection?) -> List<Grip> {
   (inspection?.holds else Set()).map(hold => hold.grip)
@@ -41,6 +43,28 @@ test "a process didn't start later than it was first seen in /proc" {
   expect inspect_lab()?.process.started == io.stat("/proc/10")?.modified.moment()
 }
 
+test "a thread's start allows for a setting of the clock that its folder or its process's shows" {
+  put("run/a.lock", "")
+  add_process(10, stat_text("S", ticks: 6000))
+  add_thread(10, 11, stat_text("S", ticks: 12_000))
+  expect inspect_lab()?.named_threads == [(Thread { id: 11, started: boot + 2m }, [11])]
+
+  // The clock has been set forward by an hour.
+  (folder, start) = each(("/proc/10", 1m), ("/proc/10/task/11", 2m))
+  first_seen = system.FileTime.of(boot + start - 1h)
+  file_details.set_times(system.any_path(folder), first_seen, first_seen)
+  expect inspect_lab()?.named_threads == [(Thread { id: 11, started: boot + 2m - 1h }, [11])]
+}
+
+test "whichever call fails, a named thread is either seen or its process is uninspected" {
+  add_process(10, inner: 1)
+  add_thread(10, 11, stat_text("S"), inner: 2)
+  Fs.failing_calls = [each(0..40)]
+  inspection = inspect(10, Set(), Set.of([2]), boot)
+  expect inspection?.named_threads == [(Thread { id: 11, started: boot }, [11, 2])]
+    or is_uninspected(inspection)
+}
+
 test "a process that's gone or a zombie isn't running" {
   put("run/a.lock", "")
   expect inspect_lab() is none
@@ -66,6 +90,7 @@ test "a process whose first thread has exited is inspected through another" {
 test "a thread that's waiting to open a pipe is a blind spot" {
   put("run/a.lock", "")
   add_process(10)
+  add_thread(10, 11, stat_text("S"))
   put("/proc/10/task/11/wchan", "wait_for_partner")
   expect inspect_lab()?.blind_spots == [:opening_pipe(10)]
 }
@@ -76,7 +101,7 @@ test "whichever call fails, a holder is either seen or uninspected" {
   add_open_file(10, "run/a.lock", fake_machine.locking)
   wanted = Set.of([id_of("run/a.lock")])
   Fs.failing_calls = [each(0..20)]
-  inspection = inspect(10, wanted, boot)
+  inspection = inspect(10, wanted, Set(), boot)
   expect grips(inspection) == [:locked] or is_uninspected(inspection)
 }
 

@@ -1,7 +1,7 @@
 // Words a survey for people: each service's verdict, and then its evidence.
 import codec
 import system
-import ./facts { BlindSpot, Grip, Item, Process, Service, Survey }
+import ./facts { Bearer, BlindSpot, Grip, Item, Process, Service, Survey }
 import ./verdicts { Evidence, Judgment, Verdict }
 
 pub data Report { text: Text, is_all_live: Bool }
@@ -80,11 +80,11 @@ fn describe_finding(item: Item, evidence: Evidence) -> Text? {
     :held_by_other => "bound or locked, but not by a process that was inspected"
     :unrecognized => "holds something other than a process number"
     :unreadable(why) => "not read: {why}"
-    :names_owner(process) => "names {describe_process(process)}, confirmed by open files"
-    :names_bystander(process) => "names {describe_process(process)}, but no open file confirms that"
-    :names_newer(process) => {
-      started = describe_time(process.started else panic("a newer process has a known start"))
-      "written {modified}; its number was reused by {describe_process(process)}, started {started}"
+    :names_owner(bearer) => "names {describe_bearer(bearer)}, confirmed by open files"
+    :names_bystander(bearer) => "names {describe_bearer(bearer)}, but no open file confirms that"
+    :names_newer(bearer) => {
+      started = describe_time(bearer.started() else panic("a newer bearer has a known start"))
+      "written {modified}; its number was reused by {describe_bearer(bearer)}, started {started}"
     }
     :names_unsupplied(pid) => "names process {pid}, which exists but wasn't supplied"
     :names_nobody(pid) => "names process {pid}, which isn't running"
@@ -105,6 +105,11 @@ fn describe_blind_spot(spot: BlindSpot) -> Text {
 fn describe_process(process: Process) -> Text {
   name = if process.name == "" { "" } else { " ({printable(process.name)})" }
   "process {process.pid}{name}"
+}
+
+fn describe_bearer(bearer: Bearer) -> Text {
+  process = describe_process(bearer.process)
+  if bearer.thread is some(thread) { "thread {thread.id} of {process}" } else { process }
 }
 
 fn describe_time(time: Moment) -> Text { "{time.round_down(1s)}".replace(".000Z", "Z") }

@@ -32,7 +32,7 @@ test "each service is shown with its evidence, and then what the survey couldn't
 
   reused = Item {
     entry: entry("old.pid", :pid_file),
-    contents: :number(Number { pid: 10, bearers: [lab] }),
+    contents: :number(Number { pid: 10, bearers: [Bearer { process: lab }] }),
   }
 
   report = of(Survey {

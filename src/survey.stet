@@ -30,7 +30,8 @@ pub fn run(path: Path, pids: [Pid]) -> Survey {
 
   supplied = Set.of(pids)
   wanted = Set.of(listing.entries.map(entry => entry.id))
-  var inspections = processes.inspect_all(supplied, wanted)
+  named = named_numbers(all_contents)
+  var inspections = processes.inspect_all(supplied, wanted, named)
   running = Set.of(inspections.map(each => each.process.pid))
 
   var blind_spots = List<BlindSpot>()
@@ -44,8 +45,8 @@ pub fn run(path: Path, pids: [Pid]) -> Survey {
   displaced = displacement.find_all(edit inspections, sockets, listing, translator)
   bound = Set.of(sockets.flat_map(socket => translator.files_for(socket.file)))
 
-  index =
-    Index.new(inspections, locks.locked.union(bound), unsupplied_numbers(all_contents, supplied))
+  unsupplied = unsupplied_numbers(named, supplied.union(processes.thread_ids(inspections)))
+  index = Index.new(inspections, locks.locked.union(bound), unsupplied)
   var items = List<Item>()
   for at, entry in listing.entries { items.push(index.item(entry, all_contents[at])) }
 
@@ -60,9 +61,12 @@ pub fn run(path: Path, pids: [Pid]) -> Survey {
   }
 }
 
-fn unsupplied_numbers(all_contents: [Contents], supplied: Set<Pid>) -> Set<Pid> {
-  named = all_contents.filter_map(each => if each is :number(number) { number.pid } else { none })
-  Set.of(named.filter(pid => not supplied.has(pid) and Kernel.has_process(pid)))
+fn named_numbers(all_contents: [Contents]) -> Set<Pid> {
+  Set.of(all_contents.filter_map(each => if each is :number(number) { number.pid } else { none }))
+}
+
+fn unsupplied_numbers(named: Set<Pid>, supplied: Set<Pid>) -> Set<Pid> {
+  named.filter(pid => not supplied.has(pid) and Kernel.has_process(pid))
 }
 
 // Returns the paths of the entries that have come, gone or changed since the items were listed.

@@ -1,6 +1,6 @@
 // Judges a service by the facts about it. Each entry gets a finding, each finding points to a
 // verdict, and the service gets the most troubling of those.
-import ./facts { BlindSpot, Item, Number, Pid, Process, Service }
+import ./facts { Bearer, BlindSpot, Item, Number, Pid, Process, Service }
 
 pub type Verdict = live | stale | inconsistent | unknown
 
@@ -13,9 +13,9 @@ pub type Finding =
   | held_by_other
   | unrecognized
   | unreadable(why: Text)
-  | names_owner(Process)      // or a relative of an owner
-  | names_bystander(Process)  // It's old enough to have written the file, but isn't tied to it.
-  | names_newer(Process)      // The number has been reused.
+  | names_owner(Bearer)      // or a relative of an owner
+  | names_bystander(Bearer)  // It's old enough to have written the file, but isn't tied to it.
+  | names_newer(Bearer)      // The number has been reused.
   | names_unsupplied(Pid)
   | names_nobody(Pid)
 
@@ -64,12 +64,12 @@ pub fn judge(service: Service, blind_spots: [BlindSpot]) -> Judgment {
     }
   }
 
-  // Nothing is stale while the process that it names may still be running.
+  // Nothing is stale while the process or thread that it names may still be running.
   claim if result.verdict is :stale {
     every item in service.items { not may_name_its_writer(item) }
   }
 
-  // A live service has no replaced or dead socket, and no file that names a dead or newer process.
+  // A live service has no replaced or dead socket, and no file that names a dead or newer bearer.
   claim if result.verdict is :live {
     service.displaced.is_empty() and every item in service.items { is_current(item) }
   }
@@ -93,16 +93,19 @@ spec fn may_name_its_writer(item: Item) -> Bool {
   match item.contents {
     :nothing => false
     :unrecognized | :unreadable(_) => true
-    :number(number) => number.has_unsupplied_bearer or any process in number.bearers {
-      not (process.started is some(start) and start > item.entry.modified + 2s)
+    :number(number) => number.has_unsupplied_bearer or any bearer in number.bearers {
+      match bearer.thread {
+        some(thread) => thread.started <= item.entry.modified + 2s
+        none => not (bearer.process.started is some(start) and start > item.entry.modified + 2s)
+      }
     }
   }
 }
 
 spec fn is_current(item: Item) -> Bool {
   match item.contents {
-    :number(number) => any process in number.bearers {
-      process.may_predate(item.entry.modified) or item.is_owned_by(process.pid)
+    :number(number) => any bearer in number.bearers {
+      bearer.may_predate(item.entry.modified) or item.is_owned_by(bearer.process.pid)
     }
     else => item.entry.kind is not :socket or item.is_owned()
   }
@@ -141,7 +144,7 @@ fn owners_of(items: [Item]) -> List<Process> {
 fn leaders_of(items: [Item], owners: [Process]) -> List<Process> {
   for item in items {
     :number(number) = item.contents else continue
-    if examine_number(item, number, owners) is :names_owner(process) { return [process] }
+    if examine_number(item, number, owners) is :names_owner(bearer) { return [bearer.process] }
   }
 
   lock = items.first_where(item => item.entry.kind is :lock_file | :pid_file and item.is_owned())
@@ -182,15 +185,15 @@ fn is_idle(item: Item, owners: [Process]) -> Bool {
 
 fn examine_number(item: Item, number: Number, owners: [Process]) -> Finding {
   // Owning the file itself outweighs the times, which are off if the clock has been set since.
-  writers = number.bearers.filter(process => {
-    process.may_predate(item.entry.modified) or item.is_owned_by(process.pid)
+  writers = number.bearers.filter(bearer => {
+    bearer.may_predate(item.entry.modified) or item.is_owned_by(bearer.process.pid)
   })
 
-  owner = writers.first_where(writer => owners.any(each => each.is_related_to(writer)))
-  if owner is some(process) { return :names_owner(process) }
+  owner = writers.first_where(writer => owners.any(each => each.is_related_to(writer.process)))
+  if owner is some(bearer) { return :names_owner(bearer) }
   if number.has_unsupplied_bearer { return :names_unsupplied(number.pid) }
-  if writers.first() is some(process) { return :names_bystander(process) }
-  if number.bearers.first() is some(process) { return :names_newer(process) }
+  if writers.first() is some(bearer) { return :names_bystander(bearer) }
+  if number.bearers.first() is some(bearer) { return :names_newer(bearer) }
   :names_nobody(number.pid)
 }
 

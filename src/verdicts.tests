@@ -1,5 +1,5 @@
 import ./entries { Entry, FileId, Kind, Unexamined }
-import ./facts { Contents, Displaced, Grip, Holder }
+import ./facts { Contents, Displaced, Grip, Holder, Thread }
 
 const noon = Moment.from_seconds(1_800_000_000)
 const lab = Process { pid: 10, started: noon - 1s }
@@ -15,7 +15,8 @@ fn Item.held(self, process: Process, grip: Grip) -> Item {
   Item { ..self, holders: @holders + [Holder { process, grip }] }
 }
 
-fn pid_file(pid: Pid, bearers: [Process], modified: Moment = noon) -> Item {
+fn pid_file(pid: Pid, processes: [Process], modified: Moment = noon) -> Item {
+  bearers = processes.map(process => Bearer { process })
   Item { ..unused(:pid_file, modified), contents: :number(Number { pid, bearers }) }
 }
 
@@ -82,6 +83,24 @@ test "a number is reused if its process started over two seconds after the file 
   expect verdict([pid_file(10, [lab], noon - 3001ms)]) == :stale
   expect verdict([pid_file(10, [lab], noon - 3s)]) == :unknown
   expect verdict([pid_file(10, [lab], noon + 1_000_000h)]) == :unknown
+}
+
+// A file that was written at noon, and names a thread of a process that's an hour older.
+fn thread_file(started: Moment) -> Item {
+  bearer = Bearer { process: stranger, thread: Thread { id: 21, started } }
+  Item { ..unused(:pid_file), contents: :number(Number { pid: 21, bearers: [bearer] }) }
+}
+
+test "a thread's number goes by the thread's start, and by what its process owns" {
+  older = thread_file(noon + 2s)
+  newer = thread_file(noon + 2001ms)
+  socket = unused(:socket).held(stranger, :bound)
+  expect verdict([older]) == :unknown
+  expect verdict([older, socket]) == :live
+  expect verdict([newer]) == :stale
+  expect verdict([newer], [denied]) == :unknown
+  expect verdict([newer, socket]) == :inconsistent
+  expect verdict([newer.held(stranger, :locked)]) == :live
 }
 
 test "a process that holds its own file is live, even if the clock has been set since" {
