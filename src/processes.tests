@@ -87,6 +87,12 @@ test "a process whose first thread has exited is inspected through another" {
   expect grips(inspect_lab()) == [:writing] and not is_uninspected(inspect_lab())
 }
 
+test "a process is inspected through its first thread, whichever numbers the others have" {
+  add_process(20)
+  add_thread(20, each(3, 19, 21, 100), stat_text("S"))
+  expect inspect(20, Set(), Set(), boot)?.view == "20/task/20"
+}
+
 test "a thread that's waiting to open a pipe is a blind spot" {
   put("run/a.lock", "")
   add_process(10)

@@ -1,11 +1,12 @@
 #!/usr/bin/env python3
 """Surveys files that hold the numbers of real threads."""
 import calendar
+import shutil
 import threading
 
 from harness import *
 
-HOUR = 3600
+HOUR, IN_OPEN = 3600, 0x20
 
 
 def add_thread():
@@ -17,6 +18,19 @@ def add_thread():
     is_named = threading.Event()
     threading.Thread(target=work).start()
     is_named.wait()
+
+
+def add_thread_until_opened(name):
+    """Adds a thread that ends when someone opens that file in its folder in /proc."""
+
+    def step():
+        events = libc.inotify_init()
+        thread = threading.Thread(target=os.read, args=(events, 4096))
+        thread.start()
+        path = f"/proc/{os.getpid()}/task/{thread.native_id}/{name}"
+        assert libc.inotify_add_watch(events, path.encode(), IN_OPEN) >= 0
+
+    return step
 
 
 def start_java(*steps):
@@ -97,6 +111,18 @@ class Threads(Case):
         write("lab.pid", thread, age=HOUR)
         for pids in [[java, thread], [thread, java]]:
             self.expect(pids, "stale", f"reused by thread {thread} of process {java} (java)")
+
+    @unittest.skipUnless(shutil.which("strace"), "needs strace")
+    def test_a_thread_that_ends_as_it_is_read_hides_nothing(self):
+        for name in ["stat", "wchan"]:
+            java, thread = start_java(add_thread_until_opened(name))
+            write("lab.pid", thread, age=HOUR)
+
+            # strace holds up each call on that file, so the thread ends between the open and the read.
+            path = f"/proc/{java}/task/{thread}/{name}"
+            delay = ["strace", "-f", "-o", "../calls", "-P", path, "-e", "inject=all:delay_enter=300000"]
+            report = subprocess.run([*delay, PROGRAM, ".", str(java)], capture_output=True, text=True).stdout
+            self.assertIn("lab: stale", report)
 
 
 main()
