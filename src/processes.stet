@@ -97,7 +97,8 @@ fn Inspection.fill(edit self, wanted: Set<FileId>, named: Set<Pid>, boot: Moment
   threads = io.list_names("/proc/{pid}/task")
 
   // /proc answers to a thread's number too, but supplying one doesn't supply the other threads.
-  if proc_text.thread_group(status) == pid {
+  first = proc_text.thread_group(status)
+  if first == pid {
     // Few programs look at a thread's folder, so any setting of the clock that the process's folder
     // shows is taken off its threads' starts as well.
     @add_named_threads(
@@ -110,8 +111,9 @@ fn Inspection.fill(edit self, wanted: Set<FileId>, named: Set<Pid>, boot: Moment
 
   if threads.any(thread => is_opening_pipe(pid, thread)) { @blind_spots.push(:opening_pipe(pid)) }
 
-  // Threads share their open files, but one that has exited shows none, even if it was the first.
-  for thread in threads {
+  // Threads share their open files, but one that has exited shows none. The first usually outlasts
+  // the others, though not always.
+  for thread in threads.sorted_by(each => each.to_int() != first) {
     start = start_of_working_thread(pid, thread) else continue
     @view = "{pid}/task/{thread}"
     @add_open_files(wanted)
@@ -163,12 +165,20 @@ pub fn read_if_there(path: Path) -> List<u8>? {
   io.read(path) catch io.Error { reason: :missing, .. } { none }
 }
 
+// A read fails if its thread has ended since the file was opened.
+fn read_of_thread(pid: Pid, thread: Str, name: Str) -> List<u8>? {
+  read_if_there("/proc/{pid}/task/{thread}/{name}") catch e {
+    if io.exists("/proc/{pid}/task/{thread}") { fail e }
+    none
+  }
+}
+
 fn is_opening_pipe(pid: Pid, thread: Str) -> Bool {
-  read_if_there("/proc/{pid}/task/{thread}/wchan") is some(text) and proc_text.is_opening_pipe(text)
+  read_of_thread(pid, thread, "wchan") is some(text) and proc_text.is_opening_pipe(text)
 }
 
 fn start_of_working_thread(pid: Pid, thread: Str) -> Duration? {
-  stat = proc_text.stat(try read_if_there("/proc/{pid}/task/{thread}/stat"))
+  stat = proc_text.stat(try read_of_thread(pid, thread, "stat"))
   if stat.is_exiting { none } else { stat.start }
 }
 
