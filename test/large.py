@@ -1,10 +1,11 @@
 #!/usr/bin/env python3
 """Surveys far more than a real runtime folder holds, so that a quadratic step would time out."""
 import collections
+import threading
 
 from harness import *
 
-PROCESSES, SERVICES_EACH, DEAD_SERVICES = 100, 100, 20_000
+PROCESSES, SERVICES_EACH, DEAD_SERVICES, THREADS = 100, 100, 20_000, 1000
 
 
 class Large(Case):
@@ -28,6 +29,18 @@ class Large(Case):
         for number in range(20_000):
             os.mkfifo(f"lab/{number}.fifo")
         self.expect([lab, *read("workers").split()], "live")
+
+    def test_many_threads_that_files_name(self):
+        def add_threads():
+            for _ in range(THREADS):
+                threading.Thread(target=wait_for_script_to_end).start()
+
+        lab = start(add_threads)
+        for thread in os.listdir(f"/proc/{lab}/task"):
+            write(f"old{thread}.pid", thread, age=3600)
+            write(f"new{thread}.pid", thread)
+        counts = collections.Counter(self.survey(lab).values())
+        self.assertEqual(counts, {"stale": THREADS + 1, "unknown": THREADS + 1})
 
 
 main()
