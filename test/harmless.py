@@ -1,12 +1,26 @@
 #!/usr/bin/env python3
 """Checks that real processes can't tell that they've been surveyed."""
 import select
-import shutil
+import stat
 import threading
 
 from harness import *
+from tracer import OPENS, trace_survey
 
 RENAME_EXCHANGE, AT_FDCWD, IN_OPEN = 2, -100, 0x20
+CLONE_THREAD, NETLINK_SOCK_DIAG, SOCK_DIAG_BY_FAMILY = 0x10000, 4, 20
+
+# Whatever their arguments, these only look at things, or stay within the program. It can write only
+# to its own output, since it may open nothing for writing. A call that isn't known fails the test.
+HARMLESS_CALLS = """
+    access faccessat faccessat2 fstat fstatfs getcwd getdents64 lseek lstat newfstatat pread64 preadv2
+    read readlink readlinkat recvfrom stat statfs statx
+    clock_gettime getegid geteuid getgid getpgid getpid getrandom gettid getuid sched_getaffinity uname
+    arch_prctl brk close exit exit_group madvise mmap mprotect mremap munmap prctl rseq set_robust_list
+    set_tid_address write writev
+    clock_nanosleep epoll_create1 epoll_ctl epoll_pwait epoll_wait eventfd2 futex restart_syscall
+    rt_sigaction rt_sigprocmask rt_sigreturn sched_yield sigaltstack signalfd4
+""".split()
 
 
 def watch_opens(path):
@@ -14,6 +28,27 @@ def watch_opens(path):
     events = libc.inotify_init()
     assert libc.inotify_add_watch(events, path.encode(), IN_OPEN) >= 0
     return lambda: bool(select.select([events], [], [], 0)[0])
+
+
+def is_harmless(call):
+    if call.opened():
+        mode = os.stat(call.opened()).st_mode
+        return stat.S_ISREG(mode) or stat.S_ISDIR(mode)
+    if call.result is not None:
+        return True  # It was judged as it began.
+    if call.name in OPENS:
+        return not call.open_flags() & (os.O_WRONLY | os.O_RDWR | os.O_CREAT | os.O_TRUNC)
+    if call.name == "fcntl":  # It can also lock and lease.
+        return call.args[1] in [fcntl.F_GETFD, fcntl.F_GETFL, fcntl.F_DUPFD_CLOEXEC]
+    if call.name == "socket":
+        return (call.args[0], call.args[2]) == (socket.AF_NETLINK, NETLINK_SOCK_DIAG)
+    if call.name == "sendto":  # Another type of message would destroy a socket.
+        return call.read(call.args[1], "IH") == (call.args[2], SOCK_DIAG_BY_FAMILY)
+    if call.name == "prlimit64":
+        return call.args[0] == 0
+    if call.name in ["clone", "clone3"]:
+        return CLONE_THREAD & (call.args[0] if call.name == "clone" else call.read(call.args[0], "Q")[0])
+    return call.name in HARMLESS_CALLS
 
 
 class Harmless(Case):
@@ -60,20 +95,22 @@ class Harmless(Case):
         self.expect([start()], "stale")
         self.assertEqual(os.stat("lab.pid"), before)
 
-    @unittest.skipUnless(shutil.which("strace"), "needs strace")
     def test_the_system_calls(self):
+        def watch(call):
+            seen.add(call.name)
+            if not is_harmless(call):
+                harmful.append(call)
+
+        seen, harmful = set(), []
+        os.mkdir("pacs")
         lab = start(bind("lab.sock"), hold_pipe("lab.fifo"), write_pid("lab.pid"), lock("lab.lock"))
-        write("pager.pid", crash(start()))
-        command = ["strace", "-f", "-o", "../calls", PROGRAM, ".", str(lab)]
-        self.assertIn(b"lab: live", subprocess.run(command, capture_output=True).stdout)
-        calls = read("../calls")
-        self.assertIn("NETLINK_SOCK_DIAG", calls)
-        for forbidden in [
-            r"^\d+ +(connect|\w*kill|\w*sigqueueinfo|pidfd_\w+|ptrace|flock)\(",
-            r"socket\(AF_UNIX",
-            r"open\w*\(.*(lab\.fifo|O_WRONLY|O_RDWR|O_CREAT)",
-        ]:
-            self.assertEqual([line for line in calls.splitlines() if re.search(forbidden, line)], [])
+        pacs = start(bind("pacs/api"), lambda: os.remove("pacs/api"))
+        pager = crash(start(bind("pager.sock"), hold_pipe("pager.fifo"), write_pid("pager.pid")))
+        start(bind("ward.sock"), write_pid("ward.pid"), lock("ward.lock"))
+        report = trace_survey([lab, pacs, pager], watch)
+        self.assertEqual(harmful, [])
+        self.assertIn("4 services: 1 live, 1 stale, 1 inconsistent, 1 unknown", report)
+        self.assertLessEqual({"getpgid", "openat", "sendto"}, seen)  # All of kernel.c was watched.
 
 
 main()

@@ -1,10 +1,10 @@
 #!/usr/bin/env python3
 """Surveys files that hold the numbers of real threads."""
 import calendar
-import shutil
 import threading
 
 from harness import *
+from tracer import trace_survey
 
 HOUR, IN_OPEN = 3600, 0x20
 
@@ -112,17 +112,19 @@ class Threads(Case):
         for pids in [[java, thread], [thread, java]]:
             self.expect(pids, "stale", f"reused by thread {thread} of process {java} (java)")
 
-    @unittest.skipUnless(shutil.which("strace"), "needs strace")
     def test_a_thread_that_ends_as_it_is_read_hides_nothing(self):
+        def wait_between_open_and_read(call):
+            if call.opened() and os.readlink(call.opened()) == f"{folder}/{name}":
+                wait_until(lambda: not os.path.exists(folder))
+                waits.append(name)
+
+        waits = []
         for name in ["stat", "wchan"]:
             java, thread = start_java(add_thread_until_opened(name))
+            folder = f"/proc/{java}/task/{thread}"
             write("lab.pid", thread, age=HOUR)
-
-            # strace holds up each call on that file, so the thread ends between the open and the read.
-            path = f"/proc/{java}/task/{thread}/{name}"
-            delay = ["strace", "-f", "-o", "../calls", "-P", path, "-e", "inject=all:delay_enter=300000"]
-            report = subprocess.run([*delay, PROGRAM, ".", str(java)], capture_output=True, text=True).stdout
-            self.assertIn("lab: stale", report)
+            self.assertIn("lab: stale", trace_survey([java], wait_between_open_and_read))
+        self.assertEqual(waits, ["stat", "wchan"])
 
 
 main()
