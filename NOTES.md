@@ -4,6 +4,10 @@
 - **When did a thread start, if the clock was set forward while its process ran?** Nothing says
   whether that came before or after the thread's start, so rules 6 and 8 can clash. Rule 8 wins: the
   thread's start is put back by as much as its process's is. So such debris may stay unknown.
+- **Is an unused pipe or socket debris, if the kernel may be hiding its user?** Every supplied
+  process may have been inspected, and yet one is waiting to open some pipe, or has a socket that
+  can't be traced, or the kernel won't list its sockets. Then rule 6 gives way to "never stale": a
+  service with that kind of entry is unknown. All other debris is still stale.
 
 ## Rules that must always hold
 1. The survey disturbs nothing. It never connects to a socket, opens a named pipe, signals a process

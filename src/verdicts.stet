@@ -37,17 +37,7 @@ pub fn judge(service: Service, blind_spots: [BlindSpot]) -> Judgment {
   }
 
   // Nor is a pipe that a process may be opening, or a socket that may be bound out of sight.
-  claim if result.verdict is :stale {
-    every item in service.items {
-      every spot in blind_spots {
-        match spot {
-          :uninspected(_, _) => false
-          :opening_pipe(_) => item.entry.kind is not :pipe
-          :untraced_socket(_) | :no_socket_table(_) => item.entry.kind is not :socket
-        }
-      }
-    }
-  }
+  claim if result.verdict is :stale { is_in_sight(service, blind_spots) }
 
   // Nothing is stale while it's seen in use, or while part of it is unexamined or changing.
   claim if result.verdict is :stale {
@@ -74,8 +64,9 @@ pub fn judge(service: Service, blind_spots: [BlindSpot]) -> Judgment {
     service.displaced.is_empty() and every item in service.items { is_current(item) }
   }
 
-  // Debris is called stale when there's no reason for doubt.
-  claim if blind_spots.is_empty() and is_debris(service) { result.verdict is :stale }
+  // Debris is called stale when every supplied process was inspected. Other blind spots only matter
+  // if it has the kind of entry that they hide.
+  claim if is_debris(service) and is_in_sight(service, blind_spots) { result.verdict is :stale }
 
   owners = owners_of(service.items)
   leaders = leaders_of(service.items, owners)
@@ -87,6 +78,18 @@ pub fn judge(service: Service, blind_spots: [BlindSpot]) -> Judgment {
   })
 
   Judgment { verdict: conclude(service, evidence), evidence }
+}
+
+spec fn is_in_sight(service: Service, blind_spots: [BlindSpot]) -> Bool {
+  every item in service.items {
+    every spot in blind_spots {
+      match spot {
+        :uninspected(_, _) => false
+        :opening_pipe(_) => item.entry.kind is not :pipe
+        :untraced_socket(_) | :no_socket_table(_) => item.entry.kind is not :socket
+      }
+    }
+  }
 }
 
 spec fn may_name_its_writer(item: Item) -> Bool {
