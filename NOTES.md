@@ -8,6 +8,9 @@
   process may have been inspected, and yet one is waiting to open some pipe, or has a socket that
   can't be traced, or the kernel won't list its sockets. Then rule 6 gives way to "never stale": a
   service with that kind of entry is unknown. All other debris is still stale.
+- **Are sockets and pipes with unrelated owners two launches, if there's no lock or number?** A folder
+  such as /run/user/1000 is like that when all is well, and nothing tells it from two launches. So
+  rule 5 isn't applied to it, and it's live.
 
 ## Rules that must always hold
 1. The survey disturbs nothing. It never connects to a socket, opens a named pipe, signals a process
@@ -46,6 +49,10 @@
 - A zombie isn't running, unless some of its threads are.
 - Two processes are of one launch if one descends from the other, by way of supplied processes.
   Descent from process 1 doesn't count.
+- The first of a service's files to name an owner, or an owner's relative, stands for its launch. If
+  none does, the first lock file or process number file that's owned stands for it. An entry that's
+  owned by another launch, or names one, makes the service inconsistent.
+- A file that names an owner is still unknown if it's locked by a process that wasn't inspected.
 - While a file is locked, a process that merely has it open for writing doesn't own it.
 - An unused pipe or blank lock file leaves a service live if it dates from an owner's lifetime. If
   it's older than every owner, it's from an earlier launch, and the service is inconsistent.

@@ -81,6 +81,10 @@ fn describe_finding(item: Item, evidence: Evidence) -> Text? {
     :unrecognized => "holds something other than a process number"
     :unreadable(why) => "not read: {why}"
     :names_owner(bearer) => "names {describe_bearer(bearer)}, confirmed by open files"
+    :names_apart_from(bearer, leader) => {
+      apart = "isn't from the same launch as {describe_process(leader)}"
+      "names {describe_bearer(bearer)}, which {apart}"
+    }
     :names_bystander(bearer) => "names {describe_bearer(bearer)}, but no open file confirms that"
     :names_newer(bearer) => {
       started = describe_time(bearer.started() else panic("a newer bearer has a known start"))

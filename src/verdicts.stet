@@ -18,6 +18,8 @@ pub type Finding =
   | names_newer(Bearer)      // The number has been reused.
   | names_unsupplied(Pid)
   | names_nobody(Pid)
+  // It names an owner or an owner's relative, but one that isn't related to the leader.
+  | names_apart_from(Bearer, leader: Process)
 
 pub data Evidence {
   finding: Finding,
@@ -161,7 +163,14 @@ fn examine(item: Item, owners: [Process], leaders: [Process]) -> Finding {
 
   // Once the service has an owner, what matters most about a file is whom it names.
   if item.contents is :number(number) and not owners.is_empty() {
-    return examine_number(item, number, owners)
+    finding = examine_number(item, number, owners)
+    :names_owner(bearer) = finding else return finding
+    if leaders.first() is some(leader) and not leader.is_related_to(bearer.process) {
+      return :names_apart_from(bearer, leader)
+    }
+
+    // A second launch may have written its number in a file that the first has locked.
+    return if item.is_held_by_other { :held_by_other } else { finding }
   }
 
   if item.is_owned() { return :owned }
@@ -205,6 +214,7 @@ table weigh(finding: Finding, has_owner: Bool, is_hidden: Bool) -> Verdict {
   :owned or :idle or :names_owner(_)  | true             | _     => :live
   :names_nobody(_) or :names_newer(_) | true             | _     => :inconsistent
   :owned_apart_from(_)                | true             | false => :inconsistent
+  :names_apart_from(_, _)             | true             | false => :inconsistent
   :unused or :names_bystander(_)      | true             | false => :inconsistent
   :unused or :names_nobody(_) or :names_newer(_) | false | false => :stale
   _                                   | _                | _     => :unknown

@@ -134,6 +134,20 @@ test "entries that unrelated processes own are from two launches" {
   expect verdict([socket, lock], [denied]) == :unknown
 }
 
+test "files that name unrelated processes are from two launches, even if those share an entry" {
+  pipe = unused(:pipe).held(lab, :pipe_end).held(stranger, :pipe_end)
+  items = [pipe, pid_file(10, [lab]), pid_file(20, [stranger])]
+  expect verdict(items) == :inconsistent
+  expect verdict(items, [denied]) == :unknown
+  expect verdict([pipe, pid_file(10, [lab]), pid_file(11, [worker])]) == :live
+}
+
+test "a file that names the owner may be another launch's, if someone unseen has locked it" {
+  socket = unused(:socket).held(lab, :bound)
+  expect verdict([Item { ..pid_file(10, [lab]), is_held_by_other: true }, socket]) == :unknown
+  expect verdict([Item { ..pid_file(10, []), is_held_by_other: true }, socket]) == :inconsistent
+}
+
 test "a worker or a supervisor that shares a socket isn't another launch" {
   lock = unused(:lock_file).held(lab, :locked)
   expect verdict([lock, unused(:socket).held(worker, :bound)]) == :live

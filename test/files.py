@@ -51,6 +51,18 @@ class Files(Case):
         second = start(write_pid("lab.pid"), hold("lab.lock", os.O_RDWR))
         self.expect([first, second], "inconsistent", f"open in process {second}")
 
+    def test_two_launches_that_each_left_a_number_and_share_a_pipe(self):
+        first = start(write_pid("lab.lock"), lock("lab.lock"), hold_pipe("lab.fifo"))
+        second = start(write_pid("lab.pid"), hold("lab.fifo", os.O_RDWR))
+        apart = f"names process {second} (labd), which isn't from the same launch as process {first} (labd)"
+        self.expect([first, second], "inconsistent", apart)
+
+    def test_a_second_launch_that_wrote_its_number_over_a_lock(self):
+        first = start(write_pid("lab.pid"), lock("lab.pid"))
+        second = start(write_pid("lab.pid"), hold_pipe("lab.fifo"))
+        self.expect([first, second], "inconsistent", f"not from the same launch as process {second}")
+        self.expect([second], "unknown", "not by a process that was inspected")
+
     def test_a_worker_holds_the_lock_for_its_parent(self):
         parent = start(write_pid("lab.pid"), lambda: start(write_pid("worker"), lock("lab.lock")))
         self.expect([parent, int(read("worker"))], "live")
