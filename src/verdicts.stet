@@ -1,6 +1,9 @@
 // Judges a service by the facts about it. Each entry gets a finding, each finding points to a
 // verdict, and the service gets the most troubling of those.
+part proofs/verdicts
+
 import ./facts { Bearer, BlindSpot, Item, Number, Pid, Process, Service }
+import ./launches { are_related, is_owned_in_launch, is_owned_lock, owns, writers }
 
 pub type Verdict = live | stale | inconsistent | unknown
 
@@ -70,6 +73,15 @@ pub fn judge(service: Service, blind_spots: [BlindSpot]) -> Judgment {
   // if it has the kind of entry that they hide.
   claim if is_debris(service) and is_in_sight(service, blind_spots) { result.verdict is :stale }
 
+  // Files from two launches aren't live.
+  claim if result.verdict is :live { launches.is_one_launch(service) }
+  claim if result.verdict is :live {
+    every item in service.items { not launches.may_be_anothers(item, service) }
+  }
+
+  // A healthy service is live, whatever blind spots there are.
+  claim if launches.is_healthy(service) { result.verdict is :live }
+
   owners = owners_of(service.items)
   leaders = leaders_of(service.items, owners)
   has_owner = service.items.any(item => item.is_owned())
@@ -79,7 +91,35 @@ pub fn judge(service: Service, blind_spots: [BlindSpot]) -> Judgment {
     Evidence { finding, is_hidden, points_to: weigh(finding, has_owner, is_hidden) }
   })
 
+  proof healthy_entries_fit(service, owners, leaders)
+  proof fitting_entries_are_one_launch(service, owners, leaders)
   Judgment { verdict: conclude(service, evidence), evidence }
+}
+
+// Two unrelated launches each have an entry to themselves, and between them all of the locks and
+// numbers. Then whatever else they share, and in whatever order it's found, the service isn't live.
+pub proof fn two_launches_are_never_live(
+  service: Service,
+  blind_spots: [BlindSpot],
+  first: [Process],
+  second: [Process],
+) {
+  require every a in first {
+    every b in second { not are_related(a, b) }
+  }
+
+  require any item in service.items { launches.belongs_to(item, first) }
+  require any item in service.items { launches.belongs_to(item, second) }
+  require any item in service.items { launches.is_lock_or_number(item) }
+  require every item in service.items {
+    if launches.is_lock_or_number(item) {
+      launches.belongs_to(item, first) or launches.belongs_to(item, second)
+    }
+  }
+
+  claim judge(service, blind_spots).verdict is not :live
+
+  prove not launches.is_one_launch(service)
 }
 
 spec fn is_in_sight(service: Service, blind_spots: [BlindSpot]) -> Bool {
@@ -128,25 +168,23 @@ spec fn is_debris(service: Service) -> Bool {
 // Returns each process that owns any of the items, once.
 fn owners_of(items: [Item]) -> List<Process> {
   claim result.is_empty() == not items.any(item => item.is_owned())
+  claim are_owners_of(result, items)
 
-  var owners = List<Process>(), seen = Set<Pid>()
+  var owners = Set<Process>()
   for item in items {
-    invariant owners.size == seen.size
-
     for holder in item.holders {
-      if holder.grip.is_ownership and not seen.has(holder.process.pid) {
-        seen.add(holder.process.pid)
-        owners.push(holder.process)
-      }
+      if holder.grip.is_ownership { owners.add(holder.process) }
     }
   }
 
-  owners
+  owners.keys()
 }
 
 // Returns the processes that stand for the service's launch: the one that a file rightly names, or
 // else those that own a lock. Without either, a service may be the work of unrelated processes.
 fn leaders_of(items: [Item], owners: [Process]) -> List<Process> {
+  claim are_leaders_of(result, items, owners)
+
   for item in items {
     :number(number) = item.contents else continue
     if examine_number(item, number, owners) is :names_owner(bearer) { return [bearer.process] }
@@ -157,6 +195,10 @@ fn leaders_of(items: [Item], owners: [Process]) -> List<Process> {
 }
 
 fn examine(item: Item, owners: [Process], leaders: [Process]) -> Finding {
+  spec fits = result is :owned | :idle | :names_owner(_)
+  claim if must_fit(item, owners, leaders) { fits }
+  claim if fits and not owners.is_empty() { may_fit(item, owners, leaders) }
+
   if leaders.first() is some(leader) and item.is_owned() and not is_led_by(item, leaders) {
     return :owned_apart_from(leader)
   }
@@ -196,15 +238,20 @@ fn is_idle(item: Item, owners: [Process]) -> Bool {
 }
 
 fn examine_number(item: Item, number: Number, owners: [Process]) -> Finding {
+  claim if item.contents == :number(number) {
+    (result is :names_owner(_)) == names_an_owner(item, owners)
+      and if result is :names_owner(bearer) { writers(item).has(bearer) }
+  }
+
   // Owning the file itself outweighs the times, which are off if the clock has been set since.
-  writers = number.bearers.filter(bearer => {
+  candidates = number.bearers.filter(bearer => {
     bearer.may_predate(item.entry.modified) or item.is_owned_by(bearer.process.pid)
   })
 
-  owner = writers.first_where(writer => owners.any(each => each.is_related_to(writer.process)))
+  owner = candidates.first_where(writer => owners.any(each => each.is_related_to(writer.process)))
   if owner is some(bearer) { return :names_owner(bearer) }
   if number.has_unsupplied_bearer { return :names_unsupplied(number.pid) }
-  if writers.first() is some(bearer) { return :names_bystander(bearer) }
+  if candidates.first() is some(bearer) { return :names_bystander(bearer) }
   if number.bearers.first() is some(bearer) { return :names_newer(bearer) }
   :names_nobody(number.pid)
 }
