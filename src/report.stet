@@ -7,19 +7,65 @@ import ./verdicts { Evidence, Judgment, Verdict }
 pub data Report { text: Text, is_all_live: Bool }
 
 pub fn of(survey: Survey) -> Report {
+  spec services = survey.services
+  spec judged = services.map(service => verdicts.judge(service, survey.blind_spots).verdict)
+
+  // Each service has one section, in order, and nothing follows them but the footer.
+  claim result.text
+    == services.flat_map(service => section_of(service, survey.blind_spots).bytes)
+      + footer(survey, judged)
+  claim result.is_all_live == judged.all(verdict => verdict is :live)
+
   var text = "", seen = List<Verdict>()
-  for service in survey.services {
+  for at, service in survey.services {
+    invariant seen == judged[..at]
+    invariant text == services[..at].flat_map(each => section_of(each, survey.blind_spots).bytes)
+
     judgment = verdicts.judge(service, survey.blind_spots)
     seen.push(judgment.verdict)
-    text.add("{printable(service.name)}: {judgment.verdict}\n")
-    for (path, line) in evidence_lines(service, judgment).sorted_by(pair => pair.0[..]) {
-      text.add("  {printable(path)}: {line}\n")
-    }
-
-    text.add("\n")
+    text.add(section(service, judgment))
   }
 
-  for spot in survey.blind_spots { text.add("Blind spot: {describe_blind_spot(spot)}\n") }
+  text.add(footer(survey, seen))
+  Report { text, is_all_live: seen.all(verdict => verdict is :live) }
+}
+
+// A service's section, with the judgment that it's due. Only claims call this.
+fn section_of(service: Service, blind_spots: [BlindSpot]) -> Text {
+  section(service, verdicts.judge(service, blind_spots))
+}
+
+fn section(service: Service, judgment: Judgment) -> Text {
+  claim result
+    == "{printable(service.name)}: {judgment.verdict}\n".bytes
+      + evidence_lines(service, judgment)
+        .flat_map(pair => "  {printable(pair.0)}: {pair.1}\n".bytes)
+      + "\n"
+
+  var text = "{printable(service.name)}: {judgment.verdict}\n"
+  for (path, line) in evidence_lines(service, judgment) {
+    text.add("  {printable(path)}: {line}\n")
+  }
+
+  text.add("\n")
+  text
+}
+
+fn footer(survey: Survey, seen: [Verdict]) -> Text {
+  claim result
+    == survey.blind_spots.flat_map(spot => blind_spot_line(spot).bytes)
+      + omissions(survey)
+      + totals(seen)
+
+  var text = ""
+  for spot in survey.blind_spots { text.add(blind_spot_line(spot)) }
+  text + omissions(survey) + totals(seen)
+}
+
+fn blind_spot_line(spot: BlindSpot) -> Text { "Blind spot: {describe_blind_spot(spot)}\n" }
+
+fn omissions(survey: Survey) -> Text {
+  var text = ""
   for path in survey.other_disks {
     text.add("Not entered, as it's another file system: {printable(path)}\n")
   }
@@ -28,18 +74,44 @@ pub fn of(survey: Survey) -> Report {
     text.add("Supplied but not running: {survey.not_running.map(pid => "{pid}").join(", ")}\n")
   }
 
-  counts = Verdict.all.map(verdict => "{seen.count(each => each == verdict)} {verdict}")
-  text.add("{seen.size.with_noun("service", "services")}: {counts.join(", ")}\n")
-  Report { text, is_all_live: seen.all(verdict => verdict is :live) }
+  text
 }
 
-// Returns pairs of a path and what's known about it.
+fn totals(seen: [Verdict]) -> Text {
+  counts = Verdict.all.map(verdict => "{seen.count(each => each == verdict)} {verdict}")
+  "{seen.size.with_noun("service", "services")}: {counts.join(", ")}\n"
+}
+
+// Returns pairs of a path and what's known about it, in order of path.
 fn evidence_lines(service: Service, judgment: Judgment) -> List<(Text, Text)> {
+  // Each entry has one line with its own evidence. The only other lines are the remarks.
+  claim is_permutation(result, entry_lines(service, judgment) + remarks(service))
+
+  (entry_lines(service, judgment) + remarks(service)).sorted_by(pair => pair.0[..])
+}
+
+fn entry_lines(service: Service, judgment: Judgment) -> List<(Text, Text)> {
+  claim result.size == service.items.size
+  claim every at, item in service.items {
+    result[at].0 == item.entry.path and result[at].1 == describe_item(item, judgment.evidence[at])
+  }
+
   var lines = List<(Text, Text)>()
   for at, item in service.items {
     lines.push((item.entry.path, describe_item(item, judgment.evidence[at])))
   }
 
+  lines
+}
+
+// Returns the lines about what was replaced, couldn't be examined or has changed.
+fn remarks(service: Service) -> List<(Text, Text)> {
+  claim result.map(pair => pair.0)
+    == service.displaced.map(socket => socket.path)
+      + service.unexamined.map(part => part.path)
+      + service.changed
+
+  var lines = List<(Text, Text)>()
   for socket in service.displaced {
     owner = describe_process(socket.owner)
     lines.push((socket.path, "replaced or removed under {owner}, which still has the old socket"))
@@ -120,6 +192,8 @@ fn describe_time(time: Moment) -> Text { "{time.round_down(1s)}".replace(".000Z"
 
 // Others choose the names of files and processes, so one mustn't be able to forge a line.
 fn printable(name: Str) -> Text {
+  claim not result.has('\n')
+
   var text = ""
   for char in name.chars {
     bytes = system.raw_name_bytes("{char}")
