@@ -1,5 +1,6 @@
 // Decides which service an entry belongs to, from its path.
-import ./entries { Listing }
+import ./entries { Listing, Unexamined }
+import ./facts { Displaced, Item, Service }
 
 const socket_and_pipe_endings: List<Text> = [
   ".sock", "-sock", "_sock", ".socket", ".fifo", ".pipe", ".ctl", ".control", ".in", ".out",
@@ -31,6 +32,87 @@ pub fn Grouping.service_of(self, path: Str) -> Text {
   if @folders.has(path) { return path }
   (folder, name) = split_path(path)
   if @shared_folders.has(folder) { entries.join(folder, stem(name)) } else { folder }
+}
+
+// All that a survey found in the folder, whichever service it belongs to.
+pub data Ungrouped {
+  items: List<Item>,
+  displaced: List<Displaced>,
+  unexamined: List<Unexamined>,
+  changed: List<Text>,
+}
+
+// Returns the services in order of name.
+pub fn Grouping.group(self, found: Ungrouped) -> List<Service> {
+  claim @is_grouped(found, result)
+
+  items = found.items.group_by(item => @service_of(item.entry.path))
+  displaced = found.displaced.group_by(socket => @service_of(socket.path))
+  unexamined = found.unexamined.group_by(part => @service_of(part.path))
+  changed = found.changed.group_by(path => @service_of(path))
+  names =
+    Set.of(items.keys() + displaced.keys() + unexamined.keys() + changed.keys()).keys().sorted()
+  prove every name: Text {
+    names.has(name)
+      == (items.has(name) or displaced.has(name) or unexamined.has(name) or changed.has(name))
+  }
+
+  prove every name in names {
+    (items.get(name) else []) == found.items.filter(item => @service_of(item.entry.path) == name)
+  }
+
+  prove every name in names {
+    (displaced.get(name) else []) == found.displaced.filter(item => @service_of(item.path) == name)
+  }
+
+  prove every name in names {
+    (unexamined.get(name) else [])
+      == found.unexamined.filter(item => @service_of(item.path) == name)
+  }
+
+  prove every name in names {
+    (changed.get(name) else []) == found.changed.filter(item => @service_of(item) == name)
+  }
+
+  services = names.map(name => Service {
+    name,
+    items: items.get(name) else [],
+    displaced: displaced.get(name) else [],
+    unexamined: unexamined.get(name) else [],
+    changed: changed.get(name) else [],
+  })
+
+  prove services.all_distinct(service => service.name)
+  prove every service in services { @is_share(found, service) }
+  prove every name in names {
+    any service in services { service.name == name }
+  }
+
+  prove every item in found.items { @has_service_for(item.entry.path, services) }
+  services
+}
+
+// Everything is in the one service that its path belongs to, once, and nothing else is in any.
+pub spec fn Grouping.is_grouped(self, found: Ungrouped, services: [Service]) -> Bool {
+  services.all_distinct(service => service.name)
+    and (every service in services { @is_share(found, service) })
+    and (every item in found.items { @has_service_for(item.entry.path, services) })
+    and (every socket in found.displaced { @has_service_for(socket.path, services) })
+    and (every part in found.unexamined { @has_service_for(part.path, services) })
+    and every path in found.changed { @has_service_for(path, services) }
+}
+
+spec fn Grouping.has_service_for(self, path: Str, services: [Service]) -> Bool {
+  any service in services { service.name == @service_of(path) }
+}
+
+spec fn Grouping.is_share(self, found: Ungrouped, service: Service) -> Bool {
+  Service { name, items, displaced, unexamined, changed } = service
+  items == found.items.filter(item => @service_of(item.entry.path) == name)
+    and displaced == found.displaced.filter(socket => @service_of(socket.path) == name)
+    and unexamined == found.unexamined.filter(part => @service_of(part.path) == name)
+    and changed == found.changed.filter(path => @service_of(path) == name)
+    and items.size + displaced.size + unexamined.size + changed.size > 0
 }
 
 // Returns the folder and the last name.

@@ -10,7 +10,7 @@ import ./kernel { Kernel }
 import ./kernel_tables { Translator }
 import ./matching { Index }
 import ./processes
-import ./services { Grouping }
+import ./services { Grouping, Ungrouped }
 import ./socket_table
 
 // The clock that stamps files ticks at least every 10 ms.
@@ -52,9 +52,10 @@ pub fn run(path: Path, pids: [Pid]) -> Survey {
 
   // A service that started after its processes were inspected would otherwise look like debris.
   changed = changed_paths(items, entries.list(top).entries)
+  found = Ungrouped { items, displaced, unexamined: listing.unexamined, changed }
 
   Survey {
-    services: group(listing, items, displaced, changed),
+    services: Grouping.of(listing).group(found),
     blind_spots: blind_spots + inspections.flat_map(each => each.blind_spots),
     not_running: supplied.difference(running).keys(),
     other_disks: listing.other_disks,
@@ -86,25 +87,4 @@ fn is_unchanged(item: Item, now: Entry) -> Bool {
   now.id == item.entry.id
     and now.kind == item.entry.kind
     and (is_open_pipe or now.modified == item.entry.modified)
-}
-
-type Groups { grouping: Grouping, services: Map<Text, Service> = Map() }
-
-fn Groups.service_of(edit self, path: Str) -> edit Service {
-  name = @grouping.service_of(path)
-  @services.get_or_insert(name, Service { name })
-}
-
-fn group(
-  listing: Listing,
-  take items: List<Item>,
-  displaced: [Displaced],
-  changed: [Text],
-) -> List<Service> {
-  var groups = Groups { grouping: Grouping.of(listing) }
-  for item in take items { groups.service_of(item.entry.path).items.push(item) }
-  for socket in displaced { groups.service_of(socket.path).displaced.push(socket) }
-  for part in listing.unexamined { groups.service_of(part.path).unexamined.push(part) }
-  for path in changed { groups.service_of(path).changed.push(path) }
-  groups.services.values().sorted_by(service => service.name[..])
 }
