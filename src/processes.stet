@@ -18,7 +18,8 @@ pub data Inspection {
   sockets: Map<Int, Text> = Map(),  // a descriptor for each socket's inode
   holds: Set<Hold> = Set(),
   blind_spots: List<BlindSpot> = [],
-  named_threads: List<(Thread, List<Pid>)> = [],  // those that a file names, with all their numbers
+  // those that a file names, with their inner numbers
+  named_threads: List<(Thread, List<Pid>)> = [],
 }
 
 data Interrupted {}
@@ -138,15 +139,15 @@ fn Inspection.add_named_threads(
 
     folder: Path = "/proc/{pid}/task/{id}"
     {
-      numbers: List<Pid> = if is_in_container {
-        proc_text.namespace_pids(io.read("{folder}/status"))
+      inner_pids: List<Pid> = if is_in_container {
+        proc_text.namespace_pids(io.read("{folder}/status")).filter(each => each != id)
       } else {
-        [id]
+        []
       }
 
-      if numbers.any(number => named.has(number)) {
+      if named.has(id) or inner_pids.any(number => named.has(number)) {
         started = start_time(folder, boot + proc_text.stat(io.read("{folder}/stat")).start)
-        @named_threads.push((Thread { id, started }, numbers))
+        @named_threads.push((Thread { id, started }, inner_pids))
       }
     } catch e {
       if io.exists(folder) { fail e }  // Otherwise the thread has ended, and its number is free.

@@ -47,13 +47,13 @@ test "a thread's start allows for a setting of the clock that its folder or its 
   put("run/a.lock", "")
   add_process(10, stat_text("S", ticks: 6000))
   add_thread(10, 11, stat_text("S", ticks: 12_000))
-  expect inspect_lab()?.named_threads == [(Thread { id: 11, started: boot + 2m }, [11])]
+  expect inspect_lab()?.named_threads == [(Thread { id: 11, started: boot + 2m }, [])]
 
   // The clock has been set forward by an hour.
   (folder, start) = each(("/proc/10", 1m), ("/proc/10/task/11", 2m))
   first_seen = system.FileTime.of(boot + start - 1h)
   file_details.set_times(system.any_path(folder), first_seen, first_seen)
-  expect inspect_lab()?.named_threads == [(Thread { id: 11, started: boot + 2m - 1h }, [11])]
+  expect inspect_lab()?.named_threads == [(Thread { id: 11, started: boot + 2m - 1h }, [])]
 }
 
 test "whichever call fails, a named thread is either seen or its process is uninspected" {
@@ -61,7 +61,7 @@ test "whichever call fails, a named thread is either seen or its process is unin
   add_thread(10, 11, stat_text("S"), inner: 2)
   Fs.failing_calls = [each(0..40)]
   inspection = inspect(10, Set(), Set.of([2]), boot)
-  expect inspection?.named_threads == [(Thread { id: 11, started: boot }, [11, 2])]
+  expect inspection?.named_threads == [(Thread { id: 11, started: boot }, [2])]
     or is_uninspected(inspection)
 }
 

@@ -8,7 +8,7 @@ import ./entries { Entry, Listing }
 import ./facts { BlindSpot, Contents, Displaced, Item, Pid, Service, Survey }
 import ./kernel { Kernel }
 import ./kernel_tables { Translator }
-import ./matching { Index }
+import ./matching
 import ./processes
 import ./services { Grouping, Ungrouped }
 import ./socket_table
@@ -46,9 +46,8 @@ pub fn run(path: Path, pids: [Pid]) -> Survey {
   bound = Set.of(sockets.flat_map(socket => translator.files_for(socket.file)))
 
   unsupplied = unsupplied_numbers(named, supplied.union(processes.thread_ids(inspections)))
-  index = Index.new(inspections, locks.locked.union(bound), unsupplied)
-  var items = List<Item>()
-  for at, entry in listing.entries { items.push(index.item(entry, all_contents[at])) }
+  taken = locks.locked.union(bound)
+  items = matching.match_all(listing.entries, all_contents, inspections, taken, unsupplied)
 
   // A service that started after its processes were inspected would otherwise look like debris.
   changed = changed_paths(items, entries.list(top).entries)
