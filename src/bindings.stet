@@ -9,6 +9,8 @@ import ./socket_table { BoundSocket }
 // Adds each process's holds on socket files, and a blind spot if it may have one that isn't known.
 // The table has to be read after the inspections, or it would lack the newest of their sockets.
 pub fn trace_all(edit inspections: [Inspection], table: [BoundSocket], translator: Translator) {
+  claim every at, inspection in inspections { inspection.extends((old inspections)[at]) }
+
   by_inode = Map.of(table, socket => (socket.inode, socket))
   fileless = fileless_sockets(inspections)
   for edit inspection in inspections {

@@ -14,6 +14,8 @@ pub fn find_all(
   listing: Listing,
   translator: Translator,
 ) -> List<Displaced> {
+  claim every at, inspection in inspections { inspection.extends((old inspections)[at]) }
+
   servers = table.filter(socket => not socket.is_connection and translator.is_on_disk(socket.file))
   by_inode = Map.of(servers, socket => (socket.inode, socket))
   folders = Map.of(listing.folders, folder => (folder.id, folder.path))
@@ -22,10 +24,11 @@ pub fn find_all(
 
   var displaced = List<Displaced>()
   for edit inspection in inspections {
+    var has_untraced = false
     for inode, _ in inspection.sockets {
       socket = by_inode.get(inode) else continue
       place = locate(inspection.view, system.decode_file_name(socket.name), folders) catch _ {
-        inspection.blind_spots.push_unique(:untraced_socket(inspection.process.pid))
+        has_untraced = true
         continue
       }
 
@@ -42,6 +45,10 @@ pub fn find_all(
       if is_displaced {
         displaced.push(Displaced { path, owner: inspection.process })
       }
+    }
+
+    if has_untraced {
+      inspection.blind_spots.push_unique(:untraced_socket(inspection.process.pid))
     }
   }
 

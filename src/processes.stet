@@ -28,9 +28,46 @@ Interrupted is Shown {
   fn text(self) -> LogLine { "it was exiting or changing" }
 }
 
+// What became of the inspection of a process. One that's gone is a zombie, or has no number now.
+pub spec fn was_inspected(pid: Pid) -> Bool {
+  any Inspection.fill(inspection, _, _, _) returned true { inspection.process.pid == pid }
+}
+
+pub spec fn is_gone(pid: Pid) -> Bool {
+  Kernel.has_process(pid) returned false
+    or any Inspection.fill(inspection, _, _, _) returned false { inspection.process.pid == pid }
+}
+
+pub spec fn lists_uninspected(blind_spots: [BlindSpot], pid: Pid) -> Bool {
+  any spot in blind_spots { spot is :uninspected(each, _) and each == pid }
+}
+
+// No process is listed as uninspected unless an inspection has failed.
+pub spec fn has_cause(blind_spots: [BlindSpot]) -> Bool {
+  Inspection.fill failed _ or every spot in blind_spots { spot is not :uninspected(_, _) }
+}
+
+// Later steps may add holds and narrow blind spots to an inspection, but they lose nothing.
+pub spec fn Inspection.extends(self, earlier: Inspection) -> Bool {
+  @process == earlier.process
+    and @inner_pids == earlier.inner_pids
+    and @named_threads == earlier.named_threads
+    and (every hold in earlier.holds { @holds.has(hold) })
+    and (every spot in earlier.blind_spots { @blind_spots.has(spot) })
+    and every spot in @blind_spots { spot is :untraced_socket(_) or earlier.blind_spots.has(spot) }
+}
+
 // Inspects each process, and leaves out those that aren't running. `named` is the numbers that
 // the folder's files hold.
 pub fn inspect_all(pids: Set<Pid>, wanted: Set<FileId>, named: Set<Pid>) -> List<Inspection> {
+  claim every pid in pids {
+    is_gone(pid) or any each in result {
+      each.process.pid == pid and (was_inspected(pid) or lists_uninspected(each.blind_spots, pid))
+    }
+  }
+
+  claim every each in result { has_cause(each.blind_spots) }
+
   boot = boot_time()
   var inspections = pids.filter_map(pid => inspect(pid, wanted, named, boot))
   parents = Map.of(inspections, each => (each.process.pid, each.parent))
@@ -66,6 +103,14 @@ fn boot_time() -> Moment {
 // Finds which of the `wanted` files a process holds. Returns none if it isn't running. A process
 // that may be running, but can't be inspected to the end, has an :uninspected blind spot.
 fn inspect(pid: Pid, wanted: Set<FileId>, named: Set<Pid>, boot: Moment) -> Inspection? {
+  claim match result {
+    none => is_gone(pid)
+    some(found) =>
+      found.process.pid == pid and (was_inspected(pid) or lists_uninspected(found.blind_spots, pid))
+  }
+
+  claim if result is some(found) { has_cause(found.blind_spots) }
+
   var inspection = Inspection { process: Process { pid } }
   is_running = inspection.fill(wanted, named, boot) catch e {
     why = match e {
@@ -83,6 +128,20 @@ fn inspect(pid: Pid, wanted: Set<FileId>, named: Set<Pid>, boot: Moment) -> Insp
 
 // Returns false if the process has exited.
 fn Inspection.fill(edit self, wanted: Set<FileId>, named: Set<Pid>, boot: Moment) -> Bool {
+  claim @process.pid == old @process.pid
+  claim every spot in @blind_spots { (old @blind_spots).has(spot) or spot is :opening_pipe(_) }
+  claim if succeeds and not result {
+    any proc_text.stat(_) returned stat { stat.has_exited }
+  }
+
+  // It only counts as inspected once all of its open files have been gone through.
+  claim if succeeds and result {
+    Inspection.add_open_files returned _
+      and Inspection.add_open_files never failed
+      and Inspection.add_named_threads never failed
+      and is_opening_pipe never failed
+  }
+
   pid = @process.pid
   stat = proc_text.stat(io.read("/proc/{pid}/stat"))
   if stat.has_exited { return false }
@@ -190,7 +249,26 @@ pub fn in_proc(path: Str) -> Path { system.any_path("/proc/{path}") }
 pub fn metadata_in_proc(path: Str) -> Metadata? { file_details.metadata(in_proc(path), true) }
 
 fn Inspection.add_open_files(edit self, wanted: Set<FileId>) {
-  for fd in io.list_names(in_proc("{@view}/fd")) {
+  // No failure is passed over, and each wanted file that a descriptor leads to is held.
+  claim if succeeds {
+    io.list_names never failed and file_details.metadata never failed
+  }
+
+  claim if succeeds {
+    any io.list_names(_) returned fds { metadata_in_proc.calls.size == fds.size }
+  }
+
+  claim if succeeds {
+    every metadata_in_proc(_) returned found {
+      if found is some(metadata) and wanted.has(FileId.of(metadata)) {
+        any hold in @holds { hold.file == FileId.of(metadata) }
+      }
+    }
+  }
+
+  for at, fd in io.list_names(in_proc("{@view}/fd")) {
+    invariant metadata_in_proc.calls.size == at
+
     metadata = metadata_in_proc("{@view}/fd/{fd}") else continue  // It's been closed.
     file = FileId.of(metadata)
     if wanted.has(file) {

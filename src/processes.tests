@@ -78,6 +78,14 @@ test "a process that /proc hides is uninspected, and not gone" {
   expect is_uninspected(inspect_lab())
 }
 
+test "a process with a file in /proc that can't be understood is uninspected" {
+  put("run/a.lock", "")
+  add_process(10)
+  add_open_file(10, "run/a.lock", fake_machine.locking)
+  put("/proc/10/{each("stat", "status", "task/10/stat", "task/10/fdinfo/0")}", "?")
+  expect is_uninspected(inspect_lab())
+}
+
 test "a process whose first thread has exited is inspected through another" {
   put("run/a.lock", "")
   add_process(10, stat_text("Z", threads: 2))

@@ -4,19 +4,37 @@ import tasks
 import ./bindings
 import ./contents
 import ./displacement
-import ./entries { Entry, Listing }
+import ./entries { Entry, FileId, Listing }
 import ./facts { BlindSpot, Contents, Displaced, Item, Pid, Service, Survey }
 import ./kernel { Kernel }
 import ./kernel_tables { Translator }
 import ./matching
-import ./processes
+import ./processes { Inspection, is_gone, lists_uninspected, was_inspected }
 import ./services { Grouping, Ungrouped }
 import ./socket_table
+import ./verdicts
 
 // The clock that stamps files ticks at least every 10 ms.
 const longer_than_a_tick = 20ms
 
 pub fn run(path: Path, pids: [Pid]) -> Survey {
+  // A supplied process that's still there is either inspected to the end, or is a blind spot.
+  claim if succeeds {
+    every pid in pids {
+      is_gone(pid) or was_inspected(pid) or lists_uninspected(result.blind_spots, pid)
+    }
+  }
+
+  claim if succeeds { processes.has_cause(result.blind_spots) }
+
+  // So nothing is stale unless each of them was inspected.
+  claim if succeeds {
+    every service in result.services {
+      verdicts.judge(service, result.blind_spots).verdict is not :stale
+        or every pid in pids { is_gone(pid) or was_inspected(pid) }
+    }
+  }
+
   top = io.Folder.open_to_read(path)
   listing = entries.list(top)
 
@@ -34,6 +52,50 @@ pub fn run(path: Path, pids: [Pid]) -> Survey {
   var inspections = processes.inspect_all(supplied, wanted, named)
   running = Set.of(inspections.map(each => each.process.pid))
 
+  sockets = trace_sockets(edit inspections, listing, translator)
+
+  unsupplied = unsupplied_numbers(named, supplied.union(processes.thread_ids(inspections)))
+  taken = locks.locked.union(sockets.bound)
+  items = matching.match_all(listing.entries, all_contents, inspections, taken, unsupplied)
+
+  // A service that started after its processes were inspected would otherwise look like debris.
+  changed = changed_paths(items, entries.list(top).entries)
+  found = Ungrouped { items, displaced: sockets.displaced, unexamined: listing.unexamined, changed }
+
+  Survey {
+    services: Grouping.of(listing).group(found),
+    blind_spots: sockets.blind_spots,
+    not_running: supplied.difference(running).keys(),
+    other_disks: listing.other_disks,
+  }
+}
+
+data Traced { bound: Set<FileId>, displaced: List<Displaced>, blind_spots: List<BlindSpot> }
+
+// Adds the sockets to what the processes hold. The result has all of their blind spots.
+fn trace_sockets(
+  edit inspections: [Inspection],
+  listing: Listing,
+  translator: Translator,
+) -> Traced {
+  claim every at, inspection in inspections { inspection.extends((old inspections)[at]) }
+  claim if succeeds {
+    every inspection in old inspections {
+      every spot in inspection.blind_spots { result.blind_spots.has(spot) }
+    }
+  }
+
+  claim if succeeds {
+    every spot in result.blind_spots {
+      spot is not :uninspected(_, _)
+        or any inspection in old inspections { inspection.blind_spots.has(spot) }
+    }
+  }
+
+  claim if succeeds and Kernel.unix_sockets failed _ {
+    any spot in result.blind_spots { spot is :no_socket_table(_) }
+  }
+
   var blind_spots = List<BlindSpot>()
   messages = Kernel.unix_sockets() catch e {
     blind_spots.push(:no_socket_table(e.message()))
@@ -43,21 +105,10 @@ pub fn run(path: Path, pids: [Pid]) -> Survey {
   sockets = socket_table.parse(messages)
   bindings.trace_all(edit inspections, sockets, translator)
   displaced = displacement.find_all(edit inspections, sockets, listing, translator)
-  bound = Set.of(sockets.flat_map(socket => translator.files_for(socket.file)))
-
-  unsupplied = unsupplied_numbers(named, supplied.union(processes.thread_ids(inspections)))
-  taken = locks.locked.union(bound)
-  items = matching.match_all(listing.entries, all_contents, inspections, taken, unsupplied)
-
-  // A service that started after its processes were inspected would otherwise look like debris.
-  changed = changed_paths(items, entries.list(top).entries)
-  found = Ungrouped { items, displaced, unexamined: listing.unexamined, changed }
-
-  Survey {
-    services: Grouping.of(listing).group(found),
+  Traced {
+    bound: Set.of(sockets.flat_map(socket => translator.files_for(socket.file))),
+    displaced,
     blind_spots: blind_spots + inspections.flat_map(each => each.blind_spots),
-    not_running: supplied.difference(running).keys(),
-    other_disks: listing.other_disks,
   }
 }
 
