@@ -46,6 +46,9 @@ pub data Ungrouped {
 pub fn Grouping.group(self, found: Ungrouped) -> List<Service> {
   claim @is_grouped(found, result)
 
+  // Whatever the names are, no entry is lost or repeated.
+  claim is_permutation(result.flat_map(service => service.items), found.items)
+
   items = found.items.group_by(item => @service_of(item.entry.path))
   displaced = found.displaced.group_by(socket => @service_of(socket.path))
   unexamined = found.unexamined.group_by(part => @service_of(part.path))
@@ -89,7 +92,28 @@ pub fn Grouping.group(self, found: Ungrouped) -> List<Service> {
   }
 
   prove every item in found.items { @has_service_for(item.entry.path, services) }
+  prove every item: Item {
+    services.flat_map(service => service.items).count_of(item) == found.items.count_of(item)
+  } by {
+    counts_add_up(self, found, services, item)
+  }
+
   services
+}
+
+proof fn counts_add_up(grouping: Grouping, found: Ungrouped, services: [Service], item: Item) {
+  require services.all_distinct(service => service.name)
+  require every service in services { grouping.is_share(found, service) }
+  claim services.flat_map(service => service.items).count_of(item)
+    == if grouping.has_service_for(item.entry.path, services) {
+      found.items.count_of(item)
+    } else {
+      0
+    }
+
+  if services.size > 0 {
+    counts_add_up(grouping, found, services[..services.size - 1], item)
+  }
 }
 
 // Everything is in the one service that its path belongs to, once, and nothing else is in any.

@@ -35,6 +35,20 @@ pub fn run(path: Path, pids: [Pid]) -> Survey {
     }
   }
 
+  // Each entry that was listed is in the result once, and so is each part that couldn't be
+  // examined.
+  claim if succeeds {
+    any entries.list(_) returned listed {
+      is_permutation(
+        result.services.flat_map(service => service.items).map(item => item.entry),
+        listed.entries,
+      )
+        and every part in listed.unexamined {
+          any service in result.services { service.unexamined.has(part) }
+        }
+    }
+  }
+
   top = io.Folder.open_to_read(path)
   listing = entries.list(top)
 

@@ -1,5 +1,7 @@
 #!/usr/bin/env python3
 """Surveys the lock files, pipes and process number files of real processes."""
+import random
+import stat
 import threading
 
 from harness import *
@@ -113,6 +115,31 @@ class Files(Case):
             stale = int(verdict == "stale")
             counts = f"1 service: 0 live, {stale} stale, 0 inconsistent, {1 - stale} unknown\n"
             self.assertEqual(self.report, f"lab: {verdict}\n{evidence}\nSupplied but not running: 4194303\n{counts}")
+
+    def test_each_entry_of_a_drawn_tree_is_reported_once(self):
+        kinds = {".pid": "process number file", ".sock.lock": "lock file", ".sock": None, ".txt": None}
+        special = {stat.S_IFSOCK: "socket", stat.S_IFIFO: "pipe"}
+        for seed in range(40):
+            self.setUp()
+            draw, folders, expected = random.Random(seed), [""], []
+            for _ in range(60):
+                ending = draw.choice(list(kinds))
+                stem = draw.choice(folders) + draw.choice(["lab", "Lab", "lock", "a.b"])
+                mode = draw.choice([stat.S_IFDIR, stat.S_IFLNK, stat.S_IFREG, stat.S_IFREG, *special])
+                path = stem if mode == stat.S_IFDIR and draw.random() < 0.7 else stem + ending
+                if os.path.lexists(path):
+                    continue
+                if mode == stat.S_IFDIR:
+                    os.mkdir(path, draw.choice([0o700, 0o1700]))
+                    folders.append(f"{path}/")
+                elif mode == stat.S_IFLNK:
+                    os.symlink(".", path)
+                else:
+                    os.mknod(path, mode | 0o600)
+                    if kind := special.get(mode, kinds[ending]):
+                        expected.append((path, kind))
+            self.survey(4194303)
+            self.assertCountEqual(re.findall(r"^  (\S+): ([^;\n]+)", self.report, re.M), expected, f"seed {seed}")
 
     def test_odd_names(self):
         lab = start(lock(b"\xff\nx: stale.pid"), lambda: libc.prctl(PR_SET_NAME, b") Z\ny: stale"))

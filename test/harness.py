@@ -137,7 +137,9 @@ class Case(unittest.TestCase):
         command = [PROGRAM, ".", *map(str, pids)]
         done = subprocess.run(command, capture_output=True, text=True, timeout=120, **options)
         self.report = done.stdout
-        verdicts = dict(re.findall(r"^(\S.*): (live|stale|inconsistent|unknown)$", done.stdout, re.M))
+        headings = re.findall(r"^(\S.*): (live|stale|inconsistent|unknown)$", done.stdout, re.M)
+        verdicts = dict(headings)
+        self.assertEqual(len(verdicts), len(headings), "a service was reported twice")
         is_all_live = all(verdict == "live" for verdict in verdicts.values())
         self.assertEqual((done.returncode, done.stderr), (0 if is_all_live else 1, ""))
         return verdicts
