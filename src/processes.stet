@@ -68,6 +68,18 @@ pub fn inspect_all(pids: Set<Pid>, wanted: Set<FileId>, named: Set<Pid>) -> List
 
   claim every each in result { has_cause(each.blind_spots) }
 
+  // The result is what was seen of them, with their ancestors added.
+  claim every Inspection.fill(seen, _, _, _) returned is_running {
+    not is_running or any each in result {
+      each.extends(Inspection {
+        ..seen,
+        process: Process { ..seen.process, ancestors: each.process.ancestors },
+      })
+    }
+  }
+
+  claim before Inspection.fill(_, files, numbers, _) { files == wanted and numbers == named }
+
   boot = boot_time()
   var inspections = pids.filter_map(pid => inspect(pid, wanted, named, boot))
   parents = Map.of(inspections, each => (each.process.pid, each.parent))
@@ -79,6 +91,12 @@ pub fn inspect_all(pids: Set<Pid>, wanted: Set<FileId>, named: Set<Pid>) -> List
 }
 
 pub fn thread_ids(inspections: [Inspection]) -> Set<Pid> {
+  claim every id: Pid {
+    result.has(id) == any each in inspections {
+      any (thread, _) in each.named_threads { thread.id == id }
+    }
+  }
+
   Set.of(inspections.flat_map(each => each.named_threads.map(((thread, _)) => thread.id)))
 }
 
@@ -110,6 +128,10 @@ fn inspect(pid: Pid, wanted: Set<FileId>, named: Set<Pid>, boot: Moment) -> Insp
   }
 
   claim if result is some(found) { has_cause(found.blind_spots) }
+
+  claim every Inspection.fill(seen, _, _, _) returned is_running {
+    not is_running or (result is some(found) and identical(found, seen))
+  }
 
   var inspection = Inspection { process: Process { pid } }
   is_running = inspection.fill(wanted, named, boot) catch e {
@@ -191,32 +213,76 @@ fn Inspection.add_named_threads(
   is_in_container: Bool,
   boot: Moment,
 ) {
-  pid = @process.pid
+  // Each thread but the first is looked at, and kept if it's named.
+  claim if succeeds {
+    every name in threads {
+      id = proc_text.thread_id(name)
+      id == @process.pid
+        or any inspect_thread(owner, asked, numbers, is_contained, _) returned found {
+          owner == @process.pid
+            and asked == id
+            and numbers == named
+            and is_contained == is_in_container
+            and (found is none or (found is some(thread) and @named_threads.has(thread)))
+        }
+    }
+  }
+
   for name in threads {
     id = proc_text.thread_id(name)
-    if id == pid { continue }
-
-    folder: Path = "/proc/{pid}/task/{id}"
-    {
-      inner_pids: List<Pid> = if is_in_container {
-        proc_text.namespace_pids(io.read("{folder}/status")).filter(each => each != id)
-      } else {
-        []
-      }
-
-      if named.has(id) or inner_pids.any(number => named.has(number)) {
-        started = start_time(folder, boot + proc_text.stat(io.read("{folder}/stat")).start)
-        @named_threads.push((Thread { id, started }, inner_pids))
-      }
-    } catch e {
-      if io.exists(folder) { fail e }  // Otherwise the thread has ended, and its number is free.
+    if id == @process.pid { continue }
+    if inspect_thread(@process.pid, id, named, is_in_container, boot) is some(thread) {
+      @named_threads.push(thread)
     }
+  }
+}
+
+// Returns the thread and its inner numbers, unless no file names it or it has ended.
+fn inspect_thread(
+  pid: Pid,
+  id: Pid,
+  named: Set<Pid>,
+  is_in_container: Bool,
+  boot: Moment,
+) -> (Thread, List<Pid>)? {
+  claim if succeeds and io.exists never returned false {
+    match result {
+      some((thread, inner_pids)) => thread.id == id
+        and every proc_text.namespace_pids(_) returned numbers {
+          every number in numbers { number == id or inner_pids.has(number) }
+        }
+      none => not named.has(id) and every proc_text.namespace_pids(_) returned numbers {
+        every number in numbers { not named.has(number) }
+      }
+    }
+  }
+
+  claim if succeeds and is_in_container {
+    proc_text.namespace_pids returned _ or io.exists returned false
+  }
+
+  folder: Path = "/proc/{pid}/task/{id}"
+  {
+    inner_pids: List<Pid> = if is_in_container {
+      proc_text.namespace_pids(io.read("{folder}/status")).filter(each => each != id)
+    } else {
+      []
+    }
+
+    if not named.has(id) and not inner_pids.any(number => named.has(number)) { return none }
+    started = start_time(folder, boot + proc_text.stat(io.read("{folder}/stat")).start)
+    (Thread { id, started }, inner_pids)
+  } catch e {
+    if io.exists(folder) { fail e }
+    none  // The thread has ended, and its number is free.
   }
 }
 
 // Setting the clock forward makes every process seem to have started later, and so to have reused
 // its own number. But its folder in /proc keeps the time at which someone first looked at it.
 fn start_time(folder: Path, by_clock: Moment) -> Moment {
+  claim if succeeds { result <= by_clock }
+
   metadata = file_details.metadata(folder, false) else fail Interrupted {}
   min(by_clock, metadata.modified.moment())
 }

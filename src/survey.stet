@@ -1,17 +1,13 @@
 // Gathers the facts about a folder and the supplied processes.
 import io
 import tasks
-import ./bindings
 import ./contents
-import ./displacement
-import ./entries { Entry, FileId, Listing }
-import ./facts { BlindSpot, Contents, Displaced, Item, Pid, Service, Survey }
-import ./kernel { Kernel }
+import ./entries { Entry }
+import ./facts { Item, Pid, Survey }
 import ./kernel_tables { Translator }
-import ./matching
-import ./processes { Inspection, is_gone, lists_uninspected, was_inspected }
+import ./processes { is_gone, lists_uninspected, was_inspected }
 import ./services { Grouping, Ungrouped }
-import ./socket_table
+import ./users
 import ./verdicts
 
 // The clock that stamps files ticks at least every 10 ms.
@@ -49,6 +45,13 @@ pub fn run(path: Path, pids: [Pid]) -> Survey {
     }
   }
 
+  // Each entry lists all who were seen to hold it or to go by its number.
+  claim if succeeds {
+    every service in result.services {
+      every item in service.items { users.is_complete(item) }
+    }
+  }
+
   top = io.Folder.open_to_read(path)
   listing = entries.list(top)
 
@@ -60,78 +63,33 @@ pub fn run(path: Path, pids: [Pid]) -> Survey {
   top_path = io.real_path(path)
   all_contents = listing.entries.map(entry => contents.read(top_path, entry, locks.leased))
 
-  supplied = Set.of(pids)
-  wanted = Set.of(listing.entries.map(entry => entry.id))
-  named = named_numbers(all_contents)
-  var inspections = processes.inspect_all(supplied, wanted, named)
-  running = Set.of(inspections.map(each => each.process.pid))
-
-  sockets = trace_sockets(edit inspections, listing, translator)
-
-  unsupplied = unsupplied_numbers(named, supplied.union(processes.thread_ids(inspections)))
-  taken = locks.locked.union(sockets.bound)
-  items = matching.match_all(listing.entries, all_contents, inspections, taken, unsupplied)
+  used = users.find(listing, all_contents, Set.of(pids), locks.locked, translator)
 
   // A service that started after its processes were inspected would otherwise look like debris.
-  changed = changed_paths(items, entries.list(top).entries)
-  found = Ungrouped { items, displaced: sockets.displaced, unexamined: listing.unexamined, changed }
+  changed = changed_paths(used.items, entries.list(top).entries)
+  found = Ungrouped {
+    items: used.items,
+    displaced: used.displaced,
+    unexamined: listing.unexamined,
+    changed,
+  }
+
+  grouped = Grouping.of(listing).group(found)
+  proof permutation_map(grouped.flat_map(service => service.items), found.items, item => item.entry)
+  prove every part in listing.unexamined {
+    any service in grouped { service.unexamined.has(part) }
+  }
+
+  prove every service in grouped {
+    every item in service.items { found.items.has(item) }
+  }
 
   Survey {
-    services: Grouping.of(listing).group(found),
-    blind_spots: sockets.blind_spots,
-    not_running: supplied.difference(running).keys(),
+    services: grouped,
+    blind_spots: used.blind_spots,
+    not_running: used.not_running,
     other_disks: listing.other_disks,
   }
-}
-
-data Traced { bound: Set<FileId>, displaced: List<Displaced>, blind_spots: List<BlindSpot> }
-
-// Adds the sockets to what the processes hold. The result has all of their blind spots.
-fn trace_sockets(
-  edit inspections: [Inspection],
-  listing: Listing,
-  translator: Translator,
-) -> Traced {
-  claim every at, inspection in inspections { inspection.extends((old inspections)[at]) }
-  claim if succeeds {
-    every inspection in old inspections {
-      every spot in inspection.blind_spots { result.blind_spots.has(spot) }
-    }
-  }
-
-  claim if succeeds {
-    every spot in result.blind_spots {
-      spot is not :uninspected(_, _)
-        or any inspection in old inspections { inspection.blind_spots.has(spot) }
-    }
-  }
-
-  claim if succeeds and Kernel.unix_sockets failed _ {
-    any spot in result.blind_spots { spot is :no_socket_table(_) }
-  }
-
-  var blind_spots = List<BlindSpot>()
-  messages = Kernel.unix_sockets() catch e {
-    blind_spots.push(:no_socket_table(e.message()))
-    []
-  }
-
-  sockets = socket_table.parse(messages)
-  bindings.trace_all(edit inspections, sockets, translator)
-  displaced = displacement.find_all(edit inspections, sockets, listing, translator)
-  Traced {
-    bound: Set.of(sockets.flat_map(socket => translator.files_for(socket.file))),
-    displaced,
-    blind_spots: blind_spots + inspections.flat_map(each => each.blind_spots),
-  }
-}
-
-fn named_numbers(all_contents: [Contents]) -> Set<Pid> {
-  Set.of(all_contents.filter_map(each => if each is :number(number) { number.pid } else { none }))
-}
-
-fn unsupplied_numbers(named: Set<Pid>, supplied: Set<Pid>) -> Set<Pid> {
-  named.filter(pid => not supplied.has(pid) and Kernel.has_process(pid))
 }
 
 // Returns the paths of the entries that have come, gone or changed since the items were listed.

@@ -2,8 +2,9 @@ import file_details
 import system { FakeDisk }
 import unix { FakeProcess, FileControl, FileInfo }
 import ./entries { FileId, Kind }
-import ./facts { Holder, Process }
+import ./facts { Holder, Process, Service }
 import ./fake_machine { FakeKernel, add_open_file, add_process, add_thread, put, stat_text }
+import ./kernel { Kernel }
 import ./report
 import ./verdicts { Verdict }
 
