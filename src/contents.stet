@@ -9,6 +9,18 @@ const start_size = 4096
 
 // A number's bearers are left for the caller to fill in. `top` is the surveyed folder's path.
 pub fn read(top: Str, entry: Entry, leased: Set<FileId>) -> Contents {
+  // It asks for no pipe, socket or leased file, and a file that it can't read isn't taken for
+  // blank.
+  claim before Kernel.read_regular_file(_, device, inode, _) {
+    entry.kind is :lock_file | :pid_file
+      and not leased.has(FileId { device, inode })
+      and entry.id == FileId { device, inode }
+  }
+
+  claim entry.kind is :socket | :pipe
+    or Kernel.read_regular_file returned _
+    or result is :unreadable(_)
+
   if entry.kind is :socket | :pipe { return :nothing }
   if leased.has(entry.id) {
     return :unreadable("opening it would signal the holder of its lease")

@@ -102,6 +102,12 @@ pub fn thread_ids(inspections: [Inspection]) -> Set<Pid> {
 
 // Follows the chain of parents as far as the first that wasn't supplied.
 fn ancestors(pid: Pid, parents: Map<Pid, Pid?>) -> List<Pid> {
+  claim not result.has(1)
+  claim every at, ancestor in result {
+    parents.get(if at == 0 { pid } else { result[at - 1] }) is some(some(parent))
+      and parent == ancestor
+  }
+
   var found = List<Pid>(), child = pid
 
   // The parents weren't all read at one instant, so a reused number could make a loop of them.
@@ -162,6 +168,25 @@ fn Inspection.fill(edit self, wanted: Set<FileId>, named: Set<Pid>, boot: Moment
       and Inspection.add_open_files never failed
       and Inspection.add_named_threads never failed
       and is_opening_pipe never failed
+  }
+
+  // Its numbers in containers are kept, and its threads are gone through unless it's a thread
+  // itself.
+  claim if succeeds and result {
+    any proc_text.namespace_pids(_) returned numbers {
+      (every number in numbers { number == @process.pid or @inner_pids.has(number) })
+        and any proc_text.thread_group(_) returned first {
+          first != @process.pid
+            or any Inspection.add_named_threads(
+              then, threads, asked, is_in_container, _,
+            ) returned _ {
+              (any io.list_names(_) returned listed { listed == threads })
+                and asked == named
+                and is_in_container == (numbers.size > 1)
+                and @named_threads == then.named_threads
+            }
+        }
+    }
   }
 
   pid = @process.pid

@@ -2,6 +2,7 @@
 import io
 import tasks
 import ./contents
+import ./displacement
 import ./entries { Entry }
 import ./facts { Item, Pid, Survey }
 import ./kernel_tables { Translator }
@@ -52,6 +53,20 @@ pub fn run(path: Path, pids: [Pid]) -> Survey {
     }
   }
 
+  // Each replaced socket and each change reaches a service, which then can't be live or stale.
+  claim if succeeds {
+    (any displacement.find_all(_, _, _, _) returned displaced {
+      every socket in displaced {
+        any service in result.services { service.displaced.has(socket) }
+      }
+    })
+      and any changed_paths(_, _) returned changed {
+        every each in changed {
+          any service in result.services { service.changed.has(each) }
+        }
+      }
+  }
+
   top = io.Folder.open_to_read(path)
   listing = entries.list(top)
 
@@ -76,6 +91,14 @@ pub fn run(path: Path, pids: [Pid]) -> Survey {
 
   grouped = Grouping.of(listing).group(found)
   proof permutation_map(grouped.flat_map(service => service.items), found.items, item => item.entry)
+  prove every socket in found.displaced {
+    any service in grouped { service.displaced.has(socket) }
+  }
+
+  prove every each in found.changed {
+    any service in grouped { service.changed.has(each) }
+  }
+
   prove every part in listing.unexamined {
     any service in grouped { service.unexamined.has(part) }
   }

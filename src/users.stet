@@ -39,6 +39,16 @@ pub fn find(
     every item in result.items { is_complete(item) }
   }
 
+  claim if succeeds {
+    every item in result.items {
+      not locked.has(item.entry.id) or item.is_held_by_other or not item.holders.is_empty()
+    }
+  }
+
+  claim if succeeds {
+    any displacement.find_all(_, _, _, _) returned displaced { displaced == result.displaced }
+  }
+
   wanted = Set.of(listing.entries.map(entry => entry.id))
   named = named_numbers(all_contents)
   var inspections = processes.inspect_all(supplied, wanted, named)
