@@ -1,3 +1,4 @@
+import file_details
 import system { FakeDisk }
 import unix { FileControl, FileInfo }
 import ./entries { Entry }
@@ -51,4 +52,16 @@ test "a Unix socket in another namespace is a blind spot, unless it serves no fi
 test "a socket of another family, or one that has been closed, isn't a blind spot" {
   expect traced(add_socket("flags:\t02\n")).blind_spots.is_empty()
   expect traced(add_socket("scm_fds: 0\n") + 1).blind_spots.is_empty()
+}
+
+test "a socket whose descriptor can't be read is a blind spot" {
+  inode = add_socket("flags:\t02\n")
+  file_details.chmod("/proc/10/fdinfo/3", 0)
+  expect traced(inode).blind_spots == [:untraced_socket(10)]
+}
+
+test "the survey's own table clears a socket, even if its process's can't be read" {
+  inode = add_socket("scm_fds: 0\n")
+  put("/proc/self/net/unix", "{connected} {inode}\n")
+  expect traced(inode).blind_spots.is_empty()
 }

@@ -86,6 +86,26 @@ test "a process with a file in /proc that can't be understood is uninspected" {
   expect is_uninspected(inspect_lab())
 }
 
+test "a process with a living thread that can't be read is uninspected" {
+  put("run/a.lock", "")
+  add_process(10)
+  put("/proc/10/task/10/wchan", "")
+  file_details.chmod("/proc/10/task/10/wchan", 0)
+  expect is_uninspected(inspect_lab())
+}
+
+test "a descriptor that only pins a pipe, or that has just been closed, doesn't own it" {
+  io.make_folders("run")
+  file_details.make_pipe("run/a.lock", 0o600)
+  add_process(10)
+  add_open_file(10, "run/a.lock", "flags:\t010000000\n")
+  expect grips(inspect_lab()) == [:open]
+  put("/proc/10/task/10/fdinfo/0", fake_machine.reading)
+  expect grips(inspect_lab()) == [:pipe_end]
+  io.remove("/proc/10/task/10/fdinfo/0")
+  expect grips(inspect_lab()) == [:open]
+}
+
 test "a process whose first thread has exited is inspected through another" {
   put("run/a.lock", "")
   add_process(10, stat_text("Z", threads: 2))

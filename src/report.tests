@@ -24,6 +24,9 @@ test "an empty folder has nothing wrong with it" {
   }
 }
 
+expect totals([:stale, :live, :unknown, :stale, :unknown, :stale])
+  == "6 services: 1 live, 3 stale, 0 inconsistent, 2 unknown\n"
+
 test "each service is shown with its evidence, and then what the survey couldn't see" {
   socket = Item {
     entry: entry("lab.sock", :socket),

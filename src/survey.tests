@@ -21,6 +21,10 @@ test "an entry that came, went, or has another inode or time has changed" {
   expect changed_paths(items, now) == ["gone", "replaced", "rewritten", "new"]
 }
 
+test "an entry of another kind has changed, even if it has the same inode and time" {
+  expect changed_paths([Item { entry: entry("in") }], [entry("in", :pipe)]) == ["in"]
+}
+
 test "traffic through a pipe is only a change if no supplied process has it open" {
   now = [entry("in", :pipe, seconds: 1)]
   unheld = Item { entry: entry("in", :pipe) }
@@ -51,6 +55,13 @@ test "a number that a process has inside its container isn't taken for dead" {
   expect verdicts_for([10]) == [("lab", :unknown)]
   add_open_file(10, "run/lab.pid", fake_machine.locking)
   expect verdicts_for([10]) == [("lab", :live)]
+}
+
+test "a survey outlasts a tick of the clock, so that a file that's made again has another time" {
+  boot()
+  began = Clock.monotonic()
+  _ = run("run", [10])
+  expect Clock.monotonic() - began > 10ms
 }
 
 test "a kernel that won't list its sockets is a blind spot" {

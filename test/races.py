@@ -3,6 +3,7 @@
 import threading
 
 from harness import *
+from tracer import trace_survey
 
 ROUNDS = 100
 
@@ -55,6 +56,31 @@ class Races(Case):
 
         kept = []
         self.expect_always(start(lock_again, keep_doing(lock_again)), ["live", "unknown"])
+
+    def test_a_thread_that_exits_as_its_files_are_listed_is_not_taken_to_have_none(self):
+        def exit_first_thread(_signal, _frame):
+            threading.Thread(target=wait_for_script_to_end).start()
+            libc.pthread_exit(None)
+
+        def exit_before_the_listing(call):
+            if call.opened() and os.readlink(call.opened()) == f"/proc/{lab}/task/{lab}/fd":
+                os.kill(lab, signal.SIGUSR1)
+                wait_until(lambda: ") Z " in read(f"/proc/{lab}/stat"))
+
+        lab = start(hold_pipe("lab.fifo"), lambda: signal.signal(signal.SIGUSR1, exit_first_thread))
+        report = trace_survey([lab], exit_before_the_listing)
+        self.assertIn("lab: unknown", report)
+        self.assertIn(f"process {lab} couldn't be inspected: it was exiting or changing", report)
+
+    def test_a_service_that_starts_after_the_inspections_is_not_stale(self):
+        def start_as_the_sockets_are_listed(call):
+            if call.name == "socket" and call.result is None:
+                start(write_pid("lab.pid"), hold_pipe("pacs.fifo"))
+
+        crash(start(write_pid("lab.pid")))
+        report = trace_survey([start()], start_as_the_sockets_are_listed)
+        self.assertIn("2 services: 0 live, 0 stale, 0 inconsistent, 2 unknown", report)
+        self.assertIn("lab.pid: changed during the survey", report)
 
 
 main()
