@@ -31,6 +31,7 @@ Options is cli.Cli { folder as "FOLDER", pids as "PID" }
 fn main() -> u8 {
   // It makes one survey, of the folder and the processes that it was given.
   claim survey.run.calls.size <= 1
+  claim survey.run called or cli.read<Options> failed _
   claim before survey.run(path, pids) {
     any cli.read<Options>(_, _, _, _, _) returned options {
       path == options.folder.path() and pids == options.pids
