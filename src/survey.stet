@@ -23,6 +23,9 @@ pub fn run(path: Path, pids: [Pid]) -> Survey {
   }
 
   claim if succeeds { processes.has_cause(result.blind_spots) }
+  claim if succeeds {
+    any users.find(_, _, _, _, _) returned seen { seen.blind_spots == result.blind_spots }
+  }
 
   // So nothing is stale unless each of them was inspected.
   claim if succeeds {

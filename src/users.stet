@@ -49,6 +49,10 @@ pub fn find(
     any displacement.find_all(_, _, _, _) returned displaced { displaced == result.displaced }
   }
 
+  claim if succeeds {
+    any trace_sockets(_, _, _) returned traced { traced.blind_spots == result.blind_spots }
+  }
+
   wanted = Set.of(listing.entries.map(entry => entry.id))
   named = named_numbers(all_contents)
   var inspections = processes.inspect_all(supplied, wanted, named)
@@ -149,6 +153,12 @@ fn trace_sockets(
     every spot in result.blind_spots {
       spot is not :uninspected(_, _)
         or any inspection in old inspections { inspection.blind_spots.has(spot) }
+    }
+  }
+
+  claim if succeeds {
+    every inspection in inspections {
+      every spot in inspection.blind_spots { result.blind_spots.has(spot) }
     }
   }
 
