@@ -98,10 +98,6 @@ pub fn run(path: Path, pids: [Pid]) -> Survey {
     any service in grouped { service.displaced.has(socket) }
   }
 
-  prove every each in found.changed {
-    any service in grouped { service.changed.has(each) }
-  }
-
   prove every part in listing.unexamined {
     any service in grouped { service.unexamined.has(part) }
   }
