@@ -81,13 +81,9 @@ class Harmless(Case):
         self.assertTrue(is_opening_pipe(writer))
 
     def test_a_lease_is_not_broken(self):
-        def lease():
-            signal.pthread_sigmask(signal.SIG_BLOCK, signal.valid_signals() - {signal.SIGALRM})
-            fcntl.fcntl(os.open("lab.pid", os.O_RDWR), fcntl.F_SETLEASE, fcntl.F_WRLCK)
-
-        lab = start(write_pid("lab.pid"), lease)
+        lab = start(write_pid("lab.pid"), lease("lab.pid"))
         self.expect([lab], "live", "open for writing")
-        self.assertEqual(re.findall(r"(?:Sig|Shd)Pnd:\t0*(.*)", read(f"/proc/{lab}/status")), ["", ""])
+        self.assertFalse(was_signaled(lab))
 
     def test_files_keep_their_times(self):
         write("lab.pid", crash(start()), age=200_000)

@@ -69,6 +69,10 @@ def is_opening_pipe(pid):
     return "wait_for_partner" in waits or "fifo_open" in waits
 
 
+def was_signaled(pid):
+    return re.findall(r"(?:Sig|Shd)Pnd:\t0*(.*)", read(f"/proc/{pid}/status")) != ["", ""]
+
+
 def write(path, text, age=0):
     with open(path, "w") as file:
         file.write(f"{text}\n")
@@ -91,6 +95,16 @@ def lock(path, how=fcntl.flock):
     def step():
         fd = os.open(path, os.O_RDWR | os.O_CREAT)
         how(fd, fcntl.LOCK_EX)
+
+    return step
+
+
+def lease(path):
+    """Any signal that the lease brings is left pending, since SIGIO would end the process."""
+
+    def step():
+        signal.pthread_sigmask(signal.SIG_BLOCK, signal.valid_signals() - {signal.SIGALRM})
+        fcntl.fcntl(os.open(path, os.O_RDWR | os.O_CREAT), fcntl.F_SETLEASE, fcntl.F_WRLCK)
 
     return step
 
