@@ -60,10 +60,8 @@ static StetOutcome kernel_read_regular_file(Bytes path, int64_t device, int64_t 
   return ok((Bytes){start, size});
 }
 
-static StetOutcome kernel_unix_sockets(StetOutcome ok(Bytes result)) {
-  int fd = socket(AF_NETLINK, SOCK_DGRAM | SOCK_CLOEXEC, NETLINK_SOCK_DIAG);
-  if (fd < 0) return fail_with_errno(errno);
-
+// Adds a message for each socket. Returns 0, or the number of an error.
+static int list_sockets(int fd, ssize_t piece_size, Bytes *messages) {
   struct {
     struct nlmsghdr header;
     struct unix_diag_req body;
@@ -73,25 +71,38 @@ static StetOutcome kernel_unix_sockets(StetOutcome ok(Bytes result)) {
        .nlmsg_flags = NLM_F_REQUEST | NLM_F_DUMP},
       {.sdiag_family = AF_UNIX, .udiag_states = ~0u, .udiag_show = UDIAG_SHOW_NAME | UDIAG_SHOW_VFS},
   };
-  if (send(fd, &request, sizeof request, 0) < 0) return close_and_fail(fd, errno);
+  if (send(fd, &request, sizeof request, 0) < 0) return errno;
 
-  enum { capacity = 1 << 16 };  // The kernel sends at most 32 KiB at a time.
-  struct nlmsghdr *batch = stet_allocate(capacity);
-  Bytes messages = {0};
+  struct nlmsghdr *piece = stet_allocate((size_t)piece_size);
   for (;;) {
-    ssize_t left = recv(fd, batch, capacity, MSG_TRUNC);
+    ssize_t left = recv(fd, piece, (size_t)piece_size, MSG_TRUNC);
     if (left < 0 && errno == EINTR) continue;
-    if (left < 0) return close_and_fail(fd, errno);
-    if (left > capacity) return close_and_fail(fd, EMSGSIZE);
+    if (left < 0) return errno;
+    if (left > piece_size) return EMSGSIZE;
 
-    for (struct nlmsghdr *each = batch; NLMSG_OK(each, left); each = NLMSG_NEXT(each, left)) {
+    for (struct nlmsghdr *each = piece; NLMSG_OK(each, left); each = NLMSG_NEXT(each, left)) {
       if (each->nlmsg_type == NLMSG_DONE || each->nlmsg_type == NLMSG_ERROR) {
         int status = *(int *)NLMSG_DATA(each);
-        if (status < 0) return close_and_fail(fd, -status);
-        close(fd);
-        return ok(messages);
+        return status < 0 ? -status : 0;
       }
-      stet_append(&messages, (const uint8_t *)each, NLMSG_ALIGN(each->nlmsg_len));
+      stet_append(messages, (const uint8_t *)each, NLMSG_ALIGN(each->nlmsg_len));
     }
   }
+}
+
+static StetOutcome kernel_unix_sockets(StetOutcome ok(Bytes result)) {
+  int fd = socket(AF_NETLINK, SOCK_DGRAM | SOCK_CLOEXEC, NETLINK_SOCK_DIAG);
+  if (fd < 0) return fail_with_errno(errno);
+
+  // The kernel finds its place by counting, so it can skip a socket if another goes between two
+  // pieces. So the list is cut in three ways. A piece is as large as the largest read so far, from
+  // 8 to 32 KiB, which is why the sizes have to rise.
+  static const ssize_t piece_sizes[] = {19 * 1024, 25 * 1024, 32 * 1024};
+  Bytes messages = {0};
+  for (size_t i = 0; i < sizeof piece_sizes / sizeof *piece_sizes; i++) {
+    int error = list_sockets(fd, piece_sizes[i], &messages);
+    if (error != 0) return close_and_fail(fd, error);
+  }
+  close(fd);
+  return ok(messages);
 }

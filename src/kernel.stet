@@ -21,7 +21,7 @@ pub port Kernel {
     fails Failure
     require not path.has(0)
 
-  // Returns the kernel's sock_diag messages, one for each Unix socket in this network namespace.
-  // It asks over netlink, and doesn't touch the sockets themselves.
+  // Returns the kernel's sock_diag messages, one or more for each Unix socket in this network
+  // namespace. It asks over netlink, and doesn't touch the sockets themselves.
   unix_sockets() readonly -> List<u8> fails Failure
 }

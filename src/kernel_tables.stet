@@ -40,12 +40,42 @@ pub fn disk_of(folder: io.Folder) -> Int {
 
 pub data Locks { locked: Set<FileId> = Set(), leased: Set<FileId> = Set() }
 
+// The kernel gives its locks a piece at a time, and finds its place again by counting. So if some
+// go meanwhile, as many others are skipped just after the cut. Only a piece of up to a page is
+// whole.
+const piece_size = 3840
+const places_to_cut = 8
+
+// A folder whose own files keep being locked, one after another, mustn't hold up the survey.
+const most_readings = 10 * places_to_cut
+
+// Reads the table, cut in another place each time, until no way of cutting it shows anything new.
 pub fn read_locks(translator: Translator) -> Locks {
-  var locks = Locks {}
-  for lock in proc_text.locks(io.read("/proc/locks")) {
-    edit files = if lock.is_lease { locks.leased } else { locks.locked }
-    files.extend(translator.files_for(lock.file))
+  table = io.open("/proc/locks")
+  var locks = Locks {}, readings_without_news = 0
+  for reading in 0..most_readings {
+    known = locks.size()
+    first_size = piece_size - reading % places_to_cut * (piece_size / places_to_cut)
+    for lock in proc_text.locks(read_in_pieces(table, first_size)) {
+      edit files = if lock.is_lease { locks.leased } else { locks.locked }
+      files.extend(translator.files_for(lock.file))
+    }
+
+    readings_without_news = if locks.size() == known { readings_without_news + 1 } else { 0 }
+    if readings_without_news == places_to_cut { break }
   }
 
   locks
+}
+
+fn Locks.size(self) -> Int { @locked.size + @leased.size }
+
+fn read_in_pieces(table: io.File, first_size: Int) -> List<u8> {
+  var text = List<u8>(), piece = List.filled(first_size, u8(0))
+  loop {
+    size = table.read_at(text.size, edit piece)
+    text.extend(piece[..size])
+    if size < piece.size { return text }
+    piece.grow_to(piece_size, 0)
+  }
 }

@@ -17,16 +17,19 @@ const file_attribute = 1         // UNIX_DIAG_VFS
 const datagram_type = 2          // SOCK_DGRAM
 const established_state = 1      // TCP_ESTABLISHED
 
-// Returns the sockets that are bound to files. Stet's Linux targets are all little-endian.
+// Returns the sockets that are bound to files, each as its last message has it. Stet's Linux
+// targets are all little-endian.
 pub fn parse(messages: [u8]) -> List<BoundSocket> {
-  var sockets = List<BoundSocket>(), input = cursor.new(messages)
+  var sockets = Map<Int, BoundSocket>(), input = cursor.new(messages)
   while not input.is_at_end() {
     size = Int(input.le32())
     _ = input.bytes(header_size - 4)
-    if parse_socket(padded(edit input, size - header_size)) is some(socket) { sockets.push(socket) }
+    if parse_socket(padded(edit input, size - header_size)) is some(socket) {
+      sockets[socket.inode] = socket
+    }
   }
 
-  sockets
+  sockets.values()
 }
 
 fn parse_socket(message: [u8]) -> BoundSocket? {

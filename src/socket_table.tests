@@ -13,6 +13,11 @@ test "bound sockets are listed with their files, whatever the padding of their n
   ]
 }
 
+test "a socket that's listed again counts once, as it was last seen" {
+  messages = socket_message(5, "a", file, state: 7) + socket_message(5, "a", file, state: 1)
+  expect parse(messages) == [BoundSocket { inode: 5, file, name: "a".bytes, is_connection: true }]
+}
+
 expect not parse(socket_message(5, "log", file, socket_type: 2, state: 1))[0].is_connection
 
 test "a message that's cut short is refused" {
