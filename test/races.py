@@ -72,6 +72,20 @@ class Races(Case):
         self.assertIn("lab: unknown", report)
         self.assertIn(f"process {lab} couldn't be inspected: it was exiting or changing", report)
 
+    def test_a_pipe_whose_reader_goes_back_to_waiting_is_not_stale(self):
+        def leave_before_the_listing(call):
+            if call.opened() and os.readlink(call.opened()) == f"/proc/{lab.pid}/task/{lab.pid}/fd":
+                client.close()
+                wait_until(lambda: is_opening_pipe(lab.pid))
+
+        os.mkfifo("lab.fifo")
+        script = "while :; do while read -r line; do :; done < lab.fifo; done"
+        lab = subprocess.Popen(["sh", "-c", script], stdin=subprocess.DEVNULL)
+        self.addCleanup(crash, lab.pid)
+        client = open("lab.fifo", "w")
+        wait_until(lambda: os.readlink(f"/proc/{lab.pid}/fd/0").endswith("lab.fifo"))
+        self.assertIn("lab: unknown", trace_survey([lab.pid], leave_before_the_listing))
+
     def test_a_service_that_starts_after_the_inspections_is_not_stale(self):
         def start_as_the_sockets_are_listed(call):
             if call.name == "socket" and call.result is None:
