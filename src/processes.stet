@@ -216,14 +216,22 @@ fn Inspection.fill(edit self, wanted: Set<FileId>, named: Set<Pid>, boot: Moment
     )
   }
 
-  if threads.any(thread => is_opening_pipe(pid, thread)) { @blind_spots.push(:opening_pipe(pid)) }
-
   // Threads share their open files, but one that has exited shows none. The first usually outlasts
   // the others, though not always.
   for thread in threads.sorted_by(each => each.to_int() != first) {
     start = start_of_working_thread(pid, thread) else continue
     @view = "{pid}/task/{thread}"
-    @add_open_files(wanted)
+
+    // A look misses a descriptor that moves as it's made, or a pipe that's closed to be opened
+    // again. But one such change can't spoil two looks.
+    for _ in 0..2 {
+      if threads.any(each => is_opening_pipe(pid, each)) {
+        @blind_spots.push_unique(:opening_pipe(pid))
+      }
+
+      @add_open_files(wanted)
+    }
+
     if start_of_working_thread(pid, thread) == start { return true }
     break
   }
