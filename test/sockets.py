@@ -58,6 +58,18 @@ class Sockets(Case):
         os.rename("lab.sock", "../moved")
         self.expect([first, start(bind("lab.sock"))], "inconsistent", "replaced or removed")
 
+    def test_a_socket_replaced_under_an_owner_that_has_left_its_folder(self):
+        first = start(bind("lab.sock"), lambda: os.chdir("/"))
+        os.remove("lab.sock")
+        second = start(bind("lab.sock"), write_pid("lab.pid"))
+        self.expect([first, second], "unknown", f"may have been replaced or removed under process {first}")
+
+    def test_a_socket_replaced_under_a_process_that_was_not_supplied(self):
+        start(bind(os.path.abspath("lab.sock")))
+        os.remove("lab.sock")
+        second = start(bind("lab.sock"), write_pid("lab.pid"))
+        self.expect([second], "unknown", "may have been replaced or removed under a process that wasn't inspected")
+
     def test_a_socket_whose_folder_was_removed(self):
         os.mkdir("lab")
         lab = start(bind("./lab//api"))
