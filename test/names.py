@@ -1,0 +1,60 @@
+#!/usr/bin/env python3
+"""Tries each way of naming a socket with each thing that its owner may do after binding it."""
+import itertools
+
+from harness import *
+
+# Each returns a name for a socket in that folder, for the process that calls it.
+NAMINGS = {
+    "absolute": lambda folder: f"{folder}/api",
+    "through a link": lambda folder: os.symlink(folder, f"{folder}-link") or f"{folder}-link/api",
+    "relative": lambda folder: os.chdir(folder) or "api",
+    "relative, from beside it": lambda folder: os.chdir(tempfile.mkdtemp(dir=START)) or f"{os.path.relpath(folder)}/api",
+}
+ABSOLUTE = ["absolute", "through a link"]
+
+MOVES = {"stays": lambda: None, "leaves its folder": lambda: os.chdir("/")}
+if os.geteuid() == 0:  # src/displacement.tests has this on a fake, for any user.
+    MOVES["changes its root"] = lambda: (os.chroot(tempfile.mkdtemp(dir=START)), os.chdir("/"))
+
+
+def serve(folder, naming="absolute", move="stays"):
+    os.makedirs(folder, exist_ok=True)
+    return start(lambda: bind(NAMINGS[naming](os.path.abspath(folder)))(), MOVES[move])
+
+
+def can_be_followed(naming, move):
+    """Whether the name still means to its owner what it did."""
+    return move == "stays" or (naming in ABSOLUTE and move == "leaves its folder")
+
+
+class Names(Case):
+    def for_each_case(self, check):
+        for naming, move in itertools.product(NAMINGS, MOVES):
+            with self.subTest(naming=naming, move=move):
+                self.setUp()
+                check(naming, move)
+
+    def test_a_socket_that_is_in_place_is_live_beside_its_namesake(self):
+        def check(naming, move):
+            pids = [serve("lab", naming, move), serve("pacs", naming, move)]
+            self.assertEqual(self.survey(*pids), {"lab": "live", "pacs": "live"}, self.report)
+
+        self.for_each_case(check)
+
+    def test_a_socket_that_was_replaced_is_never_live_or_stale(self):
+        def check(naming, move):
+            first = serve("lab", naming, move)
+            os.remove("lab/api")
+            second = serve("lab")
+            verdict = "inconsistent" if can_be_followed(naming, move) else "unknown"
+            self.expect([first, second], verdict, f"replaced or removed under process {first}")
+            if naming in ABSOLUTE:
+                self.expect([second], "unknown", "under a process that wasn't inspected")
+            self.expect([first, crash(second)], verdict, f"replaced or removed under process {first}")
+            self.expect([crash(first)], "stale")
+
+        self.for_each_case(check)
+
+
+main()
