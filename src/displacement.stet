@@ -1,8 +1,9 @@
 // Finds sockets that a process still has, though the name that it bound leads elsewhere now.
 import system
-import ./entries { FileId, Listing }
+import ./entries { Entry, FileId, Listing }
 import ./facts { Displaced }
 import ./kernel_tables { Translator }
+import ./proc_text { KernelId }
 import ./processes { Hold, Inspection }
 import ./socket_table { BoundSocket }
 
@@ -18,33 +19,19 @@ pub fn find_all(
 
   servers = table.filter(socket => not socket.is_connection and translator.is_on_disk(socket.file))
   by_inode = Map.of(servers, socket => (socket.inode, socket))
-  folders = Map.of(listing.folders, folder => (folder.id, folder.path))
-  files = Map.of(listing.entries, entry => (entry.path, entry.id))
-  unexamined = Set.of(listing.unexamined.map(part => part.path))
+  places = Places.of(listing)
 
   var displaced = List<Displaced>()
   for edit inspection in inspections {
     var has_untraced = false
     for inode, _ in inspection.sockets {
       socket = by_inode.get(inode) else continue
-      place = locate(inspection.view, system.decode_file_name(socket.name), folders) catch _ {
+      lost = places.lost_by(inspection, socket, translator.files_for(socket.file)) catch _ {
         has_untraced = true
         continue
       }
 
-      path = place else continue
-      if unexamined.has(path) or unexamined.has(path.cut_last('/').0) { continue }
-
-      is_displaced = match files.get(path) {
-        // A process that has bound the new socket too has replaced its own.
-        some(file) => not inspection.holds.has(Hold { file, grip: :bound })
-        // Some servers bind a temporary name, and then rename the socket.
-        none => translator.files_for(socket.file).is_empty()
-      }
-
-      if is_displaced {
-        displaced.push(Displaced { path, owner: inspection.process })
-      }
+      displaced.append(lost)
     }
 
     if has_untraced {
@@ -52,17 +39,108 @@ pub fn find_all(
     }
   }
 
+  seen = Set.of(inspections.flat_map(inspection => inspection.sockets.keys()))
+  for socket in servers {
+    if seen.has(socket.inode) { continue }
+    path = places.guess_by_full_name(socket) else continue
+    if places.is_lost(path, translator.files_for(socket.file), Set()) {
+      displaced.push(Displaced { path, owner: none, is_certain: false })
+    }
+  }
+
   displaced
+}
+
+// The paths in the surveyed folder, indexed for each way of looking a socket up.
+type Places {
+  folders: Map<FileId, Text>,
+  files: Map<Text, FileId>,
+  sockets_by_last_name: Map<Text, List<Entry>>,
+  unexamined: Set<Text>,
+}
+
+fn Places.of(listing: Listing) -> Places {
+  sockets = listing.entries.filter(entry => entry.kind is :socket)
+  Places {
+    folders: Map.of(listing.folders, folder => (folder.id, folder.path)),
+    files: Map.of(listing.entries, entry => (entry.path, entry.id)),
+    sockets_by_last_name: sockets.group_by(entry => last_name(entry.path)),
+    unexamined: Set.of(listing.unexamined.map(part => part.path)),
+  }
+}
+
+fn last_name(path: Str) -> Text { path.cut_last('/').1 else path }
+
+// Returns the paths at which the process has lost this socket, or may have. `own` is the socket's
+// file, if that's in the surveyed folder.
+fn Places.lost_by(
+  self,
+  inspection: Inspection,
+  socket: BoundSocket,
+  own: [FileId],
+) -> List<Displaced> {
+  Inspection { process, view, holds, .. } = inspection
+  name = system.decode_file_name(socket.name)
+  if locate(view, name, @folders) is some(path) {
+    return if @is_lost(path, own, holds) { [Displaced { path, owner: process }] } else { [] }
+  }
+
+  if leads_to(view, name, socket.file) { return [] }
+
+  // The process may have changed its root or its working folder since it bound the name.
+  guesses: List<Text> = if name.starts_with("/") {
+    if @guess_by_full_name(socket) is some(path) { [path] } else { [] }
+  } else {
+    @guess_by_last_name(name, own)
+  }
+
+  guesses
+    .filter(path => @is_lost(path, own, holds))
+    .map(path => Displaced { path, owner: copy process, is_certain: false })
+}
+
+// Returns where a name from the root leads, if the socket was bound under the survey's own root.
+fn Places.guess_by_full_name(self, socket: BoundSocket) -> Text? {
+  if not socket.name.starts_with("/") { return none }
+
+  // A folder that the survey can't enter is outside the surveyed one, or is already unexamined.
+  locate("self", system.decode_file_name(socket.name), @folders) catch _ { none }
+}
+
+// Returns the sockets that have the same last name, unless the one that's meant is among them.
+fn Places.guess_by_last_name(self, name: Str, own: [FileId]) -> List<Text> {
+  namesakes = @sockets_by_last_name.get(last_name(name)) else return []
+  if namesakes.any(entry => own.has(entry.id)) { [] } else { namesakes.map(entry => entry.path) }
+}
+
+// Whether a socket that was bound at this path can't be reached there now. `holds` is its
+// process's.
+fn Places.is_lost(self, path: Str, own: [FileId], holds: Set<Hold>) -> Bool {
+  if @unexamined.has(path) or @unexamined.has(path.cut_last('/').0) { return false }
+  match @files.get(path) {
+    // A process that has bound the new socket too has replaced its own.
+    some(file) => not own.has(file) and not holds.has(Hold { file, grip: :bound })
+    // Some servers bind a temporary name, and then rename the socket.
+    none => own.is_empty()
+  }
+}
+
+fn origin_of(name: Str) -> Str {
+  if name.starts_with("/") { "root" } else { "cwd" }
+}
+
+fn leads_to(view: Str, name: Str, file: KernelId) -> Bool {
+  found = processes.metadata_in_proc("{view}/{origin_of(name)}/{name}") else return false
+  found.kind is :socket and u32.wrap(found.inode) == file.inode
 }
 
 // Returns the path in the surveyed folder that a process means by `name`, if it's there. Folders
 // are compared by identity, as /var/run is a link to /run. The last of them may have been removed.
 fn locate(view: Str, name: Str, folders: Map<FileId, Text>) -> Text? {
-  origin = if name.starts_with("/") { "root" } else { "cwd" }
   parts = name.split('/').filter(part => part != "" and part != ".")
   for depth in reverse 0..parts.size {
     above = parts[..depth].join("/")
-    folder = processes.metadata_in_proc("{view}/{origin}/{above}") else continue
+    folder = processes.metadata_in_proc("{view}/{origin_of(name)}/{above}") else continue
     return entries.join(try folders.get(FileId.of(folder)), parts[depth..].join("/"))
   }
 

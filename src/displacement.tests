@@ -3,18 +3,17 @@ import io
 import system { FakeDisk }
 import unix { FileControl, FileInfo }
 import ./facts { BlindSpot, Process }
-import ./proc_text { KernelId }
 
 with Fs, Disk, FileInfo, FileControl = FakeDisk.new()
 
 const lab = Process { pid: 10 }
 const disk = 1
 
-// Process 10 has bound lab.sock in its working folder, which is the surveyed one and is empty now.
-fn find_removed(device: Int = disk) -> (List<Displaced>, List<BlindSpot>) {
+// Process 10 has bound a socket in the surveyed folder, which is empty now.
+fn find_removed(device: Int = disk, name: Str = "lab.sock") -> (List<Displaced>, List<BlindSpot>) {
   var inspections = [Inspection { process: lab, view: "10", sockets: Map.of_pairs([(5, "3")]) }]
   file = KernelId { device, inode: 77 }
-  socket = BoundSocket { inode: 5, file, name: "lab.sock", is_connection: false }
+  socket = BoundSocket { inode: 5, file, name: name.bytes, is_connection: false }
   listing = entries.list(io.Folder.open_to_read("run"))
   displaced = find_all(edit inspections, [socket], listing, Translator.new([], disk))
   (displaced, inspections[0].blind_spots)
@@ -36,4 +35,16 @@ test "a socket whose name can't be looked up is a blind spot" {
   set_working_folder()
   file_details.chmod("/proc/10", 0)
   expect find_removed() == ([], [:untraced_socket(10)])
+}
+
+test "a process that has changed its root may have lost a socket under the old one" {
+  for folder in ["run", "jail", "/proc/10", "/proc/self"] {
+    io.make_folders(system.any_path(folder))
+  }
+
+  file_details.make_symlink("/here/jail", "/proc/10/root")
+  file_details.make_symlink("/", "/proc/self/root")
+  expect find_removed(name: "/here/run/lab.sock")
+    == ([Displaced { path: "lab.sock", owner: lab, is_certain: false }], [])
+  expect find_removed(name: "/here/elsewhere/lab.sock") == ([], [])
 }

@@ -110,7 +110,11 @@ pub fn Item.is_owned_by(self, pid: Pid) -> Bool {
 }
 
 // A socket that a process bound at `path`, which now leads to another file or to none.
-pub data Displaced { path: Text, owner: Process }
+pub data Displaced {
+  path: Text,
+  owner: Process?,          // none if it wasn't inspected
+  is_certain: Bool = true,  // It isn't if `path` is only a guess at what the socket's name meant.
+}
 
 pub data Service {
   name: Text,

@@ -1,7 +1,7 @@
 // Words a survey for people: each service's verdict, and then its evidence.
 import codec
 import system
-import ./facts { Bearer, BlindSpot, Grip, Item, Process, Service, Survey }
+import ./facts { Bearer, BlindSpot, Displaced, Grip, Item, Process, Service, Survey }
 import ./verdicts { Evidence, Judgment, Verdict }
 
 pub data Report { text: Text, is_all_live: Bool }
@@ -112,14 +112,17 @@ fn remarks(service: Service) -> List<(Text, Text)> {
       + service.changed
 
   var lines = List<(Text, Text)>()
-  for socket in service.displaced {
-    owner = describe_process(socket.owner)
-    lines.push((socket.path, "replaced or removed under {owner}, which still has the old socket"))
-  }
-
+  for socket in service.displaced { lines.push((socket.path, describe_displaced(socket))) }
   for part in service.unexamined { lines.push((part.path, "couldn't be examined: {part.why}")) }
   for path in service.changed { lines.push((path, "changed during the survey")) }
   lines
+}
+
+fn describe_displaced(socket: Displaced) -> Text {
+  doubt = if socket.is_certain { "" } else { "may have been " }
+  owner =
+    socket.owner.map(process => describe_process(process)) else "a process that wasn't inspected"
+  "{doubt}replaced or removed under {owner}, which still has the old socket"
 }
 
 fn describe_item(item: Item, evidence: Evidence) -> Text {

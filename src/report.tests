@@ -1,5 +1,5 @@
 import ./entries { Entry, FileId, Kind, Unexamined }
-import ./facts { Displaced, Holder, Number }
+import ./facts { Holder, Number }
 
 const noon = Moment.from_seconds(1_800_014_400)
 const lab = Process { pid: 10, name: "labd", started: noon }

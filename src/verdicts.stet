@@ -270,9 +270,9 @@ table weigh(finding: Finding, has_owner: Bool, is_hidden: Bool) -> Verdict {
 fn conclude(service: Service, evidence: [Evidence]) -> Verdict {
   // What was seen of a service that's starting or stopping may never have been true all at once.
   if not service.changed.is_empty() { return :unknown }
-  if not service.displaced.is_empty() { return :inconsistent }
+  if service.displaced.any(socket => socket.is_certain) { return :inconsistent }
   if evidence.any(each => each.points_to is :inconsistent) { return :inconsistent }
-  if not service.unexamined.is_empty() { return :unknown }
+  if not service.displaced.is_empty() or not service.unexamined.is_empty() { return :unknown }
   if evidence.any(each => each.points_to is :unknown) { return :unknown }
   if evidence.any(each => each.points_to is :live) { :live } else { :stale }
 }

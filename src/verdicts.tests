@@ -171,3 +171,12 @@ test "a displaced socket is inconsistent, whatever is at its path now" {
   expect judge(service, []).verdict == :inconsistent
   expect judge(Service { ..service, changed: ["lab"] }, []).verdict == :unknown
 }
+
+test "a socket that may have been displaced is unknown, unless something else is inconsistent" {
+  displaced = [Displaced { path: "lab", owner: each(some(lab), none), is_certain: false }]
+  socket = unused(:socket).held(stranger, :bound)
+  items: List<Item> = each([], [unused(:socket)], [socket])
+  expect judge(Service { name: "lab", items, displaced }, []).verdict == :unknown
+  mixed = Service { name: "lab", items: [socket, pid_file(10, [])], displaced }
+  expect judge(mixed, []).verdict == :inconsistent
+}
