@@ -70,6 +70,22 @@ class Sockets(Case):
         second = start(bind("lab.sock"), write_pid("lab.pid"))
         self.expect([second], "unknown", "may have been replaced or removed under a process that wasn't inspected")
 
+    def test_a_socket_elsewhere_that_was_bound_through_a_descriptor(self):
+        def bind_through(number):
+            fd = os.open("../elsewhere", os.O_PATH)
+            server = socket.socket(socket.AF_UNIX)
+            if os.fork() == 0:  # The descriptor's number may be one that this process needs.
+                bound = socket.socket(fileno=os.dup2(server.fileno(), 100))
+                os.dup2(fd, number)
+                bound.bind(f"/proc/self/fd/{number}/other{number}.sock")
+                os._exit(0)
+            assert os.wait()[1] == 0
+            return server
+
+        os.mkdir("../elsewhere")
+        other = start(lambda: [bind_through(number) for number in range(3, 20)])
+        self.expect([start(bind("lab.sock")), other], "live")
+
     def test_a_socket_whose_folder_was_removed(self):
         os.mkdir("lab")
         lab = start(bind("./lab//api"))
