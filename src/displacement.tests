@@ -48,3 +48,29 @@ test "a process that has changed its root may have lost a socket under the old o
     == ([Displaced { path: "lab.sock", owner: lab, is_certain: false }], [])
   expect find_removed(name: "/here/elsewhere/lab.sock") == ([], [])
 }
+
+test "a name is looked up within its process's root, whatever links and dots it has" {
+  for folder in ["run", "jail/here/run", "jail/var", "/proc/10", "/proc/self"] {
+    io.make_folders(system.any_path(folder))
+  }
+
+  for link in ["root", "cwd"] { file_details.make_symlink("/here/jail", "/proc/10/{link}") }
+  file_details.make_symlink("/", "/proc/self/root")
+  file_details.make_symlink("/here/run", "jail/var/run")
+  file_details.make_symlink("/here/jail/var/run", "jail/twice")
+  file_details.make_symlink(system.any_path("../../run"), "jail/var/up")
+
+  // Each would lead to the surveyed folder, if it were followed out of the root.
+  folder = each("/var/run", "var/run", "/twice", "/var/up", "/../run", "../run", "var/../../run")
+  (displaced, blind_spots) = find_removed(name: "{folder}/lab.sock")
+  expect not displaced.any(socket => socket.is_certain) and blind_spots.is_empty()
+}
+
+test "a name is followed through a link within its process's root" {
+  for folder in ["jail/run", "jail/var", "/proc/10"] { io.make_folders(system.any_path(folder)) }
+  file_details.make_symlink("/here/jail/run", "run")
+  file_details.make_symlink("/here/jail", "/proc/10/root")
+  file_details.make_symlink(system.any_path(each("/run", "../run", "../../run")), "jail/var/run")
+  expect find_removed(name: "/var/run/lab.sock")
+    == ([Displaced { path: "lab.sock", owner: lab }], [])
+}

@@ -10,7 +10,10 @@ NAMINGS = {
     "through a link": lambda folder: os.symlink(folder, f"{folder}-link") or f"{folder}-link/api",
     "relative": lambda folder: os.chdir(folder) or "api",
     "relative, from beside it": lambda folder: os.chdir(tempfile.mkdtemp(dir=START)) or f"{os.path.relpath(folder)}/api",
+    "through a descriptor": lambda folder: f"/proc/self/fd/{os.open(folder, os.O_PATH)}/api",
+    "through /dev/fd": lambda folder: f"/dev/fd/{os.open(folder, os.O_PATH)}/api",
 }
+THROUGH_SELF = ["through a descriptor", "through /dev/fd"]
 ABSOLUTE = ["absolute", "through a link"]
 
 MOVES = {"stays": lambda: None, "leaves its folder": lambda: os.chdir("/")}
@@ -25,6 +28,8 @@ def serve(folder, naming="absolute", move="stays"):
 
 def can_be_followed(naming, move):
     """Whether the name still means to its owner what it did."""
+    if naming in THROUGH_SELF:  # The descriptor's number may have been used again.
+        return False
     return move == "stays" or (naming in ABSOLUTE and move == "leaves its folder")
 
 
@@ -53,6 +58,14 @@ class Names(Case):
                 self.expect([second], "unknown", "under a process that wasn't inspected")
             self.expect([first, crash(second)], verdict, f"replaced or removed under process {first}")
             self.expect([crash(first)], "stale")
+
+        self.for_each_case(check)
+
+    def test_a_namesake_elsewhere_is_not_taken_for_the_folders_socket(self):
+        def check(naming, move):
+            pids = [serve("lab"), serve("../elsewhere", naming, move)]
+            is_told_apart = can_be_followed(naming, move) or naming in ABSOLUTE
+            self.expect(pids, "live" if is_told_apart else "unknown")
 
         self.for_each_case(check)
 
