@@ -3,7 +3,7 @@ import system
 import ./entries { Entry, FileId, Listing }
 import ./facts { Displaced }
 import ./kernel_tables { Translator }
-import ./proc_text { KernelId }
+import ./lookups { Place }
 import ./processes { Hold, Inspection }
 import ./socket_table { BoundSocket }
 
@@ -42,9 +42,13 @@ pub fn find_all(
   seen = Set.of(inspections.flat_map(inspection => inspection.sockets.keys()))
   for socket in servers {
     if seen.has(socket.inode) { continue }
-    path = places.guess_by_full_name(socket) else continue
-    if places.is_lost(path, translator.files_for(socket.file), Set()) {
-      displaced.push(Displaced { path, owner: none, is_certain: false })
+
+    // With no process to ask, a guess by last name would doubt every socket that has a namesake.
+    guesses = places.guess_by_full_name(system.decode_file_name(socket.name)) else continue
+    for path in guesses {
+      if places.is_lost(path, translator.files_for(socket.file), Set()) {
+        displaced.push(Displaced { path, owner: none, is_certain: false })
+      }
     }
   }
 
@@ -81,30 +85,29 @@ fn Places.lost_by(
 ) -> List<Displaced> {
   Inspection { process, view, holds, .. } = inspection
   name = system.decode_file_name(socket.name)
-  if locate(view, name, @folders) is some(path) {
-    return if @is_lost(path, own, holds) { [Displaced { path, owner: process }] } else { [] }
-  }
+  if lookups.follow(view, name) is some(place) {
+    if @path_of(place) is some(path) {
+      return if @is_lost(path, own, holds) { [Displaced { path, owner: process }] } else { [] }
+    }
 
-  if leads_to(view, name, socket.file) { return [] }
+    if is_file_of(place, socket) { return [] }
+  }
 
   // The process may have changed its root or its working folder since it bound the name.
-  guesses: List<Text> = if name.starts_with("/") {
-    if @guess_by_full_name(socket) is some(path) { [path] } else { [] }
-  } else {
-    @guess_by_last_name(name, own)
-  }
-
+  guesses = @guess_by_full_name(name) else @guess_by_last_name(name, own)
   guesses
     .filter(path => @is_lost(path, own, holds))
     .map(path => Displaced { path, owner: copy process, is_certain: false })
 }
 
-// Returns where a name from the root leads, if the socket was bound under the survey's own root.
-fn Places.guess_by_full_name(self, socket: BoundSocket) -> Text? {
-  if not socket.name.starts_with("/") { return none }
+// Returns the path in the folder, if any, that a name has under the survey's own root. Returns none
+// if the name doesn't give its whole way from a root.
+fn Places.guess_by_full_name(self, name: Str) -> List<Text>? {
+  if not name.starts_with("/") { return none }
 
   // A folder that the survey can't enter is outside the surveyed one, or is already unexamined.
-  locate("self", system.decode_file_name(socket.name), @folders) catch _ { none }
+  found = @path_of(try lookups.follow("self", name)) catch _ { none }
+  if found is some(path) { [path] } else { [] }
 }
 
 // Returns the sockets that have the same last name, unless the one that's meant is among them.
@@ -125,24 +128,12 @@ fn Places.is_lost(self, path: Str, own: [FileId], holds: Set<Hold>) -> Bool {
   }
 }
 
-fn origin_of(name: Str) -> Str {
-  if name.starts_with("/") { "root" } else { "cwd" }
+fn is_file_of(place: Place, socket: BoundSocket) -> Bool {
+  found = processes.metadata_in_proc("{place.folder}/{place.rest.join("/")}") else return false
+  found.kind is :socket and u32.wrap(found.inode) == socket.file.inode
 }
 
-fn leads_to(view: Str, name: Str, file: KernelId) -> Bool {
-  found = processes.metadata_in_proc("{view}/{origin_of(name)}/{name}") else return false
-  found.kind is :socket and u32.wrap(found.inode) == file.inode
-}
-
-// Returns the path in the surveyed folder that a process means by `name`, if it's there. Folders
-// are compared by identity, as /var/run is a link to /run. The last of them may have been removed.
-fn locate(view: Str, name: Str, folders: Map<FileId, Text>) -> Text? {
-  parts = name.split('/').filter(part => part != "" and part != ".")
-  for depth in reverse 0..parts.size {
-    above = parts[..depth].join("/")
-    folder = processes.metadata_in_proc("{view}/{origin_of(name)}/{above}") else continue
-    return entries.join(try folders.get(FileId.of(folder)), parts[depth..].join("/"))
-  }
-
-  none
+// Returns a place's path, if it's in the surveyed folder. Folders are compared by identity.
+fn Places.path_of(self, place: Place) -> Text? {
+  entries.join(try @folders.get(try lookups.id_of(place.folder)), place.rest.join("/"))
 }

@@ -3,6 +3,7 @@ import io
 import system { FakeDisk }
 import unix { FileControl, FileInfo }
 import ./facts { BlindSpot, Process }
+import ./proc_text { KernelId }
 
 with Fs, Disk, FileInfo, FileControl = FakeDisk.new()
 

@@ -18,7 +18,7 @@ ABSOLUTE = ["absolute", "through a link"]
 
 MOVES = {"stays": lambda: None, "leaves its folder": lambda: os.chdir("/")}
 if os.geteuid() == 0:  # src/displacement.tests has this on a fake, for any user.
-    MOVES["changes its root"] = lambda: (os.chroot(tempfile.mkdtemp(dir=tempfile.mkdtemp(dir=START))), os.chdir("/"))
+    MOVES["changes its root"] = lambda: (os.chroot(tempfile.mkdtemp(dir=START)), os.chdir("/"))
 
 
 def serve(folder, naming="absolute", move="stays"):
