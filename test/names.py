@@ -69,5 +69,13 @@ class Names(Case):
 
         self.for_each_case(check)
 
+    @unittest.skipUnless("changes its root" in MOVES, "src/displacement.tests has this on a fake")
+    def test_an_owner_whose_new_root_is_in_the_folder(self):
+        os.mkdir("empty")
+        first = start(bind(os.path.abspath("lab.sock")), lambda: os.chroot("empty"))
+        self.expect([first], "live")
+        os.remove("lab.sock")
+        self.expect([first, start(bind("lab.sock"))], "unknown", f"replaced or removed under process {first}")
+
 
 main()
