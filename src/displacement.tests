@@ -75,3 +75,21 @@ test "a name is followed through a link within its process's root" {
   expect find_removed(name: "/var/run/lab.sock")
     == ([Displaced { path: "lab.sock", owner: lab }], [])
 }
+
+test "a name from the old root isn't taken to be below a new one that's in the surveyed folder" {
+  for folder in ["run/empty", "elsewhere", "/proc/10", "/proc/self"] {
+    io.make_folders(system.any_path(folder))
+  }
+
+  file_details.make_symlink("/here/run/empty", "/proc/10/root")
+  file_details.make_symlink("/", "/proc/self/root")
+  (name, expected): (Str, List<Displaced>) = each(
+    ("/here/run/lab.sock", [Displaced { path: "lab.sock", owner: lab, is_certain: false }]),
+    ("/here/run/gone/api", [Displaced { path: "gone/api", owner: lab, is_certain: false }]),
+    ("/here/elsewhere/lab.sock", []),
+    ("/lab.sock", [Displaced { path: "empty/lab.sock", owner: lab }]),
+    ("/gone/api", [Displaced { path: "empty/gone/api", owner: lab }]),
+  )
+
+  expect find_removed(name: name) == (expected, [])
+}
