@@ -85,7 +85,7 @@ fn Places.lost_by(
 ) -> List<Displaced> {
   Inspection { process, view, holds, .. } = inspection
   name = system.decode_file_name(socket.name)
-  if lookups.follow(view, name) is some(place) {
+  if lookups.follow(view, name) is some(place) and not is_from_our_root(name, place) {
     if @path_of(place) is some(path) {
       return if @is_lost(path, own, holds) { [Displaced { path, owner: process }] } else { [] }
     }
@@ -126,6 +126,13 @@ fn Places.is_lost(self, path: Str, own: [FileId], holds: Set<Hold>) -> Bool {
     // Some servers bind a temporary name, and then rename the socket.
     none => own.is_empty()
   }
+}
+
+// Whether a name that breaks off under its process's root gets further under the survey's.
+fn is_from_our_root(name: Str, theirs: Place) -> Bool {
+  if not name.starts_with("/") or theirs.rest.size == 1 { return false }
+  ours = (lookups.follow("self", name) catch _ { none }) else return false
+  ours.rest.size < theirs.rest.size
 }
 
 fn is_file_of(place: Place, socket: BoundSocket) -> Bool {
