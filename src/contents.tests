@@ -19,6 +19,7 @@ test parse {
 }
 
 expect parse(" ".repeat(start_size)) == :unrecognized
+expect parse("41".pad_start(start_size)) == :unrecognized  // The file may go on with "23".
 
 with Fs, Disk, FileInfo, FileControl = FakeDisk.new(), Kernel = FakeKernel {}
 
