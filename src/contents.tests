@@ -37,3 +37,12 @@ test "a socket, a pipe and a leased file aren't opened" {
   expect read("run", lab_pid, Set.of([id])) is :unreadable(_)
   expect Kernel.read_regular_file never called
 }
+
+test "however a number is padded, a file names that process or isn't understood" {
+  padding = each(" ", "0").repeat(each(start_size - 8..=start_size + 1))
+  text = "{padding}4123{each("", "\n", "\n7\n")}"
+  fake_machine.put("run/lab.pid", text)
+  fits = text.size < start_size or text.first_bytes(start_size).has('\n')
+  expect read("run", lab_pid, Set())
+    == if fits { :number(Number { pid: 4123 }) } else { :unrecognized }
+}
