@@ -38,6 +38,9 @@ fn parse(start: [u8]) -> Contents {
   // A crash can leave a file empty, or full of zeros.
   if start.size < start_size and start.all(byte => byte == 0 or byte.is_space()) { return :nothing }
 
-  number = start.cut('\n').0.trim().to_u64() else return :unrecognized
+  (first_line, rest) = start.cut('\n')
+  if rest is none and start.size == start_size { return :unrecognized }  // The line may go on.
+
+  number = first_line.trim().to_u64() else return :unrecognized
   :number(Number { pid: Pid.of(number) else return :unrecognized })
 }
