@@ -56,6 +56,23 @@ pub fn run(path: Path, pids: [Pid]) -> Survey {
     }
   }
 
+  // The table of locks is heeded: a leased file isn't read, and a locked one counts as held.
+  claim before contents.read(_, _, leased) {
+    any kernel_tables.read_locks(_) returned table { leased == table.leased }
+  }
+
+  claim if succeeds {
+    any kernel_tables.read_locks(_) returned table {
+      every service in result.services {
+        every item in service.items {
+          not table.locked.has(item.entry.id)
+            or item.is_held_by_other
+            or not item.holders.is_empty()
+        }
+      }
+    }
+  }
+
   // Each replaced socket and each change reaches a service, which then can't be live or stale.
   claim if succeeds {
     (any displacement.find_all(_, _, _, _) returned displaced {
