@@ -59,7 +59,7 @@ test "a thread's start allows for a setting of the clock that its folder or its 
 test "whichever call fails, a named thread is either seen or its process is uninspected" {
   add_process(10, inner: 1)
   add_thread(10, 11, stat_text("S"), inner: 2)
-  Fs.failing_calls = [each(0..40)]
+  Fs.failing_calls = [each(0..100)]
   inspection = inspect(10, Set(), Set.of([2]), boot)
   expect inspection?.named_threads == [(Thread { id: 11, started: boot }, [2])]
     or is_uninspected(inspection)
@@ -134,7 +134,7 @@ test "whichever call fails, a holder is either seen or uninspected" {
   add_process(10)
   add_open_file(10, "run/a.lock", fake_machine.locking)
   wanted = Set.of([id_of("run/a.lock")])
-  Fs.failing_calls = [each(0..20)]
+  Fs.failing_calls = [each(0..100)]
   inspection = inspect(10, wanted, Set(), boot)
   expect grips(inspection) == [:locked] or is_uninspected(inspection)
 }

@@ -75,7 +75,7 @@ test "whichever call fails, a file that's in use is neither stale nor left out" 
   put("run/lab/lock", "")
   add_process(10)
   add_open_file(10, "run/lab/lock", fake_machine.locking)
-  Fs.failing_calls = [each(0..60)]
+  Fs.failing_calls = [each(0..100)]
   found = verdicts_for([10]) catch io.Error { .. } { return }
   expect found is [("lab", :live | :unknown)]
 }
