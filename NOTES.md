@@ -1,6 +1,26 @@
 # Notes
 
 ## Open questions about the spec
+- **May the survey read number files, if a lease can be taken at any moment?** Opening a leased file
+  sends its holder SIGIO, which ends a program that doesn't expect it. Files that are listed as leased
+  aren't opened, but a lease can come just after that, and then rule 1 is broken. Linux has no safe
+  way to read one, so the alternative is to read no numbers. They're read.
+- **Does a process that only writes to a pipe own it?** It may be a service that writes its output, or
+  a client whose service has crashed. It's taken for the owner, so a crashed service with no number
+  file or socket is live while a client keeps its pipe open. The alternative is unknown for both.
+- **Should a lock file that was deleted under its holder be reported?** Deleting it lets a second
+  launch start, and that one is live though the first still runs. The spec only asks this of sockets.
+  /proc does give the deleted file's name, so it could be made inconsistent.
+- **Should more than a process's open files be searched?** A file that's only mapped, or is open in a
+  thread with its own descriptor table, is stale unless it's locked or names the process. Seeing those
+  means reading each process's maps and each thread's descriptors, which is slow for a large server.
+- **May the survey borrow a process's socket, to ask which file it's bound to?** It doesn't, as that
+  comes close to breaking rule 1, so it goes by the name that was bound. That misses rule 5 for a
+  socket that was renamed into place and then replaced: the temporary name is reported, and the
+  service may be live. And an owner that binds a relative name elsewhere, and then moves into the
+  folder, is wrongly said to have lost a socket there.
+- **Does a number file's second line name a process?** Some servers list one on each line, and others
+  put a port or a time there. Only the first counts, so a file can be stale while a later one runs.
 - **When did a thread start, if the clock was set forward while its process ran?** Nothing says
   whether that came before or after the thread's start, so rules 6 and 8 can clash. Rule 8 wins: the
   thread's start is put back by as much as its process's is. So such debris may stay unknown.
@@ -37,7 +57,8 @@
   `.lock`, `-lock`, `_lock`, `.lockfile` or `.lck`, or begins with `LCK..`. Others are passed over.
 - Links in the folder aren't followed or reported. Other file systems in it are named, not entered.
 - Either kind of file names a process if its first line is a number from 1 to 4,194,304. A blank
-  file names nobody. One with anything else in it is unknown, unless a process owns it.
+  file names nobody. One that has anything else in it, or can't be read, is unknown unless a process
+  owns it.
 - A number counts as reused if its process started over two seconds after the file was last written.
   With a start that fits, and no open file to confirm it, the number is only unknown.
 - The number of a supplied process's thread is judged like the process's own, but by the thread's
@@ -56,7 +77,12 @@
 - While a file is locked, a process that merely has it open for writing doesn't own it.
 - An unused pipe or blank lock file leaves a service live if it dates from an owner's lifetime. If
   it's older than every owner, it's from an earlier launch, and the service is inconsistent.
-- A socket that was bound by a relative name is looked for from its owner's present working folder.
+- A socket's name is looked up from its owner's present root and working folder. If that leads neither
+  to the socket nor into the surveyed folder, or the owner wasn't inspected, the survey guesses. It
+  tries a full name from its own root. It matches an inspected owner's relative name, or one through
+  /proc/self, with each socket of the same last name. A service that a guess points to is unknown,
+  even if the socket was really a namesake elsewhere on that disk.
+- A stream socket that's connected doesn't show ownership, even if it's a client that bound its own.
 - A service that changes during the survey is unknown, whatever else was seen. Otherwise
   inconsistent comes before unknown.
 - Times are in UTC. Control characters, backslashes and bytes that aren't UTF-8 in names are escaped.
