@@ -1,5 +1,6 @@
 #!/usr/bin/env python3
 """Surveys a pipe while its user changes how it has it."""
+import contextlib
 import itertools
 import threading
 
@@ -7,6 +8,15 @@ from harness import *
 from tracer import trace_survey
 
 WAITING = 255  # A PipeUser's other states are the numbers of descriptors.
+
+
+def pipe_descriptors(pid):
+    found = []
+    for fd in os.listdir(f"/proc/{pid}/fd"):
+        with contextlib.suppress(FileNotFoundError):  # It's just been closed.
+            if os.path.samefile(f"/proc/{pid}/fd/{fd}", "lab.fifo"):
+                found.append(int(fd))
+    return found
 
 
 class PipeUser:
@@ -28,16 +38,12 @@ class PipeUser:
                 os.close(held)
                 held = order
 
-    def pipe_descriptors(self):
-        names = os.listdir(f"/proc/{self.pid}/fd")
-        return [int(fd) for fd in names if os.path.realpath(f"/proc/{self.pid}/fd/{fd}").endswith("lab.fifo")]
-
     def become(self, state):
         os.write(self.order_writer, bytes([state]))
         if state == WAITING:
-            return wait_until(lambda: is_opening_pipe(self.pid) and not self.pipe_descriptors())
+            return wait_until(lambda: is_opening_pipe(self.pid) and not pipe_descriptors(self.pid))
         with open("lab.fifo", "rb+", buffering=0):  # This lets it stop waiting.
-            wait_until(lambda: self.pipe_descriptors() == [state])
+            wait_until(lambda: pipe_descriptors(self.pid) == [state])
 
     def end(self):
         crash(self.pid)
@@ -57,7 +63,7 @@ class Pipes(Case):
         lab = subprocess.Popen(["sh", "-c", script], stdin=subprocess.DEVNULL)
         self.addCleanup(crash, lab.pid)
         client = open("lab.fifo", "w")
-        wait_until(lambda: os.readlink(f"/proc/{lab.pid}/fd/0").endswith("lab.fifo"))
+        wait_until(lambda: pipe_descriptors(lab.pid) == [0])
         self.assertIn("lab: unknown", trace_survey([lab.pid], leave_before_the_listing))
 
     def test_no_change_in_how_a_pipe_is_used_makes_it_stale_whenever_it_comes(self):
