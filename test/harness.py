@@ -164,6 +164,10 @@ class Case(unittest.TestCase):
         for text in evidence:
             self.assertIn(text, self.report)
 
+    def expect_lines(self, pids, verdict, *lines, **options):
+        """Expects lab to be the only service, and to have just these lines."""
+        self.expect(pids, verdict, f"lab: {verdict}\n{''.join(lines)}\n", **options)
+
 
 def main():
     unittest.main(warnings="ignore")  # Children leave files open on purpose.
