@@ -8,9 +8,6 @@
 - **Does a process that only writes to a pipe own it?** It may be a service that writes its output, or
   a client whose service has crashed. It's taken for the owner, so a crashed service with no number
   file or socket is live while a client keeps its pipe open. The alternative is unknown for both.
-- **Should a lock file that was deleted under its holder be reported?** Deleting it lets a second
-  launch start, and that one is live though the first still runs. The spec only asks this of sockets.
-  /proc does give the deleted file's name, so it could be made inconsistent.
 - **Should more than a process's open files be searched?** A file that's only mapped, or is open in a
   thread with its own descriptor table, is stale unless it's locked or names the process. Seeing those
   means reading each process's maps and each thread's descriptors, which is slow for a large server.
@@ -45,6 +42,8 @@
 7. Every socket, pipe, lock file and process number file is reported once, with its evidence.
 8. A file that may have been written while the process or thread that it names was running is never
    stale, so long as that still runs.
+9. A service is never live or stale while an inspected process has a removed lock file or process
+   number file of it locked, unless that process has locked the new one too.
 
 ## Other rules
 - At least one PID is required, so that a failed `pgrep` can't make everything look stale.
@@ -82,6 +81,13 @@
   tries a full name from its own root. It matches an inspected owner's relative name, or one through
   /proc/self, with each socket of the same last name. A service that a guess points to is unknown,
   even if the socket was really a namesake elsewhere on that disk.
+- A removed lock file or process number file makes its service inconsistent, even if no entry or
+  subfolder is left. Each inspected process that still has it locked gets one line, unless it has
+  locked the file now at that path too. Shared locks and record locks count, and leases don't.
+- A locked file counts as removed once the name that it was opened by is, even if it has other links.
+  If its folder can't be examined, the service is unknown. If the kernel can't give its name, which
+  happens beyond 4,095 bytes, its holder counts as uninspected.
+- A subfolder that has gone is one service, even if it was a shared one.
 - A stream socket that's connected doesn't show ownership, even if it's a client that bound its own.
 - A service that changes during the survey is unknown, whatever else was seen. Otherwise
   inconsistent comes before unknown.

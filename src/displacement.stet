@@ -1,15 +1,16 @@
-// Finds sockets that a process still has, though the name that it bound leads elsewhere now.
+// Finds sockets and locked files that a process still has, though their names lead elsewhere now.
 import system
-import ./entries { Entry, FileId, Listing }
+import ./entries { Entry, FileId, Listing, last_name }
 import ./facts { Displaced }
 import ./kernel_tables { Translator }
 import ./lookups { Place }
 import ./processes { Hold, Inspection }
+import ./removed_locks { RemovedLock }
 import ./socket_table { BoundSocket }
 
 // The inspections' sockets have to be traced first. A process gets a blind spot if one of its
 // sockets' names can't be looked up.
-pub fn find_all(
+pub fn find_sockets(
   edit inspections: [Inspection],
   table: [BoundSocket],
   listing: Listing,
@@ -55,7 +56,34 @@ pub fn find_all(
   displaced
 }
 
-// The paths in the surveyed folder, indexed for each way of looking a socket up.
+// `top` is the surveyed folder's full name.
+pub fn find_locks(
+  inspections: [Inspection],
+  listing: Listing,
+  top: Str,
+  translator: Translator,
+) -> List<Displaced> {
+  spec known = Places.of(listing)
+
+  // A lock that was traced to the folder is reported, unless its process has locked the new file
+  // too, or that can't be seen.
+  claim every inspection in inspections {
+    every lock in inspection.removed_locks {
+      if translator.is_on_disk(lock.file) and known.path_of_lock(lock, top) is some(path) {
+        result.has(Displaced { path, kind: lock.kind, owner: inspection.process })
+          or known.is_out_of_sight(path)
+          or any entry in listing.entries {
+            entry.path == path and inspection.holds.has(Hold { file: entry.id, grip: :locked })
+          }
+      }
+    }
+  }
+
+  places = Places.of(listing)
+  inspections.flat_map(inspection => places.locks_lost_by(inspection, top, translator))
+}
+
+// The paths in the surveyed folder, indexed for each way of looking a socket or a lock up.
 type Places {
   folders: Map<FileId, Text>,
   files: Map<Text, FileId>,
@@ -72,8 +100,6 @@ fn Places.of(listing: Listing) -> Places {
     unexamined: Set.of(listing.unexamined.map(part => part.path)),
   }
 }
-
-fn last_name(path: Str) -> Text { path.cut_last('/').1 else path }
 
 // Returns the paths at which the process has lost this socket, or may have. `own` is the socket's
 // file, if that's in the surveyed folder.
@@ -126,6 +152,59 @@ fn Places.is_lost(self, path: Str, own: [FileId], holds: Set<Hold>) -> Bool {
     // Some servers bind a temporary name, and then rename the socket.
     none => own.is_empty()
   }
+}
+
+// Returns each path once, however many of its files the process has had.
+fn Places.locks_lost_by(
+  self,
+  inspection: Inspection,
+  top: Str,
+  translator: Translator,
+) -> List<Displaced> {
+  claim every lock in inspection.removed_locks {
+    if translator.is_on_disk(lock.file)
+        and @path_of_lock(lock, top) is some(path)
+        and @is_lock_lost(path, inspection.holds) {
+      result.has(Displaced { path, kind: lock.kind, owner: inspection.process })
+    }
+  }
+
+  lost = inspection.removed_locks.filter_map(lock => {
+    path = try @path_of_lock(lock, top)
+    if not translator.is_on_disk(lock.file) or not @is_lock_lost(path, inspection.holds) {
+      return none
+    }
+
+    Displaced { path, kind: lock.kind, owner: copy inspection.process }
+  })
+
+  Set.of(lost).keys()
+}
+
+// Returns the path that a removed file had, if it was in the surveyed folder. Folders are compared
+// by identity where they can be, since another mount gives the same folder another name.
+fn Places.path_of_lock(self, lock: RemovedLock, top: Str) -> Text? {
+  match lock.trail {
+    some(trail) => entries.join(try @folders.get(trail.folder), trail.rest)
+    none => Text(try lock.name.strip_prefix("{top.trim_suffix("/")}/"))
+  }
+}
+
+// A process that has locked the new file too has replaced its own. `holds` is that process's.
+fn Places.is_lock_lost(self, path: Str, holds: Set<Hold>) -> Bool {
+  has_new_lock = @files.get(path) is some(file) and holds.has(Hold { file, grip: :locked })
+  not has_new_lock and not @is_out_of_sight(path)
+}
+
+// Whether the path, or a folder on its way, couldn't be examined.
+fn Places.is_out_of_sight(self, path: Str) -> Bool {
+  var rest = path
+  while not @unexamined.has(rest) {
+    (folder, some(_)) = rest.cut_last('/') else return false
+    rest = folder
+  }
+
+  true
 }
 
 // Whether a name that breaks off under its process's root gets further under the survey's.

@@ -37,7 +37,7 @@ pub const lock_endings: List<Text> = [".lock", "-lock", "_lock", ".lockfile", ".
 const sticky_bit = 0o1000
 
 // Returns what a regular file is for, going by its name.
-fn kind_of_file(name: Str) -> Kind? {
+pub fn kind_of_file(name: Str) -> Kind? {
   dotted = ".{name.lower_ascii()}"
   if pid_endings.any(ending => dotted.ends_with(ending)) { return :pid_file }
   if lock_endings.any(ending => dotted.ends_with(ending)) { return :lock_file }
@@ -47,6 +47,8 @@ fn kind_of_file(name: Str) -> Kind? {
 pub fn join(folder: Str, name: Str) -> Text {
   if folder == "" { name } else { "{folder}/{name}" }
 }
+
+pub fn last_name(path: Str) -> Text { path.cut_last('/').1 else path }
 
 // Fails only if the top folder can't be listed.
 pub fn list(top: io.Folder) -> Listing {

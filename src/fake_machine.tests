@@ -18,6 +18,11 @@ pub FakeKernel is Kernel {
     @hidden_pids.has(pid) or (io.exists("/proc/{pid}") catch _ { true })
   }
 
+  fn link_in_proc(self, path: [u8]) -> List<u8> {
+    link = system.any_path("/proc/{system.decode_file_name(path)}")
+    file_details.link_target(link) catch _ { fail kernel.Failure.system(5) }
+  }
+
   fn read_regular_file(self, path: [u8], _device: Int, _inode: Int, max_bytes: u16) -> List<u8> {
     contents = {
       file = io.open(system.any_path(system.decode_file_name(path)))
@@ -70,6 +75,22 @@ pub fn add_open_file(pid: Pid, path: Str, fdinfo: Str, thread: Pid? = none) {
   fd = io.list_names(system.any_path("{folder}/fd")).size
   file_details.make_symlink(system.any_path("/here/{path}"), system.any_path("{folder}/fd/{fd}"))
   put("{folder}/fdinfo/{fd}", fdinfo)
+}
+
+// Gives a process a lock on a file that was removed. `name` is the file's full name, as the kernel
+// spells it. A fake link has to lead somewhere, so the marked name is made a link as well.
+pub fn add_removed_lock(pid: Pid, name: Str, device: Int, mount: Int) {
+  folder = "/proc/{pid}/task/{pid}"
+  marked = system.any_path("{name} (deleted)")
+  put("removed/file", "")
+  io.make_folders(system.any_path(name.cut_last('/').0))
+  file_details.make_symlink("/here/removed/file", marked)
+  file_details.make_symlink(marked, system.any_path("{folder}/fd/9"))
+  file = "{(device >> 8).hex(2)}:{(device & 0xff).hex(2)}:77"
+  put(
+    "{folder}/fdinfo/9",
+    "flags:\t00\nmnt_id:\t{mount}\nlock:\t1: FLOCK ADVISORY WRITE 9 {file} 0 EOF\n",
+  )
 }
 
 // Returns a socket's sock_diag message. By default it's a stream socket that's listening.

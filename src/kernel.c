@@ -3,6 +3,7 @@
 #include "stet.h"
 #include <errno.h>
 #include <fcntl.h>
+#include <limits.h>
 #include <linux/netlink.h>
 #include <linux/sock_diag.h>
 #include <linux/unix_diag.h>
@@ -58,6 +59,17 @@ static StetOutcome kernel_read_regular_file(Bytes path, int64_t device, int64_t 
   }
   close(fd);
   return ok((Bytes){start, size});
+}
+
+static StetOutcome kernel_link_in_proc(Bytes path, StetOutcome ok(Bytes result)) {
+  char link[PATH_MAX], target[PATH_MAX];
+  int length = snprintf(link, sizeof link, "/proc/%.*s", (int)path.size, (const char *)path.data);
+  if (length < 0 || length >= PATH_MAX) return fail_with_errno(ENAMETOOLONG);
+
+  ssize_t size = readlink(link, target, sizeof target);
+  if (size < 0 && errno != ENAMETOOLONG) return fail_with_errno(errno);
+  if (size < 0 || size == PATH_MAX) return fail_with_Failure((Failure){.kind = Failure_name_too_long});
+  return ok(stet_bytes((const uint8_t *)target, (size_t)size));
 }
 
 // Adds a message for each socket. Returns 0, or the number of an error.

@@ -2,11 +2,12 @@
 import unix { SystemError }
 import ./facts { Pid }
 
-pub type Failure = not_that_file | system(error_number: Int)
+pub type Failure = not_that_file | name_too_long | system(error_number: Int)
 
 pub fn Failure.message(self) -> Text {
   match self {
     :not_that_file => "another file has taken its name"
+    :name_too_long => "it has a file whose name is too long for the kernel to give"
     :system(number) => "{SystemError { number }}"
   }
 }
@@ -19,6 +20,11 @@ pub port Kernel {
   // Nothing else is ever opened, whereas std would open a pipe that took the name as it looked.
   read_regular_file(path: [u8], device: Int, inode: Int, max_bytes: u16) readonly -> List<u8>
     fails Failure
+    require not path.has(0)
+
+  // Returns the name that a link below /proc gives, without following it. std reads a link through
+  // its folder, and can't hold one of /proc's open.
+  link_in_proc(path: [u8]) readonly -> List<u8> fails Failure
     require not path.has(0)
 
   // Returns the kernel's sock_diag messages, one or more for each Unix socket in this network

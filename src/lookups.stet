@@ -38,7 +38,7 @@ pub fn follow(view: Str, name: Str) -> Place? {
   Place { folder, rest: ahead.reversed() }
 }
 
-fn parts_of(name: Str) -> List<Text> {
+pub fn parts_of(name: Str) -> List<Text> {
   name.split('/').filter(part => part != "" and part != ".").map(part => Text(part))
 }
 

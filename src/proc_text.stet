@@ -129,6 +129,15 @@ fn locked_file(word: [u8]) -> KernelId? {
   KernelId { device: try device(major, minor, 16), inode: u32.wrap(try inode.to_u64()) }
 }
 
+pub data HeldLock { file: KernelId, mount: Int }
+
+// Returns the file that a descriptor has locked, and the mount that it was opened through.
+pub fn held_lock(fdinfo: [u8]) -> HeldLock? {
+  lock = try locks(values(fdinfo, "lock:").join("\n")).first_where(each => not each.is_lease)
+  mount = number(values(fdinfo, "mnt_id:").first()) else fail Malformed { file: "fdinfo" }
+  HeldLock { file: lock.file, mount }
+}
+
 // Returns the device of a mount's file system, if the mount is listed.
 pub fn mount_device(mountinfo: [u8], mount: Int) -> Int? {
   line = try values(mountinfo, "{mount} ").first()

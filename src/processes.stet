@@ -7,6 +7,7 @@ import ./entries { FileId }
 import ./facts { BlindSpot, Grip, Pid, Process, Thread }
 import ./kernel { Kernel }
 import ./proc_text
+import ./removed_locks { RemovedLock }
 
 pub data Hold { file: FileId, grip: Grip }
 
@@ -17,6 +18,7 @@ pub data Inspection {
   view: Text = "",                  // the folder in /proc through which its open files were seen
   sockets: Map<Int, Text> = Map(),  // a descriptor for each socket's inode
   holds: Set<Hold> = Set(),
+  removed_locks: Set<RemovedLock> = Set(),
   blind_spots: List<BlindSpot> = [],
   // those that a file names, with their inner numbers
   named_threads: List<(Thread, List<Pid>)> = [],
@@ -52,6 +54,7 @@ pub spec fn Inspection.extends(self, earlier: Inspection) -> Bool {
   @process == earlier.process
     and @inner_pids == earlier.inner_pids
     and @named_threads == earlier.named_threads
+    and @removed_locks == earlier.removed_locks
     and (every hold in earlier.holds { @holds.has(hold) })
     and (every spot in earlier.blind_spots { @blind_spots.has(spot) })
     and every spot in @blind_spots { spot is :untraced_socket(_) or earlier.blind_spots.has(spot) }
@@ -144,6 +147,7 @@ fn inspect(pid: Pid, wanted: Set<FileId>, named: Set<Pid>, boot: Moment) -> Insp
     why = match e {
       io.Error(failure) => "{failure.unquoted()}"
       proc_text.Malformed(failure) => "{failure}"
+      kernel.Failure(failure) => failure.message()
       Interrupted(failure) => "{failure}"
     }
 
@@ -166,6 +170,8 @@ fn Inspection.fill(edit self, wanted: Set<FileId>, named: Set<Pid>, boot: Moment
   claim if succeeds and result {
     Inspection.add_open_files returned _
       and Inspection.add_open_files never failed
+      and Inspection.add_removed_locks returned _
+      and Inspection.add_removed_locks never failed
       and Inspection.add_named_threads never failed
       and is_opening_pipe never failed
   }
@@ -229,7 +235,8 @@ fn Inspection.fill(edit self, wanted: Set<FileId>, named: Set<Pid>, boot: Moment
         @blind_spots.push_unique(:opening_pipe(pid))
       }
 
-      @add_open_files(wanted)
+      regular_files = @add_open_files(wanted)
+      @add_removed_locks(regular_files)
     }
 
     if start_of_working_thread(pid, thread) == start { return true }
@@ -347,7 +354,8 @@ pub fn in_proc(path: Str) -> Path { system.any_path("/proc/{path}") }
 // Follows links, but doesn't open what they lead to.
 pub fn metadata_in_proc(path: Str) -> Metadata? { file_details.metadata(in_proc(path), true) }
 
-fn Inspection.add_open_files(edit self, wanted: Set<FileId>) {
+// Returns the descriptors that lead to regular files, whether those are wanted or not.
+fn Inspection.add_open_files(edit self, wanted: Set<FileId>) -> List<(Text, Metadata)> {
   // No failure is passed over, and each wanted file that a descriptor leads to is held.
   claim if succeeds {
     io.list_names never failed and file_details.metadata never failed
@@ -365,10 +373,12 @@ fn Inspection.add_open_files(edit self, wanted: Set<FileId>) {
     }
   }
 
+  var regular_files = List<(Text, Metadata)>()
   for at, fd in io.list_names(in_proc("{@view}/fd")) {
     invariant metadata_in_proc.calls.size == at
 
     metadata = metadata_in_proc("{@view}/fd/{fd}") else continue  // It's been closed.
+    if metadata.kind is :file { regular_files.push((fd, metadata)) }
     file = FileId.of(metadata)
     if wanted.has(file) {
       grip: Grip = match read_if_there(in_proc("{@view}/fdinfo/{fd}")) {
@@ -380,6 +390,14 @@ fn Inspection.add_open_files(edit self, wanted: Set<FileId>) {
     } else if metadata.kind is :socket {
       @sockets[metadata.inode] = fd
     }
+  }
+
+  regular_files
+}
+
+fn Inspection.add_removed_locks(edit self, regular_files: [(Text, Metadata)]) {
+  for (fd, file) in regular_files {
+    if removed_locks.of_descriptor(@view, fd, file) is some(lock) { @removed_locks.add(lock) }
   }
 }
 

@@ -107,22 +107,23 @@ fn entry_lines(service: Service, judgment: Judgment) -> List<(Text, Text)> {
 // Returns the lines about what was replaced, couldn't be examined or has changed.
 fn remarks(service: Service) -> List<(Text, Text)> {
   claim result.map(pair => pair.0)
-    == service.displaced.map(socket => socket.path)
+    == service.displaced.map(lost => lost.path)
       + service.unexamined.map(part => part.path)
       + service.changed
 
   var lines = List<(Text, Text)>()
-  for socket in service.displaced { lines.push((socket.path, describe_displaced(socket))) }
+  for lost in service.displaced { lines.push((lost.path, describe_displaced(lost))) }
   for part in service.unexamined { lines.push((part.path, "couldn't be examined: {part.why}")) }
   for path in service.changed { lines.push((path, "changed during the survey")) }
   lines
 }
 
-fn describe_displaced(socket: Displaced) -> Text {
-  doubt = if socket.is_certain { "" } else { "may have been " }
+fn describe_displaced(lost: Displaced) -> Text {
+  doubt = if lost.is_certain { "" } else { "may have been " }
   owner =
-    socket.owner.map(process => describe_process(process)) else "a process that wasn't inspected"
-  "{doubt}replaced or removed under {owner}, which still has the old socket"
+    lost.owner.map(process => describe_process(process)) else "a process that wasn't inspected"
+  what = if lost.kind is :socket { "socket" } else { "file locked" }
+  "{doubt}replaced or removed under {owner}, which still has the old {what}"
 }
 
 fn describe_item(item: Item, evidence: Evidence) -> Text {

@@ -24,7 +24,7 @@ pub fn run(path: Path, pids: [Pid]) -> Survey {
 
   claim if succeeds { processes.has_cause(result.blind_spots) }
   claim if succeeds {
-    any users.find(_, _, _, _, _) returned seen { seen.blind_spots == result.blind_spots }
+    any users.find(_, _, _, _, _, _) returned seen { seen.blind_spots == result.blind_spots }
   }
 
   // So nothing is stale unless each of them was inspected.
@@ -73,9 +73,18 @@ pub fn run(path: Path, pids: [Pid]) -> Survey {
     }
   }
 
-  // Each replaced socket and each change reaches a service, which then can't be live or stale.
+  // Each replaced socket, removed lock and change reaches a service, which then can't be live or
+  // stale.
   claim if succeeds {
-    (any displacement.find_all(_, _, _, _) returned displaced {
+    any displacement.find_locks(_, _, _, _) returned displaced {
+      every lock in displaced {
+        any service in result.services { service.displaced.has(lock) }
+      }
+    }
+  }
+
+  claim if succeeds {
+    (any displacement.find_sockets(_, _, _, _) returned displaced {
       every socket in displaced {
         any service in result.services { service.displaced.has(socket) }
       }
@@ -98,7 +107,7 @@ pub fn run(path: Path, pids: [Pid]) -> Survey {
   top_path = io.real_path(path)
   all_contents = listing.entries.map(entry => contents.read(top_path, entry, locks.leased))
 
-  used = users.find(listing, all_contents, Set.of(pids), locks.locked, translator)
+  used = users.find(top_path, listing, all_contents, Set.of(pids), locks.locked, translator)
 
   // A service that started after its processes were inspected would otherwise look like debris.
   changed = changed_paths(used.items, entries.list(top).entries)
@@ -111,8 +120,8 @@ pub fn run(path: Path, pids: [Pid]) -> Survey {
 
   grouped = Grouping.of(listing).group(found)
   proof permutation_map(grouped.flat_map(service => service.items), found.items, item => item.entry)
-  prove every socket in found.displaced {
-    any service in grouped { service.displaced.has(socket) }
+  prove every lost in found.displaced {
+    any service in grouped { service.displaced.has(lost) }
   }
 
   prove every part in listing.unexamined {

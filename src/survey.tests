@@ -3,7 +3,9 @@ import system { FakeDisk }
 import unix { FakeProcess, FileControl, FileInfo }
 import ./entries { FileId, Kind }
 import ./facts { Holder, Process, Service }
-import ./fake_machine { FakeKernel, add_open_file, add_process, add_thread, put, stat_text }
+import ./fake_machine {
+  FakeKernel, add_open_file, add_process, add_removed_lock, add_thread, put, stat_text,
+}
 import ./kernel { Kernel }
 import ./report
 import ./verdicts { Verdict }
@@ -78,6 +80,56 @@ test "whichever call fails, a file that's in use is neither stale nor left out" 
   Fs.failing_calls = [each(0..100)]
   found = verdicts_for([10]) catch io.Error { .. } { return }
   expect found is [("lab", :live | :unknown)]
+}
+
+const our_mount = 32
+const their_mount = 33
+
+// Process 10's root is the folder jail, in a container whose mounts begin at the folder box.
+// Returns the surveyed folder's device.
+fn boot_with_container() -> Int {
+  boot()
+  put("/proc/self/mountinfo", "{our_mount} 1 0:1 / / rw - ext4 /dev/vda rw\n")
+  file_details.make_symlink("/", "/proc/self/root")
+  add_process(10)
+  io.make_folders("box/jail")
+  file_details.make_symlink("/here/box/jail", "/jail")
+  file_details.make_symlink("/jail", "/proc/10/task/10/root")
+  file_details.metadata("run", true)?.device else panic("it's there")
+}
+
+fn lost_paths(folder: Path) -> List<Text> {
+  run(folder, [10]).services.flat_map(service => service.displaced.map(lost => lost.path))
+}
+
+test "a removed lock is only the folder's if it was on the folder's disk" {
+  device = boot_with_container()
+  is_on_disk = each(true, false)
+  add_removed_lock(
+    10,
+    "/here/run/lab.lock",
+    if is_on_disk { device } else { device + 1 },
+    our_mount,
+  )
+  expect verdicts_for([10]) == if is_on_disk { [("lab", :inconsistent)] } else { [] }
+}
+
+test "a removed lock's name is looked up among the mounts that it was opened through" {
+  device = boot_with_container()
+  io.make_folders("box/here/run")
+  mount = each(our_mount, their_mount)
+  add_removed_lock(10, "/here/run/lab.lock", device, mount)
+  expect lost_paths("run") == if mount == our_mount { ["lab.lock"] } else { [] }
+  expect lost_paths("box") == if mount == our_mount { [] } else { ["here/run/lab.lock"] }
+}
+
+test "whichever call fails, a removed lock is either reported or its process is uninspected" {
+  device = boot_with_container()
+  add_removed_lock(10, "/here/run/lab.lock", device, our_mount)
+  Fs.failing_calls = [each(0..150)]
+  found = run("run", [10]) catch io.Error { .. } { return }
+  expect found.services.any(service => service.displaced.any(lost => lost.path == "lab.lock"))
+    or found.blind_spots is [:uninspected(10, _)]
 }
 
 // The model is SPEC.md's sentences, for one process and a service with a number and a pipe.

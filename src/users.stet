@@ -18,8 +18,10 @@ pub data Users {
   not_running: List<Pid>,
 }
 
-// `all_contents` has an element for each entry. `locked` is what any process at all has locked.
+// `top` is the surveyed folder's full name. `all_contents` has an element for each entry. `locked`
+// is what any process at all has locked.
 pub fn find(
+  top: Str,
   listing: Listing,
   all_contents: [Contents],
   supplied: Set<Pid>,
@@ -46,7 +48,9 @@ pub fn find(
   }
 
   claim if succeeds {
-    any displacement.find_all(_, _, _, _) returned displaced { displaced == result.displaced }
+    any displacement.find_sockets(_, _, _, _) returned sockets {
+      any displacement.find_locks(_, _, _, _) returned locks { result.displaced == sockets + locks }
+    }
   }
 
   claim if succeeds {
@@ -102,7 +106,7 @@ pub fn find(
   prove every item in items { is_accounted_for(item) }
   Users {
     items,
-    displaced: sockets.displaced,
+    displaced: sockets.displaced + displacement.find_locks(inspections, listing, top, translator),
     blind_spots: sockets.blind_spots,
     not_running: supplied.difference(running).keys(),
   }
@@ -174,7 +178,7 @@ fn trace_sockets(
 
   sockets = socket_table.parse(messages)
   bindings.trace_all(edit inspections, sockets, translator)
-  displaced = displacement.find_all(edit inspections, sockets, listing, translator)
+  displaced = displacement.find_sockets(edit inspections, sockets, listing, translator)
   Traced {
     bound: Set.of(sockets.flat_map(socket => translator.files_for(socket.file))),
     displaced,

@@ -64,7 +64,13 @@ pub fn judge(service: Service, blind_spots: [BlindSpot]) -> Judgment {
     every item in service.items { not may_name_its_writer(item) }
   }
 
-  // A live service has no replaced or dead socket, and no file that names a dead or newer bearer.
+  // A socket or a locked file that was replaced makes it inconsistent, unless it's changing.
+  claim if service.changed.is_empty() and any lost in service.displaced { lost.is_certain } {
+    result.verdict is :inconsistent
+  }
+
+  // A live service has nothing replaced, no dead socket, and no file that names a dead or newer
+  // bearer.
   claim if result.verdict is :live {
     service.displaced.is_empty() and every item in service.items { is_current(item) }
   }
@@ -270,7 +276,7 @@ table weigh(finding: Finding, has_owner: Bool, is_hidden: Bool) -> Verdict {
 fn conclude(service: Service, evidence: [Evidence]) -> Verdict {
   // What was seen of a service that's starting or stopping may never have been true all at once.
   if not service.changed.is_empty() { return :unknown }
-  if service.displaced.any(socket => socket.is_certain) { return :inconsistent }
+  if service.displaced.any(lost => lost.is_certain) { return :inconsistent }
   if evidence.any(each => each.points_to is :inconsistent) { return :inconsistent }
   if not service.displaced.is_empty() or not service.unexamined.is_empty() { return :unknown }
   if evidence.any(each => each.points_to is :unknown) { return :unknown }

@@ -103,9 +103,10 @@ class Harmless(Case):
         pacs = start(bind("pacs/api"), lambda: os.remove("pacs/api"))
         pager = crash(start(bind("pager.sock"), hold_pipe("pager.fifo"), write_pid("pager.pid")))
         start(bind("ward.sock"), write_pid("ward.pid"), lock("ward.lock"))
-        report = trace_survey([lab, pacs, pager], watch)
+        xray = start(lock("xray.lock"), lambda: os.remove("xray.lock"))
+        report = trace_survey([lab, pacs, pager, xray], watch)
         self.assertEqual(harmful, [])
-        self.assertIn("4 services: 1 live, 1 stale, 1 inconsistent, 1 unknown", report)
+        self.assertIn("5 services: 1 live, 1 stale, 2 inconsistent, 1 unknown", report)
         self.assertLessEqual({"getpgid", "openat", "sendto"}, seen)  # All of kernel.c was watched.
 
 

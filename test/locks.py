@@ -124,6 +124,53 @@ class Locks(Case):
             other, lab = start(take(path), remove(path)), start(lock("lab.lock"))
             self.expect_lines([other, lab], "live", f"  lab.lock: lock file; locked by process {lab} (labd)\n")
 
+    def test_a_lease_is_not_a_lock(self):
+        self.assertEqual(self.survey(start(lease("lab.lock"), remove("lab.lock"))), {})
+
+    def test_each_process_that_shares_the_lock_has_a_line(self):
+        parent = start(lock("lab.lock"), lambda: write("../worker", start()), remove("lab.lock"))
+        worker = int(read("../worker"))
+        self.expect_lines([parent, worker], "inconsistent", removal("lab.lock", parent), removal("lab.lock", worker))
+
+    def test_a_link_in_the_place_of_a_removed_folder_is_not_followed(self):
+        for folder, target in [("lab", ".."), ("../other", "run")]:
+            os.mkdir(folder)
+            holder = start(lock(f"{folder}/main.lock"))
+            shutil.rmtree(folder)
+            os.symlink(target, folder)
+            self.assertEqual(self.survey(holder), {"lab": "inconsistent"} if folder == "lab" else {})
+
+    def test_folders_that_the_survey_may_not_enter(self):
+        for closed, path, relocks, verdicts in [
+            ("../other", "../other/run/lab.lock", False, {}),
+            ("..", "./lab.lock", False, {"lab": "inconsistent"}),
+            ("..", "./lab.lock", True, {"lab": "live"}),
+            ("lab", "lab/worker/pid", True, {"lab": "unknown"}),
+        ]:
+            self.setUp()
+            os.makedirs(os.path.dirname(path), exist_ok=True)
+            holder = start(lock(path), remove(path), *[lock(path)] * relocks)
+            self.addCleanup(os.chmod, os.path.abspath(closed), 0o700)
+            os.chmod(closed, 0)
+            self.assertEqual(self.survey(holder, preexec_fn=obey_file_modes), verdicts, self.report)
+            self.assertNotIn("Blind spot", self.report)
+
+    def test_a_name_that_is_too_long_for_the_mark(self):
+        name = f"{'l' * 250}.lock"
+        lab = start(lock(name), lambda: os.link(name, "../kept"), remove(name))
+        self.assertEqual(self.survey(lab), {"l" * 250: "inconsistent"})
+
+    def test_a_file_that_is_too_deep_for_the_kernel_to_name(self):
+        def descend():
+            os.chdir("..")
+            for _ in range(20):
+                os.makedirs("d" * 250, exist_ok=True)
+                os.chdir("d" * 250)
+
+        write("lab.lock", "")
+        self.expect([start(descend, lock("a.lock"), hold("b.lock", os.O_RDWR), remove("b.lock"))], "stale")
+        self.expect([start(descend, lock("c.lock"), remove("c.lock"))], "unknown", "couldn't be inspected")
+
     def test_just_the_lost_locks_of_a_drawn_history_are_reported(self):
         for seed in range(150):
             with self.subTest(seed=seed):
