@@ -140,6 +140,14 @@ class Locks(Case):
             os.symlink(target, folder)
             self.assertEqual(self.survey(holder), {"lab": "inconsistent"} if folder == "lab" else {})
 
+    def test_a_folder_in_the_place_of_a_removed_file_is_not_its_service(self):
+        for take in [lock, bind]:
+            self.setUp()
+            first = start(take("lab.lock"), remove("lab.lock"))
+            os.mkdir("lab.lock")
+            second = start(write_pid("lab.pid"), lock("lab.pid"))
+            self.expect([first, second], "inconsistent", f"lab.lock: replaced or removed under process {first}")
+
     def test_folders_that_the_survey_may_not_enter(self):
         for closed, path, relocks, verdicts in [
             ("../other", "../other/run/lab.lock", False, {}),
