@@ -29,7 +29,11 @@ pub fn Grouping.of(listing: Listing) -> Grouping {
 }
 
 pub fn Grouping.service_of(self, path: Str) -> Text {
-  if @folders.has(path) { return path }
+  if @folders.has(path) { path } else { @service_of_file(path) }
+}
+
+// A file that was removed stays its service's, even if a folder has taken its name.
+fn Grouping.service_of_file(self, path: Str) -> Text {
   (folder, name) = split_path(path)
   if @shared_folders.has(folder) { entries.join(folder, stem(name)) } else { folder }
 }
@@ -50,7 +54,7 @@ pub fn Grouping.group(self, found: Ungrouped) -> List<Service> {
   claim is_permutation(result.flat_map(service => service.items), found.items)
 
   items = found.items.group_by(item => @service_of(item.entry.path))
-  displaced = found.displaced.group_by(socket => @service_of(socket.path))
+  displaced = found.displaced.group_by(lost => @service_of_file(lost.path))
   unexamined = found.unexamined.group_by(part => @service_of(part.path))
   changed = found.changed.group_by(path => @service_of(path))
   names =
@@ -65,7 +69,8 @@ pub fn Grouping.group(self, found: Ungrouped) -> List<Service> {
   }
 
   prove every name in names {
-    (displaced.get(name) else []) == found.displaced.filter(item => @service_of(item.path) == name)
+    (displaced.get(name) else [])
+      == found.displaced.filter(lost => @service_of_file(lost.path) == name)
   }
 
   prove every name in names {
@@ -121,7 +126,9 @@ pub spec fn Grouping.is_grouped(self, found: Ungrouped, services: [Service]) -> 
   services.all_distinct(service => service.name)
     and (every service in services { @is_share(found, service) })
     and (every item in found.items { @has_service_for(item.entry.path, services) })
-    and (every socket in found.displaced { @has_service_for(socket.path, services) })
+    and (every lost in found.displaced {
+      any service in services { service.name == @service_of_file(lost.path) }
+    })
     and (every part in found.unexamined { @has_service_for(part.path, services) })
     and every path in found.changed { @has_service_for(path, services) }
 }
@@ -133,7 +140,7 @@ spec fn Grouping.has_service_for(self, path: Str, services: [Service]) -> Bool {
 spec fn Grouping.is_share(self, found: Ungrouped, service: Service) -> Bool {
   Service { name, items, displaced, unexamined, changed } = service
   items == found.items.filter(item => @service_of(item.entry.path) == name)
-    and displaced == found.displaced.filter(socket => @service_of(socket.path) == name)
+    and displaced == found.displaced.filter(lost => @service_of_file(lost.path) == name)
     and unexamined == found.unexamined.filter(part => @service_of(part.path) == name)
     and changed == found.changed.filter(path => @service_of(path) == name)
     and items.size + displaced.size + unexamined.size + changed.size > 0
