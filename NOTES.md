@@ -5,9 +5,8 @@
   sends its holder SIGIO, which ends a program that doesn't expect it. Files that are listed as leased
   aren't opened, but a lease can come just after that, and then rule 1 is broken. Linux has no safe
   way to read one, so the alternative is to read no numbers. They're read.
-- **Does a process that only writes to a pipe own it?** It may be a service that writes its output, or
-  a client whose service has crashed. It's taken for the owner, so a crashed service with no number
-  file or socket is live while a client keeps its pipe open. The alternative is unknown for both.
+- **Does locking a pipe show that its writer owns it?** Clients often lock a pipe to take turns at
+  writing, so it doesn't. Such a pipe is unknown, like any other that's only written to.
 - **Should more than a process's open files be searched?** A file that's only mapped, or is open in a
   thread with its own descriptor table, is stale unless it's locked or names the process. Seeing those
   means reading each process's maps and each thread's descriptors, which is slow for a large server.
@@ -44,6 +43,8 @@
    stale, so long as that still runs.
 9. A service is never live or stale while an inspected process has a removed lock file or process
    number file of it locked, unless that process has locked the new one too.
+10. Writing to a pipe, with no other evidence, never makes a service live, and a pipe that's seen
+    open is never stale.
 
 ## Other rules
 - At least one PID is required, so that a failed `pgrep` can't make everything look stale.
@@ -74,6 +75,10 @@
   owned by another launch, or names one, makes the service inconsistent.
 - A file that names an owner is still unknown if it's locked by a process that wasn't inspected.
 - While a file is locked, a process that merely has it open for writing doesn't own it.
+- A process that has a pipe open only for writing owns it only if it, or a process of its launch,
+  owns one of that service's entries in another way, or is named by one with a number that wasn't
+  reused. Any other writer counts as merely having it open, and makes no other writer an owner.
+- A pipe's line says "only for writing" if such writers are its only holders.
 - An unused pipe or blank lock file leaves a service live if it dates from an owner's lifetime. If
   it's older than every owner, it's from an earlier launch, and the service is inconsistent.
 - A socket's name is looked up from its owner's present root and working folder. If that leads neither

@@ -50,12 +50,14 @@ pub fn Bearer.may_predate(self, time: Moment) -> Bool {
 }
 
 // How a process has an entry open. Any reader may open a file, and a connection can outlast the
-// socket's listener, so only some grips show whose the entry is.
+// socket's listener, so only some grips show whose the entry is. A process that has a pipe open
+// only for writing is feeding it, as any client may.
 pub table Grip | is_ownership: Bool | label: Str {
   bound        | true               | "bound by"
   locked       | true               | "locked by"
   writing      | true               | "open for writing in"
   pipe_end     | true               | "held open by"
+  feeding      | false              | "held open by"
   connected    | false              | "has a connection in"
   open         | false              | "open in"
 }

@@ -1,6 +1,6 @@
 // What it means for a service's entries to be of one launch. Only claims use this, and it calls
 // none of the code that they're about.
-import ./facts { Bearer, Holder, Item, Process, Service }
+import ./facts { Bearer, Grip, Holder, Item, Process, Service }
 
 pub spec fn are_related(a: Process, b: Process) -> Bool {
   a.pid == b.pid or a.ancestors.has(b.pid) or b.ancestors.has(a.pid)
@@ -34,6 +34,32 @@ pub spec fn writers(item: Item) -> [Bearer] {
 
 pub spec fn is_owned_in_launch(item: Item, process: Process) -> Bool {
   any holder in item.holders { owns(holder) and are_related(process, holder.process) }
+}
+
+// The process, or one of its launch, owns one of the entries or is rightly named by one.
+pub spec fn is_tied_to(process: Process, service: Service) -> Bool {
+  opaque
+
+  any item in service.items {
+    is_owned_in_launch(item, process)
+      or any writer in writers(item) { are_related(process, writer.process) }
+  }
+}
+
+// `settled` is `seen`, except that each process that feeds a pipe and is tied to the service owns
+// that pipe. The other terms here are about a service that's settled.
+pub spec fn is_settled(settled: Item, seen: Item, service: Service) -> Bool {
+  settled == Item { ..seen, holders: settled.holders }
+    and settled.holders.size == seen.holders.size
+    and every at, holder in seen.holders {
+      settled.holders[at].process == holder.process
+        and settled.holders[at].grip
+          == if holder.grip is :feeding and is_tied_to(holder.process, service) {
+            Grip.pipe_end
+          } else {
+            holder.grip
+          }
+    }
 }
 
 spec fn has_number(service: Service) -> Bool {

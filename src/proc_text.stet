@@ -66,20 +66,19 @@ pub fn thread_group(status: [u8]) -> Pid { pid_in("status", values(status, "Tgid
 // `name` is that of a thread's folder.
 pub fn thread_id(name: [u8]) -> Pid { pid_in("task", name) }
 
-pub type Access = path_only | reading | writing
+pub type Access = path_only | read_only | write_only | read_write
 pub data Descriptor { access: Access, is_locked: Bool }
 
 const path_only_flag = 0o10000000  // O_PATH
-const write_flags = 0o3            // O_WRONLY and O_RDWR
+const access_flags = 0o3           // O_ACCMODE
 
 pub fn descriptor(fdinfo: [u8]) -> Descriptor {
   flags = number(values(fdinfo, "flags:").first(), 8) else fail Malformed { file: "fdinfo" }
-  access: Access = if (flags & path_only_flag) != 0 {
-    :path_only
-  } else if (flags & write_flags) != 0 {
-    :writing
-  } else {
-    :reading
+  access: Access = match flags & access_flags {
+    _ if (flags & path_only_flag) != 0 => :path_only
+    0 => :read_only
+    1 => :write_only
+    else => :read_write
   }
 
   Descriptor { access, is_locked: values(fdinfo, "lock:").any(line => not is_lease(line)) }

@@ -33,8 +33,9 @@ test namespace_pids {
 expect thread_group("Name:\tTgid: 5\nTgid:\t9280\nPid:\t9283\n") == 9280
 
 test descriptor {
-  "flags:\t0100000\n"   => Descriptor { access: :reading, is_locked: false }
-  "flags:\t02100002\n"  => Descriptor { access: :writing, is_locked: false }
+  "flags:\t0100000\n"   => Descriptor { access: :read_only, is_locked: false }
+  "flags:\t0104001\n"   => Descriptor { access: :write_only, is_locked: false }
+  "flags:\t02100002\n"  => Descriptor { access: :read_write, is_locked: false }
   "flags:\t012000000\n" => Descriptor { access: :path_only, is_locked: false }
 }
 

@@ -403,7 +403,10 @@ fn Inspection.add_removed_locks(edit self, regular_files: [(Text, Metadata)]) {
 
 fn grip_of(kind: system.FileKind, descriptor: proc_text.Descriptor) -> Grip {
   if descriptor.access is :path_only { return :open }
-  if kind is :pipe { return :pipe_end }
+  if kind is :pipe {
+    return if descriptor.access is :write_only { :feeding } else { :pipe_end }
+  }
+
   if descriptor.is_locked { return :locked }
-  if descriptor.access is :writing { :writing } else { :open }
+  if descriptor.access is :read_only { :open } else { :writing }
 }

@@ -102,6 +102,8 @@ test "a descriptor that only pins a pipe, or that has just been closed, doesn't 
   expect grips(inspect_lab()) == [:open]
   put("/proc/10/task/10/fdinfo/0", fake_machine.reading)
   expect grips(inspect_lab()) == [:pipe_end]
+  put("/proc/10/task/10/fdinfo/0", fake_machine.writing)
+  expect grips(inspect_lab()) == [:feeding]
   io.remove("/proc/10/task/10/fdinfo/0")
   expect grips(inspect_lab()) == [:open]
 }

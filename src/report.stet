@@ -126,15 +126,15 @@ fn describe_displaced(lost: Displaced) -> Text {
   "{doubt}replaced or removed under {owner}, which still has the old {what}"
 }
 
+const grip_labels: List<Text> = Set.of(Grip.all.map(grip => Text(grip.label))).keys()
+
 fn describe_item(item: Item, evidence: Evidence) -> Text {
   var parts: List<Text> = [item.entry.kind.label]
-  for grip in Grip.all {
-    holders = item.holders.filter(holder => holder.grip == grip)
-    if not holders.is_empty() {
-      parts.push(
-        "{grip.label} {holders.map(holder => describe_process(holder.process)).join(", ")}"
-      )
-    }
+  for label in grip_labels {
+    holders = item.holders.filter(holder => holder.grip.label == label)
+    var names = holders.map(holder => describe_process(holder.process))
+    names.dedup()  // A process may have both ends of a pipe.
+    if not names.is_empty() { parts.push("{label} {names.join(", ")}") }
   }
 
   if describe_finding(item, evidence) is some(finding) { parts.push(finding) }
@@ -153,6 +153,7 @@ fn describe_finding(item: Item, evidence: Evidence) -> Text? {
     :idle => "not open now, but dates from its owner's lifetime"
     :unused => "dates from {modified}; not seen in use"
     :open_but_unowned => "that doesn't show ownership"
+    :only_fed => "only for writing, which doesn't show ownership"
     :held_by_other => "bound or locked, but not by a process that was inspected"
     :unrecognized => "holds something other than a process number"
     :unreadable(why) => "not read: {why}"

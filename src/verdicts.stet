@@ -2,7 +2,7 @@
 // verdict, and the service gets the most troubling of those.
 part proofs/verdicts
 
-import ./facts { Bearer, BlindSpot, Item, Number, Pid, Process, Service }
+import ./facts { Bearer, BlindSpot, Holder, Item, Number, Pid, Process, Service }
 import ./launches { are_related, is_owned_in_launch, is_owned_lock, owns, writers }
 
 pub type Verdict = live | stale | inconsistent | unknown
@@ -13,6 +13,7 @@ pub type Finding =
   | idle                       // Nobody has it now, but it dates from an owner's lifetime.
   | unused
   | open_but_unowned
+  | only_fed  // It's a pipe, and is open only for writing, in processes that don't own it.
   | held_by_other
   | unrecognized
   | unreadable(why: Text)
@@ -34,6 +35,8 @@ pub data Evidence {
 pub data Judgment { verdict: Verdict, evidence: List<Evidence> }
 
 pub fn judge(service: Service, blind_spots: [BlindSpot]) -> Judgment {
+  spec settled = settle_feeders(service)
+
   claim result.evidence.size == service.items.size
 
   // Nothing is stale while a supplied process couldn't be inspected.
@@ -52,10 +55,16 @@ pub fn judge(service: Service, blind_spots: [BlindSpot]) -> Judgment {
       and every item in service.items { item.holders.is_empty() and not item.is_held_by_other }
   }
 
-  // A number alone makes nothing live: a supplied process has to own one of the entries.
+  // Neither a number alone nor writing to a pipe makes anything live. A supplied process has to own
+  // one of the entries outright, or to write to a pipe while a file names one of its launch.
   claim if result.verdict is :live {
     any item in service.items {
-      any holder in item.holders { holder.grip is :bound | :locked | :writing | :pipe_end }
+      any holder in item.holders {
+        holder.grip is :bound | :locked | :writing | :pipe_end
+          or (holder.grip is :feeding and any file in service.items {
+            any writer in writers(file) { are_related(holder.process, writer.process) }
+          })
+      }
     }
   }
 
@@ -72,7 +81,7 @@ pub fn judge(service: Service, blind_spots: [BlindSpot]) -> Judgment {
   // A live service has nothing replaced, no dead socket, and no file that names a dead or newer
   // bearer.
   claim if result.verdict is :live {
-    service.displaced.is_empty() and every item in service.items { is_current(item) }
+    service.displaced.is_empty() and every item in settled.items { is_current(item) }
   }
 
   // Debris is called stale when every supplied process was inspected. Other blind spots only matter
@@ -80,25 +89,26 @@ pub fn judge(service: Service, blind_spots: [BlindSpot]) -> Judgment {
   claim if is_debris(service) and is_in_sight(service, blind_spots) { result.verdict is :stale }
 
   // Files from two launches aren't live.
-  claim if result.verdict is :live { launches.is_one_launch(service) }
+  claim if result.verdict is :live { launches.is_one_launch(settled) }
   claim if result.verdict is :live {
-    every item in service.items { not launches.may_be_anothers(item, service) }
+    every item in settled.items { not launches.may_be_anothers(item, settled) }
   }
 
   // A healthy service is live, whatever blind spots there are.
-  claim if launches.is_healthy(service) { result.verdict is :live }
+  claim if launches.is_healthy(settled) { result.verdict is :live }
 
-  owners = owners_of(service.items)
-  leaders = leaders_of(service.items, owners)
-  has_owner = service.items.any(item => item.is_owned())
-  evidence = service.items.map(item => {
+  items = settle_feeders(service).items
+  owners = owners_of(items)
+  leaders = leaders_of(items, owners)
+  has_owner = items.any(item => item.is_owned())
+  evidence = items.map(item => {
     finding = examine(item, owners, leaders)
     is_hidden = blind_spots.any(spot => facts.hides(spot, item.entry.kind))
     Evidence { finding, is_hidden, points_to: weigh(finding, has_owner, is_hidden) }
   })
 
-  proof healthy_entries_fit(service, owners, leaders)
-  proof fitting_entries_are_one_launch(service, owners, leaders)
+  proof healthy_entries_fit(settled, owners, leaders)
+  proof fitting_entries_are_one_launch(settled, owners, leaders)
   Judgment { verdict: conclude(service, evidence), evidence }
 }
 
@@ -110,14 +120,16 @@ pub proof fn two_launches_are_never_live(
   first: [Process],
   second: [Process],
 ) {
+  spec settled = settle_feeders(service)
+
   require every a in first {
     every b in second { not are_related(a, b) }
   }
 
-  require any item in service.items { launches.belongs_to(item, first) }
-  require any item in service.items { launches.belongs_to(item, second) }
-  require any item in service.items { launches.is_lock_or_number(item) }
-  require every item in service.items {
+  require any item in settled.items { launches.belongs_to(item, first) }
+  require any item in settled.items { launches.belongs_to(item, second) }
+  require any item in settled.items { launches.is_lock_or_number(item) }
+  require every item in settled.items {
     if launches.is_lock_or_number(item) {
       launches.belongs_to(item, first) or launches.belongs_to(item, second)
     }
@@ -125,7 +137,7 @@ pub proof fn two_launches_are_never_live(
 
   claim judge(service, blind_spots).verdict is not :live
 
-  prove not launches.is_one_launch(service)
+  prove not launches.is_one_launch(settled)
 }
 
 spec fn is_in_sight(service: Service, blind_spots: [BlindSpot]) -> Bool {
@@ -169,6 +181,54 @@ spec fn is_debris(service: Service) -> Bool {
     and every item in service.items {
       item.holders.is_empty() and not item.is_held_by_other and not may_name_its_writer(item)
     }
+}
+
+// A process that feeds a pipe may be the service, writing its output, or a mere client. This makes
+// it an owner of the pipe if something else ties its launch to the service.
+fn settle_feeders(service: Service) -> Service {
+  claim result == Service { ..service, items: result.items }
+  claim result.items.size == service.items.size
+  claim every at, item in service.items { launches.is_settled(result.items[at], item, service) }
+
+  anchors = anchors_of(service)
+  items = service.items.map(item => {
+    holders = item.holders.map(holder => {
+      is_owner = holder.grip is :feeding and anchors.any(each => each.is_related_to(holder.process))
+      Holder { ..holder, grip: if is_owner { :pipe_end } else { holder.grip } }
+    })
+
+    Item { ..item, holders }
+  })
+
+  Service { ..service, items }
+}
+
+// Returns each process that owns an entry outright or is rightly named by one, once.
+fn anchors_of(service: Service) -> List<Process> {
+  claim every process: Process {
+    launches.is_tied_to(process, service) == any anchor in result { are_related(anchor, process) }
+  }
+
+  named = service.items.flat_map(item => possible_writers(item).map(bearer => bearer.process))
+  anchors = Set.of(owners_of(service.items) + named).keys()
+  prove every item in service.items {
+    (every holder in item.holders { not owns(holder) or anchors.has(holder.process) })
+      and every writer in writers(item) { anchors.has(writer.process) }
+  }
+
+  anchors
+}
+
+// Returns those who go by a file's number, unless it was reused to give it to them.
+fn possible_writers(item: Item) -> List<Bearer> {
+  claim result == writers(item)
+
+  :number(number) = item.contents else return []
+
+  // Owning the file itself outweighs the times, which are off if the clock has been set since.
+  number.bearers.filter(bearer => {
+    bearer.may_predate(item.entry.modified) or item.is_owned_by(bearer.process.pid)
+  })
 }
 
 // Returns each process that owns any of the items, once.
@@ -222,6 +282,10 @@ fn examine(item: Item, owners: [Process], leaders: [Process]) -> Finding {
   }
 
   if item.is_owned() { return :owned }
+  if not item.holders.is_empty() and item.holders.all(holder => holder.grip is :feeding) {
+    return :only_fed
+  }
+
   if item.is_held_by_other { return :held_by_other }
   if not item.holders.is_empty() { return :open_but_unowned }
   match item.contents {
@@ -249,11 +313,7 @@ fn examine_number(item: Item, number: Number, owners: [Process]) -> Finding {
       and if result is :names_owner(bearer) { writers(item).has(bearer) }
   }
 
-  // Owning the file itself outweighs the times, which are off if the clock has been set since.
-  candidates = number.bearers.filter(bearer => {
-    bearer.may_predate(item.entry.modified) or item.is_owned_by(bearer.process.pid)
-  })
-
+  candidates = possible_writers(item)
   owner = candidates.first_where(writer => owners.any(each => each.is_related_to(writer.process)))
   if owner is some(bearer) { return :names_owner(bearer) }
   if number.has_unsupplied_bearer { return :names_unsupplied(number.pid) }

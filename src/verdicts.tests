@@ -148,6 +148,39 @@ test "a file that names the owner may be another launch's, if someone unseen has
   expect verdict([Item { ..pid_file(10, []), is_held_by_other: true }, socket]) == :inconsistent
 }
 
+test "a process that only writes to a pipe doesn't own it, but keeps it from being stale" {
+  pipe = Item { ..unused(:pipe).held(stranger, :feeding), is_held_by_other: each(false, true) }
+  others: List<Item> = each(
+    [],
+    [pid_file(10, [])],
+    [pid_file(20, [stranger], noon - 2h)],
+    [pid_file(10, [lab]), unused(:socket).held(lab, :bound)],
+    [unused(:lock_file).held(stranger, :open)],
+    [unused(:pipe).held(stranger, :feeding)],
+  )
+
+  judgment = judge(Service { name: "lab", items: [pipe] + others }, [])
+  expect judgment.verdict == :unknown and judgment.evidence[0].finding == :only_fed
+}
+
+test "a process that only writes to a pipe owns it if its launch owns another entry or is named" {
+  (writer, relative) = each((lab, lab), (lab, worker), (worker, lab))
+  other = each(
+    pid_file(relative.pid, [relative]),
+    unused(:socket).held(relative, :bound),
+    unused(:pipe).held(relative, :pipe_end),
+  )
+
+  expect verdict([unused(:pipe).held(writer, :feeding), other]) == :live
+}
+
+test "a pipe's writer is tied to the service by a thread's number, but not by its sibling" {
+  expect verdict([unused(:pipe).held(stranger, :feeding), thread_file(noon)]) == :live
+  expect verdict([unused(:pipe).held(stranger, :feeding), thread_file(noon + 3s)]) == :unknown
+  sibling = Process { ..worker, pid: 12 }
+  expect verdict([unused(:pipe).held(sibling, :feeding), pid_file(11, [worker])]) == :unknown
+}
+
 test "a worker or a supervisor that shares a socket isn't another launch" {
   lock = unused(:lock_file).held(lab, :locked)
   expect verdict([lock, unused(:socket).held(worker, :bound)]) == :live
