@@ -98,6 +98,16 @@ class Files(Case):
         self.expect([lab], "unknown", "waiting to open a pipe")
         self.assertTrue(is_opening_pipe(lab))
 
+    def expect_whole_report(self, files, service, verdict, evidence):
+        self.setUp()
+        for path, text in files.items():
+            os.makedirs(os.path.dirname(path) or ".", exist_ok=True)
+            write(path, text)
+        self.survey(4194303)
+        stale = int(verdict == "stale")
+        counts = f"1 service: 0 live, {stale} stale, 0 inconsistent, {1 - stale} unknown\n"
+        self.assertEqual(self.report, f"{service}: {verdict}\n{evidence}\nSupplied but not running: 4194303\n{counts}")
+
     def test_whole_reports_on_numbers_that_no_supplied_process_has(self):
         dead = "  lab.pid: process number file; names process 4194304, which isn't running\n"
         unsupplied = "names process 1, which exists but wasn't supplied\n"
@@ -107,14 +117,16 @@ class Files(Case):
             ({"lab.pid": 1}, "unknown", f"  lab.pid: process number file; {unsupplied}"),
             ({"lab.pid": 4194304, "lab.lock": 1}, "unknown", f"  lab.lock: lock file; {unsupplied}{dead}"),
             ({"lab.pid": "thread 12"}, "unknown", odd),
+            ({"lab.pid": "4194304\n1"}, "stale", dead),
+            ({"lab.pid": "1\n4194304"}, "unknown", f"  lab.pid: process number file; {unsupplied}"),
         ]:
-            self.setUp()
-            for path, text in files.items():
-                write(path, text)
-            self.survey(4194303)
-            stale = int(verdict == "stale")
-            counts = f"1 service: 0 live, {stale} stale, 0 inconsistent, {1 - stale} unknown\n"
-            self.assertEqual(self.report, f"lab: {verdict}\n{evidence}\nSupplied but not running: 4194303\n{counts}")
+            self.expect_whole_report(files, "lab", verdict, evidence)
+
+    def test_whole_reports_on_lock_files_with_a_dead_number(self):
+        dead = "lock file; names process 4194304, which isn't running\n"
+        self.expect_whole_report({"lab.lock": 4194304, "lab.lock (deleted)": 1}, "lab", "stale", f"  lab.lock: {dead}")
+        path = "postgresql/.s.PGSQL.5432.lock"
+        self.expect_whole_report({path: "4194304\n/data\n1799499600\n5432"}, "postgresql", "stale", f"  {path}: {dead}")
 
     def test_each_entry_of_a_drawn_tree_is_reported_once(self):
         kinds = {".pid": "process number file", ".sock.lock": "lock file", ".sock": None, ".txt": None}

@@ -30,6 +30,22 @@ class Large(Case):
             os.mkfifo(f"lab/{number}.fifo")
         self.expect([lab, *read("workers").split()], "live")
 
+    def test_many_removed_locks(self):
+        labs = []
+        for process in range(PROCESSES):
+            paths = [f"lab{process}-{number}.lock" for number in range(SERVICES_EACH)]
+            labs.append(start(*map(lock, paths), lambda: [os.remove(path) for path in paths]))
+        counts = collections.Counter(self.survey(*labs).values())
+        self.assertEqual(counts, {"inconsistent": PROCESSES * SERVICES_EACH})
+
+    def test_many_clients_that_write_to_many_pipes(self):
+        os.mkdir("lab")
+        pipes = [f"lab/{number}" for number in range(300)]
+        lab = start(*map(hold_pipe, pipes))
+        clients = [start(*[hold(pipe, os.O_WRONLY) for pipe in pipes]) for _ in range(PROCESSES)]
+        self.expect([lab, *clients], "live")
+        self.expect([crash(lab), *clients], "unknown", "only for writing")
+
     def test_many_threads_that_files_name(self):
         def add_threads():
             for _ in range(THREADS):
