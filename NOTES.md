@@ -1,43 +1,27 @@
 # Notes
 
 ## Open questions about the spec
-- **May the survey read number files, if a lease can be taken at any moment?** Opening a leased file
-  sends its holder SIGIO, which ends a program that doesn't expect it. Files that are listed as leased
-  aren't opened, but a lease can come just after that, and then rule 1 is broken. Linux has no safe
-  way to read one, so the alternative is to read no numbers. They're read.
+- **Is a lock file that was linked into place like one that was renamed?** If its holder opened it by
+  another name, as with a temporary file that's then linked as lab.lock, /proc only has that name.
+  So removing lab.lock goes unnoticed, and it's taken to fall under the limit for renamed files.
 - **Does locking a pipe show that its writer owns it?** Clients often lock a pipe to take turns at
   writing, so it doesn't. Such a pipe is unknown, like any other that's only written to.
-- **Should more than a process's open files be searched?** A file that's only mapped, or is open in a
-  thread with its own descriptor table, is stale unless it's locked or names the process. Seeing those
-  means reading each process's maps and each thread's descriptors, which is slow for a large server.
-- **May the survey borrow a process's socket, to ask which file it's bound to?** It doesn't, as that
-  comes close to breaking rule 1, so it goes by the name that was bound. That misses rule 5 for a
-  socket that was renamed into place and then replaced: the temporary name is reported, and the
-  service may be live. And an owner that binds a relative name elsewhere, and then moves into the
-  folder, is wrongly said to have lost a socket there.
-- **Does a number file's second line name a process?** Some servers list one on each line, and others
-  put a port or a time there. Only the first counts, so a file can be stale while a later one runs.
-- **When did a thread start, if the clock was set forward while its process ran?** Nothing says
-  whether that came before or after the thread's start, so rules 6 and 8 can clash. Rule 8 wins: the
-  thread's start is put back by as much as its process's is. So such debris may stay unknown.
-- **Is an unused pipe or socket debris, if the kernel may be hiding its user?** Every supplied
-  process may have been inspected, and yet one is waiting to open some pipe, or has a socket that
-  can't be traced, or the kernel won't list its sockets. Then rule 6 gives way to "never stale": a
-  service with that kind of entry is unknown. All other debris is still stale.
-- **Are sockets and pipes with unrelated owners two launches, if there's no lock or number?** A folder
-  such as /run/user/1000 is like that when all is well, and nothing tells it from two launches. So
-  rule 5 isn't applied to it, and it's live.
 
 ## Rules that must always hold
-1. The survey disturbs nothing. It never connects to a socket, opens a named pipe, signals a process
-   or changes a file.
+1. The survey never connects to a socket, opens a named pipe, sends a signal or changes a file. It
+   disturbs nothing, with one exception: if a lease is taken on a lock file or a process number file
+   during the survey, reading that file can make the kernel signal the lease's holder.
 2. Nothing is called stale while a supplied process that couldn't be inspected might be using it.
 3. Nothing is called stale while a process is seen to use it, or while part of it couldn't be read.
 4. A matching number alone, whether a process's or a thread's, never makes a service live.
-5. A service whose socket was replaced under a living owner, or whose files come from two launches,
-   is never called live.
+5. A service whose socket was replaced under a living owner is never called live, unless that socket
+   was bound under a temporary name, from another network namespace, or by a relative name in a
+   process that wasn't inspected. Nor is one whose files come from two launches, unless it has no
+   number and no owned lock, and only its sockets and pipes have unrelated owners.
 6. Debris is called stale when every supplied process was inspected, even if its process number has
-   gone to a newer process, or to a newer thread of a supplied one.
+   gone to a newer supplied process, or to a newer thread of one. There are three exceptions. After
+   the clock was set forward, rule 8 outweighs this one. An unused pipe or socket is unknown if the
+   kernel may be hiding its user. And a socket's name may wrongly point to the debris's service.
 7. Every socket, pipe, lock file and process number file is reported once, with its evidence.
 8. A file that may have been written while the process or thread that it names was running is never
    stale, so long as that still runs.

@@ -90,7 +90,7 @@ spec fn follows_lock(service: Service, lock: Item) -> Bool {
 }
 
 // All of the entries go with a process that a file names, or failing that, with the owners of one
-// lock. With no number and no owned lock, nothing stands for a launch (NOTES.md).
+// lock. With no number and no owned lock, nothing stands for a launch (README.md).
 pub spec fn is_one_launch(service: Service) -> Bool {
   if has_number(service) {
     any item in service.items {
