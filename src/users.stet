@@ -53,6 +53,13 @@ pub fn find(
     }
   }
 
+  // Removed locks are looked for in all that the inspections saw.
+  claim before displacement.find_locks(later, listed, folder, _) {
+    listed == listing and folder == top and any processes.inspect_all(_, _, _) returned earlier {
+      later.size == earlier.size and every at, each in later { each.extends(earlier[at]) }
+    }
+  }
+
   claim if succeeds {
     any trace_sockets(_, _, _) returned traced { traced.blind_spots == result.blind_spots }
   }

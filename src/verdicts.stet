@@ -55,18 +55,8 @@ pub fn judge(service: Service, blind_spots: [BlindSpot]) -> Judgment {
       and every item in service.items { item.holders.is_empty() and not item.is_held_by_other }
   }
 
-  // Neither a number alone nor writing to a pipe makes anything live. A supplied process has to own
-  // one of the entries outright, or to write to a pipe while a file names one of its launch.
-  claim if result.verdict is :live {
-    any item in service.items {
-      any holder in item.holders {
-        holder.grip is :bound | :locked | :writing | :pipe_end
-          or (holder.grip is :feeding and any file in service.items {
-            any writer in writers(file) { are_related(holder.process, writer.process) }
-          })
-      }
-    }
-  }
+  // Neither a number alone nor writing to a pipe alone makes anything live.
+  claim if result.verdict is :live { shows_an_owner(service) }
 
   // Nothing is stale while the process or thread that it names may still be running.
   claim if result.verdict is :stale {
@@ -140,6 +130,21 @@ pub proof fn two_launches_are_never_live(
   prove not launches.is_one_launch(settled)
 }
 
+// A supplied process owns one of the entries outright, or writes to a pipe while a file names one
+// of its launch.
+spec fn shows_an_owner(service: Service) -> Bool {
+  opaque
+
+  any item in service.items {
+    any holder in item.holders {
+      holder.grip is :bound | :locked | :writing | :pipe_end
+        or (holder.grip is :feeding and any file in service.items {
+          any writer in writers(file) { are_related(holder.process, writer.process) }
+        })
+    }
+  }
+}
+
 spec fn is_in_sight(service: Service, blind_spots: [BlindSpot]) -> Bool {
   every item in service.items {
     every spot in blind_spots {
@@ -189,6 +194,7 @@ fn settle_feeders(service: Service) -> Service {
   claim result == Service { ..service, items: result.items }
   claim result.items.size == service.items.size
   claim every at, item in service.items { launches.is_settled(result.items[at], item, service) }
+  claim if any item in result.items { launches.has_owner(item) } { shows_an_owner(service) }
 
   anchors = anchors_of(service)
   items = service.items.map(item => {
@@ -263,7 +269,7 @@ fn leaders_of(items: [Item], owners: [Process]) -> List<Process> {
 fn examine(item: Item, owners: [Process], leaders: [Process]) -> Finding {
   spec fits = result is :owned | :idle | :names_owner(_)
   claim if must_fit(item, owners, leaders) { fits }
-  claim if fits and not owners.is_empty() { may_fit(item, owners, leaders) }
+  claim if fits and not owners.is_empty() { may_fit(item, owners, leaders) and is_current(item) }
 
   if leaders.first() is some(leader) and item.is_owned() and not is_led_by(item, leaders) {
     return :owned_apart_from(leader)
