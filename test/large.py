@@ -35,6 +35,7 @@ class Large(Case):
         for process in range(PROCESSES):
             paths = [f"lab{process}-{number}.lock" for number in range(SERVICES_EACH)]
             labs.append(start(*map(lock, paths), lambda: [os.remove(path) for path in paths]))
+            self.addCleanup(crash, labs[-1])  # So many locks slow every other script's surveys.
         counts = collections.Counter(self.survey(*labs).values())
         self.assertEqual(counts, {"inconsistent": PROCESSES * SERVICES_EACH})
 
