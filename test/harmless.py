@@ -92,10 +92,18 @@ class Harmless(Case):
         self.assertEqual(os.stat("lab.pid"), before)
 
     def test_the_system_calls(self):
+        self.expect_harmless_calls(pause=0)
+
+    def test_the_system_calls_of_a_slow_survey(self):
+        """The runtime makes some calls only once the program has run for a while."""
+        self.expect_harmless_calls(pause=0.002)
+
+    def expect_harmless_calls(self, pause):
         def watch(call):
             seen.add(call.name)
             if not is_harmless(call):
                 harmful.append(call)
+            time.sleep(pause)
 
         seen, harmful = set(), []
         os.mkdir("pacs")
