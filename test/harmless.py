@@ -44,6 +44,8 @@ def is_harmless(call):
         return (call.args[0], call.args[2]) == (socket.AF_NETLINK, NETLINK_SOCK_DIAG)
     if call.name == "sendto":  # Another type of message would destroy a socket.
         return call.read(call.args[1], "IH") == (call.args[2], SOCK_DIAG_BY_FAMILY)
+    if call.name in ["poll", "ppoll"]:  # The runtime asks for no events, just whether descriptors are open.
+        return not any(call.read(call.args[0], "4xh2x" * call.args[1]))
     if call.name == "prlimit64":
         return call.args[0] == 0
     if call.name in ["clone", "clone3"]:
