@@ -1,11 +1,12 @@
 # Notes
 
 ## Open questions about the spec
-- **Is a lock file that was linked into place like one that was renamed?** If its holder opened it by
-  another name, as with a temporary file that's then linked as lab.lock, /proc only has that name.
-  So removing lab.lock goes unnoticed, and it's taken to fall under the limit for renamed files.
-- **Does locking a pipe show that its writer owns it?** Clients often lock a pipe to take turns at
-  writing, so it doesn't. Such a pipe is unknown, like any other that's only written to.
+- **May the survey break a lease on LIST?** Opening a file that has a write lease makes the kernel
+  signal the holder, against rule 1. So such a list counts as one that can't be read. A lease that's
+  taken just after that check is still broken, and rule 1's exception doesn't name LIST.
+- **Does a process run PROGRAM after an upgrade that renames the old file, or points a link at a new
+  one?** It doesn't. The kernel only gives the old file's last name, and PROGRAM no longer leads
+  there, so it can't be told from a copy.
 
 ## Rules that must always hold
 1. The survey never connects to a socket, opens a named pipe, sends a signal or changes a file. It
@@ -24,11 +25,15 @@
    kernel may be hiding its user. And a socket's name may wrongly point to the debris's service.
 7. Every socket, pipe, lock file and process number file is reported once, with its evidence.
 8. A file that may have been written while the process or thread that it names was running is never
-   stale, so long as that still runs.
+   stale, so long as that still runs. The exception is a clock that was set forward after it
+   started, if the service doesn't hold that file and /proc has no record of it from before.
 9. A service is never live or stale while an inspected process has a removed lock file or process
    number file of it locked, unless that process has locked the new one too.
 10. Writing to a pipe, with no other evidence, never makes a service live, and a pipe that's seen
     open is never stale.
+11. Whether a service is stale never depends on its PROGRAM. A PROGRAM never makes a service live by
+    a reused number, or with files from two launches.
+12. Whatever the list says, every entry that's reported without it is still reported exactly once.
 
 ## Other rules
 - At least one PID is required, so that a failed `pgrep` can't make everything look stale.
@@ -38,13 +43,14 @@
   file is locked or a named process or thread exists, the service isn't called stale.
 - Sockets and pipes are known by their type. A regular file is a process number file if it's named
   `pid` or ends in `.pid`, `-pid`, `_pid` or `.pidfile`. It's a lock file if it's named `lock`, ends in
-  `.lock`, `-lock`, `_lock`, `.lockfile` or `.lck`, or begins with `LCK..`. Others are passed over.
+  `.lock`, `-lock`, `_lock`, `.lockfile` or `.lck`, or begins with `LCK..`. Any other is passed
+  over, unless a PATH without `*` names it, on any line of the list. Then it's a lock file.
 - Links in the folder aren't followed or reported. Other file systems in it are named, not entered.
 - Either kind of file names a process if its first line is a number from 1 to 4,194,304. A blank
   file names nobody. One that has anything else in it, or can't be read, is unknown unless a process
   owns it.
 - A number counts as reused if its process started over two seconds after the file was last written.
-  With a start that fits, and no open file to confirm it, the number is only unknown.
+  With a start that fits, and no open file or listed program to confirm it, it's only unknown.
 - The number of a supplied process's thread is judged like the process's own, but by the thread's
   start. The evidence names its bearer as `thread 9283 of process 9280 (java)`. A thread of a process
   that wasn't supplied is reported as a process that exists but wasn't supplied.
@@ -62,6 +68,7 @@
 - A process that has a pipe open only for writing owns it only if it, or a process of its launch,
   owns one of that service's entries in another way, or is named by one with a number that wasn't
   reused. Any other writer counts as merely having it open, and makes no other writer an owner.
+  Locking the pipe changes none of that.
 - A pipe's line says "only for writing" if such writers are its only holders.
 - An unused pipe or blank lock file leaves a service live if it dates from an owner's lifetime. If
   it's older than every owner, it's from an earlier launch, and the service is inconsistent.
@@ -76,8 +83,20 @@
 - A locked file counts as removed once the name that it was opened by is, even if it has other links.
   If its folder can't be examined, the service is unknown. If the kernel can't give its name, which
   happens beyond 4,095 bytes, its holder counts as uninspected.
+- A lock file that was opened by another name, and then linked into place, is like one that was
+  renamed: its removal goes unnoticed.
 - A subfolder that has gone is one service, even if it was a shared one.
 - A stream socket that's connected doesn't show ownership, even if it's a client that bound its own.
 - A service that changes during the survey is unknown, whatever else was seen. Otherwise
   inconsistent comes before unknown.
+- LIST may be a link to a regular file, and may have any size. Its white space is ASCII's. A `#`
+  after a line's first word begins no comment, and only `*` is special in a PATH.
+- A part that couldn't be examined goes to every listed service whose PATH could lead to or into it,
+  and not just the first. It also stays where it would be without the list. No service has it twice.
+- A hard link to PROGRAM is the same file. PROGRAM is looked up from the survey's root, so a
+  container's own file of that name is a namesake.
+- An executable that was replaced by a link still counts, and so does one whose folder was.
+- A thread's number, or a number inside a container, is confirmed by its process's program.
+- If two unrelated processes own files by the listed program, the later file's line names its process
+  and says that it isn't from the same launch.
 - Times are in UTC. Control characters, backslashes and bytes that aren't UTF-8 in names are escaped.
