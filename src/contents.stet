@@ -1,4 +1,6 @@
-// Reads the process number in a lock file or a process number file.
+// Reads the process number in a lock file or a process number file, and the list of services.
+import cli
+import file_details
 import system
 import ./entries { Entry, FileId }
 import ./facts { Contents, Number, Pid }
@@ -11,7 +13,7 @@ const start_size = 4096
 pub fn read(top: Str, entry: Entry, leased: Set<FileId>) -> Contents {
   // It asks for no pipe, socket or leased file, and a file that it can't read isn't taken for
   // blank.
-  claim before Kernel.read_regular_file(_, device, inode, _) {
+  claim before Kernel.read_regular_file(_, device, inode, _, _) {
     entry.kind is :lock_file | :pid_file
       and not leased.has(FileId { device, inode })
       and entry.id == FileId { device, inode }
@@ -27,7 +29,13 @@ pub fn read(top: Str, entry: Entry, leased: Set<FileId>) -> Contents {
   }
 
   path = system.raw_name_bytes("{top}/{entry.path}")
-  start = Kernel.read_regular_file(path, entry.id.device, entry.id.inode, start_size) catch e {
+  start = Kernel.read_regular_file(
+    path,
+    entry.id.device,
+    entry.id.inode,
+    start_size,
+    follow: false,
+  ) catch e {
     return :unreadable(e.message())
   }
 
@@ -43,4 +51,30 @@ fn parse(start: [u8]) -> Contents {
 
   number = first_line.trim().to_u64() else return :unrecognized
   :number(Number { pid: Pid.of(number) else return :unrecognized })
+}
+
+pub data Unreadable { why: Text }
+
+pub Unreadable is Shown {
+  fn text(self) -> LogLine { "{system.unquoted_line(@why)}" }
+}
+
+pub fn read_list(file: cli.File) -> Text {
+  found = file_details.metadata(file.path(), true) catch e { fail Unreadable { why: "{e.reason}" } }
+  metadata = found else fail Unreadable { why: "no such file or folder" }
+  if metadata.kind is not :file { fail Unreadable { why: "it isn't a regular file" } }
+
+  path = file.setting().exact_bytes()
+  bytes = Kernel.read_regular_file(
+    path,
+    metadata.device,
+    metadata.inode,
+    system.no_limit,
+    follow: true,
+  ) catch e {
+    fail Unreadable { why: e.message() }
+  }
+
+  // It holds the names of files, which needn't be UTF-8.
+  system.decode_file_name(bytes)
 }

@@ -133,4 +133,5 @@ pub data Survey {
   blind_spots: List<BlindSpot> = [],
   not_running: List<Pid> = [],  // of those that were supplied
   other_disks: List<Text> = [],
+  not_found: List<Text> = [],  // the names of the listed services that have nothing to report
 }

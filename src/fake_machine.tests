@@ -23,7 +23,14 @@ pub FakeKernel is Kernel {
     file_details.link_target(link) catch _ { fail kernel.Failure.system(5) }
   }
 
-  fn read_regular_file(self, path: [u8], _device: Int, _inode: Int, max_bytes: u16) -> List<u8> {
+  fn read_regular_file(
+    self,
+    path: [u8],
+    _device: Int,
+    _inode: Int,
+    max_bytes: Int,
+    _follow: Bool,
+  ) -> List<u8> {
     contents = {
       file = io.open(system.any_path(system.decode_file_name(path)))
       file.read_exact(0, min(file.size(), max_bytes))

@@ -26,12 +26,13 @@ static bool kernel_has_process(int64_t pid) {
 }
 
 static StetOutcome kernel_read_regular_file(Bytes path, int64_t device, int64_t inode,
-                                            uint16_t max_bytes, StetOutcome ok(Bytes result)) {
+                                            int64_t max_bytes, bool follow,
+                                            StetOutcome ok(Bytes result)) {
   char *name = stet_allocate(path.size + 1);
   for (size_t i = 0; i < path.size; i++) name[i] = (char)path.data[i];
 
   // O_PATH pins whatever has the name without opening it, so a pipe's other end sees nothing.
-  int pin = open(name, O_PATH | O_NOFOLLOW | O_CLOEXEC);
+  int pin = open(name, O_PATH | O_CLOEXEC | (follow ? 0 : O_NOFOLLOW));
   if (pin < 0) return fail_with_errno(errno);
   struct stat found;
   if (fstat(pin, &found) < 0) return close_and_fail(pin, errno);
@@ -49,16 +50,17 @@ static StetOutcome kernel_read_regular_file(Bytes path, int64_t device, int64_t 
   if (fd < 0) return close_and_fail(pin, errno);
   close(pin);
 
-  uint8_t *start = stet_allocate((size_t)max_bytes + 1);
-  size_t size = 0;
-  while (size < max_bytes) {
-    ssize_t count = read(fd, start + size, max_bytes - size);
+  Bytes start = {0};
+  uint8_t piece[4096];
+  while ((int64_t)start.size < max_bytes) {
+    size_t left = (size_t)max_bytes - start.size;
+    ssize_t count = read(fd, piece, left < sizeof piece ? left : sizeof piece);
     if (count == 0) break;
     if (count < 0 && errno != EINTR) return close_and_fail(fd, errno);
-    if (count > 0) size += (size_t)count;
+    if (count > 0) stet_append(&start, piece, (size_t)count);
   }
   close(fd);
-  return ok((Bytes){start, size});
+  return ok(start);
 }
 
 static StetOutcome kernel_link_in_proc(Bytes path, StetOutcome ok(Bytes result)) {

@@ -18,8 +18,9 @@ pub port Kernel {
 
   // Reads the start of a file, if `path` still leads to a regular file with that device and inode.
   // Nothing else is ever opened, whereas std would open a pipe that took the name as it looked.
-  read_regular_file(path: [u8], device: Int, inode: Int, max_bytes: u16) readonly -> List<u8>
-    fails Failure
+  // `follow` is whether the path's last name may be a link.
+  read_regular_file(path: [u8], device: Int, inode: Int, max_bytes: Int, follow: Bool) readonly
+    -> List<u8> fails Failure
     require not path.has(0)
 
   // Returns the name that a link below /proc gives, without following it. std reads a link through

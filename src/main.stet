@@ -1,10 +1,12 @@
-// leftovers FOLDER PID...
+// leftovers [--services LIST] FOLDER PID...
 import cli
 import io
 import unix
+import ./contents
 import ./facts { Pid }
 import ./kernel { Kernel }
 import ./report
+import ./service_list { ServiceList }
 import ./survey
 import ./verdicts
 
@@ -17,32 +19,41 @@ claim never uses files except [files.read, Kernel]
 
 // Groups the sockets, pipes, lock files and process number files in FOLDER by service, and says
 // whether each service is live, stale, inconsistent or unknown. Exits with 0 if all are live, with
-// 1 if any isn't, and with 2 if the survey couldn't be made.
+// 1 if any isn't or a listed one isn't found, and with 2 if the survey couldn't be made.
 data Options {
-  folder: cli.File,  // the runtime folder, such as /run
-  pids: Pids,        // the processes that might be using it
+  services: cli.File?,  // a file with a line for each service: NAME PROGRAM PATH...
+  folder: cli.File,     // the runtime folder, such as /run
+  pids: Pids,           // the processes that might be using it
 }
 
 // With none, as after a failed pgrep, files would be called stale with nobody having been checked.
 type Pids = List<Pid> where it.size > 0
 
-Options is cli.Cli { folder as "FOLDER", pids as "PID" }
+Options is cli.Cli {
+  services as "--services LIST", folder as "FOLDER", pids as "PID"
+}
 
 fn main() -> u8 {
-  // It makes one survey, of the folder and the processes that it was given.
+  // It makes one survey, of the folder, the processes and the list that it was given.
   claim survey.run.calls.size <= 1
-  claim survey.run called or cli.read<Options> failed _
-  claim before survey.run(path, pids) {
+  claim survey.run called or cli.read<Options> failed _ or load_list failed _
+  claim before survey.run(path, pids, list) {
     any cli.read<Options>(_, _, _, _, _) returned options {
-      path == options.folder.path() and pids == options.pids
+      path == options.folder.path() and pids == options.pids and match options.services {
+        some(file) => any load_list(given) returned loaded {
+          given.path() == file.path() and identical(loaded, list)
+        }
+        none => list.lines.is_empty()
+      }
     }
   }
 
   claim if cli.read<Options> returned _ and survey.run never returned _ { result == 2 }
+  claim if load_list failed _ { result == 2 and io.with_stdout never called }
 
   // It prints that survey's report and nothing else, and the verdicts choose the exit code.
-  claim every survey.run(_, _) returned found {
-    spec is_all_live = every service in found.services {
+  claim every survey.run(_, _, _) returned found {
+    spec is_all_live = found.not_found.is_empty() and every service in found.services {
       verdicts.judge(service, found.blind_spots).verdict is :live
     }
 
@@ -54,7 +65,12 @@ fn main() -> u8 {
   }
 
   options = cli.read<Options>("leftovers") catch e { return cli.report(e) }
-  found = survey.run(options.folder.path(), options.pids) catch e {
+  list = match options.services {
+    some(file) => load_list(file) catch e { return io.report(2, "leftovers: {file}: {e}") }
+    none => ServiceList.empty()
+  }
+
+  found = survey.run(options.folder.path(), options.pids, list) catch e {
     return io.report(2, "leftovers: {e}")
   }
 
@@ -65,3 +81,5 @@ fn main() -> u8 {
 
   if output.is_all_live { 0 } else { 1 }
 }
+
+fn load_list(file: cli.File) -> ServiceList { ServiceList.parse(contents.read_list(file)) }

@@ -14,7 +14,8 @@ pub fn of(survey: Survey) -> Report {
   claim result.text
     == services.flat_map(service => section_of(service, survey.blind_spots).bytes)
       + footer(survey, judged)
-  claim result.is_all_live == judged.all(verdict => verdict is :live)
+  claim result.is_all_live
+    == (judged.all(verdict => verdict is :live) and survey.not_found.is_empty())
 
   var text = "", seen = List<Verdict>()
   for at, service in survey.services {
@@ -27,7 +28,10 @@ pub fn of(survey: Survey) -> Report {
   }
 
   text.add(footer(survey, seen))
-  Report { text, is_all_live: seen.all(verdict => verdict is :live) }
+  Report {
+    text,
+    is_all_live: seen.all(verdict => verdict is :live) and survey.not_found.is_empty(),
+  }
 }
 
 // A service's section, with the judgment that it's due. Only claims call this.
@@ -72,6 +76,10 @@ fn omissions(survey: Survey) -> Text {
 
   if not survey.not_running.is_empty() {
     text.add("Supplied but not running: {survey.not_running.map(pid => "{pid}").join(", ")}\n")
+  }
+
+  if not survey.not_found.is_empty() {
+    text.add("Listed but not found: {survey.not_found.map(name => printable(name)).join(", ")}\n")
   }
 
   text

@@ -78,3 +78,15 @@ test "each service is shown with its evidence, and then what the survey couldn't
 
     """
 }
+
+test "listed services that weren't found are named just above the totals, and aren't counted" {
+  expect of(Survey { services: [], not_running: [7], not_found: ["pacs", "x\u{1b}"] }) == Report {
+    text: """
+      Supplied but not running: 7
+      Listed but not found: pacs, x\\x1b
+      0 services: 0 live, 0 stale, 0 inconsistent, 0 unknown
+
+      """,
+    is_all_live: false,
+  }
+}

@@ -1,6 +1,7 @@
-// Decides which service an entry belongs to, from its path.
+// Decides which service an entry belongs to, from its path and the list of services.
 import ./entries { Listing, Unexamined }
 import ./facts { Displaced, Item, Service }
+import ./service_list { ServiceList }
 
 const socket_and_pipe_endings: List<Text> = [
   ".sock", "-sock", "_sock", ".socket", ".fifo", ".pipe", ".ctl", ".control", ".in", ".out",
@@ -8,10 +9,11 @@ const socket_and_pipe_endings: List<Text> = [
 
 const endings: List<Text> = entries.pid_endings + entries.lock_endings + socket_and_pipe_endings
 
-// In a shared folder, each file's name says whose it is. Any other folder is one service's.
-pub type Grouping { folders: Set<Text>, shared_folders: Set<Text> }
+// The list comes first. Then in a shared folder, each file's name says whose it is. Any other
+// folder is one service's.
+pub type Grouping { list: ServiceList, folders: Set<Text>, shared_folders: Set<Text> }
 
-pub fn Grouping.of(listing: Listing) -> Grouping {
+pub fn Grouping.of(listing: Listing, list: ServiceList) -> Grouping {
   var shared_folders = Set<Text>(), folders_with_pid_file = Set<Text>()
   for folder in listing.folders {
     (_, name) = split_path(folder.path)
@@ -25,15 +27,22 @@ pub fn Grouping.of(listing: Listing) -> Grouping {
     folders_with_pid_file.add(folder)
   }
 
-  Grouping { folders: Set.of(listing.folders.map(folder => folder.path)), shared_folders }
+  Grouping { list, folders: Set.of(listing.folders.map(folder => folder.path)), shared_folders }
 }
 
-pub fn Grouping.service_of(self, path: Str) -> Text {
-  if @folders.has(path) { path } else { @service_of_file(path) }
-}
+pub fn Grouping.service_of(self, path: Str) -> Text { @list.service_of(path) else @group_of(path) }
 
 // A file that was removed stays its service's, even if a folder has taken its name.
 fn Grouping.service_of_file(self, path: Str) -> Text {
+  @list.service_of(path) else @group_of_file(path)
+}
+
+// Returns the service that a path has without the list.
+fn Grouping.group_of(self, path: Str) -> Text {
+  if @folders.has(path) { path } else { @group_of_file(path) }
+}
+
+fn Grouping.group_of_file(self, path: Str) -> Text {
   (folder, name) = split_path(path)
   if @shared_folders.has(folder) { entries.join(folder, stem(name)) } else { folder }
 }
@@ -55,7 +64,7 @@ pub fn Grouping.group(self, found: Ungrouped) -> List<Service> {
 
   items = found.items.group_by(item => @service_of(item.entry.path))
   displaced = found.displaced.group_by(lost => @service_of_file(lost.path))
-  unexamined = found.unexamined.group_by(part => @service_of(part.path))
+  unexamined = found.unexamined.group_by(part => @group_of(part.path))
   changed = found.changed.group_by(path => @service_of(path))
   names =
     Set.of(items.keys() + displaced.keys() + unexamined.keys() + changed.keys()).keys().sorted()
@@ -74,8 +83,7 @@ pub fn Grouping.group(self, found: Ungrouped) -> List<Service> {
   }
 
   prove every name in names {
-    (unexamined.get(name) else [])
-      == found.unexamined.filter(item => @service_of(item.path) == name)
+    (unexamined.get(name) else []) == found.unexamined.filter(item => @group_of(item.path) == name)
   }
 
   prove every name in names {
@@ -129,7 +137,9 @@ pub spec fn Grouping.is_grouped(self, found: Ungrouped, services: [Service]) -> 
     and (every lost in found.displaced {
       any service in services { service.name == @service_of_file(lost.path) }
     })
-    and (every part in found.unexamined { @has_service_for(part.path, services) })
+    and (every part in found.unexamined {
+      any service in services { service.name == @group_of(part.path) }
+    })
     and every path in found.changed { @has_service_for(path, services) }
 }
 
@@ -141,7 +151,7 @@ spec fn Grouping.is_share(self, found: Ungrouped, service: Service) -> Bool {
   Service { name, items, displaced, unexamined, changed } = service
   items == found.items.filter(item => @service_of(item.entry.path) == name)
     and displaced == found.displaced.filter(lost => @service_of_file(lost.path) == name)
-    and unexamined == found.unexamined.filter(part => @service_of(part.path) == name)
+    and unexamined == found.unexamined.filter(part => @group_of(part.path) == name)
     and changed == found.changed.filter(path => @service_of(path) == name)
     and items.size + displaced.size + unexamined.size + changed.size > 0
 }

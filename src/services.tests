@@ -11,19 +11,22 @@ test stem {
   "initctl"            => "initctl"
 }
 
-fn services_of(paths: [Str]) -> List<Text> {
+fn services_of(paths: [Str], list: Str = "") -> List<Text> {
   id = FileId { device: 1, inode: 1 }
-  grouping = Grouping.of(Listing {
-    folders: ["", "lab", "lab/worker", "php", "lock", "tmp"].map(path => {
-      Folder { path, id, is_sticky: path == "tmp" }
-    }),
-    entries: paths.map(path => Entry {
-      path,
-      kind: if path.ends_with("pid") { :pid_file } else { :socket },
-      id,
-      modified: Moment.epoch(),
-    }),
-  })
+  grouping = Grouping.of(
+    Listing {
+      folders: ["", "lab", "lab/worker", "php", "lock", "tmp"].map(path => {
+        Folder { path, id, is_sticky: path == "tmp" }
+      }),
+      entries: paths.map(path => Entry {
+        path,
+        kind: if path.ends_with("pid") { :pid_file } else { :socket },
+        id,
+        modified: Moment.epoch(),
+      }),
+    },
+    ServiceList.parse(list),
+  )
 
   paths.map(path => grouping.service_of(path))
 }
@@ -40,4 +43,9 @@ test "a folder that several services share is split by name" {
 
 test "a folder itself belongs to the service that's in it" {
   expect services_of(["lab/worker"]) == ["lab/worker"]
+}
+
+test "the list comes first, and the rest is grouped as it would be without it" {
+  expect services_of(["php/a.pid", "php/a.sock", "php/b.pid", "lab.sock"], "web - php/a.pid lab.*")
+    == ["web", "php/a", "php/b", "web"]
 }

@@ -4,9 +4,10 @@ import tasks
 import ./contents
 import ./displacement
 import ./entries { Entry }
-import ./facts { Item, Pid, Survey }
+import ./facts { Item, Pid, Service, Survey }
 import ./kernel_tables { Translator }
 import ./processes { is_gone, lists_uninspected, was_inspected }
+import ./service_list { ServiceList }
 import ./services { Grouping, Ungrouped }
 import ./users
 import ./verdicts
@@ -14,7 +15,7 @@ import ./verdicts
 // The clock that stamps files ticks at least every 10 ms.
 const longer_than_a_tick = 20ms
 
-pub fn run(path: Path, pids: [Pid]) -> Survey {
+pub fn run(path: Path, pids: [Pid], list: ServiceList = ServiceList.empty()) -> Survey {
   // A supplied process that's still there is either inspected to the end, or is a blind spot.
   claim if succeeds {
     every pid in pids {
@@ -96,6 +97,14 @@ pub fn run(path: Path, pids: [Pid]) -> Survey {
       }
   }
 
+  // A listed service is said not to be found just when it has no section.
+  claim if succeeds {
+    every name: Text {
+      result.not_found.has(name)
+        == (list.lines.has(name) and every service in result.services { service.name != name })
+    }
+  }
+
   top = io.Folder.open_to_read(path)
   listing = entries.list(top)
 
@@ -118,7 +127,7 @@ pub fn run(path: Path, pids: [Pid]) -> Survey {
     changed,
   }
 
-  grouped = Grouping.of(listing).group(found)
+  grouped = Grouping.of(listing, list).group(found)
   proof permutation_map(grouped.flat_map(service => service.items), found.items, item => item.entry)
   prove every lost in found.displaced {
     any service in grouped { service.displaced.has(lost) }
@@ -137,7 +146,17 @@ pub fn run(path: Path, pids: [Pid]) -> Survey {
     blind_spots: used.blind_spots,
     not_running: used.not_running,
     other_disks: listing.other_disks,
+    not_found: not_found(list, grouped),
   }
+}
+
+fn not_found(list: ServiceList, found: [Service]) -> List<Text> {
+  claim every name: Text {
+    result.has(name) == (list.lines.has(name) and every service in found { service.name != name })
+  }
+
+  names = Set.of(found.map(service => service.name))
+  list.lines.keys().filter(name => not names.has(name)).sorted()
 }
 
 // Returns the paths of the entries that have come, gone or changed since the items were listed.

@@ -2,7 +2,7 @@ import file_details
 import system { FakeDisk }
 import unix { FakeProcess, FileControl, FileInfo }
 import ./entries { FileId, Kind }
-import ./facts { Holder, Process, Service }
+import ./facts { Holder, Process }
 import ./fake_machine {
   FakeKernel, add_open_file, add_process, add_removed_lock, add_thread, put, stat_text,
 }

@@ -82,6 +82,12 @@ class Harmless(Case):
         crash(swapper)
         self.assertTrue(is_opening_pipe(writer))
 
+    def test_no_pipe_is_opened_as_the_list(self):
+        os.mkfifo("../list")
+        was_opened = watch_opens("../list")
+        self.expect_refusal("../list", "isn't a regular file")
+        self.assertFalse(was_opened())
+
     def test_a_lease_is_not_broken(self):
         lab = start(write_pid("lab.pid"), lease("lab.pid"))
         self.expect([lab], "live", "open for writing")

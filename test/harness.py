@@ -80,7 +80,24 @@ def write(path, text, age=0):
         os.utime(path, (time.time() - age,) * 2)
 
 
+def list_option(services):
+    """Saves a list of services beside the surveyed folder, and returns the arguments that give it."""
+    if services is None:
+        return []
+    with open("../services.txt", "wb") as file:
+        file.write(os.fsencode(services))
+    return ["--services", "../services.txt"]
+
+
+def removal(path, pid):
+    return f"  {path}: replaced or removed under process {pid} (labd), which still has the old file locked\n"
+
+
 # Steps for a child.
+
+
+def remove(path):
+    return lambda: os.remove(path)
 
 
 def write_pid(path):
@@ -146,15 +163,16 @@ class Case(unittest.TestCase):
         os.mkdir(folder)
         os.chdir(folder)
 
-    def survey(self, *pids, **options):
+    def survey(self, *pids, services=None, **options):
         """Returns each service's verdict, and keeps the whole report."""
-        command = [PROGRAM, ".", *map(str, pids)]
+        command = [PROGRAM, *list_option(services), ".", *map(str, pids)]
         done = subprocess.run(command, capture_output=True, text=True, timeout=120, **options)
         self.report = done.stdout
         headings = re.findall(r"^(\S.*): (live|stale|inconsistent|unknown)$", done.stdout, re.M)
         verdicts = dict(headings)
         self.assertEqual(len(verdicts), len(headings), "a service was reported twice")
         is_all_live = all(verdict == "live" for verdict in verdicts.values())
+        is_all_live &= not re.search("^Listed but not found: ", done.stdout, re.M)
         self.assertEqual((done.returncode, done.stderr), (0 if is_all_live else 1, ""))
         return verdicts
 
@@ -167,6 +185,13 @@ class Case(unittest.TestCase):
     def expect_lines(self, pids, verdict, *lines, **options):
         """Expects lab to be the only service, and to have just these lines."""
         self.expect(pids, verdict, f"lab: {verdict}\n{''.join(lines)}\n", **options)
+
+    def expect_refusal(self, list_path, why, **options):
+        command = [PROGRAM, "--services", list_path, ".", "4194303"]
+        done = subprocess.run(command, capture_output=True, text=True, timeout=120, **options)
+        self.assertEqual((done.returncode, done.stdout), (2, ""))
+        self.assertIn(list_path, done.stderr)
+        self.assertIn(why, done.stderr)
 
 
 def main():

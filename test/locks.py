@@ -26,14 +26,6 @@ LOCKS = {
 }
 
 
-def remove(path):
-    return lambda: os.remove(path)
-
-
-def removal(path, pid):
-    return f"  {path}: replaced or removed under process {pid} (labd), which still has the old file locked\n"
-
-
 class History:
     """Draws what processes do, one after another, and keeps track of the files that they've locked."""
 

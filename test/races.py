@@ -82,5 +82,13 @@ class Races(Case):
         self.assertIn("2 services: 0 live, 0 stale, 0 inconsistent, 2 unknown", report)
         self.assertIn("lab.pid: changed during the survey", report)
 
+    def test_a_file_that_changes_belongs_to_the_line_that_matches_it(self):
+        def start_as_the_sockets_are_listed(call):
+            if call.name == "socket" and call.result is None:
+                start(write_pid("new.pid"))
+
+        report = trace_survey([start()], start_as_the_sockets_are_listed, services="lab - *.pid")
+        self.assertIn("lab: unknown\n  new.pid: changed during the survey\n\n1 service", report)
+
 
 main()

@@ -1,0 +1,93 @@
+#!/usr/bin/env python3
+"""Surveys folders whose services are given in a list."""
+from harness import *
+
+DEAD = "names process 4194304, which isn't running\n"
+UNSUPPLIED = "names process 1, which exists but wasn't supplied\n"
+NOT_RUNNING = "Supplied but not running: 4194303\n"
+
+
+class Lists(Case):
+    def expect_report(self, files, services, report):
+        for path, text in files.items():
+            os.makedirs(os.path.dirname(path) or ".", exist_ok=True)
+            write(path, text)
+        self.survey(4194303, services=services)
+        self.assertEqual(self.report, report)
+
+    def test_two_services_in_one_folder(self):
+        self.expect_report(
+            {"postgresql/.s.PGSQL.5432.lock": "4194304\n/data", "postgresql/.s.PGSQL.5433.lock": "1\n/test"},
+            "# name program files\npg-main /usr/bin/postgres postgresql/*5432*\n\n"
+            "  pg-test\t-\tpostgresql/*.s.PGSQL.5433.lock*\r\n",
+            f"pg-main: stale\n  postgresql/.s.PGSQL.5432.lock: lock file; {DEAD}\n"
+            f"pg-test: unknown\n  postgresql/.s.PGSQL.5433.lock: lock file; {UNSUPPLIED}\n"
+            f"{NOT_RUNNING}2 services: 0 live, 1 stale, 0 inconsistent, 1 unknown\n",
+        )
+
+    def test_the_first_line_wins_and_the_rest_is_grouped_as_without_a_list(self):
+        self.expect_report(
+            {"lab.pid": 4194304, "lab2.pid": 1, "php/a.pid": 4194304, "php/b.pid": 1},
+            "zeta - lab.pid php/a.pid\nalpha - *.pid\n",
+            f"alpha: unknown\n  lab2.pid: process number file; {UNSUPPLIED}\n"
+            f"php/b: unknown\n  php/b.pid: process number file; {UNSUPPLIED}\n"
+            f"zeta: stale\n  lab.pid: process number file; {DEAD}  php/a.pid: process number file; {DEAD}\n"
+            f"{NOT_RUNNING}3 services: 0 live, 1 stale, 0 inconsistent, 2 unknown\n",
+        )
+
+    def test_services_that_are_not_found(self):
+        self.expect_report(
+            {"pacs/readme.txt": 1},
+            "xray - xray.pid\npacs /usr/bin/pacs pacs/*",
+            f"{NOT_RUNNING}Listed but not found: pacs, xray\n0 services: 0 live, 0 stale, 0 inconsistent, 0 unknown\n",
+        )
+
+    def test_a_group_with_a_listed_name_joins_that_service(self):
+        lab = start(lock("lab.lock"), write_pid("main.pid"))
+        for services in ["lab - main.pid", "lab - nothing *.pid"]:
+            self.expect([lab], "live", "lab.lock", "main.pid", "\n\n1 service", services=services)
+        self.assertEqual(self.survey(lab, services="lab - nothing"), {"lab": "live", "main": "unknown"})
+        self.assertNotIn("not found", self.report)
+
+    def test_two_running_clusters(self):
+        os.mkdir("postgresql")
+        sockets = [f"postgresql/.s.PGSQL.{port}" for port in [5432, 5433]]
+        pids = [start(bind(path), write_pid(f"{path}.lock")) for path in sockets]
+        services = "pg-main - postgresql/*5432*\npg-test - postgresql/*5433*\n"
+        self.assertEqual(self.survey(*pids), {"postgresql": "inconsistent"})
+        self.assertEqual(self.survey(*pids, services=services), {"pg-main": "live", "pg-test": "live"})
+        os.remove(sockets[1])
+        self.assertEqual(self.survey(*pids, services=services), {"pg-main": "live", "pg-test": "inconsistent"})
+        self.assertIn(f"{sockets[1]}: replaced or removed under process {pids[1]}", self.report)
+
+    def test_names_that_are_not_utf8(self):
+        lab = start(lock(b"\xff.lock"))
+        self.assertEqual(self.survey(lab, services=b"\xfe - \xff*\n\xfd - a"), {r"\xfe": "live"})
+        self.assertIn(r"Listed but not found: \xfd", self.report)
+
+    def test_bad_lines(self):
+        for services, why in [
+            ("# services\n\nlab - lab.pid ../lab.lock\npacs -\n", "line 3"),
+            ("lab - lab.pid\nlab - lab.lock\n", "line 2"),
+            ("sshd sshd.pid sshd.lock\n", "line 1"),
+            ("#\n" * 100_000 + "lab", "line 100001"),
+        ]:
+            self.expect_refusal(list_option(services)[1], why)
+
+    def test_lists_that_cannot_be_read(self):
+        self.expect_refusal("services.txt", "no such file")
+        for path in ["..", "/dev/null"]:
+            self.expect_refusal(path, "isn't a regular file")
+        os.close(os.open("../secret", os.O_CREAT, 0))
+        self.expect_refusal("../secret", "denied", preexec_fn=obey_file_modes)
+
+    def test_a_list_is_read_through_links(self):
+        write("../list", "lab")
+        os.symlink("list", "../link")
+        self.expect_refusal("../link", "line 1")
+        with open("../list") as file:
+            os.remove("../list")
+            self.expect_refusal("/dev/stdin", "line 1", stdin=file)
+
+
+main()
