@@ -1,7 +1,6 @@
 import file_details
 import system { FakeDisk }
 import unix { FileControl, FileInfo }
-import ./entries { Entry }
 import ./facts { Process }
 import ./fake_machine { put }
 import ./proc_text { KernelId }
@@ -21,12 +20,11 @@ fn add_socket(fdinfo: Str) -> Int {
 }
 
 fn traced(inode: Int, table: [BoundSocket] = []) -> Inspection {
-  entry = Entry { path: "lab.sock", kind: :socket, id: lab_sock, modified: Moment.epoch() }
   var inspections = [
     Inspection { process: Process { pid: 10 }, view: "10", sockets: Map.of_pairs([(inode, "3")]) },
   ]
 
-  trace_all(edit inspections, table, Translator.new([entry], 1))
+  trace_all(edit inspections, table, Translator.new([lab_sock], 1))
   inspections[0]
 }
 

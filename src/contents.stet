@@ -5,6 +5,7 @@ import system
 import ./entries { Entry, FileId }
 import ./facts { Contents, Number, Pid }
 import ./kernel { Kernel }
+import ./kernel_tables
 
 // Only the first line matters, and a number is far shorter than this.
 const start_size = 4096
@@ -53,28 +54,29 @@ fn parse(start: [u8]) -> Contents {
   :number(Number { pid: Pid.of(number) else return :unrecognized })
 }
 
-pub data Unreadable { why: Text }
+pub table Refusal | message: LogLine {
+  missing         | "no such file or folder"
+  not_file        | "it isn't a regular file"
+  leased          | "opening it would signal the holder of its lease"
+}
 
-pub Unreadable is Shown {
-  fn text(self) -> LogLine { "{system.unquoted_line(@why)}" }
+pub Refusal is Shown {
+  fn text(self) -> LogLine { @message }
 }
 
 pub fn read_list(file: cli.File) -> Text {
-  found = file_details.metadata(file.path(), true) catch e { fail Unreadable { why: "{e.reason}" } }
-  metadata = found else fail Unreadable { why: "no such file or folder" }
-  if metadata.kind is not :file { fail Unreadable { why: "it isn't a regular file" } }
-
-  path = file.setting().exact_bytes()
-  bytes = Kernel.read_regular_file(
-    path,
-    metadata.device,
-    metadata.inode,
-    system.no_limit,
-    follow: true,
-  ) catch e {
-    fail Unreadable { why: e.message() }
+  claim before Kernel.read_regular_file(_, device, inode, _, _) {
+    kernel_tables.has_write_lease(_, FileId { device, inode }) returned false
   }
 
+  metadata = file_details.metadata(file.path(), true) else fail Refusal.missing
+  if metadata.kind is not :file { fail Refusal.not_file }
+
+  path = file.setting().exact_bytes()
+  id = FileId.of(metadata)
+  if kernel_tables.has_write_lease(path, id) { fail Refusal.leased }
+
   // It holds the names of files, which needn't be UTF-8.
+  bytes = Kernel.read_regular_file(path, id.device, id.inode, system.no_limit, follow: true)
   system.decode_file_name(bytes)
 }

@@ -6,6 +6,9 @@ import ./facts { Pid }
 import ./kernel { Kernel }
 import ./proc_text { KernelId }
 
+pub const our_mount = 32
+pub const their_mount = 33
+
 pub shared type FakeKernel { pub hidden_pids: List<Pid> = [], pub lists_sockets: Bool = true }
 
 pub FakeKernel is Kernel {
@@ -17,6 +20,8 @@ pub FakeKernel is Kernel {
   fn has_process(self, pid: Pid) -> Bool {
     @hidden_pids.has(pid) or (io.exists("/proc/{pid}") catch _ { true })
   }
+
+  fn mount_of(self, _path: [u8]) -> Int { our_mount }
 
   fn link_in_proc(self, path: [u8]) -> List<u8> {
     link = system.any_path("/proc/{system.decode_file_name(path)}")

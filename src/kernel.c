@@ -21,6 +21,12 @@ static StetOutcome close_and_fail(int fd, int number) {
   return fail_with_errno(number);
 }
 
+static char *c_string(Bytes path) {
+  char *name = stet_allocate(path.size + 1);
+  for (size_t i = 0; i < path.size; i++) name[i] = (char)path.data[i];
+  return name;
+}
+
 static bool kernel_has_process(int64_t pid) {
   return getpgid((pid_t)pid) >= 0 || errno != ESRCH;
 }
@@ -28,11 +34,8 @@ static bool kernel_has_process(int64_t pid) {
 static StetOutcome kernel_read_regular_file(Bytes path, int64_t device, int64_t inode,
                                             int64_t max_bytes, bool follow,
                                             StetOutcome ok(Bytes result)) {
-  char *name = stet_allocate(path.size + 1);
-  for (size_t i = 0; i < path.size; i++) name[i] = (char)path.data[i];
-
   // O_PATH pins whatever has the name without opening it, so a pipe's other end sees nothing.
-  int pin = open(name, O_PATH | O_CLOEXEC | (follow ? 0 : O_NOFOLLOW));
+  int pin = open(c_string(path), O_PATH | O_CLOEXEC | (follow ? 0 : O_NOFOLLOW));
   if (pin < 0) return fail_with_errno(errno);
   struct stat found;
   if (fstat(pin, &found) < 0) return close_and_fail(pin, errno);
@@ -72,6 +75,13 @@ static StetOutcome kernel_link_in_proc(Bytes path, StetOutcome ok(Bytes result))
   if (size < 0 && errno != ENAMETOOLONG) return fail_with_errno(errno);
   if (size < 0 || size == PATH_MAX) return fail_with_Failure((Failure){.kind = Failure_name_too_long});
   return ok(stet_bytes((const uint8_t *)target, (size_t)size));
+}
+
+static StetOutcome kernel_mount_of(Bytes path, StetOutcome ok(int64_t result)) {
+  struct statx found;
+  if (statx(AT_FDCWD, c_string(path), 0, STATX_MNT_ID, &found) < 0) return fail_with_errno(errno);
+  if (!(found.stx_mask & STATX_MNT_ID)) return fail_with_errno(ENOSYS);
+  return ok((int64_t)found.stx_mnt_id);
 }
 
 // Adds a message for each socket. Returns 0, or the number of an error.

@@ -1,4 +1,5 @@
 // The few questions for the kernel that std can't ask. kernel.c answers them.
+import system
 import unix { SystemError }
 import ./facts { Pid }
 
@@ -10,6 +11,10 @@ pub fn Failure.message(self) -> Text {
     :name_too_long => "it has a file whose name is too long for the kernel to give"
     :system(number) => "{SystemError { number }}"
   }
+}
+
+pub Failure is Shown {
+  fn text(self) -> LogLine { "{system.unquoted_line(@message())}" }
 }
 
 pub port Kernel {
@@ -26,6 +31,10 @@ pub port Kernel {
   // Returns the name that a link below /proc gives, without following it. std reads a link through
   // its folder, and can't hold one of /proc's open.
   link_in_proc(path: [u8]) readonly -> List<u8> fails Failure
+    require not path.has(0)
+
+  // Returns the id of the mount that `path` leads to, through any links. std has to open the file.
+  mount_of(path: [u8]) readonly -> Int fails Failure
     require not path.has(0)
 
   // Returns the kernel's sock_diag messages, one or more for each Unix socket in this network

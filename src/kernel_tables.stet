@@ -2,7 +2,8 @@
 import file_details
 import io
 import unix { FileInfo }
-import ./entries { Entry, FileId }
+import ./entries { FileId }
+import ./kernel { Kernel }
 import ./proc_text { KernelId }
 
 // Translates the kernel's names for files to the entries' ids.
@@ -10,12 +11,12 @@ pub type Translator { disk: Int, files: Map<KernelId, List<FileId>> }
 
 // The kernel's tables give the device of the whole file system, which is `disk`. On Btrfs and on
 // overlays, that isn't the device that stat gives.
-pub fn Translator.new(found: [Entry], disk: Int) -> Translator {
+pub fn Translator.new(ids: [FileId], disk: Int) -> Translator {
   var files = Map<KernelId, List<FileId>>()
-  for entry in found {
-    inode = u32.wrap(entry.id.inode)
-    for device in [entry.id.device, disk] {
-      files.get_or_insert(KernelId { device, inode }, []).push_unique(entry.id)
+  for id in ids {
+    inode = u32.wrap(id.inode)
+    for device in [id.device, disk] {
+      files.get_or_insert(KernelId { device, inode }, []).push_unique(id)
     }
   }
 
@@ -38,7 +39,17 @@ pub fn disk_of(folder: io.Folder) -> Int {
   listed else file_details.metadata_of(folder).device
 }
 
-pub data Locks { locked: Set<FileId> = Set(), leased: Set<FileId> = Set() }
+pub data Locks {
+  locked: Set<FileId> = Set(),
+  leased: Set<FileId> = Set(),
+  leased_for_writing: Set<FileId> = Set(),
+}
+
+// Whether opening the file at `path` to read it would make the kernel signal a process.
+pub fn has_write_lease(path: [u8], id: FileId) -> Bool {
+  disk = proc_text.mount_device(io.read("/proc/self/mountinfo"), Kernel.mount_of(path))
+  read_locks(Translator.new([id], disk else id.device)).leased_for_writing.has(id)
+}
 
 // The kernel gives its locks a piece at a time, and finds its place again by counting. So if some
 // go meanwhile, as many others are skipped just after the cut. Only a piece of up to a page is
@@ -57,8 +68,10 @@ pub fn read_locks(translator: Translator) -> Locks {
     known = locks.size()
     first_size = piece_size - reading % places_to_cut * (piece_size / places_to_cut)
     for lock in proc_text.locks(read_in_pieces(table, first_size)) {
+      ids = translator.files_for(lock.file)
       edit files = if lock.is_lease { locks.leased } else { locks.locked }
-      files.extend(translator.files_for(lock.file))
+      files.extend(ids)
+      if lock.is_lease and lock.is_for_writing { locks.leased_for_writing.extend(ids) }
     }
 
     readings_without_news = if locks.size() == known { readings_without_news + 1 } else { 0 }

@@ -108,7 +108,7 @@ fn device(major: [u8]?, minor: [u8]?, radix: Int) -> Int? {
   device_number(try Major.of(try number(major, radix)), try Minor.of(try number(minor, radix)))
 }
 
-pub data Lock { file: KernelId, is_lease: Bool }
+pub data Lock { file: KernelId, is_lease: Bool, is_for_writing: Bool }
 
 // Returns the locks in /proc/locks, without the requests that are waiting for one.
 pub fn locks(text: [u8]) -> List<Lock> {
@@ -117,7 +117,7 @@ pub fn locks(text: [u8]) -> List<Lock> {
     if line.is_empty() or line.contains("->") { continue }
     file = line.words().filter_map(word => locked_file(word)).first()
       else fail Malformed { file: "locks" }
-    found.push(Lock { file, is_lease: is_lease(line) })
+    found.push(Lock { file, is_lease: is_lease(line), is_for_writing: line.contains("WRITE") })
   }
 
   found

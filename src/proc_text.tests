@@ -54,11 +54,17 @@ test "locks and leases are listed, and waiting requests aren't" {
     1: -> POSIX  ADVISORY  WRITE 2566 fe:00:9977957 0 EOF
     2: LEASE  ACTIVE    WRITE 77 00:12c:4294967301 0 EOF
     2: -> LEASE  BREAKER   READ 78 <none>:0 0 EOF
+    3: LEASE  ACTIVE    READ 79 fe:00:6 0 EOF
     """
 
   expect locks(text) == [
-    Lock { file: KernelId { device: 65024, inode: 9977957 }, is_lease: false },
-    Lock { file: KernelId { device: 0x10002c, inode: 5 }, is_lease: true },
+    Lock {
+      file: KernelId { device: 65024, inode: 9977957 },
+      is_lease: false,
+      is_for_writing: true,
+    },
+    Lock { file: KernelId { device: 0x10002c, inode: 5 }, is_lease: true, is_for_writing: true },
+    Lock { file: KernelId { device: 65024, inode: 6 }, is_lease: true, is_for_writing: false },
   ]
 
   expect locks("1: POSIX\n") fails Malformed { file: "locks" }

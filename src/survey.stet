@@ -111,7 +111,7 @@ pub fn run(path: Path, pids: [Pid], list: ServiceList = ServiceList.empty()) -> 
   // Inodes are reused at once. After this, a file that's made again has another time at least.
   _ = tasks.sleep(longer_than_a_tick)
 
-  translator = Translator.new(listing.entries, kernel_tables.disk_of(top))
+  translator = Translator.new(listing.entries.map(entry => entry.id), kernel_tables.disk_of(top))
   locks = kernel_tables.read_locks(translator)
   top_path = io.real_path(path)
   all_contents = listing.entries.map(entry => contents.read(top_path, entry, locks.leased))

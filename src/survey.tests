@@ -4,7 +4,8 @@ import unix { FakeProcess, FileControl, FileInfo }
 import ./entries { FileId, Kind }
 import ./facts { Holder, Process }
 import ./fake_machine {
-  FakeKernel, add_open_file, add_process, add_removed_lock, add_thread, put, stat_text,
+  FakeKernel, add_open_file, add_process, add_removed_lock, add_thread, our_mount, put, stat_text,
+  their_mount,
 }
 import ./kernel { Kernel }
 import ./report
@@ -82,9 +83,6 @@ test "whichever call fails, a file that's in use is neither stale nor left out" 
   found = verdicts_for([10]) catch io.Error { .. } { return }
   expect found is [("lab", :live | :unknown)]
 }
-
-const our_mount = 32
-const their_mount = 33
 
 // Process 10's root is the folder jail, in a container whose mounts begin at the folder box.
 // Returns the surveyed folder's device.

@@ -93,6 +93,14 @@ class Harmless(Case):
         self.expect([lab], "live", "open for writing")
         self.assertFalse(was_signaled(lab))
 
+    def test_a_lease_on_the_list_is_not_broken(self):
+        for kind, why in [(fcntl.F_WRLCK, "would signal"), (fcntl.F_RDLCK, "line 1")]:
+            self.setUp()
+            write("../list", "lab")
+            holder = start(lease("../list", kind))
+            self.expect_refusal("../list", why)
+            self.assertFalse(was_signaled(holder))
+
     def test_files_keep_their_times(self):
         write("lab.pid", crash(start()), age=200_000)
         before = os.stat("lab.pid")

@@ -116,12 +116,13 @@ def lock(path, how=fcntl.flock):
     return step
 
 
-def lease(path):
+def lease(path, kind=fcntl.F_WRLCK):
     """Any signal that the lease brings is left pending, since SIGIO would end the process."""
 
     def step():
         signal.pthread_sigmask(signal.SIG_BLOCK, signal.valid_signals() - {signal.SIGALRM})
-        fcntl.fcntl(os.open(path, os.O_RDWR | os.O_CREAT), fcntl.F_SETLEASE, fcntl.F_WRLCK)
+        access = os.O_RDWR if kind == fcntl.F_WRLCK else os.O_RDONLY
+        fcntl.fcntl(os.open(path, access | os.O_CREAT), fcntl.F_SETLEASE, kind)
 
     return step
 
