@@ -89,6 +89,7 @@ type Places {
   files: Map<Text, FileId>,
   sockets_by_last_name: Map<Text, List<Entry>>,
   unexamined: Set<Text>,
+  lock_paths: Set<Text>,
 }
 
 fn Places.of(listing: Listing) -> Places {
@@ -98,6 +99,7 @@ fn Places.of(listing: Listing) -> Places {
     files: Map.of(listing.entries, entry => (entry.path, entry.id)),
     sockets_by_last_name: sockets.group_by(entry => last_name(entry.path)),
     unexamined: Set.of(listing.unexamined.map(part => part.path)),
+    lock_paths: listing.lock_paths,
   }
 }
 
@@ -181,13 +183,16 @@ fn Places.locks_lost_by(
   Set.of(lost).keys()
 }
 
-// Returns the path that a removed file had, if it was in the surveyed folder. Folders are compared
-// by identity where they can be, since another mount gives the same folder another name.
+// Returns the path that a removed file had, if it was in the surveyed folder and counts there.
+// Folders are compared by identity where they can be, since another mount gives the same folder
+// another name.
 fn Places.path_of_lock(self, lock: RemovedLock, top: Str) -> Text? {
-  match lock.trail {
+  path = match lock.trail {
     some(trail) => entries.join(try @folders.get(trail.folder), trail.rest)
     none => Text(try lock.name.strip_prefix("{top.trim_suffix("/")}/"))
   }
+
+  if entries.kind_of_path(path, @lock_paths) is none { none } else { path }
 }
 
 // A process that has locked the new file too has replaced its own. `holds` is that process's.

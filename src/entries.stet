@@ -28,7 +28,8 @@ pub data Listing {
   entries: List<Entry> = [],
   folders: List<Folder> = [],
   unexamined: List<Unexamined> = [],
-  other_disks: List<Text> = [],  // folders that weren't entered, as something is mounted there
+  other_disks: List<Text> = [],   // folders that weren't entered, as something is mounted there
+  lock_paths: Set<Text> = Set(),  // where a regular file counts, whatever its name is
 }
 
 pub const pid_endings: List<Text> = [".pid", "-pid", "_pid", ".pidfile"]
@@ -44,6 +45,10 @@ pub fn kind_of_file(name: Str) -> Kind? {
   if name.starts_with("LCK..") { :lock_file } else { none }
 }
 
+pub fn kind_of_path(path: Str, lock_paths: Set<Text>) -> Kind? {
+  kind_of_file(last_name(path)) else if lock_paths.has(path) { Kind.lock_file } else { none }
+}
+
 pub fn join(folder: Str, name: Str) -> Text {
   if folder == "" { name } else { "{folder}/{name}" }
 }
@@ -51,9 +56,9 @@ pub fn join(folder: Str, name: Str) -> Text {
 pub fn last_name(path: Str) -> Text { path.cut_last('/').1 else path }
 
 // Fails only if the top folder can't be listed.
-pub fn list(top: io.Folder) -> Listing {
+pub fn list(top: io.Folder, lock_paths: Set<Text> = Set()) -> Listing {
   metadata = file_details.metadata_of(top)
-  var listing = Listing {}, next = 0
+  var listing = Listing { lock_paths }, next = 0
   listing.add_folder("", metadata)
   while next < listing.folders.size {
     folder = listing.folders[next].path
@@ -80,7 +85,7 @@ fn Listing.add_name(edit self, top: io.Folder, folder: Str, name: Str, disk: Int
   kind: Kind = match metadata.kind {
     :socket => :socket
     :pipe => :pipe
-    :file => kind_of_file(name) else return
+    :file => kind_of_path(path, @lock_paths) else return
     :folder if metadata.device == disk => return @add_folder(path, metadata)
     :folder => return @other_disks.push(path)
     :link | :char_device | :block_device | :unknown => return

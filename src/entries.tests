@@ -42,3 +42,11 @@ test "another disk isn't entered" {
   listing = list_run()
   expect listing.entries.is_empty() and listing.other_disks == ["media"]
 }
+
+test "a regular file that would be passed over is a lock file at a path that's given" {
+  for path in ["run/a.pid", "run/notes", "run/b/notes", "run/c/d"] { Fs.files[path] = [] }
+  file_details.make_symlink("/here/run/notes", "run/link")
+  listing = list(io.Folder.open_to_read("run"), Set.of(["a.pid", "b/notes", "c", "link"]))
+  found = listing.entries.map(entry => "{entry.path} {entry.kind.name}")
+  expect found == ["a.pid pid_file", "b/notes lock_file"]
+}

@@ -11,6 +11,11 @@ pub fn Pattern.parse(text: Str) -> Pattern? {
   Pattern { text, parts }
 }
 
+// Returns the one path that it names, if it has no *.
+pub fn Pattern.exact_path(self) -> Text? {
+  if @text.has('*') { none } else { @text }
+}
+
 pub fn Pattern.matches(self, path: Str) -> Bool {
   path.count("/") + 1 == @parts.size and @may_reach(path)
 }

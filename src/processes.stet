@@ -24,6 +24,11 @@ pub data Inspection {
   named_threads: List<(Thread, List<Pid>)> = [],
 }
 
+// What else the list of services has an inspection look for.
+pub data Listed {
+  lock_names: Set<Text> = Set(),  // the last names of the files that it makes lock files
+}
+
 data Interrupted {}
 
 Interrupted is Shown {
@@ -32,12 +37,12 @@ Interrupted is Shown {
 
 // What became of the inspection of a process. One that's gone is a zombie, or has no number now.
 pub spec fn was_inspected(pid: Pid) -> Bool {
-  any Inspection.fill(inspection, _, _, _) returned true { inspection.process.pid == pid }
+  any Inspection.fill(inspection, _, _, _, _) returned true { inspection.process.pid == pid }
 }
 
 pub spec fn is_gone(pid: Pid) -> Bool {
   Kernel.has_process(pid) returned false
-    or any Inspection.fill(inspection, _, _, _) returned false { inspection.process.pid == pid }
+    or any Inspection.fill(inspection, _, _, _, _) returned false { inspection.process.pid == pid }
 }
 
 pub spec fn lists_uninspected(blind_spots: [BlindSpot], pid: Pid) -> Bool {
@@ -62,7 +67,12 @@ pub spec fn Inspection.extends(self, earlier: Inspection) -> Bool {
 
 // Inspects each process, and leaves out those that aren't running. `named` is the numbers that
 // the folder's files hold.
-pub fn inspect_all(pids: Set<Pid>, wanted: Set<FileId>, named: Set<Pid>) -> List<Inspection> {
+pub fn inspect_all(
+  pids: Set<Pid>,
+  wanted: Set<FileId>,
+  named: Set<Pid>,
+  listed: Listed,
+) -> List<Inspection> {
   claim every pid in pids {
     is_gone(pid) or any each in result {
       each.process.pid == pid and (was_inspected(pid) or lists_uninspected(each.blind_spots, pid))
@@ -72,7 +82,7 @@ pub fn inspect_all(pids: Set<Pid>, wanted: Set<FileId>, named: Set<Pid>) -> List
   claim every each in result { has_cause(each.blind_spots) }
 
   // The result is what was seen of them, with their ancestors added.
-  claim every Inspection.fill(seen, _, _, _) returned is_running {
+  claim every Inspection.fill(seen, _, _, _, _) returned is_running {
     not is_running or any each in result {
       each.extends(Inspection {
         ..seen,
@@ -81,10 +91,10 @@ pub fn inspect_all(pids: Set<Pid>, wanted: Set<FileId>, named: Set<Pid>) -> List
     }
   }
 
-  claim before Inspection.fill(_, files, numbers, _) { files == wanted and numbers == named }
+  claim before Inspection.fill(_, files, numbers, _, _) { files == wanted and numbers == named }
 
   boot = boot_time()
-  var inspections = pids.filter_map(pid => inspect(pid, wanted, named, boot))
+  var inspections = pids.filter_map(pid => inspect(pid, wanted, named, boot, listed))
   parents = Map.of(inspections, each => (each.process.pid, each.parent))
   for edit each in inspections {
     each.process.ancestors = ancestors(each.process.pid, parents)
@@ -129,7 +139,13 @@ fn boot_time() -> Moment {
 
 // Finds which of the `wanted` files a process holds. Returns none if it isn't running. A process
 // that may be running, but can't be inspected to the end, has an :uninspected blind spot.
-fn inspect(pid: Pid, wanted: Set<FileId>, named: Set<Pid>, boot: Moment) -> Inspection? {
+fn inspect(
+  pid: Pid,
+  wanted: Set<FileId>,
+  named: Set<Pid>,
+  boot: Moment,
+  listed: Listed = Listed {},
+) -> Inspection? {
   claim match result {
     none => is_gone(pid)
     some(found) =>
@@ -138,12 +154,12 @@ fn inspect(pid: Pid, wanted: Set<FileId>, named: Set<Pid>, boot: Moment) -> Insp
 
   claim if result is some(found) { has_cause(found.blind_spots) }
 
-  claim every Inspection.fill(seen, _, _, _) returned is_running {
+  claim every Inspection.fill(seen, _, _, _, _) returned is_running {
     not is_running or (result is some(found) and identical(found, seen))
   }
 
   var inspection = Inspection { process: Process { pid } }
-  is_running = inspection.fill(wanted, named, boot) catch e {
+  is_running = inspection.fill(wanted, named, boot, listed) catch e {
     why = match e {
       io.Error(failure) => "{failure.unquoted()}"
       proc_text.Malformed(failure) => "{failure}"
@@ -159,7 +175,13 @@ fn inspect(pid: Pid, wanted: Set<FileId>, named: Set<Pid>, boot: Moment) -> Insp
 }
 
 // Returns false if the process has exited.
-fn Inspection.fill(edit self, wanted: Set<FileId>, named: Set<Pid>, boot: Moment) -> Bool {
+fn Inspection.fill(
+  edit self,
+  wanted: Set<FileId>,
+  named: Set<Pid>,
+  boot: Moment,
+  listed: Listed,
+) -> Bool {
   claim @process.pid == old @process.pid
   claim every spot in @blind_spots { (old @blind_spots).has(spot) or spot is :opening_pipe(_) }
   claim if succeeds and not result {
@@ -186,7 +208,7 @@ fn Inspection.fill(edit self, wanted: Set<FileId>, named: Set<Pid>, boot: Moment
             or any Inspection.add_named_threads(
               then, threads, asked, is_in_container, _,
             ) returned _ {
-              (any io.list_names(_) returned listed { listed == threads })
+              (any io.list_names(_) returned names { names == threads })
                 and asked == named
                 and is_in_container == (numbers.size > 1)
                 and @named_threads == then.named_threads
@@ -236,7 +258,7 @@ fn Inspection.fill(edit self, wanted: Set<FileId>, named: Set<Pid>, boot: Moment
       }
 
       regular_files = @add_open_files(wanted)
-      @add_removed_locks(regular_files)
+      @add_removed_locks(regular_files, listed.lock_names)
     }
 
     if start_of_working_thread(pid, thread) == start { return true }
@@ -395,9 +417,15 @@ fn Inspection.add_open_files(edit self, wanted: Set<FileId>) -> List<(Text, Meta
   regular_files
 }
 
-fn Inspection.add_removed_locks(edit self, regular_files: [(Text, Metadata)]) {
+fn Inspection.add_removed_locks(
+  edit self,
+  regular_files: [(Text, Metadata)],
+  lock_names: Set<Text>,
+) {
   for (fd, file) in regular_files {
-    if removed_locks.of_descriptor(@view, fd, file) is some(lock) { @removed_locks.add(lock) }
+    if removed_locks.of_descriptor(@view, fd, file, lock_names) is some(lock) {
+      @removed_locks.add(lock)
+    }
   }
 }
 

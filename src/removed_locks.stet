@@ -23,7 +23,8 @@ pub data RemovedLock {
 pub data Trail { folder: FileId, rest: Text }
 
 // `view` is the process's folder in /proc, and `file` is the regular file that `fd` led to.
-pub fn of_descriptor(view: Str, fd: Str, file: Metadata) -> RemovedLock? {
+// `lock_names` is the last names of the files that may count because the list names them.
+pub fn of_descriptor(view: Str, fd: Str, file: Metadata, lock_names: Set<Text>) -> RemovedLock? {
   target = target_of("{view}/fd/{fd}") catch e {
     is_only_deep = e is :name_too_long and file.links > 0
     if is_only_deep or lock_of(view, fd, file) is none { return none }
@@ -31,7 +32,7 @@ pub fn of_descriptor(view: Str, fd: Str, file: Metadata) -> RemovedLock? {
   }
 
   name = try target.strip_suffix(mark)
-  kind = try entries.kind_of_file(entries.last_name(name))
+  kind = try entries.kind_of_path(entries.last_name(name), lock_names)
   lock = try lock_of(view, fd, file)
 
   // The mark may be part of the file's real name. Yet a removed file may have other links.

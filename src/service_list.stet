@@ -47,3 +47,8 @@ fn ServiceList.add(edit self, words: [Str]) {
 
 // Returns the name on the first line that matches the path.
 pub fn ServiceList.service_of(self, path: Str) -> Text? { @names.first_match(path) }
+
+// Returns the paths at which a regular file counts as a lock file, whatever its name is.
+pub fn ServiceList.lock_paths(self) -> Set<Text> {
+  Set.of(@lines.values().flat_map(line => line.paths.filter_map(path => path.exact_path())))
+}

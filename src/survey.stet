@@ -39,7 +39,7 @@ pub fn run(path: Path, pids: [Pid], list: ServiceList = ServiceList.empty()) -> 
   // Each entry that was listed is in the result once, and so is each part that couldn't be
   // examined.
   claim if succeeds {
-    any entries.list(_) returned listed {
+    any entries.list(_, _) returned listed {
       is_permutation(
         result.services.flat_map(service => service.items).map(item => item.entry),
         listed.entries,
@@ -106,7 +106,7 @@ pub fn run(path: Path, pids: [Pid], list: ServiceList = ServiceList.empty()) -> 
   }
 
   top = io.Folder.open_to_read(path)
-  listing = entries.list(top)
+  listing = entries.list(top, list.lock_paths())
 
   // Inodes are reused at once. After this, a file that's made again has another time at least.
   _ = tasks.sleep(longer_than_a_tick)
@@ -119,7 +119,7 @@ pub fn run(path: Path, pids: [Pid], list: ServiceList = ServiceList.empty()) -> 
   used = users.find(top_path, listing, all_contents, Set.of(pids), locks.locked, translator)
 
   // A service that started after its processes were inspected would otherwise look like debris.
-  changed = changed_paths(used.items, entries.list(top).entries)
+  changed = changed_paths(used.items, entries.list(top, listing.lock_paths).entries)
   found = Ungrouped {
     items: used.items,
     displaced: used.displaced,

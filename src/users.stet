@@ -8,7 +8,7 @@ import ./facts { BlindSpot, Contents, Displaced, Grip, Holder, Item, Pid }
 import ./kernel { Kernel }
 import ./kernel_tables { Translator }
 import ./matching
-import ./processes { Inspection, is_gone, lists_uninspected, was_inspected }
+import ./processes { Inspection, Listed, is_gone, lists_uninspected, was_inspected }
 import ./socket_table
 
 pub data Users {
@@ -55,7 +55,7 @@ pub fn find(
 
   // Removed locks are looked for in all that the inspections saw.
   claim before displacement.find_locks(later, listed, folder, _) {
-    listed == listing and folder == top and any processes.inspect_all(_, _, _) returned earlier {
+    listed == listing and folder == top and any processes.inspect_all(_, _, _, _) returned earlier {
       later.size == earlier.size and every at, each in later { each.extends(earlier[at]) }
     }
   }
@@ -66,7 +66,8 @@ pub fn find(
 
   wanted = Set.of(listing.entries.map(entry => entry.id))
   named = named_numbers(all_contents)
-  var inspections = processes.inspect_all(supplied, wanted, named)
+  lock_names = Set.of(listing.lock_paths.map(path => entries.last_name(path)))
+  var inspections = processes.inspect_all(supplied, wanted, named, Listed { lock_names })
   spec seen = inspections
   running = Set.of(inspections.map(each => each.process.pid))
   sockets = trace_sockets(edit inspections, listing, translator)
@@ -121,7 +122,7 @@ pub fn find(
 
 // The processes were asked about the entry and its number, and nothing that they showed was lost.
 pub spec fn is_complete(item: Item) -> Bool {
-  is_accounted_for(item) and any processes.inspect_all(_, wanted, named) returned seen {
+  is_accounted_for(item) and any processes.inspect_all(_, wanted, named, _) returned seen {
     wanted.has(item.entry.id)
       and (if item.contents is :number(number) { named.has(number.pid) })
       and lists_users(item, seen)

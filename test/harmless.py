@@ -93,6 +93,11 @@ class Harmless(Case):
         self.expect([lab], "live", "open for writing")
         self.assertFalse(was_signaled(lab))
 
+    def test_a_lease_on_a_file_that_the_list_names_is_not_broken(self):
+        lab = start(lease("state"))
+        self.expect([lab], "live", "open for writing", services="lab - state")
+        self.assertFalse(was_signaled(lab))
+
     def test_a_lease_on_the_list_is_not_broken(self):
         for kind, why in [(fcntl.F_WRLCK, "would signal"), (fcntl.F_RDLCK, "line 1")]:
             self.setUp()

@@ -42,6 +42,31 @@ class Lists(Case):
             f"{NOT_RUNNING}Listed but not found: pacs, xray\n0 services: 0 live, 0 stale, 0 inconsistent, 0 unknown\n",
         )
 
+    def test_only_a_path_without_a_star_makes_a_lock_file(self):
+        self.expect_report(
+            {"mysqld/mysqld.pid": 4194304, "lock/subsys/mysqld": 4194304, "lock/subsys/network": 1},
+            "mysqld - lock/subsys/mysqld\nothers - lock/subsys/*\n",
+            f"mysqld: stale\n  lock/subsys/mysqld: lock file; {DEAD}  mysqld/mysqld.pid: process number file; {DEAD}\n"
+            f"{NOT_RUNNING}Listed but not found: others\n1 service: 0 live, 1 stale, 0 inconsistent, 0 unknown\n",
+        )
+
+    def test_a_file_that_a_later_line_names_belongs_to_the_first_that_matches(self):
+        lab = start(lock("state"))
+        self.expect([lab], "live", "state: lock file; locked by", "not found: pacs", services="lab - *\npacs - state")
+
+    def test_a_named_file_that_was_removed_under_its_holder(self):
+        for folder in ["subsys", "other"]:
+            os.mkdir(folder)
+        lab = start(*[step(path) for path in ["subsys/lab", "other/lab", "lab", "../lab"] for step in [lock, remove]])
+        services = "lab - subsys/lab other/*"
+        self.expect_lines([lab], "inconsistent", removal("subsys/lab", lab), services=services)
+        os.rmdir("subsys")
+        self.expect_lines([lab], "inconsistent", removal("subsys/lab", lab), services=services)
+        self.assertEqual(self.survey(lab), {})
+
+    def test_a_process_that_replaces_its_own_named_file(self):
+        self.expect([start(lock("state"), remove("state"), lock("state"))], "live", services="lab - state")
+
     def test_a_group_with_a_listed_name_joins_that_service(self):
         lab = start(lock("lab.lock"), write_pid("main.pid"))
         for services in ["lab - main.pid", "lab - nothing *.pid"]:

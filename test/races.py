@@ -85,10 +85,11 @@ class Races(Case):
     def test_a_file_that_changes_belongs_to_the_line_that_matches_it(self):
         def start_as_the_sockets_are_listed(call):
             if call.name == "socket" and call.result is None:
-                start(write_pid("new.pid"))
+                start(write_pid("new.pid"), write_pid("state"))
 
-        report = trace_survey([start()], start_as_the_sockets_are_listed, services="lab - *.pid")
-        self.assertIn("lab: unknown\n  new.pid: changed during the survey\n\n1 service", report)
+        report = trace_survey([start()], start_as_the_sockets_are_listed, services="lab - *.pid state")
+        lines = "  new.pid: changed during the survey\n  state: changed during the survey\n"
+        self.assertIn(f"lab: unknown\n{lines}\n1 service", report)
 
 
 main()
