@@ -1,7 +1,7 @@
 // The list that --services gives: each service's name, its program and the paths of its files.
 import ./patterns { Index, Pattern }
 
-pub data Line { name: Text, program: Text?, paths: List<Pattern> }
+pub data Line { program: Text?, paths: List<Pattern> }
 
 pub type ServiceList {
   pub readonly lines: Map<Text, Line>,  // by name
@@ -42,11 +42,26 @@ fn ServiceList.add(edit self, words: [Str]) {
   if program != "-" and not program.starts_with("/") { fail Mistake.bad_program }
   paths = words[2..].map(word => Pattern.parse(word) else fail Mistake.bad_path)
   for path in paths { @names.add(path, name) }
-  @lines[name] = Line { name, program: if program == "-" { none } else { Text(program) }, paths }
+  @lines[name] = Line { program: if program == "-" { none } else { Text(program) }, paths }
 }
 
 // Returns the name on the first line that matches the path.
 pub fn ServiceList.service_of(self, path: Str) -> Text? { @names.first_match(path) }
+
+// Returns the name on each line with a PATH that could lead to or into a part of the folder.
+pub fn ServiceList.services_reaching(self, part: Str) -> List<Text> {
+  claim every name: Text { result.has(name) == @may_reach(name, part) }
+
+  @lines.filter_map((name, line) => if line.paths.any(path => path.may_reach(part)) {
+    Text(name)
+  } else {
+    none
+  })
+}
+
+pub spec fn ServiceList.may_reach(self, name: Str, part: Str) -> Bool {
+  @lines.get(name) is some(line) and any path in line.paths { path.may_reach(part) }
+}
 
 // Returns the paths at which a regular file counts as a lock file, whatever its name is.
 pub fn ServiceList.lock_paths(self) -> Set<Text> {

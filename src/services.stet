@@ -11,9 +11,11 @@ const endings: List<Text> = entries.pid_endings + entries.lock_endings + socket_
 
 // The list comes first. Then in a shared folder, each file's name says whose it is. Any other
 // folder is one service's.
-pub type Grouping { list: ServiceList, folders: Set<Text>, shared_folders: Set<Text> }
+pub type Grouping { pub readonly list: ServiceList, folders: Set<Text>, shared_folders: Set<Text> }
 
 pub fn Grouping.of(listing: Listing, list: ServiceList) -> Grouping {
+  claim identical(result.list, list)
+
   var shared_folders = Set<Text>(), folders_with_pid_file = Set<Text>()
   for folder in listing.folders {
     (_, name) = split_path(folder.path)
@@ -47,11 +49,43 @@ fn Grouping.group_of_file(self, path: Str) -> Text {
   if @shared_folders.has(folder) { entries.join(folder, stem(name)) } else { folder }
 }
 
+// A part that couldn't be examined, and one of the services that may have files there.
+pub data Gap { service: Text, part: Unexamined }
+
+pub fn Grouping.gaps(self, listing: Listing) -> List<Gap> {
+  claim every part in listing.unexamined {
+    any gap in result { gap.part == part }
+  }
+
+  claim every part in out_of_sight(listing) {
+    every name: Text {
+      not @list.may_reach(name, part.path) or result.has(Gap { service: name, part })
+    }
+  }
+
+  own = listing.unexamined.map(part => Gap { service: @group_of(part.path), part })
+  listed = out_of_sight(listing).flat_map(part => {
+    @list.services_reaching(part.path).map(service => Gap { service, part: copy part })
+  })
+
+  Set.of(own + listed).keys()
+}
+
+pub fn out_of_sight(listing: Listing) -> List<Unexamined> {
+  claim every part in listing.unexamined { result.has(part) }
+  claim every path in listing.other_disks {
+    any part in result { part.path == path }
+  }
+
+  listing.unexamined
+    + listing.other_disks.map(path => Unexamined { path, why: "another file system" })
+}
+
 // All that a survey found in the folder, whichever service it belongs to.
 pub data Ungrouped {
   items: List<Item>,
   displaced: List<Displaced>,
-  unexamined: List<Unexamined>,
+  gaps: List<Gap>,
   changed: List<Text>,
 }
 
@@ -64,13 +98,12 @@ pub fn Grouping.group(self, found: Ungrouped) -> List<Service> {
 
   items = found.items.group_by(item => @service_of(item.entry.path))
   displaced = found.displaced.group_by(lost => @service_of_file(lost.path))
-  unexamined = found.unexamined.group_by(part => @group_of(part.path))
+  gaps = found.gaps.group_by(gap => gap.service)
   changed = found.changed.group_by(path => @service_of(path))
-  names =
-    Set.of(items.keys() + displaced.keys() + unexamined.keys() + changed.keys()).keys().sorted()
+  names = Set.of(items.keys() + displaced.keys() + gaps.keys() + changed.keys()).keys().sorted()
   prove every name: Text {
     names.has(name)
-      == (items.has(name) or displaced.has(name) or unexamined.has(name) or changed.has(name))
+      == (items.has(name) or displaced.has(name) or gaps.has(name) or changed.has(name))
   }
 
   prove every name in names {
@@ -83,7 +116,7 @@ pub fn Grouping.group(self, found: Ungrouped) -> List<Service> {
   }
 
   prove every name in names {
-    (unexamined.get(name) else []) == found.unexamined.filter(item => @group_of(item.path) == name)
+    (gaps.get(name) else []) == found.gaps.filter(gap => gap.service == name)
   }
 
   prove every name in names {
@@ -94,7 +127,7 @@ pub fn Grouping.group(self, found: Ungrouped) -> List<Service> {
     name,
     items: items.get(name) else [],
     displaced: displaced.get(name) else [],
-    unexamined: unexamined.get(name) else [],
+    unexamined: (gaps.get(name) else []).map(gap => gap.part),
     changed: changed.get(name) else [],
   })
 
@@ -137,8 +170,8 @@ pub spec fn Grouping.is_grouped(self, found: Ungrouped, services: [Service]) -> 
     and (every lost in found.displaced {
       any service in services { service.name == @service_of_file(lost.path) }
     })
-    and (every part in found.unexamined {
-      any service in services { service.name == @group_of(part.path) }
+    and (every gap in found.gaps {
+      any service in services { service.name == gap.service }
     })
     and every path in found.changed { @has_service_for(path, services) }
 }
@@ -151,7 +184,7 @@ spec fn Grouping.is_share(self, found: Ungrouped, service: Service) -> Bool {
   Service { name, items, displaced, unexamined, changed } = service
   items == found.items.filter(item => @service_of(item.entry.path) == name)
     and displaced == found.displaced.filter(lost => @service_of_file(lost.path) == name)
-    and unexamined == found.unexamined.filter(part => @group_of(part.path) == name)
+    and unexamined == found.gaps.filter(gap => gap.service == name).map(gap => gap.part)
     and changed == found.changed.filter(path => @service_of(path) == name)
     and items.size + displaced.size + unexamined.size + changed.size > 0
 }

@@ -50,6 +50,19 @@ pub fn run(path: Path, pids: [Pid], list: ServiceList = ServiceList.empty()) -> 
     }
   }
 
+  // A listed service gets each part that's out of sight, if one of its PATHs could lead there.
+  claim if succeeds {
+    any entries.list(_, _) returned listed {
+      every part in services.out_of_sight(listed) {
+        every name: Text {
+          not list.may_reach(name, part.path) or any service in result.services {
+            service.name == name and service.unexamined.has(part)
+          }
+        }
+      }
+    }
+  }
+
   // Each entry lists all who were seen to hold it or to go by its number.
   claim if succeeds {
     every service in result.services {
@@ -120,21 +133,24 @@ pub fn run(path: Path, pids: [Pid], list: ServiceList = ServiceList.empty()) -> 
 
   // A service that started after its processes were inspected would otherwise look like debris.
   changed = changed_paths(used.items, entries.list(top, listing.lock_paths).entries)
+  grouping = Grouping.of(listing, list)
   found = Ungrouped {
     items: used.items,
     displaced: used.displaced,
-    unexamined: listing.unexamined,
+    gaps: grouping.gaps(listing),
     changed,
   }
 
-  grouped = Grouping.of(listing, list).group(found)
+  grouped = grouping.group(found)
   proof permutation_map(grouped.flat_map(service => service.items), found.items, item => item.entry)
   prove every lost in found.displaced {
     any service in grouped { service.displaced.has(lost) }
   }
 
-  prove every part in listing.unexamined {
-    any service in grouped { service.unexamined.has(part) }
+  prove every gap in found.gaps {
+    any service in grouped {
+      service.name == gap.service and service.unexamined.has(gap.part)
+    }
   }
 
   prove every service in grouped {

@@ -84,6 +84,42 @@ test "whichever call fails, a file that's in use is neither stale nor left out" 
   expect found is [("lab", :live | :unknown)]
 }
 
+fn report_for(list: Str, pids: [Pid] = [10]) -> Text {
+  report.of(run("run", pids, ServiceList.parse(list))).text
+}
+
+test "each listed service that could have files on another disk is unknown" {
+  boot()
+  add_process(10)
+  put("run/lab.pid", "99\n")
+  io.make_folders("run/media")
+  Fs.mount("run/media")
+  expect report_for("lab - lab.pid media/a/b m*/c\npacs - *a\nxray - media2/a") == """
+    lab: unknown
+      lab.pid: process number file; names process 99, which isn't running
+      media: couldn't be examined: another file system
+
+    pacs: unknown
+      media: couldn't be examined: another file system
+
+    Not entered, as it's another file system: media
+    Listed but not found: xray
+    2 services: 0 live, 0 stale, 0 inconsistent, 2 unknown
+
+    """
+}
+
+test "whichever call fails, a listed service with a file in use is neither stale nor left out" {
+  boot()
+  put("run/lab.pid", "99\n")
+  put("run/lock/subsys/lab", "")
+  add_process(10)
+  add_open_file(10, "run/lock/subsys/lab", fake_machine.locking)
+  Fs.failing_calls = [each(0..120)]
+  text = report_for("lab - lock/subsys/lab") catch io.Error { .. } { return }
+  expect text.starts_with("lab: inconsistent") or text.starts_with("lab: unknown")
+}
+
 // Process 10's root is the folder jail, in a container whose mounts begin at the folder box.
 // Returns the surveyed folder's device.
 fn boot_with_container() -> Int {

@@ -74,6 +74,9 @@ pub fn judge(service: Service, blind_spots: [BlindSpot]) -> Judgment {
     service.displaced.is_empty() and every item in settled.items { is_current(item) }
   }
 
+  // Nor has it a part that couldn't be examined.
+  claim if result.verdict is :live { service.unexamined.is_empty() }
+
   // Debris is called stale when every supplied process was inspected. Other blind spots only matter
   // if it has the kind of entry that they hide.
   claim if is_debris(service) and is_in_sight(service, blind_spots) { result.verdict is :stale }

@@ -85,6 +85,18 @@ class Lists(Case):
         self.assertEqual(self.survey(*pids, services=services), {"pg-main": "live", "pg-test": "inconsistent"})
         self.assertIn(f"{sockets[1]}: replaced or removed under process {pids[1]}", self.report)
 
+    def test_a_folder_that_cannot_be_read(self):
+        write("lab.pid", 4194304)
+        os.mkdir("private", 0)
+        self.addCleanup(os.chmod, os.path.abspath("private"), 0o700)
+        closed = "  private: couldn't be examined: access is denied\n"
+        for services in ["lab - lab.pid private/*.sock", "private - */a private/b\nlab - private"]:
+            self.survey(4194303, services=services, preexec_fn=obey_file_modes)
+            sections = f"lab: unknown\n  lab.pid: process number file; {DEAD}{closed}\nprivate: unknown\n{closed}\n"
+            self.assertEqual(self.report, f"{sections}{NOT_RUNNING}2 services: 0 live, 0 stale, 0 inconsistent, 2 unknown\n")
+        verdicts = self.survey(4194303, services="lab - public/*", preexec_fn=obey_file_modes)
+        self.assertEqual(verdicts, {"lab": "stale", "private": "unknown"})
+
     def test_names_that_are_not_utf8(self):
         lab = start(lock(b"\xff.lock"))
         self.assertEqual(self.survey(lab, services=b"\xfe - \xff*\n\xfd - a"), {r"\xfe": "live"})
