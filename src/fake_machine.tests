@@ -9,7 +9,11 @@ import ./proc_text { KernelId }
 pub const our_mount = 32
 pub const their_mount = 33
 
-pub shared type FakeKernel { pub hidden_pids: List<Pid> = [], pub lists_sockets: Bool = true }
+pub shared type FakeKernel {
+  pub hidden_pids: List<Pid> = [],
+  pub lists_sockets: Bool = true,
+  pub mount: Int = our_mount,
+}
 
 pub FakeKernel is Kernel {
   fn unix_sockets(self) -> List<u8> {
@@ -21,7 +25,7 @@ pub FakeKernel is Kernel {
     @hidden_pids.has(pid) or (io.exists("/proc/{pid}") catch _ { true })
   }
 
-  fn mount_of(self, _path: [u8]) -> Int { our_mount }
+  fn mount_of(self, _path: [u8]) -> Int { @mount }
 
   fn link_in_proc(self, path: [u8]) -> List<u8> {
     link = system.any_path("/proc/{system.decode_file_name(path)}")
@@ -50,6 +54,11 @@ pub FakeKernel is Kernel {
 pub fn put(path: Str, contents: Str) {
   io.make_folders(system.any_path(path.cut_last('/').0))
   io.save(system.any_path(path), contents)
+}
+
+pub fn add_link(path: Str, target: Str) {
+  io.make_folders(system.any_path("{path.cut_last('/').0}/"))
+  file_details.make_symlink(system.any_path(target), system.any_path(path))
 }
 
 pub fn stat_text(state: Str, parent: Int = 1, threads: Int = 1, ticks: Int = 0) -> Text {

@@ -5,7 +5,7 @@ import system
 import ./entries { FileId }
 import ./processes { in_proc, metadata_in_proc }
 
-const most_links = 40  // MAXSYMLINKS
+pub const most_links = 40  // MAXSYMLINKS
 
 // `folder` is as far as the name leads, short of its last part, as a path below /proc. `rest` is
 // the parts after that, which are more than one if a folder has been removed.
