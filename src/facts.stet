@@ -10,6 +10,7 @@ pub data Process {
   name: Text = "",
   started: Moment? = none,    // none if it couldn't be read
   ancestors: List<Pid> = [],  // without process 1, from which everything descends
+  programs: List<Text> = [],  // the listed programs that it runs
 }
 
 // File times are coarse, to a whole second on some disks.
@@ -51,12 +52,14 @@ pub fn Bearer.may_predate(self, time: Moment) -> Bool {
 
 // How a process has an entry open. Any reader may open a file, and a connection can outlast the
 // socket's listener, so only some grips show whose the entry is. A process that has a pipe open
-// only for writing is feeding it, as any client may.
+// only for writing is feeding it, as any client may. One that a file names and that runs the listed
+// program has nothing open, and only gets its grip as the service is judged.
 pub table Grip | is_ownership: Bool | label: Str {
   bound        | true               | "bound by"
   locked       | true               | "locked by"
   writing      | true               | "open for writing in"
   pipe_end     | true               | "held open by"
+  named        | true               | "named for"
   feeding      | false              | "held open by"
   connected    | false              | "has a connection in"
   open         | false              | "open in"
@@ -98,14 +101,16 @@ pub data Item {
 }
 
 pub fn Item.is_owned(self) -> Bool {
-  claim result == any holder in @holders { holder.grip is :bound | :locked | :writing | :pipe_end }
+  claim result == any holder in @holders {
+    holder.grip is :bound | :locked | :writing | :pipe_end | :named
+  }
 
   @holders.any(holder => holder.grip.is_ownership)
 }
 
 pub fn Item.is_owned_by(self, pid: Pid) -> Bool {
   claim result == any holder in @holders {
-    holder.process.pid == pid and holder.grip is :bound | :locked | :writing | :pipe_end
+    holder.process.pid == pid and holder.grip is :bound | :locked | :writing | :pipe_end | :named
   }
 
   @holders.any(holder => holder.grip.is_ownership and holder.process.pid == pid)
@@ -122,6 +127,7 @@ pub data Displaced {
 
 pub data Service {
   name: Text,
+  program: Text? = none,  // the one that's listed for it
   items: List<Item> = [],
   displaced: List<Displaced> = [],
   unexamined: List<Unexamined> = [],

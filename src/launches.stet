@@ -6,7 +6,9 @@ pub spec fn are_related(a: Process, b: Process) -> Bool {
   a.pid == b.pid or a.ancestors.has(b.pid) or b.ancestors.has(a.pid)
 }
 
-pub spec fn owns(holder: Holder) -> Bool { holder.grip is :bound | :locked | :writing | :pipe_end }
+pub spec fn owns(holder: Holder) -> Bool {
+  holder.grip is :bound | :locked | :writing | :pipe_end | :named
+}
 
 pub spec fn has_owner(item: Item) -> Bool {
   any holder in item.holders { owns(holder) }
@@ -47,7 +49,7 @@ pub spec fn is_tied_to(process: Process, service: Service) -> Bool {
 }
 
 // `settled` is `seen`, except that each process that feeds a pipe and is tied to the service owns
-// that pipe. The other terms here are about a service that's settled.
+// that pipe.
 pub spec fn is_settled(settled: Item, seen: Item, service: Service) -> Bool {
   settled == Item { ..seen, holders: settled.holders }
     and settled.holders.size == seen.holders.size
@@ -60,6 +62,26 @@ pub spec fn is_settled(settled: Item, seen: Item, service: Service) -> Bool {
             holder.grip
           }
     }
+}
+
+// The file names the process by a number that wasn't reused, and it runs the service's program.
+pub spec fn names_runner(item: Item, process: Process, service: Service) -> Bool {
+  service.program is some(program)
+    and process.programs.has(program)
+    and item.contents is :number(number)
+    and any bearer in number.bearers {
+      bearer.process == process and was_running(bearer.thread?.started else process.started, item)
+    }
+}
+
+// `confirmed` is `seen`, except that each process that it names owns it if it runs the program. The
+// other terms here are about a service that's settled, and then confirmed if it had no owner.
+pub spec fn is_confirmed(confirmed: Item, seen: Item, service: Service) -> Bool {
+  confirmed == Item { ..seen, holders: confirmed.holders } and every holder: Holder {
+    confirmed.holders.has(holder)
+      == (seen.holders.has(holder)
+        or (holder.grip is :named and names_runner(seen, holder.process, service)))
+  }
 }
 
 spec fn has_number(service: Service) -> Bool {

@@ -2,7 +2,7 @@
 import codec
 import system
 import ./facts { Bearer, BlindSpot, Displaced, Grip, Item, Process, Service, Survey }
-import ./verdicts { Evidence, Judgment, Verdict }
+import ./verdicts { Evidence, Judgment, Verdict, Witness }
 
 pub data Report { text: Text, is_all_live: Bool }
 
@@ -101,12 +101,13 @@ fn evidence_lines(service: Service, judgment: Judgment) -> List<(Text, Text)> {
 fn entry_lines(service: Service, judgment: Judgment) -> List<(Text, Text)> {
   claim result.size == service.items.size
   claim every at, item in service.items {
-    result[at].0 == item.entry.path and result[at].1 == describe_item(item, judgment.evidence[at])
+    result[at].0 == item.entry.path
+      and result[at].1 == describe_item(item, judgment.evidence[at], judgment.witness)
   }
 
   var lines = List<(Text, Text)>()
   for at, item in service.items {
-    lines.push((item.entry.path, describe_item(item, judgment.evidence[at])))
+    lines.push((item.entry.path, describe_item(item, judgment.evidence[at], judgment.witness)))
   }
 
   lines
@@ -136,7 +137,7 @@ fn describe_displaced(lost: Displaced) -> Text {
 
 const grip_labels: List<Text> = Set.of(Grip.all.map(grip => Text(grip.label))).keys()
 
-fn describe_item(item: Item, evidence: Evidence) -> Text {
+fn describe_item(item: Item, evidence: Evidence, witness: Witness) -> Text {
   var parts: List<Text> = [item.entry.kind.label]
   for label in grip_labels {
     holders = item.holders.filter(holder => holder.grip.label == label)
@@ -145,7 +146,7 @@ fn describe_item(item: Item, evidence: Evidence) -> Text {
     if not names.is_empty() { parts.push("{label} {names.join(", ")}") }
   }
 
-  if describe_finding(item, evidence) is some(finding) { parts.push(finding) }
+  if describe_finding(item, evidence, witness) is some(finding) { parts.push(finding) }
   if evidence.is_hidden and evidence.points_to is :unknown {
     parts.push("a blind spot below might hide its user")
   }
@@ -153,7 +154,7 @@ fn describe_item(item: Item, evidence: Evidence) -> Text {
   parts.join("; ")
 }
 
-fn describe_finding(item: Item, evidence: Evidence) -> Text? {
+fn describe_finding(item: Item, evidence: Evidence, witness: Witness) -> Text? {
   modified = describe_time(item.entry.modified)
   match evidence.finding {
     :owned => none
@@ -165,12 +166,23 @@ fn describe_finding(item: Item, evidence: Evidence) -> Text? {
     :held_by_other => "bound or locked, but not by a process that was inspected"
     :unrecognized => "holds something other than a process number"
     :unreadable(why) => "not read: {why}"
-    :names_owner(bearer) => "names {describe_bearer(bearer)}, confirmed by open files"
+    :names_owner(bearer) => {
+      source = if witness is :program { "the listed program" } else { "open files" }
+      "names {describe_bearer(bearer)}, confirmed by {source}"
+    }
     :names_apart_from(bearer, leader) => {
       apart = "isn't from the same launch as {describe_process(leader)}"
       "names {describe_bearer(bearer)}, which {apart}"
     }
-    :names_bystander(bearer) => "names {describe_bearer(bearer)}, but no open file confirms that"
+    :names_bystander(bearer) => {
+      nothing = if witness is :program_in_vain {
+        "neither an open file nor the listed program"
+      } else {
+        "no open file"
+      }
+
+      "names {describe_bearer(bearer)}, but {nothing} confirms that"
+    }
     :names_newer(bearer) => {
       started = describe_time(bearer.started() else panic("a newer bearer has a known start"))
       "written {modified}; its number was reused by {describe_bearer(bearer)}, started {started}"

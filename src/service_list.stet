@@ -45,6 +45,8 @@ fn ServiceList.add(edit self, words: [Str]) {
   @lines[name] = Line { program: if program == "-" { none } else { Text(program) }, paths }
 }
 
+pub fn ServiceList.program_of(self, name: Str) -> Text? { @lines.get(name)?.program }
+
 // Returns the name on the first line that matches the path.
 pub fn ServiceList.service_of(self, path: Str) -> Text? { @names.first_match(path) }
 

@@ -125,6 +125,7 @@ pub fn Grouping.group(self, found: Ungrouped) -> List<Service> {
 
   services = names.map(name => Service {
     name,
+    program: @list.program_of(name),
     items: items.get(name) else [],
     displaced: displaced.get(name) else [],
     unexamined: (gaps.get(name) else []).map(gap => gap.part),
@@ -181,8 +182,9 @@ spec fn Grouping.has_service_for(self, path: Str, services: [Service]) -> Bool {
 }
 
 spec fn Grouping.is_share(self, found: Ungrouped, service: Service) -> Bool {
-  Service { name, items, displaced, unexamined, changed } = service
-  items == found.items.filter(item => @service_of(item.entry.path) == name)
+  Service { name, program, items, displaced, unexamined, changed } = service
+  program == @list.program_of(name)
+    and items == found.items.filter(item => @service_of(item.entry.path) == name)
     and displaced == found.displaced.filter(lost => @service_of_file(lost.path) == name)
     and unexamined == found.gaps.filter(gap => gap.service == name).map(gap => gap.part)
     and changed == found.changed.filter(path => @service_of(path) == name)

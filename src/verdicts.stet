@@ -31,11 +31,15 @@ pub data Evidence {
   points_to: Verdict,
 }
 
+// What the service's numbers are checked against. The program is only asked if nothing has an
+// owner.
+pub type Witness = open_files | program | program_in_vain
+
 // `evidence` has one element for each of the service's items, in the same order.
-pub data Judgment { verdict: Verdict, evidence: List<Evidence> }
+pub data Judgment { verdict: Verdict, evidence: List<Evidence>, witness: Witness }
 
 pub fn judge(service: Service, blind_spots: [BlindSpot]) -> Judgment {
-  spec settled = settle_feeders(service)
+  spec settled = settle(service)
 
   claim result.evidence.size == service.items.size
 
@@ -56,7 +60,17 @@ pub fn judge(service: Service, blind_spots: [BlindSpot]) -> Judgment {
   }
 
   // Neither a number alone nor writing to a pipe alone makes anything live.
-  claim if result.verdict is :live { shows_an_owner(service) }
+  claim if result.verdict is :live { shows_an_owner(service) or shows_its_program(service) }
+
+  // A program makes nothing live by a reused number, or while someone else has a file locked.
+  claim if result.verdict is :live and not shows_an_owner(service) {
+    every item in service.items {
+      not item.is_held_by_other
+        and if item.contents is :number(number) {
+          any bearer in number.bearers { bearer.may_predate(item.entry.modified) }
+        }
+    }
+  }
 
   // Nothing is stale while the process or thread that it names may still be running.
   claim if result.verdict is :stale {
@@ -90,7 +104,7 @@ pub fn judge(service: Service, blind_spots: [BlindSpot]) -> Judgment {
   // A healthy service is live, whatever blind spots there are.
   claim if launches.is_healthy(settled) { result.verdict is :live }
 
-  items = settle_feeders(service).items
+  items = settle(service).items
   owners = owners_of(items)
   leaders = leaders_of(items, owners)
   has_owner = items.any(item => item.is_owned())
@@ -102,7 +116,16 @@ pub fn judge(service: Service, blind_spots: [BlindSpot]) -> Judgment {
 
   proof healthy_entries_fit(settled, owners, leaders)
   proof fitting_entries_are_one_launch(settled, owners, leaders)
-  Judgment { verdict: conclude(service, evidence), evidence }
+  Judgment { verdict: conclude(service, evidence), evidence, witness: witness_of(service, items) }
+}
+
+pub proof fn staleness_ignores_the_program(
+  service: Service,
+  blind_spots: [BlindSpot],
+  other: Text?,
+) {
+  claim (judge(service, blind_spots).verdict is :stale)
+    == (judge(Service { ..service, program: other }, blind_spots).verdict is :stale)
 }
 
 // Two unrelated launches each have an entry to themselves, and between them all of the locks and
@@ -113,7 +136,7 @@ pub proof fn two_launches_are_never_live(
   first: [Process],
   second: [Process],
 ) {
-  spec settled = settle_feeders(service)
+  spec settled = settle(service)
 
   require every a in first {
     every b in second { not are_related(a, b) }
@@ -140,11 +163,19 @@ spec fn shows_an_owner(service: Service) -> Bool {
 
   any item in service.items {
     any holder in item.holders {
-      holder.grip is :bound | :locked | :writing | :pipe_end
+      holder.grip is :bound | :locked | :writing | :pipe_end | :named
         or (holder.grip is :feeding and any file in service.items {
           any writer in writers(file) { are_related(holder.process, writer.process) }
         })
     }
+  }
+}
+
+spec fn shows_its_program(service: Service) -> Bool {
+  opaque
+
+  any item in service.items {
+    any writer in writers(item) { launches.names_runner(item, writer.process, service) }
   }
 }
 
@@ -189,6 +220,54 @@ spec fn is_debris(service: Service) -> Bool {
     and every item in service.items {
       item.holders.is_empty() and not item.is_held_by_other and not may_name_its_writer(item)
     }
+}
+
+// Returns the service with all of its owners, including those that only the other facts make so.
+fn settle(service: Service) -> Service {
+  spec fed = settle_feeders(service)
+
+  // The program only matters if no entry has an owner without it.
+  claim if any item in fed.items { launches.has_owner(item) } {
+    result == fed
+  } else {
+    result == confirm_numbers(fed)
+  }
+
+  settled = settle_feeders(service)
+  if settled.items.any(item => item.is_owned()) { settled } else { confirm_numbers(settled) }
+}
+
+// Makes a process an owner of each file that rightly names it, if it runs the service's program.
+fn confirm_numbers(take service: Service) -> Service {
+  claim result == Service { ..old service, items: result.items }
+  claim result.items.size == (old service).items.size
+  claim every at, item in (old service).items {
+    launches.is_confirmed(result.items[at], item, old service)
+  }
+
+  program = service.program else return service
+  items = service.items.map(item => Item { ..item, holders: item.holders + runners(item, program) })
+  Service { ..service, items }
+}
+
+fn runners(item: Item, program: Text) -> List<Holder> {
+  :number(number) = item.contents else return []
+  number.bearers
+    .filter(
+      bearer => bearer.may_predate(item.entry.modified) and bearer.process.programs.has(program)
+    )
+    .map(bearer => Holder { process: bearer.process, grip: :named })
+}
+
+// `items` are settled.
+fn witness_of(service: Service, items: [Item]) -> Witness {
+  if service.program is none { return :open_files }
+  if not items.any(item => item.is_owned()) { return :program_in_vain }
+  if items.any(item => item.holders.any(holder => holder.grip is :named)) {
+    :program
+  } else {
+    :open_files
+  }
 }
 
 // A process that feeds a pipe may be the service, writing its output, or a mere client. This makes
@@ -275,6 +354,12 @@ fn examine(item: Item, owners: [Process], leaders: [Process]) -> Finding {
   claim if fits and not owners.is_empty() { may_fit(item, owners, leaders) and is_current(item) }
 
   if leaders.first() is some(leader) and item.is_owned() and not is_led_by(item, leaders) {
+    // An owner that has nothing open would otherwise be left out of the evidence.
+    for writer in possible_writers(item) {
+      is_named_owner = item.holders.has(Holder { process: writer.process, grip: :named })
+      if is_named_owner { return :names_apart_from(writer, leader) }
+    }
+
     return :owned_apart_from(leader)
   }
 

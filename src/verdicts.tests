@@ -213,3 +213,63 @@ test "a socket that may have been displaced is unknown, unless something else is
   mixed = Service { name: "lab", items: [socket, pid_file(10, [])], displaced }
   expect judge(mixed, []).verdict == :inconsistent
 }
+
+const labd: Text = "/usr/bin/labd"
+
+fn Process.running_labd(self) -> Process { Process { ..self, programs: ["/bin/labd", labd] } }
+
+const runner = lab.running_labd()
+const rival = stranger.running_labd()
+
+fn judge_listed(items: [Item], program: Text? = labd) -> Judgment {
+  judge(Service { name: "lab", program, items }, [])
+}
+
+test "a number is confirmed if its process runs the service's own program" {
+  items = [pid_file(10, [runner]), unused(each(:pipe, :lock_file))]
+  expect judge_listed(items) is Judgment { verdict: :live, witness: :program, .. }
+  expect judge_listed(items, "/usr/bin/pacs")
+    is Judgment { verdict: :unknown, witness: :program_in_vain, .. }
+  expect judge_listed(items, none) is Judgment { verdict: :unknown, witness: :open_files, .. }
+}
+
+test "a program confirms no reused number, even beside one that's right" {
+  reused = pid_file(10, [runner], noon - 3001ms)
+  expect judge_listed([reused]).verdict == :stale
+  expect judge_listed([reused, pid_file(10, [runner])]).verdict == :inconsistent
+  expect judge_listed([pid_file(10, [runner], noon - 3s)]).verdict == :live
+}
+
+test "a program confirms a thread's number by the thread's start" {
+  (started, expected): (Moment, Verdict) = each((noon + 2s, :live), (noon + 2001ms, :stale))
+  bearers = [Bearer { process: rival, thread: Thread { id: 21, started } }]
+  file = Item { ..unused(:pid_file), contents: :number(Number { pid: 21, bearers }) }
+  expect judge_listed([file]).verdict == expected
+}
+
+test "a program's owner is held to the rules about launches" {
+  file = pid_file(10, [runner])
+  other = each(
+    unused(:socket),
+    unused(:lock_file, noon - 1h),
+    pid_file(20, [rival]),
+    pid_file(20, [stranger]),
+    pid_file(30, []),
+  )
+  expect judge_listed(each([file, other], [other, file]))
+    is Judgment { verdict: :inconsistent, witness: :program, .. }
+  expect judge_listed([pid_file(11, [worker]), file]).verdict == :live
+  expect judge_listed([Item { ..file, is_held_by_other: true }]).verdict == :unknown
+  expect judge_listed([file, unused(:pipe).held(rival, :feeding)]).verdict == :unknown
+}
+
+test "a program changes nothing once an entry has an owner" {
+  other = each(
+    unused(:socket).held(each(runner, rival), :bound),
+    unused(:pipe).held(runner, :feeding),
+    pid_file(20, [rival]).held(rival, :locked),
+  )
+
+  items = [pid_file(10, [runner]), other]
+  expect judge_listed(items, each(labd, "/usr/bin/pacs")) == judge_listed(items, none)
+}
