@@ -7,6 +7,7 @@ import ./entries { FileId }
 import ./facts { BlindSpot, Grip, Pid, Process, Thread }
 import ./kernel { Kernel }
 import ./proc_text
+import ./programs { Programs }
 import ./removed_locks { RemovedLock }
 
 pub data Hold { file: FileId, grip: Grip }
@@ -27,6 +28,7 @@ pub data Inspection {
 // What else the list of services has an inspection look for.
 pub data Listed {
   lock_names: Set<Text> = Set(),  // the last names of the files that it makes lock files
+  programs: Programs = Programs.empty(),
 }
 
 data Interrupted {}
@@ -249,6 +251,7 @@ fn Inspection.fill(
   for thread in threads.sorted_by(each => each.to_int() != first) {
     start = start_of_working_thread(pid, thread) else continue
     @view = "{pid}/task/{thread}"
+    @process.programs = listed.programs.run_by(@view)
 
     // A look misses a descriptor that moves as it's made, or a pipe that's closed to be opened
     // again. But one such change can't spoil two looks.

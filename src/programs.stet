@@ -13,8 +13,10 @@ pub type Programs {
   by_place: Map<Trail, List<Text>>,  // where an executable may have been, before it was removed
 }
 
-pub fn Programs.find(paths: Set<Text> = Set()) -> Programs {
-  var programs = Programs { by_file: Map(), by_place: Map() }
+pub fn Programs.empty() -> Programs { Programs { by_file: Map(), by_place: Map() } }
+
+pub fn Programs.find(paths: Set<Text>) -> Programs {
+  var programs = Programs.empty()
   for path in paths {
     if (lookups.id_of("self/root{path}") catch _ { none }) is some(file) {
       programs.by_file.get_or_insert(file, []).push(path)

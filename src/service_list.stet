@@ -47,6 +47,10 @@ fn ServiceList.add(edit self, words: [Str]) {
 
 pub fn ServiceList.program_of(self, name: Str) -> Text? { @lines.get(name)?.program }
 
+pub fn ServiceList.programs(self) -> Set<Text> {
+  Set.of(@lines.filter_map((_, line) => line.program))
+}
+
 // Returns the name on the first line that matches the path.
 pub fn ServiceList.service_of(self, path: Str) -> Text? { @names.first_match(path) }
 

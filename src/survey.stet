@@ -25,7 +25,7 @@ pub fn run(path: Path, pids: [Pid], list: ServiceList = ServiceList.empty()) -> 
 
   claim if succeeds { processes.has_cause(result.blind_spots) }
   claim if succeeds {
-    any users.find(_, _, _, _, _, _) returned seen { seen.blind_spots == result.blind_spots }
+    any users.find(_, _, _, _, _, _, _) returned seen { seen.blind_spots == result.blind_spots }
   }
 
   // So nothing is stale unless each of them was inspected.
@@ -129,7 +129,15 @@ pub fn run(path: Path, pids: [Pid], list: ServiceList = ServiceList.empty()) -> 
   top_path = io.real_path(path)
   all_contents = listing.entries.map(entry => contents.read(top_path, entry, locks.leased))
 
-  used = users.find(top_path, listing, all_contents, Set.of(pids), locks.locked, translator)
+  used = users.find(
+    top_path,
+    listing,
+    all_contents,
+    Set.of(pids),
+    locks.locked,
+    translator,
+    list.programs(),
+  )
 
   // A service that started after its processes were inspected would otherwise look like debris.
   changed = changed_paths(used.items, entries.list(top, listing.lock_paths).entries)

@@ -9,6 +9,7 @@ import ./kernel { Kernel }
 import ./kernel_tables { Translator }
 import ./matching
 import ./processes { Inspection, Listed, is_gone, lists_uninspected, was_inspected }
+import ./programs { Programs }
 import ./socket_table
 
 pub data Users {
@@ -19,7 +20,7 @@ pub data Users {
 }
 
 // `top` is the surveyed folder's full name. `all_contents` has an element for each entry. `locked`
-// is what any process at all has locked.
+// is what any process at all has locked. `programs` is those that the list of services gives.
 pub fn find(
   top: Str,
   listing: Listing,
@@ -27,6 +28,7 @@ pub fn find(
   supplied: Set<Pid>,
   locked: Set<FileId>,
   translator: Translator,
+  programs: Set<Text>,
 ) -> Users {
   require all_contents.size == listing.entries.size
   claim if succeeds { result.items.map(item => item.entry) == listing.entries }
@@ -67,7 +69,11 @@ pub fn find(
   wanted = Set.of(listing.entries.map(entry => entry.id))
   named = named_numbers(all_contents)
   lock_names = Set.of(listing.lock_paths.map(path => entries.last_name(path)))
-  var inspections = processes.inspect_all(supplied, wanted, named, Listed { lock_names })
+  var inspections = processes.inspect_all(supplied, wanted, named, Listed {
+    lock_names,
+    programs: Programs.find(programs),
+  })
+
   spec seen = inspections
   running = Set.of(inspections.map(each => each.process.pid))
   sockets = trace_sockets(edit inspections, listing, translator)

@@ -136,7 +136,15 @@ class Harmless(Case):
         report = trace_survey([lab, pacs, pager, xray], watch)
         self.assertEqual(harmful, [])
         self.assertIn("5 services: 1 live, 1 stale, 2 inconsistent, 1 unknown", report)
-        self.assertLessEqual({"getpgid", "openat", "sendto"}, seen)  # All of kernel.c was watched.
+
+        sshd = launch(install("../bin/sshd"))
+        write("sshd", sshd)
+        os.symlink(install("../bin/sshd"), "../link")
+        services = f"sshd {os.path.abspath('../link')} sshd\npager {os.path.abspath('pager.fifo')} pager.*"
+        report = trace_survey([lab, pacs, pager, xray, sshd], watch, services)
+        self.assertEqual(harmful, [])
+        self.assertIn("6 services: 2 live, 1 stale, 2 inconsistent, 1 unknown", report)
+        self.assertLessEqual({"getpgid", "openat", "sendto", "statx"}, seen)  # All of kernel.c was watched.
 
 
 main()

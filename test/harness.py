@@ -3,6 +3,7 @@ import ctypes
 import fcntl
 import os
 import re
+import shutil
 import signal
 import socket
 import subprocess
@@ -44,6 +45,18 @@ def start(*steps):
     assert os.read(ready, 1) == b".", "a child's step failed"
     os.close(ready)
     return pid
+
+
+def install(path):
+    """Puts a new copy of cat at the path, as an upgrade would, and returns its full name."""
+    os.makedirs(os.path.dirname(path), exist_ok=True)
+    os.rename(shutil.copy(shutil.which("cat"), f"{path}.new"), path)
+    return os.path.abspath(path)
+
+
+def launch(program, *kept, **options):
+    """Starts a copy of cat, which has those descriptors open and waits for the script to end."""
+    return subprocess.Popen([program], stdin=lifeline, pass_fds=kept, **options).pid
 
 
 def crash(pid):

@@ -1,7 +1,6 @@
 #!/usr/bin/env python3
 """Surveys lock files and process number files that were removed while real processes had them."""
 import random
-import shutil
 import struct
 
 from harness import *
