@@ -21,6 +21,16 @@ class Large(Case):
         counts = collections.Counter(self.survey(*labs, dead).values())
         self.assertEqual(counts, {"live": PROCESSES * SERVICES_EACH, "stale": DEAD_SERVICES})
 
+    def test_many_listed_services(self):
+        program = install("../bin/lab")
+        labs, lines = [launch(program) for _ in range(PROCESSES)], []
+        for number in range(DEAD_SERVICES):
+            write(f"lab{number}.pid", labs[number % PROCESSES], age=3600 * (number % 2))
+            write(f"state{number}", "")
+            lines += [f"lab{number} {program} lab{number}.* state{number}", f"gone{number} /opt/{number} gone{number}/*"]
+        counts = collections.Counter(self.survey(*labs, services="\n".join(lines)).values())
+        self.assertEqual(counts, {"live": DEAD_SERVICES // 2, "stale": DEAD_SERVICES // 2})
+
     def test_one_service_with_many_workers_and_entries(self):
         os.mkdir("lab")
         sockets = [bind(f"lab/{number}") for number in range(300)]

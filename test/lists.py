@@ -1,10 +1,51 @@
 #!/usr/bin/env python3
 """Surveys folders whose services are given in a list."""
+import random
+import stat
+
 from harness import *
 
 DEAD = "names process 4194304, which isn't running\n"
 UNSUPPLIED = "names process 1, which exists but wasn't supplied\n"
 NOT_RUNNING = "Supplied but not running: 4194303\n"
+
+
+def matches(pattern, path):
+    return re.fullmatch("[^/]*".join(map(re.escape, pattern.split("*"))), path)
+
+
+def lines_of(report):
+    """Returns the service, the path and the kind on each line of evidence."""
+    sections = re.findall(r"^(\S+): \w+\n((?:  .*\n)+)", report, re.M)
+    return [(name, *pair) for name, lines in sections for pair in re.findall(r"  (\S+): ([^;\n]+)", lines)]
+
+
+def draw_tree(draw):
+    """Fills the folder, and returns the paths of its regular files and of all that's in it."""
+    folders, files, paths = [""], [], []
+    for _ in range(30):
+        path = draw.choice(folders) + draw.choice(["lab", "lock", ".a", "l?b"]) + draw.choice(["", "", ".pid", ".lock"])
+        mode = draw.choice([stat.S_IFDIR, stat.S_IFLNK, stat.S_IFREG, stat.S_IFREG, stat.S_IFSOCK, stat.S_IFIFO])
+        if path in paths:
+            continue
+        paths.append(path)
+        if mode == stat.S_IFDIR:
+            os.mkdir(path)
+            folders.append(f"{path}/")
+        elif mode == stat.S_IFLNK:
+            os.symlink(".", path)
+        else:
+            os.mknod(path, mode | 0o600)
+            files += [path] * (mode == stat.S_IFREG)
+    return files, paths
+
+
+def draw_pattern(draw, paths):
+    pattern = draw.choice(paths)
+    for _ in range(draw.choice([0, 0, 1, 2])):
+        at = draw.randint(0, len(pattern))
+        pattern = f"{pattern[:at]}*{pattern[at + draw.randint(0, 6):]}"
+    return pattern if not {".", ".."} & set(pattern.split("/")) else "*"
 
 
 class Lists(Case):
@@ -101,6 +142,28 @@ class Lists(Case):
         lab = start(lock(b"\xff.lock"))
         self.assertEqual(self.survey(lab, services=b"\xfe - \xff*\n\xfd - a"), {r"\xfe": "live"})
         self.assertIn(r"Listed but not found: \xfd", self.report)
+
+    def test_each_entry_of_a_drawn_tree_is_reported_once_under_a_drawn_list(self):
+        for seed in range(60):
+            self.setUp()
+            draw = random.Random(seed)
+            files, paths = draw_tree(draw)
+            names = draw.sample(["lab", "lock/lab", "pacs", "xray", "ward"], 4)
+            listed = {name: [draw_pattern(draw, paths) for _ in range(draw.randint(1, 3))] for name in names}
+
+            self.survey(4194303)
+            without = lines_of(self.report)
+            passed_over = set(files) - {path for _, path, _ in without}
+            named = [(None, path, "lock file") for path in passed_over if any(path in each for each in listed.values())]
+            expected = [
+                (next((name for name in names if any(matches(each, path) for each in listed[name])), group), path, kind)
+                for group, path, kind in without + named
+            ]
+            missing = sorted(set(names) - {name for name, _, _ in expected})
+
+            self.survey(4194303, services="".join(f"{name} - {' '.join(listed[name])}\n" for name in names))
+            self.assertCountEqual(lines_of(self.report), expected, f"seed {seed}")
+            self.assertEqual(re.findall("not found: (.*)", self.report), [", ".join(missing)] * bool(missing))
 
     def test_bad_lines(self):
         for services, why in [
