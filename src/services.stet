@@ -96,6 +96,13 @@ pub fn Grouping.group(self, found: Ungrouped) -> List<Service> {
   // Whatever the names are, no entry is lost or repeated.
   claim is_permutation(result.flat_map(service => service.items), found.items)
 
+  claim every service in result { service.program == @list.program_of(service.name) }
+  claim every gap in found.gaps {
+    any service in result {
+      service.name == gap.service and service.unexamined.has(gap.part)
+    }
+  }
+
   items = found.items.group_by(item => @service_of(item.entry.path))
   displaced = found.displaced.group_by(lost => @service_of_file(lost.path))
   gaps = found.gaps.group_by(gap => gap.service)
@@ -145,7 +152,24 @@ pub fn Grouping.group(self, found: Ungrouped) -> List<Service> {
     counts_add_up(self, found, services, item)
   }
 
+  prove every gap in found.gaps {
+    every service in services {
+      service.name != gap.service or service.unexamined.has(gap.part)
+    }
+  } by {
+    gap_is_shared(self, found, services, gap)
+  }
+
   services
+}
+
+proof fn gap_is_shared(grouping: Grouping, found: Ungrouped, services: [Service], gap: Gap) {
+  require found.gaps.has(gap), every service in services { grouping.is_share(found, service) }
+  claim every service in services {
+    service.name != gap.service or service.unexamined.has(gap.part)
+  }
+
+  prove found.gaps.filter(each => each.service == gap.service).has(gap)
 }
 
 proof fn counts_add_up(grouping: Grouping, found: Ungrouped, services: [Service], item: Item) {

@@ -110,6 +110,11 @@ pub fn run(path: Path, pids: [Pid], list: ServiceList = ServiceList.empty()) -> 
       }
   }
 
+  // Each service is judged by its own line's program, if it has one.
+  claim if succeeds {
+    every service in result.services { service.program == list.program_of(service.name) }
+  }
+
   // A listed service is said not to be found just when it has no section.
   claim if succeeds {
     every name: Text {

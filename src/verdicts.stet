@@ -64,12 +64,7 @@ pub fn judge(service: Service, blind_spots: [BlindSpot]) -> Judgment {
 
   // A program makes nothing live by a reused number, or while someone else has a file locked.
   claim if result.verdict is :live and not shows_an_owner(service) {
-    every item in service.items {
-      not item.is_held_by_other
-        and if item.contents is :number(number) {
-          any bearer in number.bearers { bearer.may_predate(item.entry.modified) }
-        }
-    }
+    every item in service.items { is_unchallenged(item) }
   }
 
   // Nothing is stale while the process or thread that it names may still be running.
@@ -104,7 +99,33 @@ pub fn judge(service: Service, blind_spots: [BlindSpot]) -> Judgment {
   // A healthy service is live, whatever blind spots there are.
   claim if launches.is_healthy(settled) { result.verdict is :live }
 
-  items = settle(service).items
+  proof settling_keeps_debris(service, blind_spots)
+  proof live_needs_an_owner_or_a_program(service)
+  judge_settled(settle(service), blind_spots)
+}
+
+fn judge_settled(service: Service, blind_spots: [BlindSpot]) -> Judgment {
+  claim result.evidence.size == service.items.size
+  claim if result.verdict is :stale { is_debris(service) }
+  claim if result.verdict is :stale { is_in_sight(service, blind_spots) }
+  claim if is_debris(service) and is_in_sight(service, blind_spots) { result.verdict is :stale }
+  claim if service.changed.is_empty() and any lost in service.displaced { lost.is_certain } {
+    result.verdict is :inconsistent
+  }
+
+  claim if result.verdict is :live {
+    service.displaced.is_empty() and service.unexamined.is_empty()
+  }
+
+  claim if result.verdict is :live { is_upheld(service) }
+  claim if result.verdict is :live { launches.is_one_launch(service) }
+  claim if result.verdict is :live {
+    every item in service.items { not launches.may_be_anothers(item, service) }
+  }
+
+  claim if launches.is_healthy(service) { result.verdict is :live }
+
+  items = service.items
   owners = owners_of(items)
   leaders = leaders_of(items, owners)
   has_owner = items.any(item => item.is_owned())
@@ -114,9 +135,14 @@ pub fn judge(service: Service, blind_spots: [BlindSpot]) -> Judgment {
     Evidence { finding, is_hidden, points_to: weigh(finding, has_owner, is_hidden) }
   })
 
-  proof healthy_entries_fit(settled, owners, leaders)
-  proof fitting_entries_are_one_launch(settled, owners, leaders)
-  Judgment { verdict: conclude(service, evidence), evidence, witness: witness_of(service, items) }
+  prove every at, item in items {
+    (evidence[at].points_to is :stale)
+      == (not has_owner and is_abandoned(item) and not evidence[at].is_hidden)
+  }
+
+  proof healthy_entries_fit(service, owners, leaders)
+  proof fitting_entries_are_one_launch(service, owners, leaders)
+  Judgment { verdict: conclude(service, evidence), evidence, witness: witness_of(service) }
 }
 
 pub proof fn staleness_ignores_the_program(
@@ -175,7 +201,7 @@ spec fn shows_its_program(service: Service) -> Bool {
   opaque
 
   any item in service.items {
-    any writer in writers(item) { launches.names_runner(item, writer.process, service) }
+    any process: Process { launches.names_runner(item, process, service) }
   }
 }
 
@@ -213,18 +239,32 @@ spec fn is_current(item: Item) -> Bool {
   }
 }
 
+spec fn is_unchallenged(item: Item) -> Bool {
+  not item.is_held_by_other
+    and if item.contents is :number(number) {
+      any bearer in number.bearers {
+        launches.was_running(bearer.thread?.started else bearer.process.started, item)
+      }
+    }
+}
+
 spec fn is_debris(service: Service) -> Bool {
   service.displaced.is_empty()
     and service.unexamined.is_empty()
     and service.changed.is_empty()
-    and every item in service.items {
-      item.holders.is_empty() and not item.is_held_by_other and not may_name_its_writer(item)
-    }
+    and every item in service.items { is_abandoned(item) }
+}
+
+spec fn is_abandoned(item: Item) -> Bool {
+  item.holders.is_empty() and not item.is_held_by_other and not may_name_its_writer(item)
 }
 
 // Returns the service with all of its owners, including those that only the other facts make so.
 fn settle(service: Service) -> Service {
   spec fed = settle_feeders(service)
+
+  claim result == Service { ..service, items: result.items }
+  claim result.items.size == service.items.size
 
   // The program only matters if no entry has an owner without it.
   claim if any item in fed.items { launches.has_owner(item) } {
@@ -259,11 +299,11 @@ fn runners(item: Item, program: Text) -> List<Holder> {
     .map(bearer => Holder { process: bearer.process, grip: :named })
 }
 
-// `items` are settled.
-fn witness_of(service: Service, items: [Item]) -> Witness {
+// `service` has been settled.
+fn witness_of(service: Service) -> Witness {
   if service.program is none { return :open_files }
-  if not items.any(item => item.is_owned()) { return :program_in_vain }
-  if items.any(item => item.holders.any(holder => holder.grip is :named)) {
+  if not service.items.any(item => item.is_owned()) { return :program_in_vain }
+  if service.items.any(item => item.holders.any(holder => holder.grip is :named)) {
     :program
   } else {
     :open_files
@@ -352,6 +392,9 @@ fn examine(item: Item, owners: [Process], leaders: [Process]) -> Finding {
   spec fits = result is :owned | :idle | :names_owner(_)
   claim if must_fit(item, owners, leaders) { fits }
   claim if fits and not owners.is_empty() { may_fit(item, owners, leaders) and is_current(item) }
+  claim if owners.is_empty() and not launches.has_owner(item) {
+    (result is :unused | :names_nobody(_) | :names_newer(_)) == is_abandoned(item)
+  }
 
   if leaders.first() is some(leader) and item.is_owned() and not is_led_by(item, leaders) {
     // An owner that has nothing open would otherwise be left out of the evidence.
