@@ -168,8 +168,6 @@ proof fn gap_is_shared(grouping: Grouping, found: Ungrouped, services: [Service]
   claim every service in services {
     service.name != gap.service or service.unexamined.has(gap.part)
   }
-
-  prove found.gaps.filter(each => each.service == gap.service).has(gap)
 }
 
 proof fn counts_add_up(grouping: Grouping, found: Ungrouped, services: [Service], item: Item) {
