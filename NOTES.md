@@ -1,17 +1,17 @@
 # Notes
 
 ## Open questions about the spec
-- **May the survey break a lease on LIST?** Opening a file that has a write lease makes the kernel
-  signal the holder, against rule 1. So such a list counts as one that can't be read. A lease that's
-  taken just after that check is still broken, and rule 1's exception doesn't name LIST.
-- **Does a process run PROGRAM after an upgrade that renames the old file, or points a link at a new
-  one?** It doesn't. The kernel only gives the old file's last name, and PROGRAM no longer leads
-  there, so it can't be told from a copy.
+- **Should `--stale-files` print a file of an inconsistent service that is, or may be, in use?** The
+  ticket goes by the words on its line. But a file that's locked or open can still say
+  `which isn't running` or `its number was reused`, and a running service's socket can say
+  `not seen in use` if a blind spot hides its user. Printing those would call them stale, against
+  rules 2 and 3. So a file is left out if any process is seen to have it, or a blind spot could hide
+  one that does.
 
 ## Rules that must always hold
 1. The survey never connects to a socket, opens a named pipe, sends a signal or changes a file. It
-   disturbs nothing, with one exception: if a lease is taken on a lock file or a process number file
-   during the survey, reading that file can make the kernel signal the lease's holder.
+   disturbs nothing, with one exception: if a lease is taken on a lock file, a process number file
+   or LIST during the survey, reading that file can make the kernel signal the lease's holder.
 2. Nothing is called stale while a supplied process that couldn't be inspected might be using it.
 3. Nothing is called stale while a process is seen to use it, or while part of it couldn't be read.
 4. A matching number alone, whether a process's or a thread's, never makes a service live.
@@ -34,6 +34,9 @@
 11. Whether a service is stale never depends on its PROGRAM. A PROGRAM never makes a service live by
     a reused number, or with files from two launches.
 12. Whatever the list says, every entry that's reported without it is still reported exactly once.
+13. `--stale-files` prints every entry of a stale service once, and nothing of a live or unknown
+    service. To print a file is to call it stale, so rules 2, 3 and 8 hold for each one.
+14. `--stale-files` changes no verdict, and the program itself removes nothing.
 
 ## Other rules
 - At least one PID is required, so that a failed `pgrep` can't make everything look stale.
@@ -99,4 +102,8 @@
 - A thread's number, or a number inside a container, is confirmed by its process's program.
 - If two unrelated processes own files by the listed program, the later file's line names its process
   and says that it isn't from the same launch.
-- Times are in UTC. Control characters, backslashes and bytes that aren't UTF-8 in names are escaped.
+- An inconsistent service's stale files are printed even if another part of it couldn't be examined,
+  or an older file at the same path was replaced under its owner.
+- With `--stale-files`, the report is written first. If it can't be, no path is printed, and the exit
+  status is 2, as for any output that's lost.
+- Times are in UTC. The report escapes control characters, backslashes and bytes that aren't UTF-8.
