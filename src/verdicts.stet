@@ -145,6 +145,43 @@ fn judge_settled(service: Service, blind_spots: [BlindSpot]) -> Judgment {
   Judgment { verdict: conclude(service, evidence), evidence, witness: witness_of(service) }
 }
 
+// Returns the entries that a script may remove.
+pub fn stale_items(service: Service, blind_spots: [BlindSpot]) -> List<Item> {
+  claim match judge(service, blind_spots).verdict {
+    :stale => result == service.items
+    :inconsistent => result == service.items.filter(item => is_dead_for_sure(item, blind_spots))
+    :live | :unknown => result.is_empty()
+  }
+
+  // Whatever the verdict, nobody loses a file that they have, or that may hold their number.
+  claim every item in result {
+    item.holders.is_empty() and not item.is_held_by_other and not may_name_its_writer(item)
+  }
+
+  // Nor one that they may have out of the survey's sight.
+  claim is_in_sight(Service { ..service, items: result }, blind_spots)
+
+  judgment = judge(service, blind_spots)
+  if judgment.verdict is :live | :unknown { return [] }
+  if judgment.verdict is :stale { return service.items }
+
+  var left = List<Item>()
+  for at, item in service.items {
+    if is_left_behind(item, judgment.evidence[at]) { left.push(item) }
+  }
+
+  left
+}
+
+fn is_left_behind(item: Item, evidence: Evidence) -> Bool {
+  // A finding doesn't rule out a user. A new launch may have locked a file that has the old number.
+  if not item.holders.is_empty() or item.is_held_by_other or evidence.is_hidden { return false }
+
+  // The new launch may yet open a pipe or a blank file, but a socket can't be bound again.
+  evidence.finding is :names_nobody(_) | :names_newer(_)
+    or (evidence.finding is :unused and item.entry.kind is :socket)
+}
+
 pub proof fn staleness_ignores_the_program(
   service: Service,
   blind_spots: [BlindSpot],
@@ -257,6 +294,13 @@ spec fn is_debris(service: Service) -> Bool {
 
 spec fn is_abandoned(item: Item) -> Bool {
   item.holders.is_empty() and not item.is_held_by_other and not may_name_its_writer(item)
+}
+
+// It's a socket or holds a number, and it's abandoned, with no blind spot that could hide a user.
+spec fn is_dead_for_sure(item: Item, blind_spots: [BlindSpot]) -> Bool {
+  (item.entry.kind is :socket or item.contents is :number(_))
+    and is_abandoned(item)
+    and every spot in blind_spots { not facts.hides(spot, item.entry.kind) }
 }
 
 // Returns the service with all of its owners, including those that only the other facts make so.
