@@ -1,4 +1,5 @@
-// Words a survey for people: each service's verdict, and then its evidence.
+// Words a survey for people: each service's verdict, and then its evidence. For scripts, it lists
+// the stale files.
 import codec
 import system
 import ./facts { Bearer, BlindSpot, Displaced, Grip, Item, Process, Service, Survey }
@@ -32,6 +33,33 @@ pub fn of(survey: Survey) -> Report {
     text,
     is_all_live: seen.all(verdict => verdict is :live) and survey.not_found.is_empty(),
   }
+}
+
+// Returns each stale file's exact path and a zero byte. `folder` is spelled as the user typed it.
+pub fn stale_files(survey: Survey, folder: [u8]) -> List<u8> {
+  claim result
+    == survey.services
+      .flat_map(service => stale_paths(service, survey.blind_spots))
+      .flat_map(path => {
+        folder
+          + (if folder.ends_with("/") { [] } else { ['/'] })
+          + system.raw_name_bytes(path)
+          + [0]
+      })
+
+  prefix = concat([folder, if folder.ends_with("/") { "" } else { "/" }])
+  paths = survey.services.flat_map(service => stale_paths(service, survey.blind_spots))
+  paths.flat_map(path => concat([prefix, system.raw_name_bytes(path), "\0"]))
+}
+
+// They're in the order of the service's section.
+fn stale_paths(service: Service, blind_spots: [BlindSpot]) -> List<Text> {
+  claim is_permutation(
+    result,
+    verdicts.stale_items(service, blind_spots).map(item => item.entry.path),
+  )
+
+  verdicts.stale_items(service, blind_spots).map(item => item.entry.path).sorted()
 }
 
 // A service's section, with the judgment that it's due. Only claims call this.

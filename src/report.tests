@@ -90,3 +90,21 @@ test "listed services that weren't found are named just above the totals, and ar
     is_all_live: false,
   }
 }
+
+fn debris(name: Str, paths: [Str]) -> Service {
+  Service { name, items: paths.map(path => Item { entry: entry(path, :socket) }) }
+}
+
+test "stale files are in the report's order, which isn't that of the listing or of all the paths" {
+  services = [debris("lab", ["lab0", "lab/b", "lab.a"]), debris("lab-2", ["lab-2"])]
+  expect stale_files(Survey { services }, each("run", "run/"))
+    == "run/lab.a\0run/lab/b\0run/lab0\0run/lab-2\0".bytes
+}
+
+test "a stale file's path has the very bytes of its folder and its name" {
+  survey = Survey { services: [debris("lab", [system.decode_file_name(['\n', '\\', 0xff])])] }
+  expect stale_files(survey, "/") == ['/', '\n', '\\', 0xff, 0]
+  expect stale_files(survey, [0xfe, '/', '/']) == [0xfe, '/', '/', '\n', '\\', 0xff, 0]
+}
+
+expect stale_files(Survey { services: [] }, "run").is_empty()
