@@ -1,7 +1,7 @@
-// leftovers [--services LIST] FOLDER PID...
+// leftovers [--services LIST] [--stale-files] FOLDER PID...
 import cli
 import io
-import unix
+import unix { Stderr }
 import ./contents
 import ./facts { Pid }
 import ./kernel { Kernel }
@@ -22,6 +22,7 @@ claim never uses files except [files.read, Kernel]
 // 1 if any isn't or a listed one isn't found, and with 2 if the survey couldn't be made.
 data Options {
   services: cli.File?,  // a file with a line for each service: NAME PROGRAM PATH...
+  stale_files: Bool,    // print the stale files for xargs -0, and the report on standard error
   folder: cli.File,     // the runtime folder, such as /run
   pids: Pids,           // the processes that might be using it
 }
@@ -30,7 +31,7 @@ data Options {
 type Pids = List<Pid> where it.size > 0
 
 Options is cli.Cli {
-  services as "--services LIST", folder as "FOLDER", pids as "PID"
+  services as "--services LIST", stale_files as "--stale-files", folder as "FOLDER", pids as "PID"
 }
 
 fn main() -> u8 {
@@ -51,16 +52,36 @@ fn main() -> u8 {
   claim if cli.read<Options> returned _ and survey.run never returned _ { result == 2 }
   claim if load_list failed _ { result == 2 and io.with_stdout never called }
 
-  // It prints that survey's report and nothing else, and the verdicts choose the exit code.
+  // Printing takes a survey. With --stale-files, its report has to reach standard error first.
+  claim before io.with_stdout(_) {
+    survey.run returned _ and any cli.read<Options>(_, _, _, _, _) returned options {
+      options.stale_files == (Stderr.write returned :done)
+    }
+  }
+
+  claim Stderr.write.calls.size <= 1
+  claim before Stderr.write(written) {
+    any survey.run(_, _, _) returned found { written == report.of(found).text }
+  }
+
+  // It prints that survey's report or its stale files, and nothing else. Either way, the verdicts
+  // choose the exit code.
   claim every survey.run(_, _, _) returned found {
     spec is_all_live = found.not_found.is_empty() and every service in found.services {
       verdicts.judge(service, found.blind_spots).verdict is :live
     }
 
-    if io.with_stdout failed _ {
+    if io.with_stdout failed _ or Stderr.write returned :failed(_) {
       result == 2
     } else {
-      io.printed() == report.of(found).text and result == if is_all_live { 0 } else { 1 }
+      result == (if is_all_live { 0 } else { 1 })
+        and every cli.read<Options>(_, _, _, _, _) returned options {
+          if options.stale_files {
+            io.printed() == report.stale_files(found, options.folder.setting().exact_bytes())
+          } else {
+            io.printed() == report.of(found).text
+          }
+        }
     }
   }
 
@@ -75,7 +96,17 @@ fn main() -> u8 {
   }
 
   output = report.of(found)
-  io.with_stdout(add => add(output.text)) catch e {
+  if options.stale_files and Stderr.write(output.text) is :failed(e) {
+    return io.report(2, "leftovers: output was lost: {e}")
+  }
+
+  bytes = if options.stale_files {
+    report.stale_files(found, options.folder.setting().exact_bytes())
+  } else {
+    output.text.into_bytes()
+  }
+
+  io.with_stdout(add => add(bytes)) catch e {
     return io.report(2, "leftovers: output was lost: {e}")
   }
 

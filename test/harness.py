@@ -200,6 +200,24 @@ class Case(unittest.TestCase):
         """Expects lab to be the only service, and to have just these lines."""
         self.expect(pids, verdict, f"lab: {verdict}\n{''.join(lines)}\n", **options)
 
+    def stale_files(self, *pids, folder="run", services=None, **options):
+        """Returns the printed paths, and keeps the report and the status. It runs above the folder.
+
+        Both have to be as they are without the option.
+        """
+
+        def run(*flags):
+            command = [PROGRAM, *flags, folder, *map(str, pids)]
+            return subprocess.run(command, capture_output=True, timeout=120, cwd="..", **options)
+
+        listed = ["--services", "services.txt"] if list_option(services) else []
+        done, plain = run(*listed, "--stale-files"), run(*listed)
+        self.assertEqual((done.returncode, done.stderr), (plain.returncode, plain.stdout + plain.stderr))
+        self.status, self.report = done.returncode, done.stderr.decode()
+        *paths, rest = os.fsdecode(done.stdout).split("\0")
+        self.assertEqual(rest, "")
+        return paths
+
     def expect_refusal(self, list_path, why, **options):
         command = [PROGRAM, "--services", list_path, ".", "4194303"]
         done = subprocess.run(command, capture_output=True, text=True, timeout=120, **options)

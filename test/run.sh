@@ -26,6 +26,9 @@ expect_text out '0 services'
 expect_exit 1 "$PROGRAM" run $$
 expect_text out 'lab: stale'
 expect_exit 2 sh -c '"$PROGRAM" run $$ > /dev/full'
+expect_exit 2 sh -c '"$PROGRAM" --stale-files run $$ > /dev/full'
+expect_exit 2 sh -c '"$PROGRAM" --stale-files run $$ 2> /dev/full'
+[ ! -s out ] || { echo "paths were printed, though the report was lost"; exit 1; }
 
 expect_exit 2 "$PROGRAM" missing $$
 expect_text err 'no such file or folder'
