@@ -137,6 +137,10 @@ class Harmless(Case):
         self.assertEqual(harmful, [])
         self.assertIn("5 services: 1 live, 1 stale, 2 inconsistent, 1 unknown", report)
 
+        output = trace_survey([lab, pacs, pager, xray], watch, flags=["--stale-files"])
+        self.assertEqual(harmful, [])
+        self.assertEqual(output, f"{report}./pager.fifo\0./pager.pid\0./pager.sock\0")
+
         sshd = launch(install("../bin/sshd"))
         write("sshd", sshd)
         os.symlink(install("../bin/sshd"), "../link")

@@ -40,6 +40,14 @@ class Large(Case):
             os.mkfifo(f"lab/{number}.fifo")
         self.expect([lab, *read("workers").split()], "live")
 
+    def test_many_stale_files(self):
+        os.mkdir("lab")
+        lab, dead = start(bind("lab/api")), crash(start())
+        paths = [path for number in range(DEAD_SERVICES) for path in [f"dead{number}.pid", f"lab/{number}.lock"]]
+        for path in paths:
+            write(path, dead, age=60)
+        self.assertEqual(self.stale_files(lab), sorted(f"run/{path}" for path in paths))
+
     def test_many_removed_locks(self):
         labs = []
         for process in range(PROCESSES):

@@ -67,4 +67,59 @@ class Paths(Case):
         self.expect_paths({}, [], 2, "no such file or folder", folder="missing")
 
 
+class Processes(Case):
+    def expect_paths(self, pids, names, *said, **options):
+        self.assertEqual(self.stale_files(*pids, **options), [f"run/{name}" for name in names], self.report)
+        for text in said:
+            self.assertIn(text, self.report)
+
+    def test_a_crashed_service_is_removed_by_the_readmes_pipeline(self):
+        pids = [start(bind("pacs.sock")), start()]
+        crash(start(hold_pipe("lab.fifo"), lock("lab.lock"), write_pid("lab.pid"), bind("lab.sock")))
+        self.expect_paths(pids, ["lab.fifo", "lab.lock", "lab.pid", "lab.sock"])
+        self.assertEqual((self.status, len(os.listdir())), (1, 5))
+
+        pipeline = '"$PROGRAM" --stale-files run "$@" | xargs -0r rm --'
+        subprocess.run(["sh", "-c", pipeline, "sh", *map(str, pids)], cwd="..", capture_output=True, check=True)
+        self.expect_paths(pids, [])
+        self.assertEqual((self.status, os.listdir()), (0, ["pacs.sock"]))
+
+    def test_what_an_earlier_launch_left(self):
+        crash(start(bind("lab.ctl"), write_pid("lab.pid"), hold_pipe("lab.fifo"), lock("lab.lock")))
+        for name in ["lab.fifo", "lab.lock"]:
+            os.utime(name, (time.time() - 3600,) * 2)
+        self.expect_paths([start(bind("lab.sock")), start()], ["lab.ctl", "lab.pid"], "lab: inconsistent")
+
+    def test_another_processs_number_is_stale_only_if_it_was_reused(self):
+        pids = [start(bind("lab.sock")), start()]
+        write("lab.pid", pids[1], age=3600)
+        self.expect_paths(pids, ["lab.pid"], "lab: inconsistent")
+        write("lab.pid", pids[1])
+        self.expect_paths(pids, [], "lab: inconsistent")
+
+    def test_only_a_dead_socket_in_a_replaced_ones_place_is_stale(self):
+        first = start(bind("lab.sock"))
+        second = start(remove("lab.sock"), bind("lab.sock"))
+        self.expect_paths([first, second], [], "lab: inconsistent")
+        self.expect_paths([first], [], "lab: inconsistent")
+        self.expect_paths([first, crash(second)], ["lab.sock"], "lab: inconsistent")
+        os.remove("lab.sock")
+        self.expect_paths([first], [], "lab: inconsistent")
+
+    def test_a_file_that_is_in_use_stays_though_it_names_a_dead_process(self):
+        for step, is_supplied in [(lock("lab.pid"), True), (lock("lab.pid"), False), (hold("lab.pid", os.O_RDONLY), True)]:
+            self.setUp()
+            crash(start(bind("lab.ctl"), write_pid("lab.pid")))
+            lab, user = start(bind("lab.sock")), start(step)
+            self.expect_paths([lab] + [user] * is_supplied, ["lab.ctl"], "lab: inconsistent", "which isn't running")
+
+    def test_nothing_is_stale_while_a_process_cannot_be_inspected(self):
+        crash(start(bind("lab.ctl"), write_pid("lab.pid")))
+        with open("lab.lock", "w") as file:
+            lab = launch("cat", file.fileno(), preexec_fn=give_up_tracing)
+        self.expect_paths([lab], ["lab.ctl", "lab.pid"], "lab: inconsistent", preexec_fn=give_up_tracing)
+        pids = [lab, start(forbid_inspection)]
+        self.expect_paths(pids, [], "lab: inconsistent", "couldn't be inspected", preexec_fn=give_up_tracing)
+
+
 main()

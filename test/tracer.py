@@ -57,8 +57,8 @@ def stay_readable():
     assert libc.prctl(PR_SET_SECCOMP, SECCOMP_MODE_FILTER, struct.pack("HP", len(steps), ctypes.addressof(code))) == 0
 
 
-def trace_survey(pids, on_call, services=None):
-    """Returns the report. The calling thread waits for on_call, as each call begins and as it ends."""
+def trace_survey(pids, on_call, services=None, flags=()):
+    """Returns the output. The calling thread waits for on_call, as each call begins and as it ends."""
 
     def prepare():
         os.setpgid(0, 0)
@@ -67,8 +67,8 @@ def trace_survey(pids, on_call, services=None):
         assert ptrace(TRACEME, 0) == 0
 
     with tempfile.TemporaryFile("w+") as report:
-        command = [PROGRAM, *list_option(services), ".", *map(str, pids)]
-        survey = subprocess.Popen(command, stdout=report, preexec_fn=prepare)
+        command = [PROGRAM, *flags, *list_option(services), ".", *map(str, pids)]
+        survey = subprocess.Popen(command, stdout=report, stderr=report, preexec_fn=prepare)
         os.waitpid(survey.pid, 0)
         options = MARK_CALLS | FOLLOW_FORKS | FOLLOW_THREADS | FOLLOW_EXECS | END_WITH_TRACER
         assert ptrace(SETOPTIONS, survey.pid, data=options) == 0
