@@ -99,6 +99,10 @@ pub fn judge(service: Service, blind_spots: [BlindSpot]) -> Judgment {
   // A healthy service is live, whatever blind spots there are.
   claim if launches.is_healthy(settled) { result.verdict is :live }
 
+  // The evidence shows which sockets and numbers are dead, whatever the verdict is.
+  claim every at, item in service.items { tells_if_dead(result.evidence[at], item, blind_spots) }
+
+  proof settling_keeps_the_dead(service, blind_spots)
   proof settling_keeps_debris(service, blind_spots)
   proof live_needs_an_owner_or_a_program(service)
   judge_settled(settle(service), blind_spots)
@@ -124,6 +128,7 @@ fn judge_settled(service: Service, blind_spots: [BlindSpot]) -> Judgment {
   }
 
   claim if launches.is_healthy(service) { result.verdict is :live }
+  claim every at, item in service.items { tells_if_dead(result.evidence[at], item, blind_spots) }
 
   items = service.items
   owners = owners_of(items)
@@ -167,6 +172,8 @@ pub fn stale_items(service: Service, blind_spots: [BlindSpot]) -> List<Item> {
 
   var left = List<Item>()
   for at, item in service.items {
+    invariant left == service.items[..at].filter(each => is_dead_for_sure(each, blind_spots))
+
     if is_left_behind(item, judgment.evidence[at]) { left.push(item) }
   }
 
@@ -439,6 +446,8 @@ fn examine(item: Item, owners: [Process], leaders: [Process]) -> Finding {
   claim if owners.is_empty() and not launches.has_owner(item) {
     (result is :unused | :names_nobody(_) | :names_newer(_)) == is_abandoned(item)
   }
+
+  claim finds_if_dead(result, item)
 
   if leaders.first() is some(leader) and item.is_owned() and not is_led_by(item, leaders) {
     // An owner that has nothing open would otherwise be left out of the evidence.

@@ -142,3 +142,31 @@ proof fn live_needs_an_owner_or_a_program(service: Service) {
     }
   }
 }
+
+// An entry that somebody has may be found dead too, so this only settles the others.
+spec fn finds_if_dead(finding: Finding, item: Item) -> Bool {
+  if finding is :names_nobody(_) | :names_newer(_) {
+    item.contents is :number(_) and not may_name_its_writer(item)
+  } else if finding is :unused and item.entry.kind is :socket {
+    item.contents is :nothing
+  } else {
+    not ((item.entry.kind is :socket or item.contents is :number(_)) and is_abandoned(item))
+  }
+}
+
+spec fn tells_if_dead(evidence: Evidence, item: Item, blind_spots: [BlindSpot]) -> Bool {
+  opaque
+
+  finds_if_dead(evidence.finding, item)
+    and evidence.is_hidden == any spot in blind_spots { facts.hides(spot, item.entry.kind) }
+}
+
+proof fn settling_keeps_the_dead(service: Service, blind_spots: [BlindSpot]) {
+  claim every at, item in service.items {
+    every evidence: Evidence {
+      if tells_if_dead(evidence, settle(service).items[at], blind_spots) {
+        tells_if_dead(evidence, item, blind_spots)
+      }
+    }
+  }
+}
