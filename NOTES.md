@@ -7,6 +7,9 @@
   `not seen in use` if a blind spot hides its user. Printing those would call them stale, against
   rules 2 and 3. So a file is left out if any process is seen to have it, or a blind spot could hide
   one that does.
+- **Should it print paths if the report can't be written to standard error?** It prints none, and exits
+  with 2, as for any output that's lost, so that nothing is removed without its evidence. That
+  includes `2>&-`, so hide the report with `2>/dev/null`.
 
 ## Rules that must always hold
 1. The survey never connects to a socket, opens a named pipe, sends a signal or changes a file. It
@@ -104,6 +107,4 @@
   and says that it isn't from the same launch.
 - An inconsistent service's stale files are printed even if another part of it couldn't be examined,
   or an older file at the same path was replaced under its owner.
-- With `--stale-files`, the report is written first. If it can't be, no path is printed, and the exit
-  status is 2, as for any output that's lost.
 - Times are in UTC. The report escapes control characters, backslashes and bytes that aren't UTF-8.
