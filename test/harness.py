@@ -93,6 +93,12 @@ def write(path, text, age=0):
         os.utime(path, (time.time() - age,) * 2)
 
 
+def put(files):
+    for path, text in files.items():
+        os.makedirs(os.path.dirname(path) or ".", exist_ok=True)
+        write(path, text)
+
+
 def list_option(services):
     """Saves a list of services beside the surveyed folder, and returns the arguments that give it."""
     if services is None:

@@ -5,12 +5,6 @@ from harness import *
 DEAD, NOBODY = 4194304, 4194303
 
 
-def put(files):
-    for path, text in files.items():
-        os.makedirs(os.path.dirname(path) or ".", exist_ok=True)
-        write(path, text)
-
-
 class Paths(Case):
     def expect_paths(self, files, paths, status, said, **options):
         put(files)
