@@ -1,8 +1,54 @@
 #!/usr/bin/env python3
 """Surveys idle pipes and blank lock files that are grouped apart from the rest of their home."""
+import random
+import stat
+
 from harness import *
 
 DEAD, NOBODY = 4194304, 4194303
+
+
+class Tree:
+    """Draws a folder of idle files, other debris, signs of life and a list. `lab` is its one process."""
+
+    FOLDERS = ["lab", "lab/locks", "lab/lock", "lab/a/b", "lab2", "lab.sock", "lock", "lock/lab", "spool", "spool/lab"]
+    NAMES = ["lab", "lab2", "lock", "spool", "db"]
+    IDLE, DEBRIS = ["pipe", "blank lock"], ["dead socket", "dead number", "blank number", "lock with a dead number"]
+    ALIVE = ["bound socket", "held lock", "unsupplied number", "removed socket", "removed lock"]
+
+    def __init__(self, seed):
+        draw, self.uses = random.Random(seed), {}
+        self.sticky = {folder for folder in self.FOLDERS if draw.random() < 0.2}
+        for folder in self.FOLDERS:
+            os.makedirs(folder)
+            os.chmod(folder, 0o1700 if folder in self.sticky else 0o700)
+        for _ in range(draw.randint(2, 12)):
+            use = draw.choice(self.IDLE * 6 + self.DEBRIS + self.ALIVE)
+            ending = ".lock" if "lock" in use else ".pid" if "number" in use else ".fifo" if use == "pipe" else ".ctl"
+            name = draw.choice(self.NAMES) + draw.choice(["", "", ".sock"]) + ending
+            self.uses[os.path.join(draw.choice([""] * 3 + self.FOLDERS), name)] = use
+        self.listed = {name: draw.choice([*self.uses, "none"]) for name in draw.sample(["lab", "lab/locks", "x", "y"], draw.randint(0, 2))}
+        self.lab = start(*[self.step(path, use, draw.choice([0, 3600])) for path, use in self.uses.items()])
+
+    def step(self, path, use, age):
+        if use in ["pipe", "dead socket"]:
+            return lambda: os.mknod(path, 0o600 | (stat.S_IFIFO if use == "pipe" else stat.S_IFSOCK))
+        if use.startswith("blank") or use.endswith("number"):
+            return lambda: write(path, DEAD if "dead" in use else 1 if "unsupplied" in use else "", age)
+        take = bind(path) if "socket" in use else lock(path)
+        return lambda: (take(), use.startswith("removed") and os.remove(path))
+
+    def home(self, path):
+        """Returns None for one that doesn't count. No drawn name has a dot before its endings."""
+        home = path.split("/" if "/" in path else ".")[0]
+        return None if home in self.sticky or home == "lock" else home
+
+    def stale_services(self, paths_of):
+        """Returns the stale ones, given each service's paths."""
+        debris = {name for name, paths in paths_of.items() if not any(self.uses[path] in self.ALIVE for path in paths)}
+        occupied = {self.home(path) for name in paths_of.keys() - debris for path in paths_of[name]} - {None}
+        idle = {name for name in debris - self.listed.keys() if all(self.uses[path] in self.IDLE for path in paths_of[name])}
+        return debris - {name for name in idle if any(self.home(path) in occupied for path in paths_of[name])}
 
 
 class Homes(Case):
@@ -77,6 +123,27 @@ class Homes(Case):
         put({"lab.pid": 1, "lab.lock": "", "lab/queue.lock": ""})
         verdicts = {"lab": "unknown", "laboratory": "unknown", "queue": "stale"}
         self.expect_survey([NOBODY], verdicts, ["lab/queue.lock"], services="laboratory - lab.pid\nqueue - lab/queue.lock\n")
+
+    def test_just_the_debris_of_a_drawn_tree_is_stale(self):
+        for seed in range(150):
+            with self.subTest(seed=seed):
+                self.setUp()
+                tree = Tree(seed)
+                services = "".join(f"{name} - {path}\n" for name, path in tree.listed.items())
+                printed = self.stale_files(tree.lab, services=services)
+                crash(tree.lab)
+                sections = re.findall(r"^(\S+): (\w+)\n((?:  .*\n)+)", self.report, re.M)
+                paths_of = {name: re.findall(r"^  (\S+): ", lines, re.M) for name, _, lines in sections}
+                stale = tree.stale_services(paths_of)
+                self.assertCountEqual(sum(paths_of.values(), []), tree.uses)
+                for name, verdict, _ in sections:
+                    paths = {f"run/{path}" for path in paths_of[name]}
+                    if name in stale:
+                        self.assertEqual((verdict, paths & set(printed)), ("stale", paths), self.report)
+                    elif all(tree.uses[path] in tree.IDLE for path in paths_of[name]):
+                        self.assertEqual((verdict, paths & set(printed)), ("unknown", set()), self.report)
+                    else:
+                        self.assertNotEqual(verdict, "stale", self.report)
 
 
 main()
