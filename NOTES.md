@@ -23,9 +23,10 @@
    process that wasn't inspected. Nor is one whose files come from two launches, unless it has no
    number and no owned lock, and only its sockets and pipes have unrelated owners.
 6. Debris is called stale when every supplied process was inspected, even if its process number has
-   gone to a newer supplied process, or to a newer thread of one. There are three exceptions. After
+   gone to a newer supplied process, or to a newer thread of one. There are four exceptions. After
    the clock was set forward, rule 8 outweighs this one. An unused pipe or socket is unknown if the
-   kernel may be hiding its user. And a socket's name may wrongly point to the debris's service.
+   kernel may be hiding its user. A socket's name may wrongly point to the debris's service. And idle
+   pipes and blank lock files are unknown if they may be a neighbor's, as README.md's "Homes" says.
 7. Every socket, pipe, lock file and process number file is reported once, with its evidence.
 8. A file that may have been written while the process or thread that it names was running is never
    stale, so long as that still runs. The exception is a clock that was set forward after it
@@ -40,6 +41,8 @@
 13. `--stale-files` prints every entry of a stale service once, and nothing of a live or unknown
     service. To print a file is to call it stale, so rules 2, 3 and 8 hold for each one.
 14. `--stale-files` changes no verdict, and the program itself removes nothing.
+15. An unlisted service with only idle pipes and blank lock files is never stale in a live service's
+    home, unless that's sticky or named `lock`.
 
 ## Other rules
 - At least one PID is required, so that a failed `pgrep` can't make everything look stale.
@@ -78,6 +81,10 @@
 - A pipe's line says "only for writing" if such writers are its only holders.
 - An unused pipe or blank lock file leaves a service live if it dates from an owner's lifetime. If
   it's older than every owner, it's from an earlier launch, and the service is inconsistent.
+- A blank process number file isn't a blank lock file, so its service can be stale in any home.
+- A service is in the home of each path that it has a line for, even one that was removed, changed or
+  couldn't be examined. If several in a home aren't stale, its idle files' lines name the first.
+- A group that joins a listed service by its name is listed, so it can be stale in any home.
 - A socket's name is looked up from its owner's present root and working folder. If that leads neither
   to the socket nor into the surveyed folder, or the owner wasn't inspected, the survey guesses. It
   tries a full name from its own root. It matches an inspected owner's relative name, or one through

@@ -132,6 +132,7 @@ pub data Service {
   displaced: List<Displaced> = [],
   unexamined: List<Unexamined> = [],
   changed: List<Text> = [],  // the paths of entries that came, went or changed during the survey
+  neighbor: Text? = none,    // another service, whose idle files these may be (homes.stet)
 }
 
 pub data Survey {

@@ -130,12 +130,14 @@ fn entry_lines(service: Service, judgment: Judgment) -> List<(Text, Text)> {
   claim result.size == service.items.size
   claim every at, item in service.items {
     result[at].0 == item.entry.path
-      and result[at].1 == describe_item(item, judgment.evidence[at], judgment.witness)
+      and result[at].1
+        == describe_item(item, judgment.evidence[at], judgment.witness, service.neighbor)
   }
 
   var lines = List<(Text, Text)>()
   for at, item in service.items {
-    lines.push((item.entry.path, describe_item(item, judgment.evidence[at], judgment.witness)))
+    line = describe_item(item, judgment.evidence[at], judgment.witness, service.neighbor)
+    lines.push((item.entry.path, line))
   }
 
   lines
@@ -165,7 +167,7 @@ fn describe_displaced(lost: Displaced) -> Text {
 
 const grip_labels: List<Text> = Set.of(Grip.all.map(grip => Text(grip.label))).keys()
 
-fn describe_item(item: Item, evidence: Evidence, witness: Witness) -> Text {
+fn describe_item(item: Item, evidence: Evidence, witness: Witness, neighbor: Text?) -> Text {
   var parts: List<Text> = [item.entry.kind.label]
   for label in grip_labels {
     holders = item.holders.filter(holder => holder.grip.label == label)
@@ -177,6 +179,10 @@ fn describe_item(item: Item, evidence: Evidence, witness: Witness) -> Text {
   if describe_finding(item, evidence, witness) is some(finding) { parts.push(finding) }
   if evidence.is_hidden and evidence.points_to is :unknown {
     parts.push("a blind spot below might hide its user")
+  }
+
+  if neighbor is some(name) {
+    parts.push("may belong to {printable(name)}, which shares its home and isn't stale")
   }
 
   parts.join("; ")

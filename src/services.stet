@@ -204,8 +204,9 @@ spec fn Grouping.has_service_for(self, path: Str, services: [Service]) -> Bool {
 }
 
 spec fn Grouping.is_share(self, found: Ungrouped, service: Service) -> Bool {
-  Service { name, program, items, displaced, unexamined, changed } = service
+  Service { name, program, items, displaced, unexamined, changed, neighbor } = service
   program == @list.program_of(name)
+    and neighbor is none
     and items == found.items.filter(item => @service_of(item.entry.path) == name)
     and displaced == found.displaced.filter(lost => @service_of_file(lost.path) == name)
     and unexamined == found.gaps.filter(gap => gap.service == name).map(gap => gap.part)
@@ -221,7 +222,7 @@ fn split_path(path: Str) -> (Str, Str) {
 
 // Takes off the endings that say what a file is for, so that a.sock.lock goes with a.sock. Other
 // dots stay, so that php8.1.pid doesn't go with php8.2.pid.
-fn stem(name: Str) -> Str {
+pub fn stem(name: Str) -> Str {
   var rest = name
   loop {
     lower = rest.lower_ascii()

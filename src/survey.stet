@@ -5,6 +5,7 @@ import ./contents
 import ./displacement
 import ./entries { Entry }
 import ./facts { Item, Pid, Service, Survey }
+import ./homes { Homes }
 import ./kernel_tables { Translator }
 import ./processes { is_gone, lists_uninspected, was_inspected }
 import ./service_list { ServiceList }
@@ -171,7 +172,7 @@ pub fn run(path: Path, pids: [Pid], list: ServiceList = ServiceList.empty()) -> 
   }
 
   Survey {
-    services: grouped,
+    services: Homes.of(listing).add_neighbors(grouped, list, used.blind_spots),
     blind_spots: used.blind_spots,
     not_running: used.not_running,
     other_disks: listing.other_disks,

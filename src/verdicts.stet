@@ -59,6 +59,9 @@ pub fn judge(service: Service, blind_spots: [BlindSpot]) -> Judgment {
       and every item in service.items { item.holders.is_empty() and not item.is_held_by_other }
   }
 
+  // Nor are idle files that may be a neighbor's.
+  claim if result.verdict is :stale { service.neighbor is none }
+
   // Neither a number alone nor writing to a pipe alone makes anything live.
   claim if result.verdict is :live { shows_an_owner(service) or shows_its_program(service) }
 
@@ -296,6 +299,7 @@ spec fn is_debris(service: Service) -> Bool {
   service.displaced.is_empty()
     and service.unexamined.is_empty()
     and service.changed.is_empty()
+    and service.neighbor is none
     and every item in service.items { is_abandoned(item) }
 }
 
@@ -530,5 +534,6 @@ fn conclude(service: Service, evidence: [Evidence]) -> Verdict {
   if evidence.any(each => each.points_to is :inconsistent) { return :inconsistent }
   if not service.displaced.is_empty() or not service.unexamined.is_empty() { return :unknown }
   if evidence.any(each => each.points_to is :unknown) { return :unknown }
-  if evidence.any(each => each.points_to is :live) { :live } else { :stale }
+  if evidence.any(each => each.points_to is :live) { return :live }
+  if service.neighbor is none { :stale } else { :unknown }
 }

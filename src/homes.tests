@@ -1,0 +1,44 @@
+import ./entries { Entry, FileId, Folder, Kind, Unexamined }
+import ./facts { Displaced }
+
+const id = FileId { device: 1, inode: 1 }
+
+test home_of_file {
+  "lab/locks/db.lock" => "lab"
+  "lab.sock/api"      => "lab.sock"
+  "lab.sock.lock"     => "lab"
+  "php8.2.pid"        => "php8.2"
+}
+
+fn idle(path: Str, kind: Kind = :lock_file) -> Service {
+  Service {
+    name: path,
+    items: [Item { entry: Entry { path, kind, id, modified: Moment.epoch() } }],
+  }
+}
+
+fn neighbors(all: [Service], blind_spots: [BlindSpot] = []) -> List<Text?> {
+  homes = Homes.of(Listing { folders: [Folder { path: "lab.sock", id, is_sticky: false }] })
+  homes.add_neighbors(all, ServiceList.empty(), blind_spots).map(service => service.neighbor)
+}
+
+test "a path that was replaced, changed or unexamined puts its service in that home" {
+  other = each(
+    Service { name: "other", displaced: [Displaced { path: "lab.sock", owner: none }] },
+    Service { name: "other", changed: ["lab.pid"] },
+    Service { name: "other", unexamined: [Unexamined { path: "lab/a", why: "access is denied" }] },
+  )
+
+  expect neighbors([idle("lab/b/c.lock"), idle("pacs.lock"), other]) == ["other", none, none]
+}
+
+test "a folder that couldn't be examined is its own home, whatever its name ends in" {
+  other = Service { name: "other", unexamined: [Unexamined { path: "lab.sock", why: "denied" }] }
+  expect neighbors([idle("lab.lock"), idle("lab.sock/a/b.lock"), other]) == [none, "other", none]
+}
+
+test "idle services only keep each other from being stale if a blind spot hides one" {
+  all = [idle("lab/a.lock"), idle("lab/b.fifo", :pipe)]
+  expect neighbors(all) == [none, none]
+  expect neighbors(all, [:opening_pipe(10)]) == ["lab/b.fifo", none]
+}
