@@ -93,6 +93,32 @@ class Sockets(Case):
         os.rmdir("lab")
         self.expect([lab], "inconsistent", "lab/api: replaced or removed")
 
+    def lose_the_folder(self, enter, name, *steps):
+        """Returns a process that has entered lab and bound the name, and the line that it's due."""
+        self.setUp()
+        os.mkdir("lab")
+        lab = start(*steps, lambda: enter("lab"), bind(name))
+        shutil.rmtree("lab")
+        return lab, f"  lab/api.sock: replaced or removed under process {lab} (labd), which still has the old socket\n"
+
+    def expect_loss_of_the_folder(self, enter, name):
+        lab, line = self.lose_the_folder(enter, name)
+        self.expect_lines([lab], "inconsistent", line)
+        os.mkfifo("lab.fifo")
+        write("lab.lock", "")
+        self.expect([lab], "inconsistent", line)
+        self.assertEqual(self.stale_files(lab), [])
+
+        lab, line = self.lose_the_folder(enter, name, lock("lab.lock"))
+        self.expect([lab], "inconsistent", line)
+
+    def test_an_owner_whose_working_folder_was_removed(self):
+        self.expect_loss_of_the_folder(os.chdir, "api.sock")
+
+    @unittest.skipUnless(os.geteuid() == 0, "only root may change its root")
+    def test_an_owner_whose_root_was_removed(self):
+        self.expect_loss_of_the_folder(os.chroot, "/api.sock")
+
     def test_a_process_that_replaces_its_own_socket(self):
         self.expect([start(bind("lab.sock"), lambda: os.remove("lab.sock"), bind("lab.sock"))], "live")
 
