@@ -33,6 +33,24 @@ def can_be_followed(naming, move):
     return move == "stays" or (naming in ABSOLUTE and move == "leaves its folder")
 
 
+def is_within(path, folder):
+    return f"{path}/".startswith(f"{folder}/")
+
+
+def ways_to_bind(path):
+    """Yields each step that binds the path, by the name that it has from some working folder or root."""
+    for folder in [".", "lab", "lab/tmp", "lab/tmp/w", "../out/w"]:
+        name = os.path.relpath(path, folder)
+        yield f"{name} from {folder}", lambda: (os.chdir(folder), bind(name)())
+        if os.geteuid() == 0 and is_within(path, folder):
+            for start_of_name in ["/", "/../", "../"]:
+                rooted = start_of_name + name
+                yield f"{rooted} under {folder}", lambda: (os.chroot(folder), os.chdir("/"), bind(rooted)())
+
+
+SUCCESSORS = {"nothing": id, "a folder": os.mkdir, "a file": lambda path: write(path, "")}
+
+
 class Names(Case):
     def for_each_case(self, check):
         for naming, move in itertools.product(NAMINGS, MOVES):
@@ -76,6 +94,29 @@ class Names(Case):
         self.expect([first], "live")
         os.remove("lab.sock")
         self.expect([first, start(bind("lab.sock"))], "unknown", f"replaced or removed under process {first}")
+
+    def test_whichever_folder_is_removed_just_the_sockets_that_were_in_it_are_lost(self):
+        paths, removals = ["lab/api", "lab/tmp/api", "../out/api"], ["lab", "lab/tmp", "lab/tmp/w", "../out/w"]
+        for path, removed, successor in itertools.product(paths, removals, SUCCESSORS):
+            for way, step in ways_to_bind(path):
+                if re.match("/.*tmp/api under lab", way) and removed == "lab/tmp":
+                    continue  # It looks just like a name that was bound under the old root (README.md).
+                with self.subTest(way=way, removed=removed, successor=successor):
+                    self.setUp()
+                    for folder in ["lab/tmp/w", "../out/w"]:
+                        os.makedirs(folder)
+                    lab, namesake = start(step), serve("pacs")
+                    shutil.rmtree(removed)
+                    SUCCESSORS[successor](removed)
+                    verdicts = self.survey(lab, namesake)
+                    crash(lab), crash(namesake)
+
+                    is_lost, expected = is_within(path, removed), {"pacs": "live"}
+                    if not path.startswith("../"):
+                        expected[os.path.dirname(path)] = "inconsistent" if is_lost else "live"
+                    self.assertEqual(verdicts, expected, self.report)
+                    losses = re.findall(r"(\S+): replaced or removed under process (\d+)", self.report)
+                    self.assertEqual(losses, [(path, str(lab))] * is_lost)
 
 
 main()
