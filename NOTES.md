@@ -85,11 +85,12 @@
 - A service is in the home of each path that it has a line for, even one that was removed, changed or
   couldn't be examined. If several in a home aren't stale, its idle files' lines name the first.
 - A group that joins a listed service by its name is listed, so it can be stale in any home.
-- A socket's name is looked up from its owner's present root and working folder. If that leads neither
-  to the socket nor into the surveyed folder, or the owner wasn't inspected, the survey guesses. It
-  tries a full name from its own root. It matches an inspected owner's relative name, or one through
-  /proc/self, with each socket of the same last name. A service that a guess points to is unknown,
-  even if the socket was really a namesake elsewhere on that disk.
+- A socket's name is looked up from its owner's present root and working folder, or from where they
+  were if they've been removed. If that leads neither to the socket nor into the surveyed folder, or
+  the owner wasn't inspected, the survey guesses. It tries a full name from its own root. It matches
+  an inspected owner's relative name, or one through /proc/self, with each socket of the same last
+  name. A service that a guess points to is unknown, even if the socket was really a namesake
+  elsewhere on that disk.
 - A removed lock file or process number file makes its service inconsistent, even if no entry or
   subfolder is left. Each inspected process that still has it locked gets one line, unless it has
   locked the file now at that path too. Shared locks and record locks count, and leases don't.

@@ -2,6 +2,7 @@
 import system
 import ./entries { Entry, FileId, Listing, last_name }
 import ./facts { Displaced }
+import ./kernel_names { FormerName }
 import ./kernel_tables { Translator }
 import ./lookups { Place }
 import ./processes { Hold, Inspection }
@@ -9,18 +10,19 @@ import ./removed_locks { RemovedLock }
 import ./socket_table { BoundSocket }
 
 // The inspections' sockets have to be traced first. A process gets a blind spot if one of its
-// sockets' names can't be looked up.
+// sockets' names can't be looked up. `top` is the surveyed folder's full name.
 pub fn find_sockets(
   edit inspections: [Inspection],
   table: [BoundSocket],
   listing: Listing,
+  top: Str,
   translator: Translator,
 ) -> List<Displaced> {
   claim every at, inspection in inspections { inspection.extends((old inspections)[at]) }
 
   servers = table.filter(socket => not socket.is_connection and translator.is_on_disk(socket.file))
   by_inode = Map.of(servers, socket => (socket.inode, socket))
-  places = Places.of(listing)
+  places = Places.of(listing, top)
 
   var displaced = List<Displaced>()
   for edit inspection in inspections {
@@ -63,13 +65,13 @@ pub fn find_locks(
   top: Str,
   translator: Translator,
 ) -> List<Displaced> {
-  spec known = Places.of(listing)
+  spec known = Places.of(listing, top)
 
   // A lock that was traced to the folder is reported, unless its process has locked the new file
   // too, or that can't be seen.
   claim every inspection in inspections {
     every lock in inspection.removed_locks {
-      if translator.is_on_disk(lock.file) and known.path_of_lock(lock, top) is some(path) {
+      if translator.is_on_disk(lock.file) and known.path_of_lock(lock) is some(path) {
         result.has(Displaced { path, kind: lock.kind, owner: inspection.process })
           or known.is_out_of_sight(path)
           or any entry in listing.entries {
@@ -79,12 +81,13 @@ pub fn find_locks(
     }
   }
 
-  places = Places.of(listing)
-  inspections.flat_map(inspection => places.locks_lost_by(inspection, top, translator))
+  places = Places.of(listing, top)
+  inspections.flat_map(inspection => places.locks_lost_by(inspection, translator))
 }
 
 // The paths in the surveyed folder, indexed for each way of looking a socket or a lock up.
 type Places {
+  top: Text,
   folders: Map<FileId, Text>,
   files: Map<Text, FileId>,
   sockets_by_last_name: Map<Text, List<Entry>>,
@@ -92,9 +95,10 @@ type Places {
   lock_paths: Set<Text>,
 }
 
-fn Places.of(listing: Listing) -> Places {
+fn Places.of(listing: Listing, top: Str) -> Places {
   sockets = listing.entries.filter(entry => entry.kind is :socket)
   Places {
+    top,
     folders: Map.of(listing.folders, folder => (folder.id, folder.path)),
     files: Map.of(listing.entries, entry => (entry.path, entry.id)),
     sockets_by_last_name: sockets.group_by(entry => last_name(entry.path)),
@@ -113,19 +117,37 @@ fn Places.lost_by(
 ) -> List<Displaced> {
   Inspection { process, view, holds, .. } = inspection
   name = system.decode_file_name(socket.name)
-  if lookups.follow(view, name) is some(place) and not is_from_our_root(name, place) {
-    if @path_of(place) is some(path) {
-      return if @is_lost(path, own, holds) { [Displaced { path, owner: process }] } else { [] }
-    }
 
+  // The process may have changed its root or its working folder since it bound the name.
+  (paths, is_certain) = match @look_up(view, name, socket) {
+    some(found) => (found, true)
+    none => (@guess_by_full_name(name) else @guess_by_last_name(name, own), false)
+  }
+
+  paths
+    .filter(path => @is_lost(path, own, holds))
+    .map(path => Displaced { path, owner: copy process, is_certain })
+}
+
+// Returns the path in the folder, if any, that a socket's name has for its process. Returns none if
+// the name leads neither to the socket nor into the folder.
+fn Places.look_up(self, view: Str, name: Str, socket: BoundSocket) -> List<Text>? {
+  place = try lookups.follow(view, name)
+  if not is_from_our_root(name, place) {
+    if @path_of(place) is some(path) { return [path] }
     if is_file_of(place, socket) { return [] }
   }
 
-  // The process may have changed its root or its working folder since it bound the name.
-  guesses = @guess_by_full_name(name) else @guess_by_last_name(name, own)
-  guesses
-    .filter(path => @is_lost(path, own, holds))
-    .map(path => Displaced { path, owner: copy process, is_certain: false })
+  // Every name breaks off in a root that was removed, so it takes more to show that one is ours.
+  path = try @former_path(try kernel_names.former_name_of(view, place))
+  if @fits_our_root(name, socket) catch _ { false } { none } else { [path] }
+}
+
+// Whether a name leads to the socket or into the folder, from the survey's own root.
+fn Places.fits_our_root(self, name: Str, socket: BoundSocket) -> Bool {
+  name.starts_with("/")
+    and lookups.follow("self", name) is some(place)
+    and (@path_of(place) is not none or is_file_of(place, socket))
 }
 
 // Returns the path in the folder, if any, that a name has under the survey's own root. Returns none
@@ -157,22 +179,17 @@ fn Places.is_lost(self, path: Str, own: [FileId], holds: Set<Hold>) -> Bool {
 }
 
 // Returns each path once, however many of its files the process has had.
-fn Places.locks_lost_by(
-  self,
-  inspection: Inspection,
-  top: Str,
-  translator: Translator,
-) -> List<Displaced> {
+fn Places.locks_lost_by(self, inspection: Inspection, translator: Translator) -> List<Displaced> {
   claim every lock in inspection.removed_locks {
     if translator.is_on_disk(lock.file)
-        and @path_of_lock(lock, top) is some(path)
+        and @path_of_lock(lock) is some(path)
         and @is_lock_lost(path, inspection.holds) {
       result.has(Displaced { path, kind: lock.kind, owner: inspection.process })
     }
   }
 
   lost = inspection.removed_locks.filter_map(lock => {
-    path = try @path_of_lock(lock, top)
+    path = try @path_of_lock(lock)
     if not translator.is_on_disk(lock.file) or not @is_lock_lost(path, inspection.holds) {
       return none
     }
@@ -184,15 +201,18 @@ fn Places.locks_lost_by(
 }
 
 // Returns the path that a removed file had, if it was in the surveyed folder and counts there.
+fn Places.path_of_lock(self, lock: RemovedLock) -> Text? {
+  path = try @former_path(lock.former)
+  if entries.kind_of_path(path, @lock_paths) is none { none } else { path }
+}
+
 // Folders are compared by identity where they can be, since another mount gives the same folder
 // another name.
-fn Places.path_of_lock(self, lock: RemovedLock, top: Str) -> Text? {
-  path = match lock.trail {
+fn Places.former_path(self, former: FormerName) -> Text? {
+  match former.trail {
     some(trail) => entries.join(try @folders.get(trail.folder), trail.rest)
-    none => Text(try lock.name.strip_prefix("{top.trim_suffix("/")}/"))
+    none => Text(try former.name.strip_prefix("{@top.trim_suffix("/")}/"))
   }
-
-  if entries.kind_of_path(path, @lock_paths) is none { none } else { path }
 }
 
 // A process that has locked the new file too has replaced its own. `holds` is that process's.

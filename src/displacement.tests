@@ -3,9 +3,11 @@ import io
 import system { FakeDisk }
 import unix { FileControl, FileInfo }
 import ./facts { BlindSpot, Process }
+import ./fake_machine { FakeKernel }
+import ./kernel { Kernel }
 import ./proc_text { KernelId }
 
-with Fs, Disk, FileInfo, FileControl = FakeDisk.new()
+with Fs, Disk, FileInfo, FileControl = FakeDisk.new(), Kernel = FakeKernel {}
 
 const lab = Process { pid: 10 }
 const disk = 1
@@ -16,7 +18,8 @@ fn find_removed(device: Int = disk, name: Str = "lab.sock") -> (List<Displaced>,
   file = KernelId { device, inode: 77 }
   socket = BoundSocket { inode: 5, file, name: name.bytes, is_connection: false }
   listing = entries.list(io.Folder.open_to_read("run"))
-  displaced = find_sockets(edit inspections, [socket], listing, Translator.new([], disk))
+  displaced =
+    find_sockets(edit inspections, [socket], listing, "/here/run", Translator.new([], disk))
   (displaced, inspections[0].blind_spots)
 }
 

@@ -6,7 +6,7 @@ import system
 import unix { Metadata }
 import ./entries { FileId }
 import ./kernel { Kernel }
-import ./lookups
+import ./lookups { Place }
 import ./proc_text
 import ./processes { in_proc }
 
@@ -14,6 +14,46 @@ pub const mark = " (deleted)"
 
 // The last folder that's left on a file's way, and the rest of its name.
 pub data Trail { folder: FileId, rest: Text }
+
+// Where a removed file was.
+pub data FormerName {
+  name: Text,     // its full name, as the kernel spells it
+  trail: Trail?,  // none if the survey may not enter a folder on the way
+}
+
+pub fn FormerName.of(root: Str, name: Str) -> FormerName {
+  FormerName { name, trail: trail_of(root, name) catch io.Error { reason: :denied, .. } { none } }
+}
+
+// Returns where a place was, if the working folder or the root that it starts from has been
+// removed. `view` is the process's folder in /proc.
+pub fn former_name_of(view: Str, place: Place) -> FormerName? {
+  (link, way) = place.folder.trim_prefix("{view}/").cut('/')
+  (root, start) = try name_before_removal(view, link)
+
+  // The way to a place goes through no links, so each .. takes off one part.
+  var parts = lookups.parts_of(start)
+  for part in lookups.parts_of(way else "") + place.rest {
+    if part == ".." { _ = parts.pop() } else { parts.push(part) }
+  }
+
+  FormerName.of(root, "/{parts.join("/")}")
+}
+
+// If a process's exe, cwd or root has been removed, returns the root of names and the name it had.
+pub fn name_before_removal(view: Str, link: Str) -> (Text, Text)? {
+  file = try processes.metadata_in_proc("{view}/{link}")
+  target = target_of("{view}/{link}") catch e {
+    if e is :name_too_long and file.links > 0 { return none }
+    fail e
+  }
+
+  name = try target.strip_suffix(mark)
+  root = root_of_names(view, Kernel.mount_of("/proc/{view}/{link}"))
+
+  // The mark may be part of the file's real name.
+  if file.links > 0 and is_named("{root}{target}", file) { none } else { (root, Text(name)) }
+}
 
 pub fn target_of(link: Str) -> Text { system.decode_file_name(Kernel.link_in_proc(link)) }
 

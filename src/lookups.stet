@@ -22,8 +22,9 @@ pub fn follow(view: Str, name: Str) -> Place? {
     if part is "self" | "thread-self" and is_same(folder, "{root}/proc") { return none }
     next = if part == ".." and is_same(folder, root) { "{folder}/." } else { "{folder}/{part}" }
     found = file_details.metadata(in_proc(next), false) else break
+    if found.kind is not :folder | :link { break }
     _ = ahead.pop()
-    if found.kind is not :link {
+    if found.kind is :folder {
       folder = next
       continue
     }

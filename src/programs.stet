@@ -2,8 +2,7 @@
 // that can't be found out just doesn't count, so that it can't keep a service from being stale.
 import file_details
 import ./entries { FileId }
-import ./kernel { Kernel }
-import ./kernel_names { Trail, is_named, mark, root_of_names, target_of, trail_of }
+import ./kernel_names { Trail, name_before_removal, target_of, trail_of }
 import ./lookups
 import ./processes { in_proc }
 
@@ -57,12 +56,6 @@ pub fn Programs.run_by(self, view: Str) -> List<Text> {
 
 // Returns where the process's executable was, if it has been replaced or removed.
 fn former_place(view: Str) -> Trail? {
-  link = "{view}/exe"
-  target = target_of(link)
-  name = try target.strip_suffix(mark)
-  root = root_of_names(view, Kernel.mount_of("/proc/{link}"))
-
-  // The mark may be part of the file's real name.
-  file = try processes.metadata_in_proc(link)
-  if file.links > 0 and is_named("{root}{target}", file) { none } else { trail_of(root, name) }
+  (root, name) = try name_before_removal(view, "exe")
+  trail_of(root, name)
 }

@@ -2,6 +2,7 @@ import io
 import system { FakeDisk }
 import unix { FileControl, FileInfo }
 import ./fake_machine { FakeKernel, add_link, our_mount, put, their_mount }
+import ./kernel { Kernel }
 
 with Fs, Disk, FileInfo, FileControl = FakeDisk.new(), Kernel = FakeKernel {}
 

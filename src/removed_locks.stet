@@ -1,19 +1,13 @@
 // Tells whether a descriptor has a lock on a lock file or a process number file that was removed,
 // and where that file was.
-import io
 import unix { Metadata }
 import ./entries { FileId, Kind }
-import ./kernel_names { Trail, is_named, mark, root_of_names, target_of, trail_of }
+import ./kernel_names { FormerName, is_named, mark, root_of_names, target_of }
 import ./lookups
 import ./proc_text { HeldLock, KernelId }
 import ./processes { in_proc }
 
-pub data RemovedLock {
-  kind: Kind,
-  file: KernelId,
-  name: Text,     // its full name, as the kernel spells it
-  trail: Trail?,  // none if the survey may not enter a folder on the way
-}
+pub data RemovedLock { kind: Kind, file: KernelId, former: FormerName }
 
 // `view` is the process's folder in /proc, and `file` is the regular file that `fd` led to.
 // `lock_names` is the last names of the files that may count because the list names them.
@@ -32,8 +26,7 @@ pub fn of_descriptor(view: Str, fd: Str, file: Metadata, lock_names: Set<Text>) 
   root = root_of_names(view, lock.mount)
   if file.links > 0 and is_named("{root}{target}", file) { return none }
 
-  trail: Trail? = trail_of(root, name) catch io.Error { reason: :denied, .. } { none }
-  RemovedLock { kind, file: lock.file, name, trail }
+  RemovedLock { kind, file: lock.file, former: FormerName.of(root, name) }
 }
 
 // Returns none if the descriptor has been closed, even if its number has been used again.

@@ -99,7 +99,7 @@ pub fn run(path: Path, pids: [Pid], list: ServiceList = ServiceList.empty()) -> 
   }
 
   claim if succeeds {
-    (any displacement.find_sockets(_, _, _, _) returned displaced {
+    (any displacement.find_sockets(_, _, _, _, _) returned displaced {
       every socket in displaced {
         any service in result.services { service.displaced.has(socket) }
       }

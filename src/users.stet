@@ -50,7 +50,7 @@ pub fn find(
   }
 
   claim if succeeds {
-    any displacement.find_sockets(_, _, _, _) returned sockets {
+    any displacement.find_sockets(_, _, _, _, _) returned sockets {
       any displacement.find_locks(_, _, _, _) returned locks { result.displaced == sockets + locks }
     }
   }
@@ -63,7 +63,7 @@ pub fn find(
   }
 
   claim if succeeds {
-    any trace_sockets(_, _, _) returned traced { traced.blind_spots == result.blind_spots }
+    any trace_sockets(_, _, _, _) returned traced { traced.blind_spots == result.blind_spots }
   }
 
   wanted = Set.of(listing.entries.map(entry => entry.id))
@@ -76,7 +76,7 @@ pub fn find(
 
   spec seen = inspections
   running = Set.of(inspections.map(each => each.process.pid))
-  sockets = trace_sockets(edit inspections, listing, translator)
+  sockets = trace_sockets(edit inspections, listing, top, translator)
 
   threads = processes.thread_ids(inspections)
   unsupplied = unsupplied_numbers(named, supplied.union(threads))
@@ -158,6 +158,7 @@ data Traced { bound: Set<FileId>, displaced: List<Displaced>, blind_spots: List<
 fn trace_sockets(
   edit inspections: [Inspection],
   listing: Listing,
+  top: Str,
   translator: Translator,
 ) -> Traced {
   claim every at, inspection in inspections { inspection.extends((old inspections)[at]) }
@@ -192,7 +193,7 @@ fn trace_sockets(
 
   sockets = socket_table.parse(messages)
   bindings.trace_all(edit inspections, sockets, translator)
-  displaced = displacement.find_sockets(edit inspections, sockets, listing, translator)
+  displaced = displacement.find_sockets(edit inspections, sockets, listing, top, translator)
   Traced {
     bound: Set.of(sockets.flat_map(socket => translator.files_for(socket.file))),
     displaced,

@@ -119,6 +119,26 @@ class Sockets(Case):
     def test_an_owner_whose_root_was_removed(self):
         self.expect_loss_of_the_folder(os.chroot, "/api.sock")
 
+    def test_a_removed_working_folder_below_one_that_the_survey_may_not_enter(self):
+        lab, line = self.lose_the_folder(os.chdir, "api.sock")
+        self.addCleanup(os.chmod, os.path.abspath(".."), 0o700)
+        os.chmod("..", 0)
+        self.expect_lines([lab], "inconsistent", line, preexec_fn=obey_file_modes)
+
+    def test_a_working_folder_whose_name_only_looks_removed(self):
+        os.mkdir("../run (deleted)")
+        other = start(lambda: os.chdir("../run (deleted)"), bind("api.sock"), remove("api.sock"))
+        self.assertEqual(self.survey(other), {})
+
+    @unittest.skipUnless(os.geteuid() == 0, "only root may change its root")
+    def test_sockets_that_were_bound_before_a_move_to_a_root_that_is_removed(self):
+        os.mkdir("empty")
+        lab = start(*[bind(os.path.abspath(path)) for path in ["lab.sock", "../other"]], lambda: os.chroot("empty"))
+        os.rmdir("empty")
+        self.expect([lab], "live")
+        os.remove("lab.sock")
+        self.expect([lab], "unknown", f"lab.sock: may have been replaced or removed under process {lab}")
+
     def test_a_process_that_replaces_its_own_socket(self):
         self.expect([start(bind("lab.sock"), lambda: os.remove("lab.sock"), bind("lab.sock"))], "live")
 
