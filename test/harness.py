@@ -161,6 +161,16 @@ def hold_pipe(path):
     return lambda: (os.mkfifo(path), os.open(path, os.O_RDONLY | os.O_NONBLOCK))
 
 
+def open_pipe(path, flags):
+    """It needn't wait for a partner, as it's its own for a moment."""
+
+    def step():
+        with open(path, "rb+", buffering=0):
+            return os.open(path, flags)
+
+    return step
+
+
 def forbid_inspection():
     libc.prctl(PR_SET_DUMPABLE, 0)
 

@@ -5,16 +5,6 @@ import random
 from harness import *
 
 
-def open_pipe(path, flags):
-    """It needn't wait for a partner, as it's its own for a moment."""
-
-    def step():
-        with open(path, "rb+", buffering=0):
-            return os.open(path, flags)
-
-    return step
-
-
 def only_written(path, pids):
     holders = ", ".join(f"process {pid} (labd)" for pid in pids)
     return f"  {path}: pipe; held open by {holders}; only for writing, which doesn't show ownership\n"
