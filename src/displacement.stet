@@ -6,7 +6,7 @@ import ./kernel_names { FormerName }
 import ./kernel_tables { Translator }
 import ./lookups { Place }
 import ./processes { Hold, Inspection }
-import ./removed_locks { RemovedLock }
+import ./removed_files { RemovedFile }
 import ./socket_table { BoundSocket }
 
 // The inspections' sockets have to be traced first. A process gets a blind spot if one of its
@@ -59,7 +59,7 @@ pub fn find_sockets(
 }
 
 // `top` is the surveyed folder's full name.
-pub fn find_locks(
+pub fn find_files(
   inspections: [Inspection],
   listing: Listing,
   top: Str,
@@ -70,7 +70,7 @@ pub fn find_locks(
   // A lock that was traced to the folder is reported, unless its process has locked the new file
   // too, or that can't be seen.
   claim every inspection in inspections {
-    every lock in inspection.removed_locks {
+    every lock in inspection.removed_files {
       if translator.is_on_disk(lock.file) and known.path_of_lock(lock) is some(path) {
         result.has(Displaced { path, kind: lock.kind, owner: inspection.process })
           or known.is_out_of_sight(path)
@@ -82,7 +82,7 @@ pub fn find_locks(
   }
 
   places = Places.of(listing, top)
-  inspections.flat_map(inspection => places.locks_lost_by(inspection, translator))
+  inspections.flat_map(inspection => places.files_lost_by(inspection, translator))
 }
 
 // The paths in the surveyed folder, indexed for each way of looking a socket or a lock up.
@@ -179,8 +179,8 @@ fn Places.is_lost(self, path: Str, own: [FileId], holds: Set<Hold>) -> Bool {
 }
 
 // Returns each path once, however many of its files the process has had.
-fn Places.locks_lost_by(self, inspection: Inspection, translator: Translator) -> List<Displaced> {
-  claim every lock in inspection.removed_locks {
+fn Places.files_lost_by(self, inspection: Inspection, translator: Translator) -> List<Displaced> {
+  claim every lock in inspection.removed_files {
     if translator.is_on_disk(lock.file)
         and @path_of_lock(lock) is some(path)
         and @is_lock_lost(path, inspection.holds) {
@@ -188,7 +188,7 @@ fn Places.locks_lost_by(self, inspection: Inspection, translator: Translator) ->
     }
   }
 
-  lost = inspection.removed_locks.filter_map(lock => {
+  lost = inspection.removed_files.filter_map(lock => {
     path = try @path_of_lock(lock)
     if not translator.is_on_disk(lock.file) or not @is_lock_lost(path, inspection.holds) {
       return none
@@ -201,7 +201,7 @@ fn Places.locks_lost_by(self, inspection: Inspection, translator: Translator) ->
 }
 
 // Returns the path that a removed file had, if it was in the surveyed folder and counts there.
-fn Places.path_of_lock(self, lock: RemovedLock) -> Text? {
+fn Places.path_of_lock(self, lock: RemovedFile) -> Text? {
   path = try @former_path(lock.former)
   if entries.kind_of_path(path, @lock_paths) is none { none } else { path }
 }

@@ -128,13 +128,13 @@ fn locked_file(word: [u8]) -> KernelId? {
   KernelId { device: try device(major, minor, 16), inode: u32.wrap(try inode.to_u64()) }
 }
 
-pub data HeldLock { file: KernelId, mount: Int }
+pub data HeldFile { file: KernelId, mount: Int }
 
 // Returns the file that a descriptor has locked, and the mount that it was opened through.
-pub fn held_lock(fdinfo: [u8]) -> HeldLock? {
+pub fn held_lock(fdinfo: [u8]) -> HeldFile? {
   lock = try locks(values(fdinfo, "lock:").join("\n")).first_where(each => not each.is_lease)
   mount = number(values(fdinfo, "mnt_id:").first()) else fail Malformed { file: "fdinfo" }
-  HeldLock { file: lock.file, mount }
+  HeldFile { file: lock.file, mount }
 }
 
 // Returns the device of a mount's file system, if the mount is listed.

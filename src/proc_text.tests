@@ -44,7 +44,7 @@ test "a lock counts, and a lease doesn't" {
   fdinfo = "pos:\t0\nflags:\t00\nlock:\t1: {kind}  ADVISORY  WRITE 25 fe:00:99 0 EOF\n"
   expect descriptor(fdinfo).is_locked == (kind != "LEASE")
 
-  held = HeldLock { file: KernelId { device: 65024, inode: 99 }, mount: 32 }
+  held = HeldFile { file: KernelId { device: 65024, inode: 99 }, mount: 32 }
   expect held_lock("mnt_id:\t32\n{fdinfo}") == if kind == "LEASE" { none } else { held }
 }
 

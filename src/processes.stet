@@ -8,7 +8,7 @@ import ./facts { BlindSpot, Grip, Pid, Process, Thread }
 import ./kernel { Kernel }
 import ./proc_text
 import ./programs { Programs }
-import ./removed_locks { RemovedLock }
+import ./removed_files { RemovedFile }
 
 pub data Hold { file: FileId, grip: Grip }
 
@@ -19,7 +19,7 @@ pub data Inspection {
   view: Text = "",                  // the folder in /proc through which its open files were seen
   sockets: Map<Int, Text> = Map(),  // a descriptor for each socket's inode
   holds: Set<Hold> = Set(),
-  removed_locks: Set<RemovedLock> = Set(),
+  removed_files: Set<RemovedFile> = Set(),
   blind_spots: List<BlindSpot> = [],
   // those that a file names, with their inner numbers
   named_threads: List<(Thread, List<Pid>)> = [],
@@ -61,7 +61,7 @@ pub spec fn Inspection.extends(self, earlier: Inspection) -> Bool {
   @process == earlier.process
     and @inner_pids == earlier.inner_pids
     and @named_threads == earlier.named_threads
-    and @removed_locks == earlier.removed_locks
+    and @removed_files == earlier.removed_files
     and (every hold in earlier.holds { @holds.has(hold) })
     and (every spot in earlier.blind_spots { @blind_spots.has(spot) })
     and every spot in @blind_spots { spot is :untraced_socket(_) or earlier.blind_spots.has(spot) }
@@ -194,8 +194,8 @@ fn Inspection.fill(
   claim if succeeds and result {
     Inspection.add_open_files returned _
       and Inspection.add_open_files never failed
-      and Inspection.add_removed_locks returned _
-      and Inspection.add_removed_locks never failed
+      and Inspection.add_removed_files returned _
+      and Inspection.add_removed_files never failed
       and Inspection.add_named_threads never failed
       and is_opening_pipe never failed
   }
@@ -261,7 +261,7 @@ fn Inspection.fill(
       }
 
       regular_files = @add_open_files(wanted)
-      @add_removed_locks(regular_files, listed.lock_names)
+      @add_removed_files(regular_files, listed.lock_names)
     }
 
     if start_of_working_thread(pid, thread) == start { return true }
@@ -420,14 +420,14 @@ fn Inspection.add_open_files(edit self, wanted: Set<FileId>) -> List<(Text, Meta
   regular_files
 }
 
-fn Inspection.add_removed_locks(
+fn Inspection.add_removed_files(
   edit self,
   regular_files: [(Text, Metadata)],
   lock_names: Set<Text>,
 ) {
   for (fd, file) in regular_files {
-    if removed_locks.of_descriptor(@view, fd, file, lock_names) is some(lock) {
-      @removed_locks.add(lock)
+    if removed_files.of_descriptor(@view, fd, file, lock_names) is some(lock) {
+      @removed_files.add(lock)
     }
   }
 }

@@ -91,7 +91,7 @@ pub fn run(path: Path, pids: [Pid], list: ServiceList = ServiceList.empty()) -> 
   // Each replaced socket, removed lock and change reaches a service, which then can't be live or
   // stale.
   claim if succeeds {
-    any displacement.find_locks(_, _, _, _) returned displaced {
+    any displacement.find_files(_, _, _, _) returned displaced {
       every lock in displaced {
         any service in result.services { service.displaced.has(lock) }
       }

@@ -51,12 +51,12 @@ pub fn find(
 
   claim if succeeds {
     any displacement.find_sockets(_, _, _, _, _) returned sockets {
-      any displacement.find_locks(_, _, _, _) returned locks { result.displaced == sockets + locks }
+      any displacement.find_files(_, _, _, _) returned locks { result.displaced == sockets + locks }
     }
   }
 
   // Removed locks are looked for in all that the inspections saw.
-  claim before displacement.find_locks(later, listed, folder, _) {
+  claim before displacement.find_files(later, listed, folder, _) {
     listed == listing and folder == top and any processes.inspect_all(_, _, _, _) returned earlier {
       later.size == earlier.size and every at, each in later { each.extends(earlier[at]) }
     }
@@ -120,7 +120,7 @@ pub fn find(
   prove every item in items { is_accounted_for(item) }
   Users {
     items,
-    displaced: sockets.displaced + displacement.find_locks(inspections, listing, top, translator),
+    displaced: sockets.displaced + displacement.find_files(inspections, listing, top, translator),
     blind_spots: sockets.blind_spots,
     not_running: supplied.difference(running).keys(),
   }
