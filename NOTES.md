@@ -43,6 +43,8 @@
 14. `--stale-files` changes no verdict, and the program itself removes nothing.
 15. An unlisted service with only idle pipes and blank lock files is never stale in a live service's
     home, unless that's sticky or named `lock`.
+16. A service whose pipe was replaced or removed under an inspected reader is never live or stale,
+    unless that reads the new one too, or the pipe was first renamed or was opened by another name.
 
 ## Other rules
 - At least one PID is required, so that a failed `pgrep` can't make everything look stale.
@@ -99,6 +101,9 @@
   happens beyond 4,095 bytes, its holder counts as uninspected.
 - A lock file that was opened by another name, and then linked into place, is like one that was
   renamed: its removal goes unnoticed.
+- A removed pipe gets one line for each inspected process that still has it open for reading, or for
+  reading and writing. It counts as removed just as a locked file does. It counts as replaced if
+  anything at all is at its path, even a regular file, a link or a folder.
 - A subfolder that has gone is one service, even if it was a shared one.
 - A stream socket that's connected doesn't show ownership, even if it's a client that bound its own.
 - A service that changes during the survey is unknown, whatever else was seen. Otherwise

@@ -1,7 +1,8 @@
-// Finds sockets and locked files that a process still has, though their names lead elsewhere now.
+// Finds the sockets, locked files and pipes that a process still has, though their names lead
+// elsewhere now.
 import system
-import ./entries { Entry, FileId, Listing, last_name }
-import ./facts { Displaced }
+import ./entries { Entry, FileId, Kind, Listing, last_name }
+import ./facts { Displaced, Grip }
 import ./kernel_names { FormerName }
 import ./kernel_tables { Translator }
 import ./lookups { Place }
@@ -71,7 +72,9 @@ pub fn find_files(
   // too, or that can't be seen.
   claim every inspection in inspections {
     every lock in inspection.removed_files {
-      if translator.is_on_disk(lock.file) and known.path_of_lock(lock) is some(path) {
+      if lock.kind is not :pipe
+          and translator.is_on_disk(lock.file)
+          and known.path_of_removed(lock) is some(path) {
         result.has(Displaced { path, kind: lock.kind, owner: inspection.process })
           or known.is_out_of_sight(path)
           or any entry in listing.entries {
@@ -85,11 +88,12 @@ pub fn find_files(
   inspections.flat_map(inspection => places.files_lost_by(inspection, translator))
 }
 
-// The paths in the surveyed folder, indexed for each way of looking a socket or a lock up.
+// The paths in the surveyed folder, indexed for each way of looking a socket or a removed file up.
 type Places {
   top: Text,
   folders: Map<FileId, Text>,
   files: Map<Text, FileId>,
+  others: Set<Text>,  // whatever isn't an entry
   sockets_by_last_name: Map<Text, List<Entry>>,
   unexamined: Set<Text>,
   lock_paths: Set<Text>,
@@ -101,6 +105,9 @@ fn Places.of(listing: Listing, top: Str) -> Places {
     top,
     folders: Map.of(listing.folders, folder => (folder.id, folder.path)),
     files: Map.of(listing.entries, entry => (entry.path, entry.id)),
+    others: Set.of(
+      listing.folders.map(folder => folder.path) + listing.other_disks + listing.passed_over
+    ),
     sockets_by_last_name: sockets.group_by(entry => last_name(entry.path)),
     unexamined: Set.of(listing.unexamined.map(part => part.path)),
     lock_paths: listing.lock_paths,
@@ -180,30 +187,32 @@ fn Places.is_lost(self, path: Str, own: [FileId], holds: Set<Hold>) -> Bool {
 
 // Returns each path once, however many of its files the process has had.
 fn Places.files_lost_by(self, inspection: Inspection, translator: Translator) -> List<Displaced> {
-  claim every lock in inspection.removed_files {
-    if translator.is_on_disk(lock.file)
-        and @path_of_lock(lock) is some(path)
-        and @is_lock_lost(path, inspection.holds) {
-      result.has(Displaced { path, kind: lock.kind, owner: inspection.process })
+  claim every removed in inspection.removed_files {
+    if translator.is_on_disk(removed.file) and @loss_of(removed, inspection) is some(lost) {
+      result.has(lost)
     }
   }
 
-  lost = inspection.removed_files.filter_map(lock => {
-    path = try @path_of_lock(lock)
-    if not translator.is_on_disk(lock.file) or not @is_lock_lost(path, inspection.holds) {
-      return none
-    }
-
-    Displaced { path, kind: lock.kind, owner: copy inspection.process }
+  lost = inspection.removed_files.filter_map(removed => {
+    if translator.is_on_disk(removed.file) { @loss_of(removed, inspection) } else { none }
   })
 
   Set.of(lost).keys()
 }
 
+fn Places.loss_of(self, removed: RemovedFile, inspection: Inspection) -> Displaced? {
+  path = try @path_of_removed(removed)
+  if @has_successor(inspection, path, removed.kind) or @is_out_of_sight(path) { return none }
+
+  is_certain = removed.kind is not :pipe or @files.has(path) or @others.has(path)
+  Displaced { path, kind: removed.kind, owner: inspection.process, is_certain }
+}
+
 // Returns the path that a removed file had, if it was in the surveyed folder and counts there.
-fn Places.path_of_lock(self, lock: RemovedFile) -> Text? {
-  path = try @former_path(lock.former)
-  if entries.kind_of_path(path, @lock_paths) is none { none } else { path }
+fn Places.path_of_removed(self, removed: RemovedFile) -> Text? {
+  path = try @former_path(removed.former)
+  counts = removed.kind is :pipe or entries.kind_of_path(path, @lock_paths) is not none
+  if counts { path } else { none }
 }
 
 // Folders are compared by identity where they can be, since another mount gives the same folder
@@ -215,10 +224,10 @@ fn Places.former_path(self, former: FormerName) -> Text? {
   }
 }
 
-// A process that has locked the new file too has replaced its own. `holds` is that process's.
-fn Places.is_lock_lost(self, path: Str, holds: Set<Hold>) -> Bool {
-  has_new_lock = @files.get(path) is some(file) and holds.has(Hold { file, grip: :locked })
-  not has_new_lock and not @is_out_of_sight(path)
+// A process that has locked the new file too, or reads the new pipe too, has replaced its own.
+fn Places.has_successor(self, inspection: Inspection, path: Str, kind: Kind) -> Bool {
+  grip: Grip = if kind is :pipe { :pipe_end } else { :locked }
+  @files.get(path) is some(file) and inspection.holds.has(Hold { file, grip })
 }
 
 // Whether the path, or a folder on its way, couldn't be examined.

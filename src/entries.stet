@@ -28,6 +28,7 @@ pub data Listing {
   entries: List<Entry> = [],
   folders: List<Folder> = [],
   unexamined: List<Unexamined> = [],
+  passed_over: List<Text> = [],   // the links, devices and regular files that aren't entries
   other_disks: List<Text> = [],   // folders that weren't entered, as something is mounted there
   lock_paths: Set<Text> = Set(),  // where a regular file counts, whatever its name is
 }
@@ -85,10 +86,10 @@ fn Listing.add_name(edit self, top: io.Folder, folder: Str, name: Str, disk: Int
   kind: Kind = match metadata.kind {
     :socket => :socket
     :pipe => :pipe
-    :file => kind_of_path(path, @lock_paths) else return
+    :file => kind_of_path(path, @lock_paths) else return @passed_over.push(path)
     :folder if metadata.device == disk => return @add_folder(path, metadata)
     :folder => return @other_disks.push(path)
-    :link | :char_device | :block_device | :unknown => return
+    :link | :char_device | :block_device | :unknown => return @passed_over.push(path)
   }
 
   @entries.push(Entry { path, kind, id: FileId.of(metadata), modified: metadata.modified.moment() })

@@ -116,13 +116,15 @@ pub fn Item.is_owned_by(self, pid: Pid) -> Bool {
   @holders.any(holder => holder.grip.is_ownership and holder.process.pid == pid)
 }
 
-// A socket that a process bound, or a file that it has locked, at `path`, which now leads to
-// another file or to none.
+// A socket that a process bound, a file that it has locked or a pipe that it reads, at `path`,
+// which now leads to another file or to none.
 pub data Displaced {
   path: Text,
   kind: Kind = :socket,
-  owner: Process?,          // none if it wasn't inspected
-  is_certain: Bool = true,  // It isn't if `path` is only a guess at what the socket's name meant.
+  owner: Process?,  // none if it wasn't inspected
+  // Whether something is surely wrong. It isn't if `path` is only a guess at what a socket's name
+  // meant, or if nothing has taken a pipe's place, since a program may remove its own on purpose.
+  is_certain: Bool = true,
 }
 
 pub data Service {

@@ -98,20 +98,24 @@ pub fn add_open_file(pid: Pid, path: Str, fdinfo: Str, thread: Pid? = none) {
   put("{folder}/fdinfo/{fd}", fdinfo)
 }
 
-// Gives a process a lock on a file that was removed. `name` is the file's full name, as the kernel
-// spells it. A fake link has to lead somewhere, so the marked name is made a link as well.
-pub fn add_removed_lock(pid: Pid, name: Str, device: Int, mount: Int) {
+// Gives a process a file that was removed, which the caller has to make at removed/file. `name` is
+// its full name, as the kernel spells it. A fake link has to lead somewhere, so the marked name is
+// made a link as well.
+pub fn add_removed_file(pid: Pid, name: Str, fdinfo: Str) {
   folder = "/proc/{pid}/task/{pid}"
   marked = system.any_path("{name} (deleted)")
-  put("removed/file", "")
+  io.make_folders("removed")
   io.make_folders(system.any_path(name.cut_last('/').0))
   file_details.make_symlink("/here/removed/file", marked)
   file_details.make_symlink(marked, system.any_path("{folder}/fd/9"))
+  put("{folder}/fdinfo/9", fdinfo)
+}
+
+pub fn add_removed_lock(pid: Pid, name: Str, device: Int, mount: Int) {
   file = "{(device >> 8).hex(2)}:{(device & 0xff).hex(2)}:77"
-  put(
-    "{folder}/fdinfo/9",
-    "flags:\t00\nmnt_id:\t{mount}\nlock:\t1: FLOCK ADVISORY WRITE 9 {file} 0 EOF\n",
-  )
+  lock = "lock:\t1: FLOCK ADVISORY WRITE 9 {file} 0 EOF"
+  add_removed_file(pid, name, "flags:\t00\nmnt_id:\t{mount}\n{lock}\n")
+  put("removed/file", "")
 }
 
 // Returns a socket's sock_diag message. By default it's a stream socket that's listening.

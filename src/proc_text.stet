@@ -133,8 +133,11 @@ pub data HeldFile { file: KernelId, mount: Int }
 // Returns the file that a descriptor has locked, and the mount that it was opened through.
 pub fn held_lock(fdinfo: [u8]) -> HeldFile? {
   lock = try locks(values(fdinfo, "lock:").join("\n")).first_where(each => not each.is_lease)
-  mount = number(values(fdinfo, "mnt_id:").first()) else fail Malformed { file: "fdinfo" }
-  HeldFile { file: lock.file, mount }
+  HeldFile { file: lock.file, mount: mount_id(fdinfo) }
+}
+
+pub fn mount_id(fdinfo: [u8]) -> Int {
+  number(values(fdinfo, "mnt_id:").first()) else fail Malformed { file: "fdinfo" }
 }
 
 // Returns the device of a mount's file system, if the mount is listed.

@@ -260,8 +260,8 @@ fn Inspection.fill(
         @blind_spots.push_unique(:opening_pipe(pid))
       }
 
-      regular_files = @add_open_files(wanted)
-      @add_removed_files(regular_files, listed.lock_names)
+      open_files = @add_open_files(wanted)
+      @add_removed_files(open_files, listed.lock_names)
     }
 
     if start_of_working_thread(pid, thread) == start { return true }
@@ -379,7 +379,7 @@ pub fn in_proc(path: Str) -> Path { system.any_path("/proc/{path}") }
 // Follows links, but doesn't open what they lead to.
 pub fn metadata_in_proc(path: Str) -> Metadata? { file_details.metadata(in_proc(path), true) }
 
-// Returns the descriptors that lead to regular files, whether those are wanted or not.
+// Returns the descriptors that lead to regular files or pipes, whether those are wanted or not.
 fn Inspection.add_open_files(edit self, wanted: Set<FileId>) -> List<(Text, Metadata)> {
   // No failure is passed over, and each wanted file that a descriptor leads to is held.
   claim if succeeds {
@@ -398,12 +398,12 @@ fn Inspection.add_open_files(edit self, wanted: Set<FileId>) -> List<(Text, Meta
     }
   }
 
-  var regular_files = List<(Text, Metadata)>()
+  var open_files = List<(Text, Metadata)>()
   for at, fd in io.list_names(in_proc("{@view}/fd")) {
     invariant metadata_in_proc.calls.size == at
 
     metadata = metadata_in_proc("{@view}/fd/{fd}") else continue  // It's been closed.
-    if metadata.kind is :file { regular_files.push((fd, metadata)) }
+    if metadata.kind is :file | :pipe { open_files.push((fd, metadata)) }
     file = FileId.of(metadata)
     if wanted.has(file) {
       grip: Grip = match read_if_there(in_proc("{@view}/fdinfo/{fd}")) {
@@ -417,17 +417,13 @@ fn Inspection.add_open_files(edit self, wanted: Set<FileId>) -> List<(Text, Meta
     }
   }
 
-  regular_files
+  open_files
 }
 
-fn Inspection.add_removed_files(
-  edit self,
-  regular_files: [(Text, Metadata)],
-  lock_names: Set<Text>,
-) {
-  for (fd, file) in regular_files {
-    if removed_files.of_descriptor(@view, fd, file, lock_names) is some(lock) {
-      @removed_files.add(lock)
+fn Inspection.add_removed_files(edit self, open_files: [(Text, Metadata)], lock_names: Set<Text>) {
+  for (fd, file) in open_files {
+    if removed_files.of_descriptor(@view, fd, file, lock_names) is some(removed) {
+      @removed_files.add(removed)
     }
   }
 }

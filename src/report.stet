@@ -158,10 +158,15 @@ fn remarks(service: Service) -> List<(Text, Text)> {
 }
 
 fn describe_displaced(lost: Displaced) -> Text {
-  doubt = if lost.is_certain { "" } else { "may have been " }
+  doubt = if lost.kind is :socket and not lost.is_certain { "may have been " } else { "" }
   owner =
     lost.owner.map(process => describe_process(process)) else "a process that wasn't inspected"
-  what = if lost.kind is :socket { "socket" } else { "file locked" }
+  what = match lost.kind {
+    :socket => "socket"
+    :pipe => "pipe open for reading"
+    :lock_file | :pid_file => "file locked"
+  }
+
   "{doubt}replaced or removed under {owner}, which still has the old {what}"
 }
 

@@ -88,12 +88,12 @@ pub fn run(path: Path, pids: [Pid], list: ServiceList = ServiceList.empty()) -> 
     }
   }
 
-  // Each replaced socket, removed lock and change reaches a service, which then can't be live or
+  // Each replaced socket, removed file and change reaches a service, which then can't be live or
   // stale.
   claim if succeeds {
     any displacement.find_files(_, _, _, _) returned displaced {
-      every lock in displaced {
-        any service in result.services { service.displaced.has(lock) }
+      every file in displaced {
+        any service in result.services { service.displaced.has(file) }
       }
     }
   }

@@ -4,8 +4,8 @@ import unix { FakeProcess, FileControl, FileInfo }
 import ./entries { FileId, Kind }
 import ./facts { Holder, Process }
 import ./fake_machine {
-  FakeKernel, add_open_file, add_process, add_removed_lock, add_thread, our_mount, put, stat_text,
-  their_mount,
+  FakeKernel, add_open_file, add_process, add_removed_file, add_removed_lock, add_thread, our_mount,
+  put, stat_text, their_mount,
 }
 import ./kernel { Kernel }
 import ./report
@@ -164,6 +164,32 @@ test "whichever call fails, a removed lock is either reported or its process is 
   Fs.failing_calls = [each(0..150)]
   found = run("run", [10]) catch io.Error { .. } { return }
   expect found.services.any(service => service.displaced.any(lost => lost.path == "lab.lock"))
+    or found.blind_spots is [:uninspected(10, _)]
+}
+
+fn add_removed_pipe(mount: Int) {
+  add_removed_file(10, "/here/run/lab.fifo", "flags:\t00\nmnt_id:\t{mount}\n")
+  file_details.make_pipe("removed/file", 0o600)
+}
+
+test "a removed pipe is only the folder's if its mount is on the folder's disk" {
+  device = boot_with_container()
+  (is_on_disk, mount) = (each(true, false), each(our_mount, their_mount))
+  mounts = if mount == our_mount { "/proc/self/mountinfo" } else { "/proc/10/task/10/mountinfo" }
+  listed = if is_on_disk { device } else { device + 1 }
+  put(mounts, "{mount} 1 {listed >> 8}:{listed & 0xff} / / rw - ext4 /dev/vda rw\n")
+  io.make_folders("box/here/run")
+  add_removed_pipe(mount)
+  expect lost_paths(if mount == our_mount { "run" } else { "box" }).size == Int(is_on_disk)
+}
+
+test "whichever call fails, a removed pipe is either reported or its process is uninspected" {
+  device = boot_with_container()
+  put("/proc/self/mountinfo", "{our_mount} 1 {device >> 8}:{device & 0xff} / / rw - ext4 a rw\n")
+  add_removed_pipe(our_mount)
+  Fs.failing_calls = [each(0..150)]
+  found = run("run", [10]) catch io.Error { .. } { return }
+  expect found.services.any(service => service.displaced.any(lost => lost.path == "lab.fifo"))
     or found.blind_spots is [:uninspected(10, _)]
 }
 

@@ -51,11 +51,11 @@ pub fn find(
 
   claim if succeeds {
     any displacement.find_sockets(_, _, _, _, _) returned sockets {
-      any displacement.find_files(_, _, _, _) returned locks { result.displaced == sockets + locks }
+      any displacement.find_files(_, _, _, _) returned files { result.displaced == sockets + files }
     }
   }
 
-  // Removed locks are looked for in all that the inspections saw.
+  // Removed files are looked for in all that the inspections saw.
   claim before displacement.find_files(later, listed, folder, _) {
     listed == listing and folder == top and any processes.inspect_all(_, _, _, _) returned earlier {
       later.size == earlier.size and every at, each in later { each.extends(earlier[at]) }

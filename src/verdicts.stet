@@ -75,7 +75,7 @@ pub fn judge(service: Service, blind_spots: [BlindSpot]) -> Judgment {
     every item in service.items { not may_name_its_writer(item) }
   }
 
-  // A socket or a locked file that was replaced makes it inconsistent, unless it's changing.
+  // A socket, locked file or pipe that was replaced makes it inconsistent, unless it's changing.
   claim if service.changed.is_empty() and any lost in service.displaced { lost.is_certain } {
     result.verdict is :inconsistent
   }

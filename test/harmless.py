@@ -132,7 +132,7 @@ class Harmless(Case):
         pacs = start(bind("pacs/api"), lambda: os.remove("pacs/api"))
         pager = crash(start(bind("pager.sock"), hold_pipe("pager.fifo"), write_pid("pager.pid")))
         start(bind("ward.sock"), write_pid("ward.pid"), lock("ward.lock"))
-        xray = start(lock("xray.lock"), lambda: os.remove("xray.lock"))
+        xray = start(lock("xray.lock"), remove("xray.lock"), hold_pipe("xray.fifo"), remove("xray.fifo"))
         report = trace_survey([lab, pacs, pager, xray], watch)
         self.assertEqual(harmful, [])
         self.assertIn("5 services: 1 live, 1 stale, 2 inconsistent, 1 unknown", report)

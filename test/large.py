@@ -57,6 +57,14 @@ class Large(Case):
         counts = collections.Counter(self.survey(*labs).values())
         self.assertEqual(counts, {"inconsistent": PROCESSES * SERVICES_EACH})
 
+    def test_many_replaced_pipes(self):
+        labs = []
+        for process in range(PROCESSES):
+            paths = [f"lab{process}-{number}.fifo" for number in range(SERVICES_EACH)]
+            labs.append(start(*map(hold_pipe, paths), lambda: [(os.remove(path), os.mkfifo(path)) for path in paths]))
+        counts = collections.Counter(self.survey(*labs).values())
+        self.assertEqual(counts, {"inconsistent": PROCESSES * SERVICES_EACH})
+
     def test_many_clients_that_write_to_many_pipes(self):
         os.mkdir("lab")
         pipes = [f"lab/{number}" for number in range(300)]
