@@ -50,6 +50,8 @@
 - At least one PID is required, so that a failed `pgrep` can't make everything look stale.
 - Any supplied process that couldn't be inspected might be using any file, so one such process keeps
   every service from being stale.
+- A process can't be inspected if the survey is denied even one of its threads. Without
+  CAP_SYS_PTRACE, that goes for kernel threads too.
 - Processes that weren't supplied aren't inspected. But if the kernel says that a socket is bound, a
   file is locked or a named process or thread exists, the service isn't called stale.
 - Sockets and pipes are known by their type. A regular file is a process number file if it's named

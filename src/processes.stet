@@ -256,7 +256,8 @@ fn Inspection.fill(
     // A look misses a descriptor that moves as it's made, or a pipe that's closed to be opened
     // again. But one such change can't spoil two looks.
     for _ in 0..2 {
-      if threads.any(each => is_opening_pipe(pid, each)) {
+      // Each thread has its own credentials, so each is asked.
+      if threads.count(each => is_opening_pipe(pid, each)) > 0 {
         @blind_spots.push_unique(:opening_pipe(pid))
       }
 
@@ -365,7 +366,20 @@ fn read_of_thread(pid: Pid, thread: Str, name: Str) -> List<u8>? {
 }
 
 fn is_opening_pipe(pid: Pid, thread: Str) -> Bool {
-  read_of_thread(pid, thread, "wchan") is some(text) and proc_text.is_opening_pipe(text)
+  wchan = read_of_thread(pid, thread, "wchan") else []
+
+  // The kernel answers 0 if the thread is running, but also if the survey may not know.
+  if wchan.is_empty() or wchan.starts_with("0") { check_right_to_inspect(pid, thread) }
+  proc_text.is_opening_pipe(wchan)
+}
+
+// Following any of a thread's links takes that right, and this one leads to no disk. A thread that
+// has begun to exit may refuse anyone.
+fn check_right_to_inspect(pid: Pid, thread: Str) {
+  _ = metadata_in_proc("{pid}/task/{thread}/ns/mnt") catch e {
+    if start_of_working_thread(pid, thread) is not none { fail e }
+    none
+  }
 }
 
 fn start_of_working_thread(pid: Pid, thread: Str) -> Duration? {

@@ -94,6 +94,18 @@ test "a process with a living thread that can't be read is uninspected" {
   expect is_uninspected(inspect_lab())
 }
 
+test "a thread that hides its wait and its links is uninspected, unless it's exiting" {
+  put("run/a.lock", "")
+  add_process(10)
+  state = each("S", "Z")
+  add_thread(10, 11, stat_text(state))
+  put("/proc/10/task/11/wchan", each("", "0"))
+  put("/proc/10/task/11/ns/mnt", "")
+  expect not is_uninspected(inspect_lab())
+  file_details.chmod("/proc/10/task/11/ns", 0)
+  expect is_uninspected(inspect_lab()) == (state == "S")
+}
+
 test "a descriptor that only pins a pipe, or that has just been closed, doesn't own it" {
   io.make_folders("run")
   file_details.make_pipe("run/a.lock", 0o600)
