@@ -72,6 +72,12 @@ test "a process that's gone or a zombie isn't running" {
   expect inspect_lab() is none
 }
 
+test "a process whose first thread is being replaced by one that executes isn't gone" {
+  put("run/a.lock", "")
+  add_process(10, stat_text(each("Z", "X"), threads: 0))
+  expect inspect_lab() is not none
+}
+
 test "a process that /proc hides is uninspected, and not gone" {
   put("run/a.lock", "")
   Kernel.hidden_pids = [10]

@@ -1,0 +1,39 @@
+#!/usr/bin/env python3
+"""Surveys a process while it executes itself again, from a thread that isn't its first."""
+from harness import *
+from reloader import Reloader
+from tracer import trace_survey
+
+
+def name_opened(call, pid):
+    """Returns the last name of the file that the call has opened, if it's in the process's folder in /proc."""
+    path = os.readlink(call.opened()) if call.opened() else ""
+    return os.path.basename(path) if path.startswith(f"/proc/{pid}/") else None
+
+
+class Execs(Case):
+    def setUp(self):
+        super().setUp()
+        os.mkfifo("p.fifo")
+        self.lab = Reloader("p.fifo")
+        self.addCleanup(self.lab.end)
+        write("lab.pid", self.lab.pid)
+
+    def expect_nothing_stale(self, on_call):
+        output = trace_survey([self.lab.pid], on_call, flags=["--stale-files"])
+        self.lab.finish_exec()
+        self.assertRegex(output, r"\n2 services: \d live, 0 stale, 0 inconsistent, \d unknown\n$")
+        self.assertTrue("p: live" in output or f"process {self.lab.pid} couldn't be inspected" in output, output)
+
+    def test_an_exec_that_lasts_from_the_listing_of_its_files_to_the_next_check(self):
+        def follow(call):
+            name = name_opened(call, self.lab.pid)
+            if name == "fd":
+                self.lab.begin_exec()
+            if name == "stat":
+                self.lab.finish_exec()
+
+        self.expect_nothing_stale(follow)
+
+
+main()
