@@ -12,7 +12,7 @@ test "a process's name can't pose as the fields after it" {
 }
 
 test "a zombie has only exited if it has no other threads" {
-  threads = each(1, 2)
+  threads = each(0, 1, 2)
   zombie = stat("7 (a) Z 0 7 7 0 -1 4227084 0 0 0 0 0 0 0 0 20 0 {threads} 0 5 0\n")
   expect zombie.is_exiting and zombie.parent is none
   expect zombie.has_exited == (threads == 1)

@@ -1,5 +1,7 @@
 #!/usr/bin/env python3
 """Surveys a process while it executes itself again, from a thread that isn't its first."""
+import random
+
 from harness import *
 from reloader import Reloader
 from tracer import trace_survey
@@ -34,6 +36,21 @@ class Execs(Case):
                 self.lab.finish_exec()
 
         self.expect_nothing_stale(follow)
+
+    def test_wherever_execs_begin_and_end_the_process_is_seen_whole_or_is_a_blind_spot(self):
+        def follow(call):
+            steps = plan.get(name_opened(call, self.lab.pid), [])
+            if steps and draw.random() < 0.7:
+                for step in steps:
+                    step()
+
+        begin, finish = self.lab.begin_exec, self.lab.finish_exec
+        for seed in range(120):
+            with self.subTest(seed=seed):
+                draw = random.Random(seed)
+                plan = {name: draw.choice([[begin], [finish], [finish, begin], []]) for name in ["stat", "task", "fd", "fdinfo"]}
+                plan[draw.choice(["stat", "wchan"])] = [finish]
+                self.expect_nothing_stale(follow)
 
 
 main()
