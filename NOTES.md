@@ -52,6 +52,8 @@
   every service from being stale.
 - A process can't be inspected if the survey is denied even one of its threads. Without
   CAP_SYS_PTRACE, that goes for kernel threads too.
+- A process counts as inspected after two looks in a row with no exec between them. It's a blind spot
+  if six looks don't give that, or if the thread that's looked through exits.
 - Processes that weren't supplied aren't inspected. But if the kernel says that a socket is bound, a
   file is locked or a named process or thread exists, the service isn't called stale.
 - Sockets and pipes are known by their type. A regular file is a process number file if it's named

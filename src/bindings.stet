@@ -24,7 +24,7 @@ pub fn trace_all(edit inspections: [Inspection], table: [BoundSocket], translato
           })
         }
       } else if not has_untraced and not fileless.has(inode) {
-        has_untraced = is_open_unix_socket(inspection.view, fd, inode) catch _ { true }
+        has_untraced = may_be_open_unix_socket(inspection, fd, inode) catch _ { true }
       }
     }
 
@@ -53,7 +53,11 @@ fn fileless_sockets(inspections: [Inspection]) -> Set<Int> {
 }
 
 // A socket that no table has may be of another family, or may have been closed since.
-fn is_open_unix_socket(view: Str, fd: Str, inode: Int) -> Bool {
-  fdinfo = processes.read_if_there(processes.in_proc("{view}/fdinfo/{fd}")) else return false
-  proc_text.is_unix_socket(fdinfo) and processes.metadata_in_proc("{view}/fd/{fd}")?.inode == inode
+fn may_be_open_unix_socket(inspection: Inspection, fd: Str, inode: Int) -> Bool {
+  view = inspection.view
+  fdinfo = processes.read_if_there(processes.in_proc("{view}/fdinfo/{fd}"))
+    else return inspection.has_lost_view()
+  if not proc_text.is_unix_socket(fdinfo) { return false }
+  socket = processes.metadata_in_proc("{view}/fd/{fd}") else return inspection.has_lost_view()
+  socket.inode == inode
 }

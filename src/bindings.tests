@@ -1,11 +1,13 @@
 import file_details
 import system { FakeDisk }
-import unix { FileControl, FileInfo }
+import unix { FakeProcess, FileControl, FileInfo }
 import ./facts { Process }
-import ./fake_machine { put }
+import ./fake_machine { FakeKernel, add_process, put, stat_text }
+import ./kernel { Kernel }
 import ./proc_text { KernelId }
 
-with Fs, Disk, FileInfo, FileControl = FakeDisk.new()
+with Fs, Disk, FileInfo, FileControl = FakeDisk.new(), Kernel = FakeKernel {}
+with unix.Process = FakeProcess.new()
 
 const lab_sock = FileId { device: 1, inode: 77 }
 const listening = "0: 2 0 00010000 0001 01"
@@ -50,6 +52,24 @@ test "a Unix socket in another namespace is a blind spot, unless it serves no fi
 test "a socket of another family, or one that has been closed, isn't a blind spot" {
   expect traced(add_socket("flags:\t02\n")).blind_spots.is_empty()
   expect traced(add_socket("scm_fds: 0\n") + 1).blind_spots.is_empty()
+}
+
+test "a socket's descriptor is only taken for closed if its thread has stayed the same" {
+  add_process(10)
+  var inspections = processes.inspect_all(Set.of([10]), Set(), Set(), processes.Listed {})
+  inspections[0].sockets[5] = "3"
+  if each(false, true) { put("/proc/10/task/10/fdinfo/3", "scm_fds: 0\n") }
+
+  (stat, is_closed): (Text?, Bool) = each(
+    (stat_text("S"), true),
+    (none, true),
+    (stat_text("Z", threads: 2), false),
+    (stat_text("S", stack: 4096), false),
+  )
+
+  if stat is some(text) { add_process(10, text) } else { io.remove_tree("/proc/10") }
+  trace_all(edit inspections, [], Translator.new([], 1))
+  expect inspections[0].blind_spots == if is_closed { [] } else { [:untraced_socket(10)] }
 }
 
 test "a socket whose descriptor can't be read is a blind spot" {

@@ -61,9 +61,16 @@ pub fn add_link(path: Str, target: Str) {
   file_details.make_symlink(system.any_path(target), system.any_path(path))
 }
 
-pub fn stat_text(state: Str, parent: Int = 1, threads: Int = 1, ticks: Int = 0) -> Text {
+pub fn stat_text(
+  state: Str,
+  parent: Int = 1,
+  threads: Int = 1,
+  ticks: Int = 0,
+  stack: Int = 0,
+) -> Text {
   flags = if state == "Z" { 4 } else { 0 }
-  "9 (labd) {state} {parent} 9 9 0 -1 {flags} 0 0 0 0 0 0 0 0 20 0 {threads} 0 {ticks} 0\n"
+  "9 (labd) {state} {parent} 9 9 0 -1 {flags} 0 0 0 0 0 0 0 0 20 0 {threads} 0 {ticks} 0"
+    + " 0 0 0 0 {stack}\n"
 }
 
 // `inner` is its number inside a container.

@@ -14,6 +14,7 @@ pub data Stat {
   is_exiting: Bool,  // This thread has begun to exit, and may have let go of the open files.
   has_exited: Bool,  // All of its threads have, and it's only waiting to be reaped.
   start: Duration,   // since boot
+  stack: u64,        // where its stack begins, which the kernel draws anew at each exec
 }
 
 const exiting_flag = 0x4  // PF_EXITING
@@ -38,13 +39,16 @@ fn try_stat(text: [u8]) -> Stat? {
   fields = (try tail).words().list()
   state = try fields.get(0)
   flags = try number(fields.get(6))
+
+  // It's 0 if the thread has just been let go, as the first is when another executes a program.
   threads = try number(fields.get(17))
   Stat {
     name,
     parent: Pid.of(try number(fields.get(1))),
     is_exiting: (flags & exiting_flag) != 0,
-    has_exited: (state == "Z" or state == "X") and threads <= 1,
+    has_exited: (state == "Z" or state == "X") and threads == 1,
     start: tick * (try number(fields.get(19))),
+    stack: try (try fields.get(25)).to_u64(),
   }
 }
 

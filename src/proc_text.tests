@@ -1,5 +1,6 @@
 const running =
-  "2565 (a) Z (b\n) S 2549 2549 1421 0 -1 4194304 2977 6563 1 0 3 0 2 0 20 0 1 0 15594 17\n"
+  "2565 (a) Z (b\n) S 2549 2549 1421 0 -1 4194304 2977 6563 1 0 3 0 2 0 20 0 1 0 15594 17"
+    + " 1 2 3 4 140725 0\n"
 
 test "a process's name can't pose as the fields after it" {
   expect stat(running) == Stat {
@@ -8,12 +9,13 @@ test "a process's name can't pose as the fields after it" {
     is_exiting: false,
     has_exited: false,
     start: 155940ms,
+    stack: 140725,
   }
 }
 
 test "a zombie has only exited if it has no other threads" {
   threads = each(0, 1, 2)
-  zombie = stat("7 (a) Z 0 7 7 0 -1 4227084 0 0 0 0 0 0 0 0 20 0 {threads} 0 5 0\n")
+  zombie = stat("7 (a) Z 0 7 7 0 -1 4227084 0 0 0 0 0 0 0 0 20 0 {threads} 0 5 0 0 0 0 0 0\n")
   expect zombie.is_exiting and zombie.parent is none
   expect zombie.has_exited == (threads == 1)
 }

@@ -12,11 +12,16 @@ import ./removed_files { RemovedFile }
 
 pub data Hold { file: FileId, grip: Grip }
 
+// Tells one run of a program from the next. If a thread other than the first executes a program,
+// the first exits, and the other takes over its number and its start. So only the stack shows that.
+pub data Execution { start: Duration, stack: u64 }
+
 pub data Inspection {
   process: Process,
   parent: Pid? = none,
   inner_pids: List<Pid> = [],       // its numbers inside containers
   view: Text = "",                  // the folder in /proc through which its open files were seen
+  execution: Execution? = none,     // what was running there
   sockets: Map<Int, Text> = Map(),  // a descriptor for each socket's inode
   holds: Set<Hold> = Set(),
   removed_files: Set<RemovedFile> = Set(),
@@ -30,6 +35,9 @@ pub data Listed {
   lock_names: Set<Text> = Set(),  // the last names of the files that it makes lock files
   programs: Programs = Programs.empty(),
 }
+
+// A process that executes a program gets another chance, but not one that never stops doing so.
+const most_looks = 6
 
 data Interrupted {}
 
@@ -249,13 +257,18 @@ fn Inspection.fill(
   // Threads share their open files, but one that has exited shows none. The first usually outlasts
   // the others, though not always.
   for thread in threads.sorted_by(each => each.to_int() != first) {
-    start = start_of_working_thread(pid, thread) else continue
+    var execution = execution_of(pid, thread) else continue
     @view = "{pid}/task/{thread}"
     @process.programs = listed.programs.run_by(@view)
 
     // A look misses a descriptor that moves as it's made, or a pipe that's closed to be opened
-    // again. But one such change can't spoil two looks.
-    for _ in 0..2 {
+    // again. It misses them all if the thread is exiting, to be replaced by one that has yet to get
+    // its new stack. But one such change can't spoil two looks, if the thread is checked after
+    // each.
+    var steady_looks = 0
+    for _ in 0..most_looks {
+      @execution = execution
+
       // Each thread has its own credentials, so each is asked.
       if threads.count(each => is_opening_pipe(pid, each)) > 0 {
         @blind_spots.push_unique(:opening_pipe(pid))
@@ -263,13 +276,24 @@ fn Inspection.fill(
 
       open_files = @add_open_files(wanted)
       @add_removed_files(open_files, listed.lock_names)
+
+      latest = execution_of(pid, thread) else fail Interrupted {}
+      if latest.start != execution.start { fail Interrupted {} }
+      steady_looks = if latest == execution { steady_looks + 1 } else { 0 }
+      if steady_looks == 2 { return true }
+      execution = latest
     }
 
-    if start_of_working_thread(pid, thread) == start { return true }
     break
   }
 
   fail Interrupted {}
+}
+
+// Whether the process may still have a descriptor that has gone from the view since its inspection.
+pub fn Inspection.has_lost_view(self) -> Bool {
+  pid = @process.pid
+  execution_of(pid, entries.last_name(@view)) != @execution and Kernel.has_process(pid)
 }
 
 fn Inspection.add_named_threads(
@@ -377,14 +401,15 @@ fn is_opening_pipe(pid: Pid, thread: Str) -> Bool {
 // has begun to exit may refuse anyone.
 fn check_right_to_inspect(pid: Pid, thread: Str) {
   _ = metadata_in_proc("{pid}/task/{thread}/ns/mnt") catch e {
-    if start_of_working_thread(pid, thread) is not none { fail e }
+    if execution_of(pid, thread) is not none { fail e }
     none
   }
 }
 
-fn start_of_working_thread(pid: Pid, thread: Str) -> Duration? {
+// Returns none if the thread has begun to exit.
+fn execution_of(pid: Pid, thread: Str) -> Execution? {
   stat = proc_text.stat(try read_of_thread(pid, thread, "stat"))
-  if stat.is_exiting { none } else { stat.start }
+  if stat.is_exiting { none } else { Execution { start: stat.start, stack: stat.stack } }
 }
 
 // A process's links in /proc may lead anywhere, which an ordinary Path wouldn't allow.

@@ -33,6 +33,7 @@ test "a process's parent, numbers, start and hold on the wanted files are found"
     parent: 5,
     inner_pids: [2],
     view: "10/task/10",
+    execution: Execution { start: 1m, stack: 0 },
     holds: Set.of([Hold { file: id_of("run/a.lock"), grip: :locked }]),
   }
 }

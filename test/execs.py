@@ -37,6 +37,16 @@ class Execs(Case):
 
         self.expect_nothing_stale(follow)
 
+    def test_a_process_that_executes_once_is_looked_at_again(self):
+        def follow(call):
+            if name_opened(call, self.lab.pid) == "fd" and not execs:
+                execs.append((self.lab.begin_exec(), self.lab.finish_exec()))
+
+        execs = []
+        report = trace_survey([self.lab.pid], follow)
+        self.assertIn("p: live", report)
+        self.assertNotIn("Blind spot", report)
+
     def test_wherever_execs_begin_and_end_the_process_is_seen_whole_or_is_a_blind_spot(self):
         def follow(call):
             steps = plan.get(name_opened(call, self.lab.pid), [])
