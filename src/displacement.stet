@@ -84,8 +84,35 @@ pub fn find_files(
     }
   }
 
+  // So is a pipe, unless its process reads the new one too. That's certain if the path is taken.
+  claim every inspection in inspections {
+    every pipe in inspection.removed_files {
+      if pipe.kind is :pipe
+          and translator.is_on_disk(pipe.file)
+          and known.former_path(pipe.former) is some(path) {
+        result.has(Displaced {
+          path,
+          kind: :pipe,
+          owner: inspection.process,
+          is_certain: is_taken(path, listing),
+        })
+          or known.is_out_of_sight(path)
+          or any entry in listing.entries {
+            entry.path == path and inspection.holds.has(Hold { file: entry.id, grip: :pipe_end })
+          }
+      }
+    }
+  }
+
   places = Places.of(listing, top)
   inspections.flat_map(inspection => places.files_lost_by(inspection, translator))
+}
+
+spec fn is_taken(path: Text, listing: Listing) -> Bool {
+  (any entry in listing.entries { entry.path == path })
+    or (any folder in listing.folders { folder.path == path })
+    or listing.other_disks.has(path)
+    or listing.passed_over.has(path)
 }
 
 // The paths in the surveyed folder, indexed for each way of looking a socket or a removed file up.
@@ -100,6 +127,14 @@ type Places {
 }
 
 fn Places.of(listing: Listing, top: Str) -> Places {
+  claim every path, file in result.files {
+    any entry in listing.entries { entry.path == path and entry.id == file }
+  }
+
+  claim every path: Text {
+    (result.files.has(path) or result.others.has(path)) == is_taken(path, listing)
+  }
+
   sockets = listing.entries.filter(entry => entry.kind is :socket)
   Places {
     top,
@@ -188,8 +223,15 @@ fn Places.is_lost(self, path: Str, own: [FileId], holds: Set<Hold>) -> Bool {
 // Returns each path once, however many of its files the process has had.
 fn Places.files_lost_by(self, inspection: Inspection, translator: Translator) -> List<Displaced> {
   claim every removed in inspection.removed_files {
-    if translator.is_on_disk(removed.file) and @loss_of(removed, inspection) is some(lost) {
-      result.has(lost)
+    if translator.is_on_disk(removed.file) and @path_of_removed(removed) is some(path) {
+      @has_successor(inspection, path, removed.kind)
+        or @is_out_of_sight(path)
+        or result.has(Displaced {
+          path,
+          kind: removed.kind,
+          owner: inspection.process,
+          is_certain: removed.kind is not :pipe or @files.has(path) or @others.has(path),
+        })
     }
   }
 

@@ -2,6 +2,7 @@
 // have only those, and that share a home with one that may be running.
 import ./entries { Listing }
 import ./facts { BlindSpot, Item, Service }
+import ./launches
 import ./service_list { ServiceList }
 import ./services { stem }
 import ./verdicts
@@ -41,25 +42,127 @@ fn Homes.of_service(self, service: Service) -> List<Text> {
 // files, and shares its home with one that isn't stale.
 pub fn Homes.add_neighbors(
   self,
-  take all: List<Service>,
+  all: [Service],
   list: ServiceList,
   blind_spots: [BlindSpot],
 ) -> List<Service> {
-  asked = Set.of(all.filter(each => is_anonymous(each, list)).flat_map(each => @of_service(each)))
-  var occupants = Map<Text, Text>()
-  for service in all {
-    homes = @of_service(service)
-    if not homes.any(home => asked.has(home)) or is_stale(service, blind_spots) { continue }
-    for home in homes { _ = occupants.get_or_insert(home, service.name) }
+  claim result.size == all.size
+  claim result.flat_map(service => service.items) == all.flat_map(service => service.items)
+  claim every at, service in all {
+    result[at] == Service { ..service, neighbor: result[at].neighbor }
   }
 
-  for edit service in all {
-    if is_anonymous(service, list) and is_stale(service, blind_spots) {
-      service.neighbor = @of_service(service).filter_map(home => occupants.get(home)).first()
+  // Just those get one, so all other debris stays stale.
+  claim every at, service in all {
+    service.neighbor is not none
+      or (result[at].neighbor is not none)
+        == (has_only_idle_files(service)
+          and not list.lines.has(service.name)
+          and verdicts.judge(service, blind_spots).verdict is :stale
+          and any other in all {
+            @is_shared(service, other) and verdicts.judge(other, blind_spots).verdict is not :stale
+          })
+  }
+
+  // No unlisted service with only idle files is stale in a live service's home.
+  claim every service in result {
+    every other in result {
+      if has_only_idle_files(service)
+          and not list.lines.has(service.name)
+          and @is_shared(service, other)
+          and verdicts.judge(other, blind_spots).verdict is :live {
+        verdicts.judge(service, blind_spots).verdict is not :stale
+      }
     }
   }
 
-  all
+  if not all.any(service => is_anonymous(service, list)) { return all }
+
+  residents = all.map(service => Resident {
+    name: copy service.name,
+    homes: @of_service(service),
+    is_stale: verdicts.judge(service, blind_spots).verdict is :stale,
+  })
+
+  occupants = occupants_of(residents)
+  settled = all.map(service => @with_neighbor(service, occupants, list, blind_spots))
+  prove every service in all {
+    (any home in @of_service(service) { occupants.has(home) }) == any other in all {
+      @is_shared(service, other) and verdicts.judge(other, blind_spots).verdict is not :stale
+    }
+  }
+
+  prove every at, service in all {
+    if verdicts.judge(settled[at], blind_spots).verdict is :live { settled[at] == service }
+  }
+
+  prove every at, service in all { @of_service(settled[at]) == @of_service(service) }
+  settled
+}
+
+data Resident { name: Text, homes: List<Text>, is_stale: Bool }
+
+fn Homes.with_neighbor(
+  self,
+  service: Service,
+  occupants: Map<Text, Text>,
+  list: ServiceList,
+  blind_spots: [BlindSpot],
+) -> Service {
+  claim if has_only_idle_files(service)
+      and not list.lines.has(service.name)
+      and verdicts.judge(service, blind_spots).verdict is :stale
+      and any home in @of_service(service) { occupants.has(home) } {
+    result == Service { ..service, neighbor: result.neighbor } and result.neighbor is not none
+  } else {
+    result == service
+  }
+
+  if not is_anonymous(service, list) or verdicts.judge(service, blind_spots).verdict is not :stale {
+    return service
+  }
+
+  home = @of_service(service).first_where(each => occupants.has(each)) else return service
+  Service { ..service, neighbor: occupants.get(home) }
+}
+
+// Returns the first service in each home that isn't stale.
+fn occupants_of(residents: [Resident]) -> Map<Text, Text> {
+  claim every home: Text {
+    result.has(home) == any each in residents { each.homes.has(home) and not each.is_stale }
+  }
+
+  var occupants = Map<Text, Text>()
+  for at, resident in residents {
+    invariant every home: Text {
+      occupants.has(home)
+        == any each in residents[..at] { each.homes.has(home) and not each.is_stale }
+    }
+
+    if not resident.is_stale { move_in(edit occupants, resident.homes, resident.name) }
+  }
+
+  occupants
+}
+
+fn move_in(edit occupants: Map<Text, Text>, homes: [Text], name: Text) {
+  claim every home: Text {
+    occupants.has(home) == ((old occupants).has(home) or homes.has(home))
+  }
+
+  for home in homes {
+    if not occupants.has(home) { occupants[home] = name }
+  }
+}
+
+pub spec fn has_only_idle_files(service: Service) -> Bool {
+  every item in service.items {
+    item.entry.kind is :pipe | :lock_file and launches.is_resting(item)
+  }
+}
+
+pub spec fn Homes.is_shared(self, service: Service, other: Service) -> Bool {
+  any home in @of_service(service) { @of_service(other).has(home) }
 }
 
 fn is_anonymous(service: Service, list: ServiceList) -> Bool {
@@ -68,8 +171,4 @@ fn is_anonymous(service: Service, list: ServiceList) -> Bool {
 
 fn is_pipe_or_blank_lock(item: Item) -> Bool {
   item.entry.kind is :pipe | :lock_file and item.contents is :nothing
-}
-
-fn is_stale(service: Service, blind_spots: [BlindSpot]) -> Bool {
-  verdicts.judge(service, blind_spots).verdict is :stale
 }

@@ -32,8 +32,9 @@ pub fn run(path: Path, pids: [Pid], list: ServiceList = ServiceList.empty()) -> 
   // So nothing is stale unless each of them was inspected.
   claim if succeeds {
     every service in result.services {
-      verdicts.judge(service, result.blind_spots).verdict is not :stale
-        or every pid in pids { is_gone(pid) or was_inspected(pid) }
+      if verdicts.judge(service, result.blind_spots) returns judgment {
+        judgment.verdict is not :stale or every pid in pids { is_gone(pid) or was_inspected(pid) }
+      }
     }
   }
 
@@ -111,6 +112,22 @@ pub fn run(path: Path, pids: [Pid], list: ServiceList = ServiceList.empty()) -> 
       }
   }
 
+  // No unlisted service with only idle files is stale in a live service's home.
+  claim if succeeds {
+    any entries.list(_, _) returned listed {
+      every service in result.services {
+        every other in result.services {
+          if homes.has_only_idle_files(service)
+              and not list.lines.has(service.name)
+              and Homes.of(listed).is_shared(service, other)
+              and verdicts.judge(other, result.blind_spots).verdict is :live {
+            verdicts.judge(service, result.blind_spots).verdict is not :stale
+          }
+        }
+      }
+    }
+  }
+
   // Each service is judged by its own line's program, if it has one.
   claim if succeeds {
     every service in result.services { service.program == list.program_of(service.name) }
@@ -171,12 +188,25 @@ pub fn run(path: Path, pids: [Pid], list: ServiceList = ServiceList.empty()) -> 
     every item in service.items { found.items.has(item) }
   }
 
+  blind_spots = used.blind_spots
+  with_neighbors = Homes.of(listing).add_neighbors(grouped, list, blind_spots)
+  prove every each in found.changed {
+    any service in grouped { service.changed.has(each) }
+  }
+
+  prove every service in with_neighbors {
+    not service.items.is_empty()
+      or not service.displaced.is_empty()
+      or not service.unexamined.is_empty()
+      or not service.changed.is_empty()
+  }
+
   Survey {
-    services: Homes.of(listing).add_neighbors(grouped, list, used.blind_spots),
-    blind_spots: used.blind_spots,
+    services: with_neighbors,
+    blind_spots,
     not_running: used.not_running,
     other_disks: listing.other_disks,
-    not_found: not_found(list, grouped),
+    not_found: not_found(list, with_neighbors),
   }
 }
 
