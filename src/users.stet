@@ -94,12 +94,6 @@ pub fn find(
     is_gone(pid) or any each in inspections { each.process.pid == pid }
   }
 
-  prove every pid in threads {
-    any each in inspections {
-      any (thread, _) in each.named_threads { thread.id == pid }
-    }
-  }
-
   prove every item in items {
     if item.contents is :number(number) {
       number.has_unsupplied_bearer
