@@ -1,15 +1,11 @@
 # Notes
 
 ## Open questions about the spec
-- **Should `--stale-files` print a file of an inconsistent service that is, or may be, in use?** The
-  ticket goes by the words on its line. But a file that's locked or open can still say
-  `which isn't running` or `its number was reused`, and a running service's socket can say
-  `not seen in use` if a blind spot hides its user. Printing those would call them stale, against
-  rules 2 and 3. So a file is left out if any process is seen to have it, or a blind spot could hide
-  one that does.
-- **Should it print paths if the report can't be written to standard error?** It prints none, and exits
-  with 2, as for any output that's lost, so that nothing is removed without its evidence. That
-  includes `2>&-`, so hide the report with `2>/dev/null`.
+- **Is a pipe that's renamed aside, and then made again, "replaced under its reader"?** The kernel keeps
+  only a file's latest name, so the survey can't tell that the reader ever had the old one. The new
+  pipe can then be stale, and rule 16 has that exception.
+- **Should a blank process number file count as a blank lock file in a home?** The ticket names only
+  pipes and lock files, so it doesn't, and its service can be stale in any home.
 
 ## Rules that must always hold
 1. The survey never connects to a socket, opens a named pipe, sends a signal or changes a file. It
@@ -18,10 +14,17 @@
 2. Nothing is called stale while a supplied process that couldn't be inspected might be using it.
 3. Nothing is called stale while a process is seen to use it, or while part of it couldn't be read.
 4. A matching number alone, whether a process's or a thread's, never makes a service live.
-5. A service whose socket was replaced under a living owner is never called live, unless that socket
-   was bound under a temporary name, from another network namespace, or by a relative name in a
-   process that wasn't inspected. Nor is one whose files come from two launches, unless it has no
-   number and no owned lock, and only its sockets and pipes have unrelated owners.
+5. A service whose socket was replaced under a living owner is never called live, unless:
+   - The socket was bound under a temporary name, or from another network namespace.
+   - Its name was relative, and its owner wasn't inspected or has moved within FOLDER since, or the
+     owner's working folder was renamed.
+   - Its name was a full one that no longer leads into FOLDER.
+   - It was renamed, and something that isn't an entry, such as a link, took its place.
+
+   Nor is one whose files come from two launches, unless:
+   - It has no number and no owned lock, and only its sockets and pipes have unrelated owners.
+   - Both launches read the same pipe, have the same unlocked file open for writing, or share a lock.
+   - The first has lost its files in a way that's excepted here, or in rule 9 or 16.
 6. Debris is called stale when every supplied process was inspected, even if its process number has
    gone to a newer supplied process, or to a newer thread of one. There are four exceptions. After
    the clock was set forward, rule 8 outweighs this one. An unused pipe or socket is unknown if the
@@ -32,7 +35,8 @@
    stale, so long as that still runs. The exception is a clock that was set forward after it
    started, if the service doesn't hold that file and /proc has no record of it from before.
 9. A service is never live or stale while an inspected process has a removed lock file or process
-   number file of it locked, unless that process has locked the new one too.
+   number file of it locked, unless that process has locked the new one too. The exception is a file
+   that was opened by another name, or was renamed or had its folder renamed before it was removed.
 10. Writing to a pipe, with no other evidence, never makes a service live, and a pipe that's seen
     open is never stale.
 11. Whether a service is stale never depends on its PROGRAM. A PROGRAM never makes a service live by
@@ -44,7 +48,8 @@
 15. An unlisted service with only idle pipes and blank lock files is never stale in a live service's
     home, unless that's sticky or named `lock`.
 16. A service whose pipe was replaced or removed under an inspected reader is never live or stale,
-    unless that reads the new one too, or the pipe was first renamed or was opened by another name.
+    unless that reads the new one too. It has the same exception as rule 9, and a pipe that's only
+    renamed doesn't count as replaced.
 
 ## Other rules
 - At least one PID is required, so that a failed `pgrep` can't make everything look stale.
@@ -77,8 +82,10 @@
   Descent from process 1 doesn't count.
 - The first of a service's files to name an owner, or an owner's relative, stands for its launch. If
   none does, the first lock file or process number file that's owned stands for it. An entry that's
-  owned by another launch, or names one, makes the service inconsistent.
-- A file that names an owner is still unknown if it's locked by a process that wasn't inspected.
+  owned by another launch, or names one, makes the service inconsistent, unless the first launch owns
+  that entry too and it names no other.
+- A file that names an owner is still unknown if it's locked by a process that wasn't inspected,
+  unless an inspected process has a lock on it too.
 - While a file is locked, a process that merely has it open for writing doesn't own it.
 - A process that has a pipe open only for writing owns it only if it, or a process of its launch,
   owns one of that service's entries in another way, or is named by one with a number that wasn't
@@ -87,7 +94,6 @@
 - A pipe's line says "only for writing" if such writers are its only holders.
 - An unused pipe or blank lock file leaves a service live if it dates from an owner's lifetime. If
   it's older than every owner, it's from an earlier launch, and the service is inconsistent.
-- A blank process number file isn't a blank lock file, so its service can be stale in any home.
 - A service is in the home of each path that it has a line for, even one that was removed, changed or
   couldn't be examined. If several in a home aren't stale, its idle files' lines name the first.
 - A group that joins a listed service by its name is listed, so it can be stale in any home.
@@ -101,8 +107,8 @@
   subfolder is left. Each inspected process that still has it locked gets one line, unless it has
   locked the file now at that path too. Shared locks and record locks count, and leases don't.
 - A locked file counts as removed once the name that it was opened by is, even if it has other links.
-  If its folder can't be examined, the service is unknown. If the kernel can't give its name, which
-  happens beyond 4,095 bytes, its holder counts as uninspected.
+  That name follows any renaming. If its folder can't be examined, the service is unknown. If the
+  kernel can't give its name, which happens beyond 4,095 bytes, its holder counts as uninspected.
 - A lock file that was opened by another name, and then linked into place, is like one that was
   renamed: its removal goes unnoticed.
 - A removed pipe gets one line for each inspected process that still has it open for reading, or for
@@ -111,7 +117,8 @@
 - A subfolder that has gone is one service, even if it was a shared one.
 - A stream socket that's connected doesn't show ownership, even if it's a client that bound its own.
 - A service that changes during the survey is unknown, whatever else was seen. Otherwise
-  inconsistent comes before unknown.
+  inconsistent comes before unknown. But a socket that's made, closed and removed between the two
+  listings of the folder may be said to have been removed under its owner.
 - LIST may be a link to a regular file, and may have any size. Its white space is ASCII's. A `#`
   after a line's first word begins no comment, and only `*` is special in a PATH.
 - A part that couldn't be examined goes to every listed service whose PATH could lead to or into it,
@@ -124,4 +131,6 @@
   and says that it isn't from the same launch.
 - An inconsistent service's stale files are printed even if another part of it couldn't be examined,
   or an older file at the same path was replaced under its owner.
+- A closed standard error counts as a lost report, so hide the report with `2>/dev/null`, not `2>&-`.
+- If `--services` is given twice, the last list counts.
 - Times are in UTC. The report escapes control characters, backslashes and bytes that aren't UTF-8.

@@ -1,4 +1,6 @@
 # Reviews
+Bugs 1, 4 and 6 have been fixed, as have the replaced pipe and most of the idle files that were grouped
+apart. The owner has accepted the other findings as limits, and README.md gives those that could hurt.
 
 ## 2027-01-09, at fbfe55d
 
