@@ -98,35 +98,31 @@ class Files(Case):
         self.expect([lab], "unknown", "waiting to open a pipe")
         self.assertTrue(is_opening_pipe(lab))
 
-    def expect_whole_report(self, files, service, verdict, evidence):
+    def expect_one_service(self, files, service, verdict, evidence):
         self.setUp()
-        for path, text in files.items():
-            os.makedirs(os.path.dirname(path) or ".", exist_ok=True)
-            write(path, text)
-        self.survey(4194303)
         stale = int(verdict == "stale")
         counts = f"1 service: 0 live, {stale} stale, 0 inconsistent, {1 - stale} unknown\n"
-        self.assertEqual(self.report, f"{service}: {verdict}\n{evidence}\nSupplied but not running: 4194303\n{counts}")
+        self.expect_report(files, f"{service}: {verdict}\n{evidence}\n{NOT_RUNNING}{counts}")
 
     def test_whole_reports_on_numbers_that_no_supplied_process_has(self):
-        dead = "  lab.pid: process number file; names process 4194304, which isn't running\n"
-        unsupplied = "names process 1, which exists but wasn't supplied\n"
+        dead = f"  lab.pid: process number file; {NAMES_DEAD}"
+        unsupplied = f"  lab.pid: process number file; {NAMES_UNSUPPLIED}"
         odd = "  lab.pid: process number file; holds something other than a process number\n"
         for files, verdict, evidence in [
-            ({"lab.pid": 4194304}, "stale", dead),
-            ({"lab.pid": 1}, "unknown", f"  lab.pid: process number file; {unsupplied}"),
-            ({"lab.pid": 4194304, "lab.lock": 1}, "unknown", f"  lab.lock: lock file; {unsupplied}{dead}"),
+            ({"lab.pid": DEAD}, "stale", dead),
+            ({"lab.pid": 1}, "unknown", unsupplied),
+            ({"lab.pid": DEAD, "lab.lock": 1}, "unknown", f"  lab.lock: lock file; {NAMES_UNSUPPLIED}{dead}"),
             ({"lab.pid": "thread 12"}, "unknown", odd),
-            ({"lab.pid": "4194304\n1"}, "stale", dead),
-            ({"lab.pid": "1\n4194304"}, "unknown", f"  lab.pid: process number file; {unsupplied}"),
+            ({"lab.pid": f"{DEAD}\n1"}, "stale", dead),
+            ({"lab.pid": f"1\n{DEAD}"}, "unknown", unsupplied),
         ]:
-            self.expect_whole_report(files, "lab", verdict, evidence)
+            self.expect_one_service(files, "lab", verdict, evidence)
 
     def test_whole_reports_on_lock_files_with_a_dead_number(self):
-        dead = "lock file; names process 4194304, which isn't running\n"
-        self.expect_whole_report({"lab.lock": 4194304, "lab.lock (deleted)": 1}, "lab", "stale", f"  lab.lock: {dead}")
+        dead = f"lock file; {NAMES_DEAD}"
+        self.expect_one_service({"lab.lock": DEAD, "lab.lock (deleted)": 1}, "lab", "stale", f"  lab.lock: {dead}")
         path = "postgresql/.s.PGSQL.5432.lock"
-        self.expect_whole_report({path: "4194304\n/data\n1799499600\n5432"}, "postgresql", "stale", f"  {path}: {dead}")
+        self.expect_one_service({path: f"{DEAD}\n/data\n1799499600\n5432"}, "postgresql", "stale", f"  {path}: {dead}")
 
     def test_each_entry_of_a_drawn_tree_is_reported_once(self):
         kinds = {".pid": "process number file", ".sock.lock": "lock file", ".sock": None, ".txt": None}
@@ -150,8 +146,9 @@ class Files(Case):
                     os.mknod(path, mode | 0o600)
                     if kind := special.get(mode, kinds[ending]):
                         expected.append((path, kind))
-            self.survey(4194303)
-            self.assertCountEqual(re.findall(r"^  (\S+): ([^;\n]+)", self.report, re.M), expected, f"seed {seed}")
+            self.survey(NOBODY)
+            lines = [line for section in sections_of(self.report) for line in section.lines]
+            self.assertCountEqual(lines, expected, f"seed {seed}")
 
     def test_odd_names(self):
         lab = start(lock(b"\xff\nx: stale.pid"), lambda: libc.prctl(PR_SET_NAME, b") Z\ny: stale"))

@@ -1,4 +1,5 @@
 """Helpers for the scripts that survey real processes. Every child ends when its script does."""
+import collections
 import ctypes
 import fcntl
 import os
@@ -18,6 +19,9 @@ PR_SET_DUMPABLE, PR_SET_NAME, PR_CAPBSET_DROP = 4, 15, 24
 CAP_DAC_OVERRIDE, CAP_DAC_READ_SEARCH, CAP_SYS_PTRACE = 1, 2, 19
 libc = ctypes.CDLL(None)
 lifeline, lifeline_writer = os.pipe()
+
+# No process has either number. A dead service's files hold DEAD, and a test with no process supplies NOBODY.
+DEAD, NOBODY = 4194304, 4194303
 
 
 def wait_for_script_to_end():
@@ -108,8 +112,24 @@ def list_option(services):
     return ["--services", "../services.txt"]
 
 
-def removal(path, pid):
-    return f"  {path}: replaced or removed under process {pid} (labd), which still has the old file locked\n"
+# Pieces of a report.
+
+NAMES_DEAD = f"names process {DEAD}, which isn't running\n"
+NAMES_UNSUPPLIED = "names process 1, which exists but wasn't supplied\n"
+NOT_RUNNING = f"Supplied but not running: {NOBODY}\n"
+OLD_SOCKET, OLD_LOCK, OLD_PIPE = "socket", "file locked", "pipe open for reading"
+
+Section = collections.namedtuple("Section", "name verdict lines")
+
+
+def loss(path, pid, old):
+    return f"  {path}: replaced or removed under process {pid} (labd), which still has the old {old}\n"
+
+
+def sections_of(report):
+    """Each of a section's lines is a path and the first thing that's said of it, such as its kind."""
+    found = re.findall(r"^(\S.*): (live|stale|inconsistent|unknown)\n((?:  .*\n)*)", report, re.M)
+    return [Section(name, verdict, re.findall(r"^  (\S+): ([^;\n]+)", lines, re.M)) for name, verdict, lines in found]
 
 
 # Steps for a child.
@@ -193,14 +213,19 @@ class Case(unittest.TestCase):
         os.mkdir(folder)
         os.chdir(folder)
 
+    def verdicts(self):
+        """Returns each service's verdict in the latest report."""
+        sections = sections_of(self.report)
+        verdicts = {section.name: section.verdict for section in sections}
+        self.assertEqual(len(verdicts), len(sections), "a service was reported twice")
+        return verdicts
+
     def survey(self, *pids, services=None, **options):
         """Returns each service's verdict, and keeps the whole report."""
         command = [PROGRAM, *list_option(services), ".", *map(str, pids)]
         done = subprocess.run(command, capture_output=True, text=True, timeout=120, **options)
         self.report = done.stdout
-        headings = re.findall(r"^(\S.*): (live|stale|inconsistent|unknown)$", done.stdout, re.M)
-        verdicts = dict(headings)
-        self.assertEqual(len(verdicts), len(headings), "a service was reported twice")
+        verdicts = self.verdicts()
         is_all_live = all(verdict == "live" for verdict in verdicts.values())
         is_all_live &= not re.search("^Listed but not found: ", done.stdout, re.M)
         self.assertEqual((done.returncode, done.stderr), (0 if is_all_live else 1, ""))
@@ -215,6 +240,12 @@ class Case(unittest.TestCase):
     def expect_lines(self, pids, verdict, *lines, **options):
         """Expects lab to be the only service, and to have just these lines."""
         self.expect(pids, verdict, f"lab: {verdict}\n{''.join(lines)}\n", **options)
+
+    def expect_report(self, files, report, **options):
+        """Expects just that report on the files, when no running process is supplied."""
+        put(files)
+        self.survey(NOBODY, **options)
+        self.assertEqual(self.report, report)
 
     def stale_files(self, *pids, folder="run", services=None, **options):
         """Returns the printed paths, and keeps the report and the status. It runs above the folder.
@@ -235,7 +266,7 @@ class Case(unittest.TestCase):
         return paths
 
     def expect_refusal(self, list_path, why, **options):
-        command = [PROGRAM, "--services", list_path, ".", "4194303"]
+        command = [PROGRAM, "--services", list_path, ".", str(NOBODY)]
         done = subprocess.run(command, capture_output=True, text=True, timeout=120, **options)
         self.assertEqual((done.returncode, done.stdout), (2, ""))
         self.assertIn(list_path, done.stderr)

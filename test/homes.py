@@ -5,8 +5,6 @@ import stat
 
 from harness import *
 
-DEAD, NOBODY = 4194304, 4194303
-
 
 class Tree:
     """Draws a folder of idle files, other debris, signs of life and a list. `lab` is its one process."""
@@ -132,8 +130,8 @@ class Homes(Case):
                 services = "".join(f"{name} - {path}\n" for name, path in tree.listed.items())
                 printed = self.stale_files(tree.lab, services=services)
                 crash(tree.lab)
-                sections = re.findall(r"^(\S+): (\w+)\n((?:  .*\n)+)", self.report, re.M)
-                paths_of = {name: re.findall(r"^  (\S+): ", lines, re.M) for name, _, lines in sections}
+                sections = sections_of(self.report)
+                paths_of = {section.name: [path for path, _ in section.lines] for section in sections}
                 stale = tree.stale_services(paths_of)
                 self.assertCountEqual(sum(paths_of.values(), []), tree.uses)
                 for name, verdict, _ in sections:

@@ -5,10 +5,6 @@ import stat
 
 from harness import *
 
-DEAD = "names process 4194304, which isn't running\n"
-UNSUPPLIED = "names process 1, which exists but wasn't supplied\n"
-NOT_RUNNING = "Supplied but not running: 4194303\n"
-
 
 def matches(pattern, path):
     return re.fullmatch("[^/]*".join(map(re.escape, pattern.split("*"))), path)
@@ -16,8 +12,7 @@ def matches(pattern, path):
 
 def lines_of(report):
     """Returns the service, the path and the kind on each line of evidence."""
-    sections = re.findall(r"^(\S+): \w+\n((?:  .*\n)+)", report, re.M)
-    return [(name, *pair) for name, lines in sections for pair in re.findall(r"  (\S+): ([^;\n]+)", lines)]
+    return [(section.name, *line) for section in sections_of(report) for line in section.lines]
 
 
 def draw_tree(draw):
@@ -49,46 +44,39 @@ def draw_pattern(draw, paths):
 
 
 class Lists(Case):
-    def expect_report(self, files, services, report):
-        for path, text in files.items():
-            os.makedirs(os.path.dirname(path) or ".", exist_ok=True)
-            write(path, text)
-        self.survey(4194303, services=services)
-        self.assertEqual(self.report, report)
-
     def test_two_services_in_one_folder(self):
         self.expect_report(
-            {"postgresql/.s.PGSQL.5432.lock": "4194304\n/data", "postgresql/.s.PGSQL.5433.lock": "1\n/test"},
-            "# name program files\npg-main /usr/bin/postgres postgresql/*5432*\n\n"
-            "  pg-test\t-\tpostgresql/*.s.PGSQL.5433.lock*\r\n",
-            f"pg-main: stale\n  postgresql/.s.PGSQL.5432.lock: lock file; {DEAD}\n"
-            f"pg-test: unknown\n  postgresql/.s.PGSQL.5433.lock: lock file; {UNSUPPLIED}\n"
+            {"postgresql/.s.PGSQL.5432.lock": f"{DEAD}\n/data", "postgresql/.s.PGSQL.5433.lock": "1\n/test"},
+            f"pg-main: stale\n  postgresql/.s.PGSQL.5432.lock: lock file; {NAMES_DEAD}\n"
+            f"pg-test: unknown\n  postgresql/.s.PGSQL.5433.lock: lock file; {NAMES_UNSUPPLIED}\n"
             f"{NOT_RUNNING}2 services: 0 live, 1 stale, 0 inconsistent, 1 unknown\n",
+            services="# name program files\npg-main /usr/bin/postgres postgresql/*5432*\n\n"
+            "  pg-test\t-\tpostgresql/*.s.PGSQL.5433.lock*\r\n",
         )
 
     def test_the_first_line_wins_and_the_rest_is_grouped_as_without_a_list(self):
         self.expect_report(
-            {"lab.pid": 4194304, "lab2.pid": 1, "php/a.pid": 4194304, "php/b.pid": 1},
-            "zeta - lab.pid php/a.pid\nalpha - *.pid\n",
-            f"alpha: unknown\n  lab2.pid: process number file; {UNSUPPLIED}\n"
-            f"php/b: unknown\n  php/b.pid: process number file; {UNSUPPLIED}\n"
-            f"zeta: stale\n  lab.pid: process number file; {DEAD}  php/a.pid: process number file; {DEAD}\n"
+            {"lab.pid": DEAD, "lab2.pid": 1, "php/a.pid": DEAD, "php/b.pid": 1},
+            f"alpha: unknown\n  lab2.pid: process number file; {NAMES_UNSUPPLIED}\n"
+            f"php/b: unknown\n  php/b.pid: process number file; {NAMES_UNSUPPLIED}\n"
+            f"zeta: stale\n  lab.pid: process number file; {NAMES_DEAD}  php/a.pid: process number file; {NAMES_DEAD}\n"
             f"{NOT_RUNNING}3 services: 0 live, 1 stale, 0 inconsistent, 2 unknown\n",
+            services="zeta - lab.pid php/a.pid\nalpha - *.pid\n",
         )
 
     def test_services_that_are_not_found(self):
         self.expect_report(
             {"pacs/readme.txt": 1},
-            "xray - xray.pid\npacs /usr/bin/pacs pacs/*",
             f"{NOT_RUNNING}Listed but not found: pacs, xray\n0 services: 0 live, 0 stale, 0 inconsistent, 0 unknown\n",
+            services="xray - xray.pid\npacs /usr/bin/pacs pacs/*",
         )
 
     def test_only_a_path_without_a_star_makes_a_lock_file(self):
         self.expect_report(
-            {"mysqld/mysqld.pid": 4194304, "lock/subsys/mysqld": 4194304, "lock/subsys/network": 1},
-            "mysqld - lock/subsys/mysqld\nothers - lock/subsys/*\n",
-            f"mysqld: stale\n  lock/subsys/mysqld: lock file; {DEAD}  mysqld/mysqld.pid: process number file; {DEAD}\n"
+            {"mysqld/mysqld.pid": DEAD, "lock/subsys/mysqld": DEAD, "lock/subsys/network": 1},
+            f"mysqld: stale\n  lock/subsys/mysqld: lock file; {NAMES_DEAD}  mysqld/mysqld.pid: process number file; {NAMES_DEAD}\n"
             f"{NOT_RUNNING}Listed but not found: others\n1 service: 0 live, 1 stale, 0 inconsistent, 0 unknown\n",
+            services="mysqld - lock/subsys/mysqld\nothers - lock/subsys/*\n",
         )
 
     def test_a_file_that_a_later_line_names_belongs_to_the_first_that_matches(self):
@@ -100,9 +88,9 @@ class Lists(Case):
             os.mkdir(folder)
         lab = start(*[step(path) for path in ["subsys/lab", "other/lab", "lab", "../lab"] for step in [lock, remove]])
         services = "lab - subsys/lab other/*"
-        self.expect_lines([lab], "inconsistent", removal("subsys/lab", lab), services=services)
+        self.expect_lines([lab], "inconsistent", loss("subsys/lab", lab, OLD_LOCK), services=services)
         os.rmdir("subsys")
-        self.expect_lines([lab], "inconsistent", removal("subsys/lab", lab), services=services)
+        self.expect_lines([lab], "inconsistent", loss("subsys/lab", lab, OLD_LOCK), services=services)
         self.assertEqual(self.survey(lab), {})
 
     def test_a_process_that_replaces_its_own_named_file(self):
@@ -127,15 +115,15 @@ class Lists(Case):
         self.assertIn(f"{sockets[1]}: replaced or removed under process {pids[1]}", self.report)
 
     def test_a_folder_that_cannot_be_read(self):
-        write("lab.pid", 4194304)
+        write("lab.pid", DEAD)
         os.mkdir("private", 0)
         self.addCleanup(os.chmod, os.path.abspath("private"), 0o700)
         closed = "  private: couldn't be examined: access is denied\n"
         for services in ["lab - lab.pid private/*.sock", "private - */a private/b\nlab - private"]:
-            self.survey(4194303, services=services, preexec_fn=obey_file_modes)
-            sections = f"lab: unknown\n  lab.pid: process number file; {DEAD}{closed}\nprivate: unknown\n{closed}\n"
+            self.survey(NOBODY, services=services, preexec_fn=obey_file_modes)
+            sections = f"lab: unknown\n  lab.pid: process number file; {NAMES_DEAD}{closed}\nprivate: unknown\n{closed}\n"
             self.assertEqual(self.report, f"{sections}{NOT_RUNNING}2 services: 0 live, 0 stale, 0 inconsistent, 2 unknown\n")
-        verdicts = self.survey(4194303, services="lab - public/*", preexec_fn=obey_file_modes)
+        verdicts = self.survey(NOBODY, services="lab - public/*", preexec_fn=obey_file_modes)
         self.assertEqual(verdicts, {"lab": "stale", "private": "unknown"})
 
     def test_names_that_are_not_utf8(self):
@@ -151,7 +139,7 @@ class Lists(Case):
             names = draw.sample(["lab", "lock/lab", "pacs", "xray", "ward"], 4)
             listed = {name: [draw_pattern(draw, paths) for _ in range(draw.randint(1, 3))] for name in names}
 
-            self.survey(4194303)
+            self.survey(NOBODY)
             without = lines_of(self.report)
             passed_over = set(files) - {path for _, path, _ in without}
             named = [(None, path, "lock file") for path in passed_over if any(path in each for each in listed.values())]
@@ -161,7 +149,7 @@ class Lists(Case):
             ]
             missing = sorted(set(names) - {name for name, _, _ in expected})
 
-            self.survey(4194303, services="".join(f"{name} - {' '.join(listed[name])}\n" for name in names))
+            self.survey(NOBODY, services="".join(f"{name} - {' '.join(listed[name])}\n" for name in names))
             self.assertCountEqual(lines_of(self.report), expected, f"seed {seed}")
             self.assertEqual(re.findall("not found: (.*)", self.report), [", ".join(missing)] * bool(missing))
 

@@ -76,7 +76,7 @@ class Locks(Case):
             second = start(lock("lab.lock", how), write_pid("lab.pid"))
             lines = [
                 f"  lab.lock: lock file; locked by process {second} (labd)\n",
-                removal("lab.lock", first),
+                loss("lab.lock", first, OLD_LOCK),
                 f"  lab.pid: process number file; names process {second} (labd), confirmed by open files\n",
             ]
             self.expect_lines([first, second], "inconsistent", *lines)
@@ -87,23 +87,23 @@ class Locks(Case):
             self.setUp()
             first = start(write_pid("lab.pid"), lock("lab.pid", how), remove("lab.pid"))
             second = start(write_pid("lab.pid"), lock("lab.pid", how))
-            self.expect([first, second], "inconsistent", removal("lab.pid", first))
+            self.expect([first, second], "inconsistent", loss("lab.pid", first, OLD_LOCK))
             self.expect([second], "live")
 
     def test_a_service_with_no_entry_left(self):
         lab = start(lock("lab.lock"), remove("lab.lock"))
-        self.expect_lines([lab], "inconsistent", removal("lab.lock", lab))
+        self.expect_lines([lab], "inconsistent", loss("lab.lock", lab, OLD_LOCK))
 
     def test_a_service_whose_folder_was_removed(self):
         os.mkdir("lab")
         lab = start(lock("lab/main.lock"))
         shutil.rmtree("lab")
-        self.expect_lines([lab], "inconsistent", removal("lab/main.lock", lab))
+        self.expect_lines([lab], "inconsistent", loss("lab/main.lock", lab, OLD_LOCK))
 
     def test_debris_beside_a_removed_lock_is_not_stale(self):
         crash(start(write_pid("lab.pid")))
         lab = start(lock("lab.lock"), remove("lab.lock"))
-        self.expect([lab], "inconsistent", removal("lab.lock", lab))
+        self.expect([lab], "inconsistent", loss("lab.lock", lab, OLD_LOCK))
 
     def test_a_process_that_replaces_its_own_lock(self):
         lab = start(lock("lab.lock"), remove("lab.lock"), lock("lab.lock"))
@@ -121,7 +121,7 @@ class Locks(Case):
     def test_each_process_that_shares_the_lock_has_a_line(self):
         parent = start(lock("lab.lock"), lambda: write("../worker", start()), remove("lab.lock"))
         worker = int(read("../worker"))
-        self.expect_lines([parent, worker], "inconsistent", removal("lab.lock", parent), removal("lab.lock", worker))
+        self.expect_lines([parent, worker], "inconsistent", loss("lab.lock", parent, OLD_LOCK), loss("lab.lock", worker, OLD_LOCK))
 
     def test_a_link_in_the_place_of_a_removed_folder_is_not_followed(self):
         for folder, target in [("lab", ".."), ("../other", "run")]:
@@ -179,7 +179,7 @@ class Locks(Case):
                 for pid in history.locked:
                     crash(pid)
                 lines = re.findall(r".*replaced or removed.*\n", self.report)
-                self.assertCountEqual(lines, [removal(path, pid) for path, pid in lost])
+                self.assertCountEqual(lines, [loss(path, pid, OLD_LOCK) for path, pid in lost])
                 for path, _ in lost:
                     self.assertEqual(verdicts[SERVICES[path]], "inconsistent", self.report)
 

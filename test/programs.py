@@ -165,7 +165,7 @@ class Programs(Case):
         write("mysqld/mysqld.pid", mysqld := launch(self.program))
         other = start(lock("lock/subsys/mysqld"), remove("lock/subsys/mysqld"))
         self.assertEqual(self.survey(mysqld, other, services=services), {"mysqld": "inconsistent"})
-        self.assertIn(removal("lock/subsys/mysqld", other), self.report)
+        self.assertIn(loss("lock/subsys/mysqld", other, OLD_LOCK), self.report)
 
 
 main()

@@ -40,7 +40,7 @@ class Races(Case):
 
     def test_a_reader_that_keeps_reopening_its_pipe_is_no_blind_spot(self):
         os.mkfifo("pacs.fifo")
-        write("lab.pid", 4194304)
+        write("lab.pid", DEAD)
         self.expect_always(start(keep_doing(lambda: os.close(os.open("pacs.fifo", os.O_RDWR)))), ["stale"])
 
     def test_a_socket_that_is_always_bound_is_never_stale(self):

@@ -10,10 +10,6 @@ PATHS = [*SERVICES, "../lab.fifo", "../run2/lab.fifo"]
 SUCCESSORS = {"pipe": os.mkfifo, "file": lambda path: write(path, ""), "link": lambda path: os.symlink("nowhere", path), "folder": os.mkdir}
 
 
-def loss(path, pid):
-    return f"  {path}: replaced or removed under process {pid} (labd), which still has the old pipe open for reading\n"
-
-
 class History:
     """Draws what processes do, one after another, and keeps track of the pipes that they read."""
 
@@ -72,14 +68,14 @@ class Readers(Case):
     def test_a_pipe_that_is_made_again_under_its_reader(self):
         first = start(hold_pipe("lab.fifo"), remove("lab.fifo"))
         os.mkfifo("lab.fifo")
-        self.expect([first], "inconsistent", loss("lab.fifo", first))
+        self.expect([first], "inconsistent", loss("lab.fifo", first, OLD_PIPE))
         self.assertEqual(self.stale_files(first), [])
         second = start(open_pipe("lab.fifo", os.O_RDONLY), write_pid("lab.pid"))
-        self.expect([first, second], "inconsistent", loss("lab.fifo", first))
+        self.expect([first, second], "inconsistent", loss("lab.fifo", first, OLD_PIPE))
 
     def test_a_pipe_that_is_only_removed(self):
         lab = start(hold_pipe("lab.fifo"), remove("lab.fifo"))
-        self.expect_lines([lab], "unknown", loss("lab.fifo", lab))
+        self.expect_lines([lab], "unknown", loss("lab.fifo", lab, OLD_PIPE))
 
     def test_a_reader_that_catches_up_with_its_new_pipe(self):
         def reopen(_signal, _frame):
@@ -88,9 +84,9 @@ class Readers(Case):
 
         lab = start(lock("lab.lock"), hold_pipe("lab.fifo"), lambda: signal.signal(signal.SIGUSR1, reopen))
         os.remove("lab.fifo")
-        self.expect([lab], "unknown", loss("lab.fifo", lab))
+        self.expect([lab], "unknown", loss("lab.fifo", lab, OLD_PIPE))
         os.mkfifo("lab.fifo")
-        self.expect([lab], "inconsistent", loss("lab.fifo", lab))
+        self.expect([lab], "inconsistent", loss("lab.fifo", lab, OLD_PIPE))
         self.assertEqual(self.stale_files(lab), [])
         os.kill(lab, signal.SIGUSR1)
         wait_until(lambda: os.path.exists("../reopened"))
@@ -111,7 +107,7 @@ class Readers(Case):
                 for pid in history.read:
                     crash(pid)
                 lines = re.findall(r".*replaced or removed.*\n", self.report)
-                self.assertCountEqual(lines, [loss(path, pid) for path, pid in lost])
+                self.assertCountEqual(lines, [loss(path, pid, OLD_PIPE) for path, pid in lost])
 
                 # With no lock or number in use, nothing else can make a service inconsistent.
                 replaced = {SERVICES[path] for path, _ in lost if path in history.pipes or path in history.others}

@@ -5,7 +5,7 @@ import threading
 
 from harness import *
 
-DEAD, KERNEL_THREAD_FLAG = 4194304, 0x200000
+KERNEL_THREAD_FLAG = 0x200000
 
 
 def kernel_threads():

@@ -99,7 +99,7 @@ class Sockets(Case):
         os.mkdir("lab")
         lab = start(*steps, lambda: enter("lab"), bind(name))
         shutil.rmtree("lab")
-        return lab, f"  lab/api.sock: replaced or removed under process {lab} (labd), which still has the old socket\n"
+        return lab, loss("lab/api.sock", lab, OLD_SOCKET)
 
     def expect_loss_of_the_folder(self, enter, name):
         lab, line = self.lose_the_folder(enter, name)

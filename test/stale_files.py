@@ -2,8 +2,6 @@
 """Checks what --stale-files gives a script to remove."""
 from harness import *
 
-DEAD, NOBODY = 4194304, 4194303
-
 
 class Paths(Case):
     def expect_paths(self, files, paths, status, said, **options):
