@@ -265,6 +265,15 @@ class Case(unittest.TestCase):
         self.assertEqual(rest, "")
         return paths
 
+    def expect_stale_files(self, pids, paths, *said, verdicts=None, status=1, prefix="run/", **options):
+        """Expects just these paths to be printed, in order, each after the prefix."""
+        printed = self.stale_files(*pids, **options)
+        self.assertEqual((printed, self.status), ([prefix + path for path in paths], status), self.report)
+        for text in said:
+            self.assertIn(text, self.report)
+        if verdicts is not None:
+            self.assertEqual(self.verdicts(), verdicts, self.report)
+
     def expect_refusal(self, list_path, why, **options):
         command = [PROGRAM, "--services", list_path, ".", str(NOBODY)]
         done = subprocess.run(command, capture_output=True, text=True, timeout=120, **options)
