@@ -9,7 +9,7 @@ from tracer import trace_survey
 
 def name_opened(call, pid):
     """Returns the last name of the file that the call has opened, if it's in the process's folder in /proc."""
-    path = os.readlink(call.opened()) if call.opened() else ""
+    path = call.opened_path()
     return os.path.basename(path) if path.startswith(f"/proc/{pid}/") else None
 
 

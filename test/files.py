@@ -82,13 +82,8 @@ class Files(Case):
         self.expect([start(hold("lab.pid", os.O_RDONLY))], "unknown")
 
     def test_a_process_whose_first_thread_has_exited(self):
-        def exit_first_thread(_signal, _frame):
-            threading.Thread(target=wait_for_script_to_end).start()
-            libc.pthread_exit(None)
-
-        lab = start(hold_pipe("lab.fifo"), lambda: signal.signal(signal.SIGUSR1, exit_first_thread))
-        os.kill(lab, signal.SIGUSR1)
-        wait_until(lambda: ") Z " in read(f"/proc/{lab}/stat"))
+        lab = start(hold_pipe("lab.fifo"), let_first_thread_exit)
+        exit_first_thread(lab)
         self.expect([lab], "live")
 
     def test_a_process_that_waits_to_open_a_pipe(self):

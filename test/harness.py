@@ -9,6 +9,7 @@ import signal
 import socket
 import subprocess
 import tempfile
+import threading
 import time
 import traceback
 import unittest
@@ -84,6 +85,17 @@ def read(path):
 def is_opening_pipe(pid):
     waits = [read(f"/proc/{pid}/task/{thread}/wchan") for thread in os.listdir(f"/proc/{pid}/task")]
     return "wait_for_partner" in waits or "fifo_open" in waits
+
+
+def is_zombie(pid):
+    """Its other threads may still be running."""
+    return ") Z " in read(f"/proc/{pid}/stat")
+
+
+def exit_first_thread(pid):
+    """Leaves a child running in a second thread alone. It has to have taken the step let_first_thread_exit."""
+    os.kill(pid, signal.SIGUSR1)
+    wait_until(lambda: is_zombie(pid))
 
 
 def was_signaled(pid):
@@ -189,6 +201,14 @@ def open_pipe(path, flags):
             return os.open(path, flags)
 
     return step
+
+
+def let_first_thread_exit():
+    def hand_over(_signal, _frame):
+        threading.Thread(target=wait_for_script_to_end).start()
+        libc.pthread_exit(None)
+
+    signal.signal(signal.SIGUSR1, hand_over)
 
 
 def forbid_inspection():

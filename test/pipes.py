@@ -54,7 +54,7 @@ class PipeUser:
 class Pipes(Case):
     def test_a_pipe_whose_reader_goes_back_to_waiting_is_not_stale(self):
         def leave_before_the_listing(call):
-            if call.opened() and os.readlink(call.opened()) == f"/proc/{lab.pid}/task/{lab.pid}/fd":
+            if call.opened_path() == f"/proc/{lab.pid}/task/{lab.pid}/fd":
                 client.close()
                 wait_until(lambda: is_opening_pipe(lab.pid))
 
@@ -69,7 +69,7 @@ class Pipes(Case):
     def test_no_change_in_how_a_pipe_is_used_makes_it_stale_whenever_it_comes(self):
         def change_at_a_call(call):
             nonlocal calls, is_inspecting
-            if call.opened() and os.readlink(call.opened()).startswith(f"/proc/{lab.pid}/"):
+            if call.opened_path().startswith(f"/proc/{lab.pid}/"):
                 is_inspecting = True
             if call.name == "socket":
                 is_inspecting = False

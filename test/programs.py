@@ -1,7 +1,5 @@
 #!/usr/bin/env python3
 """Surveys services whose real processes run the listed program, or only seem to."""
-import threading
-
 from harness import *
 
 CONFIRMED = "confirmed by the listed program"
@@ -93,13 +91,8 @@ class Programs(Case):
         self.expect([secretive], "unknown", UNCONFIRMED, services=services, preexec_fn=give_up_tracing)
 
     def test_a_process_whose_first_thread_has_exited(self):
-        def exit_first_thread(_signal, _frame):
-            threading.Thread(target=wait_for_script_to_end).start()
-            libc.pthread_exit(None)
-
-        self.lab = start(write_pid("lab.pid"), lambda: signal.signal(signal.SIGUSR1, exit_first_thread))
-        os.kill(self.lab, signal.SIGUSR1)
-        wait_until(lambda: ") Z " in read(f"/proc/{self.lab}/stat"))
+        self.lab = start(write_pid("lab.pid"), let_first_thread_exit)
+        exit_first_thread(self.lab)
         self.expect_number(listed(os.readlink("/proc/self/exe")), "live", CONFIRMED, name="labd")
 
     def test_a_reused_number_is_stale_whatever_the_program(self):

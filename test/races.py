@@ -63,16 +63,11 @@ class Races(Case):
         self.expect_always(start(lock_again, keep_doing(lock_again)), ["live", "unknown"])
 
     def test_a_thread_that_exits_as_its_files_are_listed_is_not_taken_to_have_none(self):
-        def exit_first_thread(_signal, _frame):
-            threading.Thread(target=wait_for_script_to_end).start()
-            libc.pthread_exit(None)
-
         def exit_before_the_listing(call):
-            if call.opened() and os.readlink(call.opened()) == f"/proc/{lab}/task/{lab}/fd":
-                os.kill(lab, signal.SIGUSR1)
-                wait_until(lambda: ") Z " in read(f"/proc/{lab}/stat"))
+            if call.opened_path() == f"/proc/{lab}/task/{lab}/fd":
+                exit_first_thread(lab)
 
-        lab = start(hold_pipe("lab.fifo"), lambda: signal.signal(signal.SIGUSR1, exit_first_thread))
+        lab = start(hold_pipe("lab.fifo"), let_first_thread_exit)
         report = trace_survey([lab], exit_before_the_listing)
         self.assertIn("lab: unknown", report)
         self.assertIn(f"process {lab} couldn't be inspected: it was exiting or changing", report)

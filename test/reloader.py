@@ -62,7 +62,7 @@ class Reloader:
             self.held = self.idle_thread()
             assert ptrace(SEIZE, self.held) == 0
             self.process.stdin.write(b".")
-            wait_until(lambda: ") Z " in read(f"/proc/{self.pid}/stat"))
+            wait_until(lambda: is_zombie(self.pid))
 
     def finish_exec(self):
         if self.held:

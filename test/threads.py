@@ -114,7 +114,7 @@ class Threads(Case):
 
     def test_a_thread_that_ends_as_it_is_read_hides_nothing(self):
         def wait_between_open_and_read(call):
-            if call.opened() and os.readlink(call.opened()) == f"{folder}/{name}":
+            if call.opened_path() == f"{folder}/{name}":
                 wait_until(lambda: not os.path.exists(folder))
                 waits.append(name)
 

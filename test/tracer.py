@@ -40,6 +40,10 @@ class Call(collections.namedtuple("Call", "thread name args result")):
         has_opened = self.name in OPENS and self.result is not None and self.result >= 0
         return f"/proc/{self.thread}/fd/{self.result}" if has_opened else None
 
+    def opened_path(self):
+        """Returns the full name of the file that this call has opened, or "" if it hasn't opened one."""
+        return os.readlink(self.opened()) if self.opened() else ""
+
 
 def ptrace(request, thread, address=0, data=0):
     return libc.ptrace(request, thread, ctypes.c_void_p(address), ctypes.c_void_p(data))
