@@ -109,9 +109,13 @@ def write(path, text, age=0):
         os.utime(path, (time.time() - age,) * 2)
 
 
+def make_folder_for(path):
+    os.makedirs(os.path.dirname(path) or ".", exist_ok=True)
+
+
 def put(files):
     for path, text in files.items():
-        os.makedirs(os.path.dirname(path) or ".", exist_ok=True)
+        make_folder_for(path)
         write(path, text)
 
 

@@ -1,21 +1,9 @@
 #!/usr/bin/env python3
 """Surveys lock files and process number files that were removed while real processes had them."""
-import random
 import struct
 
 from harness import *
-
-# The service of each lock file or process number file in the folder. The rest don't count.
-SERVICES = {
-    "lab.lock": "lab",
-    "lab.pid": "lab",
-    "lab/main.lock": "lab",
-    "lab/worker/pid": "lab/worker",
-    "pacs (deleted)/lock": "pacs (deleted)",
-    "LCK..ttyS0": "LCK..ttyS0",
-    "LCK..ttyS0 (deleted)": "LCK..ttyS0 (deleted)",
-}
-PATHS = [*SERVICES, "lab.tmp", "lab.lock (deleted)", "../lab.lock", "../run2/lab.lock"]
+from history import History
 
 # These are all shared, so that none has to wait.
 LOCKS = {
@@ -25,47 +13,37 @@ LOCKS = {
 }
 
 
-class History:
-    """Draws what processes do, one after another, and keeps track of the files that they've locked."""
+class LockHistory(History):
+    """A process relies on the files that it has locked."""
 
-    def __init__(self, seed):
-        self.draw, self.files, self.locked = random.Random(seed), {}, {}
-        for _ in range(3):
-            held = set()
-            steps = [self.draw_step(held) for _ in range(self.draw.randint(1, 12))]
-            if os.geteuid() == 0 and self.draw.random() < 0.3:
-                steps.append(lambda: os.chroot(tempfile.mkdtemp(dir=START)))
-            self.locked[start(*steps, lambda: os.chdir("/"))] = held
+    # The service of each lock file or process number file in the folder. The rest don't count.
+    SERVICES = {
+        "lab.lock": "lab",
+        "lab.pid": "lab",
+        "lab/main.lock": "lab",
+        "lab/worker/pid": "lab/worker",
+        "pacs (deleted)/lock": "pacs (deleted)",
+        "LCK..ttyS0": "LCK..ttyS0",
+        "LCK..ttyS0 (deleted)": "LCK..ttyS0 (deleted)",
+    }
+    PATHS = [*SERVICES, "lab.tmp", "lab.lock (deleted)", "../lab.lock", "../run2/lab.lock"]
+    MOST_STEPS, OLD = 12, OLD_LOCK
 
     def draw_step(self, held):
         if not self.files or self.draw.random() < 0.6:
-            path, how = self.draw.choice(PATHS), self.draw.choice([*LOCKS.values(), None])
+            path, how = self.draw.choice(self.PATHS), self.draw.choice([*LOCKS.values(), None])
             file = self.files.setdefault(path, object())
             if how:
                 held.add((path, file))
-            make_folder = lambda: os.makedirs(os.path.dirname(path) or ".", exist_ok=True)
-            return lambda: (make_folder(), (how or id)(hold(path, os.O_RDWR)()))
+            return lambda: (make_folder_for(path), (how or id)(hold(path, os.O_RDWR)()))
 
-        path, way = self.draw.choice(list(self.files)), self.draw.choice(["remove", "link", "replace", "folder"])
+        path = self.draw.choice(list(self.files))
+        way = self.draw.choice(["remove", "keep a link", "replace", "remove the folder"])
+        if way != "replace":
+            return self.removal(path, way)
         del self.files[path]
-        if way == "link":  # The file lives on under another name.
-            return lambda: (os.link(path, tempfile.mktemp(dir="..")), os.remove(path))
-        if way == "replace":
-            self.files[path] = object()
-            return lambda: (write("../new", ""), os.rename("../new", path))
-        if way == "folder" and (folder := os.path.dirname(path)) not in ["", ".."]:
-            self.files = {each: file for each, file in self.files.items() if not each.startswith(f"{folder}/")}
-            return lambda: shutil.rmtree(folder)
-        return remove(path)
-
-    def lost_locks(self):
-        """Returns each path at which a process has locked some file, but not the one that's there now."""
-        return {
-            (path, pid)
-            for pid, held in self.locked.items()
-            for path, _ in held
-            if path in SERVICES and (path, self.files.get(path)) not in held
-        }
+        self.files[path] = object()
+        return lambda: (write("../new", ""), os.rename("../new", path))
 
 
 class Locks(Case):
@@ -174,14 +152,10 @@ class Locks(Case):
         for seed in range(150):
             with self.subTest(seed=seed):
                 self.setUp()
-                history = History(seed)
-                verdicts, lost = self.survey(*history.locked), history.lost_locks()
-                for pid in history.locked:
-                    crash(pid)
-                lines = re.findall(r".*replaced or removed.*\n", self.report)
-                self.assertCountEqual(lines, [loss(path, pid, OLD_LOCK) for path, pid in lost])
-                for path, _ in lost:
-                    self.assertEqual(verdicts[SERVICES[path]], "inconsistent", self.report)
+                history = LockHistory(seed)
+                verdicts = history.expect_losses(self)
+                for path, _ in history.losses():
+                    self.assertEqual(verdicts[history.SERVICES[path]], "inconsistent", self.report)
 
 
 main()

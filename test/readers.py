@@ -1,67 +1,43 @@
 #!/usr/bin/env python3
 """Surveys pipes that were removed or replaced while real processes had them open."""
-import random
-
 from harness import *
+from history import History
 
-# The service of each pipe in the folder. The rest don't count.
-SERVICES = {"lab.fifo": "lab", "lab/in": "lab", "lab/worker/in": "lab/worker", "pacs.lock": "pacs", "in": "in", "in (deleted)": "in (deleted)"}
-PATHS = [*SERVICES, "../lab.fifo", "../run2/lab.fifo"]
 SUCCESSORS = {"pipe": os.mkfifo, "file": lambda path: write(path, ""), "link": lambda path: os.symlink("nowhere", path), "folder": os.mkdir}
 
 
-class History:
-    """Draws what processes do, one after another, and keeps track of the pipes that they read."""
+class PipeHistory(History):
+    """A process relies on the pipes that it reads."""
 
-    def __init__(self, seed):
-        self.draw, self.pipes, self.others, self.read = random.Random(seed), {}, set(), {}
-        for _ in range(3):
-            read = set()
-            steps = [self.draw_step(read) for _ in range(self.draw.randint(1, 10))]
-            if os.geteuid() == 0 and self.draw.random() < 0.3:
-                steps.append(lambda: os.chroot(tempfile.mkdtemp(dir=START)))
-            self.read[start(*steps, lambda: os.chdir("/"))] = read
+    # The service of each pipe in the folder. The rest don't count.
+    SERVICES = {"lab.fifo": "lab", "lab/in": "lab", "lab/worker/in": "lab/worker", "pacs.lock": "pacs", "in": "in", "in (deleted)": "in (deleted)"}
+    PATHS = [*SERVICES, "../lab.fifo", "../run2/lab.fifo"]
+    MOST_STEPS, OLD = 10, OLD_PIPE
+    NOT_A_PIPE = object()
 
-    def draw_step(self, read):
-        path = self.draw.choice([*PATHS, *self.pipes])
-        folder = os.path.dirname(path)
-        if path in self.others:
+    def draw_step(self, held):
+        pipes = [path for path, file in self.files.items() if file is not self.NOT_A_PIPE]
+        path = self.draw.choice([*self.PATHS, *pipes])
+        if path not in self.files:
+            self.files[path] = object()
+            opening = self.draw_opening(path, held)
+            return lambda: (make_folder_for(path), os.mkfifo(path), opening())
+        if path not in pipes:
             return lambda: None
-        if path not in self.pipes:
-            self.pipes[path] = object()
-            opening = self.draw_opening(path, read)
-            return lambda: (os.makedirs(folder or ".", exist_ok=True), os.mkfifo(path), opening())
 
         way = self.draw.choice(["open"] * 4 + ["remove", "keep a link", "remove the folder", "pipe", *SUCCESSORS])
         if way == "open":
-            return self.draw_opening(path, read)
-        del self.pipes[path]
-        if way == "keep a link":
-            return lambda: (os.link(path, tempfile.mktemp(dir="..")), os.remove(path))
-        if way == "remove the folder" and folder not in ["", ".."]:
-            self.pipes = {each: pipe for each, pipe in self.pipes.items() if not each.startswith(f"{folder}/")}
-            self.others = {each for each in self.others if not each.startswith(f"{folder}/")}
-            return lambda: shutil.rmtree(folder)
-        if way == "pipe":
-            self.pipes[path] = object()
-        elif way in SUCCESSORS:
-            self.others.add(path)
-        return lambda: (os.remove(path), SUCCESSORS.get(way, id)(path))
+            return self.draw_opening(path, held)
+        removal = self.removal(path, way)
+        if way in SUCCESSORS:
+            self.files[path] = object() if way == "pipe" else self.NOT_A_PIPE
+        return lambda: (removal(), SUCCESSORS.get(way, id)(path))
 
-    def draw_opening(self, path, read):
+    def draw_opening(self, path, held):
         flags = self.draw.choice([os.O_RDONLY, os.O_RDWR, os.O_WRONLY, os.O_PATH])
         if flags in [os.O_RDONLY, os.O_RDWR]:
-            read.add((path, self.pipes[path]))
+            held.add((path, self.files[path]))
         return open_pipe(path, flags)
-
-    def lost_pipes(self):
-        """Returns each path at which a process reads some pipe, but not one that's there now."""
-        return {
-            (path, pid)
-            for pid, read in self.read.items()
-            for path, _ in read
-            if path in SERVICES and (path, self.pipes.get(path)) not in read
-        }
 
 
 class Readers(Case):
@@ -102,17 +78,13 @@ class Readers(Case):
         for seed in range(150):
             with self.subTest(seed=seed):
                 self.setUp()
-                history = History(seed)
-                verdicts, lost = self.survey(*history.read), history.lost_pipes()
-                for pid in history.read:
-                    crash(pid)
-                lines = re.findall(r".*replaced or removed.*\n", self.report)
-                self.assertCountEqual(lines, [loss(path, pid, OLD_PIPE) for path, pid in lost])
+                history = PipeHistory(seed)
+                verdicts, losses = history.expect_losses(self), history.losses()
 
                 # With no lock or number in use, nothing else can make a service inconsistent.
-                replaced = {SERVICES[path] for path, _ in lost if path in history.pipes or path in history.others}
-                for path, _ in lost:
-                    name = SERVICES[path]
+                replaced = {history.SERVICES[path] for path, _ in losses if path in history.files}
+                for path, _ in losses:
+                    name = history.SERVICES[path]
                     self.assertEqual(verdicts[name], "inconsistent" if name in replaced else "unknown", self.report)
 
 
