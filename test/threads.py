@@ -1,5 +1,5 @@
 #!/usr/bin/env python3
-"""Surveys files that hold the numbers of real threads."""
+"""Surveys processes that have several threads, and files that hold those threads' numbers."""
 import calendar
 import threading
 
@@ -111,6 +111,11 @@ class Threads(Case):
         write("lab.pid", thread, age=HOUR)
         for pids in [[java, thread], [thread, java]]:
             self.expect(pids, "stale", f"reused by thread {thread} of process {java} (java)")
+
+    def test_a_process_whose_first_thread_has_exited(self):
+        lab = start(hold_pipe("lab.fifo"), let_first_thread_exit)
+        exit_first_thread(lab)
+        self.expect([lab], "live")
 
     def test_a_thread_that_ends_as_it_is_read_hides_nothing(self):
         def wait_between_open_and_read(call):

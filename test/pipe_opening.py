@@ -1,5 +1,5 @@
 #!/usr/bin/env python3
-"""Surveys a pipe while its user changes how it has it."""
+"""Surveys a pipe while its user waits to open it, opens it again or moves its descriptor."""
 import contextlib
 import itertools
 import threading
@@ -51,7 +51,14 @@ class PipeUser:
         os.close(self.order_writer)
 
 
-class Pipes(Case):
+class PipeOpening(Case):
+    def test_a_process_that_waits_to_open_a_pipe(self):
+        os.mkfifo("lab.fifo")
+        lab = start(lambda: threading.Thread(target=hold("lab.fifo", os.O_RDONLY)).start())
+        wait_until(lambda: is_opening_pipe(lab))
+        self.expect([lab], "unknown", "waiting to open a pipe")
+        self.assertTrue(is_opening_pipe(lab))
+
     def test_a_pipe_whose_reader_goes_back_to_waiting_is_not_stale(self):
         def leave_before_the_listing(call):
             if call.opened_path() == f"/proc/{lab.pid}/task/{lab.pid}/fd":

@@ -51,7 +51,7 @@ def ways_to_bind(path):
 SUCCESSORS = {"nothing": id, "a folder": os.mkdir, "a file": lambda path: write(path, "")}
 
 
-class Names(Case):
+class SocketNames(Case):
     def for_each_case(self, check):
         for naming, move in itertools.product(NAMINGS, MOVES):
             with self.subTest(naming=naming, move=move):

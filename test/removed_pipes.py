@@ -40,7 +40,7 @@ class PipeHistory(History):
         return open_pipe(path, flags)
 
 
-class Readers(Case):
+class RemovedPipes(Case):
     def test_a_pipe_that_is_made_again_under_its_reader(self):
         first = start(hold_pipe("lab.fifo"), remove("lab.fifo"))
         os.mkfifo("lab.fifo")

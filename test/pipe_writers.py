@@ -56,7 +56,7 @@ class Scene:
         return pids
 
 
-class Writers(Case):
+class PipeWriters(Case):
     def crash_under_a_client(self, *steps):
         """Returns the service that has crashed, and its client, which takes the steps."""
         lab = start(hold_pipe("lab.fifo"))

@@ -46,7 +46,7 @@ class LockHistory(History):
         return lambda: (write("../new", ""), os.rename("../new", path))
 
 
-class Locks(Case):
+class RemovedLocks(Case):
     def test_a_second_launch_after_the_lock_file_was_removed(self):
         for how in [fcntl.flock, fcntl.lockf]:
             self.setUp()
