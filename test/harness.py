@@ -244,9 +244,9 @@ class Case(unittest.TestCase):
         self.assertEqual(len(verdicts), len(sections), "a service was reported twice")
         return verdicts
 
-    def survey(self, *pids, services=None, **options):
+    def survey(self, *pids, services=None, flags=(), **options):
         """Returns each service's verdict, and keeps the whole report."""
-        command = [PROGRAM, *list_option(services), ".", *map(str, pids)]
+        command = [PROGRAM, *flags, *list_option(services), ".", *map(str, pids)]
         done = subprocess.run(command, capture_output=True, text=True, timeout=120, **options)
         self.report = done.stdout
         verdicts = self.verdicts()
@@ -265,10 +265,10 @@ class Case(unittest.TestCase):
         """Expects lab to be the only service, and to have just these lines."""
         self.expect(pids, verdict, f"lab: {verdict}\n{''.join(lines)}\n", **options)
 
-    def expect_report(self, files, report, **options):
-        """Expects just that report on the files, when no running process is supplied."""
+    def expect_report(self, files, report, pids=(NOBODY,), **options):
+        """Expects just that report on the files. By default, no running process is supplied."""
         put(files)
-        self.survey(NOBODY, **options)
+        self.survey(*pids, **options)
         self.assertEqual(self.report, report)
 
     def stale_files(self, *pids, folder="run", services=None, **options):

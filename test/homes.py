@@ -98,6 +98,13 @@ class Homes(Case):
         put({"lab/lab.pid": 1, "lab/locks/db.lock": ""})
         self.expect_stale_files([NOBODY], [], verdicts={"lab": "unknown", "lab/locks": "unknown"})
 
+    def test_a_blank_number_file_is_stale_in_any_home(self):
+        put({"lab/lab.pid": 1})
+        for path in ["lab/locks/db.lock", "lab/old/worker.pid"]:
+            make_folder_for(path)
+            os.mknod(path)
+        self.expect_stale_files([NOBODY], ["lab/old/worker.pid"], verdicts={"lab": "unknown", "lab/locks": "unknown", "lab/old": "stale"})
+
     def test_a_lock_beside_a_dead_number_is_stale(self):
         put({"pacs/pacs.pid": 1, "pacs/import.pid": DEAD, "pacs/import.lock": "", "pacs/queue.lock": ""})
         verdicts = {"pacs/import": "stale", "pacs/pacs": "unknown", "pacs/queue": "unknown"}

@@ -79,6 +79,17 @@ class Lists(Case):
             services="mysqld - lock/subsys/mysqld\nothers - lock/subsys/*\n",
         )
 
+    def test_the_last_list_counts_and_only_a_star_is_special_in_a_path(self):
+        write("../first.txt", "all - *")
+        self.expect_report(
+            {"l?b.pid": DEAD, "lab.pid": 1, "#x.pid": DEAD},
+            f"lab: unknown\n  lab.pid: process number file; {NAMES_UNSUPPLIED}\n"
+            f"odd: stale\n  #x.pid: process number file; {NAMES_DEAD}  l?b.pid: process number file; {NAMES_DEAD}\n"
+            f"{NOT_RUNNING}2 services: 0 live, 1 stale, 0 inconsistent, 1 unknown\n",
+            flags=["--services", "../first.txt"],
+            services="odd - l?b.pid #x.pid\n",
+        )
+
     def test_a_file_that_a_later_line_names_belongs_to_the_first_that_matches(self):
         lab = start(lock("state"))
         self.expect([lab], "live", "state: lock file; locked by", "not found: pacs", services="lab - *\npacs - state")

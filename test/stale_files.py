@@ -51,6 +51,11 @@ class Paths(Case):
         self.expect_stale_files([NOBODY], [], "services.txt", status=2, services="lab -\n")
         self.expect_stale_files([NOBODY], [], "no such file or folder", status=2, folder="missing")
 
+    def test_no_process_or_a_file_in_the_folders_place(self):
+        write("lab.pid", DEAD)
+        self.expect_stale_files([], [], "PID", status=2)
+        self.expect_stale_files([NOBODY], [], "isn't a folder", status=2, folder="run/lab.pid")
+
 
 class Processes(Case):
     def test_a_crashed_service_is_removed_by_the_readmes_pipeline(self):
