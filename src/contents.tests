@@ -1,6 +1,7 @@
 import system { FakeDisk }
 import unix { FileControl, FileInfo }
 import ./fake_machine { FakeKernel }
+import ./samples { entry }
 
 test parse {
   "412"                    => :number(Number { pid: 412, .. })
@@ -23,8 +24,7 @@ expect parse("41".pad_start(start_size)) == :unrecognized  // The file may go on
 
 with Fs, Disk, FileInfo, FileControl = FakeDisk.new(), Kernel = FakeKernel {}
 
-const id = FileId { device: 1, inode: 1 }
-const lab_pid = Entry { path: "lab.pid", kind: :pid_file, id, modified: Moment.epoch() }
+const lab_pid = entry("lab.pid", :pid_file)
 
 test "a file's number is read, and a failure is reported" {
   expect read("run", lab_pid, Set()) == :unreadable("input/output error")
@@ -34,7 +34,7 @@ test "a file's number is read, and a failure is reported" {
 
 test "a socket, a pipe and a leased file aren't opened" {
   expect read("run", Entry { ..lab_pid, kind: each(:socket, :pipe) }, Set()) == :nothing
-  expect read("run", lab_pid, Set.of([id])) is :unreadable(_)
+  expect read("run", lab_pid, Set.of([lab_pid.id])) is :unreadable(_)
   expect Kernel.read_regular_file never called
 }
 

@@ -3,7 +3,7 @@ import io
 import system { FakeDisk }
 import unix { FileControl, FileInfo }
 import ./facts { BlindSpot, Process }
-import ./fake_machine { FakeKernel }
+import ./fake_machine { FakeKernel, add_link }
 import ./kernel { Kernel }
 import ./proc_text { KernelId }
 
@@ -25,8 +25,7 @@ fn find_removed(device: Int = disk, name: Str = "lab.sock") -> (List<Displaced>,
 
 fn set_working_folder() {
   io.make_folders("run")
-  io.make_folders("/proc/10")
-  file_details.make_symlink("/here/run", "/proc/10/cwd")
+  add_link("/proc/10/cwd", "/here/run")
 }
 
 test "a removed socket is only the folder's if it was on the folder's disk" {
@@ -42,27 +41,23 @@ test "a socket whose name can't be looked up is a blind spot" {
 }
 
 test "a process that has changed its root may have lost a socket under the old one" {
-  for folder in ["run", "jail", "/proc/10", "/proc/self"] {
-    io.make_folders(system.any_path(folder))
-  }
-
-  file_details.make_symlink("/here/jail", "/proc/10/root")
-  file_details.make_symlink("/", "/proc/self/root")
+  io.make_folders("run")
+  io.make_folders("jail")
+  add_link("/proc/10/root", "/here/jail")
+  add_link("/proc/self/root", "/")
   expect find_removed(name: "/here/run/lab.sock")
     == ([Displaced { path: "lab.sock", owner: lab, is_certain: false }], [])
   expect find_removed(name: "/here/elsewhere/lab.sock") == ([], [])
 }
 
 test "a name is looked up within its process's root, whatever links and dots it has" {
-  for folder in ["run", "jail/here/run", "jail/var", "/proc/10", "/proc/self"] {
-    io.make_folders(system.any_path(folder))
-  }
-
-  for link in ["root", "cwd"] { file_details.make_symlink("/here/jail", "/proc/10/{link}") }
-  file_details.make_symlink("/", "/proc/self/root")
-  file_details.make_symlink("/here/run", "jail/var/run")
-  file_details.make_symlink("/here/jail/var/run", "jail/twice")
-  file_details.make_symlink(system.any_path("../../run"), "jail/var/up")
+  io.make_folders("run")
+  io.make_folders("jail/here/run")
+  for link in ["root", "cwd"] { add_link("/proc/10/{link}", "/here/jail") }
+  add_link("/proc/self/root", "/")
+  add_link("jail/var/run", "/here/run")
+  add_link("jail/twice", "/here/jail/var/run")
+  add_link("jail/var/up", "../../run")
 
   // Each would lead to the surveyed folder, if it were followed out of the root.
   folder = each("/var/run", "var/run", "/twice", "/var/up", "/../run", "../run", "var/../../run")
@@ -71,21 +66,19 @@ test "a name is looked up within its process's root, whatever links and dots it 
 }
 
 test "a name is followed through a link within its process's root" {
-  for folder in ["jail/run", "jail/var", "/proc/10"] { io.make_folders(system.any_path(folder)) }
-  file_details.make_symlink("/here/jail/run", "run")
-  file_details.make_symlink("/here/jail", "/proc/10/root")
-  file_details.make_symlink(system.any_path(each("/run", "../run", "../../run")), "jail/var/run")
+  io.make_folders("jail/run")
+  add_link("run", "/here/jail/run")
+  add_link("/proc/10/root", "/here/jail")
+  add_link("jail/var/run", each("/run", "../run", "../../run"))
   expect find_removed(name: "/var/run/lab.sock")
     == ([Displaced { path: "lab.sock", owner: lab }], [])
 }
 
 test "a name from the old root isn't taken to be below a new one that's in the surveyed folder" {
-  for folder in ["run/empty", "elsewhere", "/proc/10", "/proc/self"] {
-    io.make_folders(system.any_path(folder))
-  }
-
-  file_details.make_symlink("/here/run/empty", "/proc/10/root")
-  file_details.make_symlink("/", "/proc/self/root")
+  io.make_folders("run/empty")
+  io.make_folders("elsewhere")
+  add_link("/proc/10/root", "/here/run/empty")
+  add_link("/proc/self/root", "/")
   (name, expected): (Str, List<Displaced>) = each(
     ("/here/run/lab.sock", [Displaced { path: "lab.sock", owner: lab, is_certain: false }]),
     ("/here/run/gone/api", [Displaced { path: "gone/api", owner: lab, is_certain: false }]),

@@ -1,5 +1,6 @@
 import system { FakeDisk }
 import unix { FileControl, FileInfo }
+import ./fake_machine { add_link }
 
 with Fs, Disk, FileInfo, FileControl = FakeDisk.new()
 
@@ -21,8 +22,8 @@ test kind_of_file {
 test "entries are found in subfolders, and links and other files are passed over" {
   for path in ["run/a.pid", "run/notes", "run/b/c/lock", "outside/x.pid"] { Fs.files[path] = [] }
   file_details.make_pipe("run/b/in", 0o600)
-  file_details.make_symlink("/here/outside", "run/out")
-  file_details.make_symlink("/here/outside/x.pid", "run/x.pid")
+  add_link("run/out", "/here/outside")
+  add_link("run/x.pid", "/here/outside/x.pid")
   found = list_run().entries.map(entry => "{entry.path} {entry.kind.name}")
   expect found == ["a.pid pid_file", "b/in pipe", "b/c/lock lock_file"]
 }
@@ -45,7 +46,7 @@ test "another disk isn't entered" {
 
 test "a regular file that would be passed over is a lock file at a path that's given" {
   for path in ["run/a.pid", "run/notes", "run/b/notes", "run/c/d"] { Fs.files[path] = [] }
-  file_details.make_symlink("/here/run/notes", "run/link")
+  add_link("run/link", "/here/run/notes")
   listing = list(io.Folder.open_to_read("run"), Set.of(["a.pid", "b/notes", "c", "link"]))
   found = listing.entries.map(entry => "{entry.path} {entry.kind.name}")
   expect found == ["a.pid pid_file", "b/notes lock_file"]

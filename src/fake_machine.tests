@@ -51,14 +51,35 @@ pub FakeKernel is Kernel {
   }
 }
 
+fn make_folder_for(path: Str) {
+  (folder, some(_)) = path.cut_last('/') else return
+  io.make_folders(system.any_path("{folder}/"))
+}
+
 pub fn put(path: Str, contents: Str) {
-  io.make_folders(system.any_path(path.cut_last('/').0))
+  make_folder_for(path)
   io.save(system.any_path(path), contents)
 }
 
 pub fn add_link(path: Str, target: Str) {
-  io.make_folders(system.any_path("{path.cut_last('/').0}/"))
+  make_folder_for(path)
   file_details.make_symlink(system.any_path(target), system.any_path(path))
+}
+
+// Adds what the survey reads about itself and the whole machine, and an empty folder named run.
+pub fn boot() {
+  put("/proc/locks", "")
+  set_mount("self", our_mount, device: 1)
+  add_link("/proc/self/root", "/")
+  io.make_folders("run")
+}
+
+// Makes this the only mount that's listed in `view`, which is a folder in /proc.
+pub fn set_mount(view: Str, mount: Int, device: Int) {
+  put(
+    "/proc/{view}/mountinfo",
+    "{mount} 1 {device >> 8}:{device & 0xff} / / rw - ext4 /dev/vda rw\n",
+  )
 }
 
 pub fn stat_text(
@@ -101,28 +122,29 @@ pub const locking = "flags:\t0100000\nlock:\t1: FLOCK  ADVISORY  WRITE 9 00:01:9
 pub fn add_open_file(pid: Pid, path: Str, fdinfo: Str, thread: Pid? = none) {
   folder = "/proc/{pid}/task/{thread else pid}"
   fd = io.list_names(system.any_path("{folder}/fd")).size
-  file_details.make_symlink(system.any_path("/here/{path}"), system.any_path("{folder}/fd/{fd}"))
+  add_link("{folder}/fd/{fd}", "/here/{path}")
   put("{folder}/fdinfo/{fd}", fdinfo)
 }
 
-// Gives a process a file that was removed, which the caller has to make at removed/file. `name` is
-// its full name, as the kernel spells it. A fake link has to lead somewhere, so the marked name is
-// made a link as well.
-pub fn add_removed_file(pid: Pid, name: Str, fdinfo: Str) {
-  folder = "/proc/{pid}/task/{pid}"
-  marked = system.any_path("{name} (deleted)")
+// Makes `link` lead to a file that was removed. `name` is its full name, as the kernel spells it. A
+// fake link has to lead somewhere, so the marked name is made a link as well.
+pub fn add_removed_file(link: Str, name: Str, is_pipe: Bool = false) {
   io.make_folders("removed")
-  io.make_folders(system.any_path(name.cut_last('/').0))
-  file_details.make_symlink("/here/removed/file", marked)
-  file_details.make_symlink(marked, system.any_path("{folder}/fd/9"))
-  put("{folder}/fdinfo/9", fdinfo)
+  if is_pipe { file_details.make_pipe("removed/file", 0o600) } else { put("removed/file", "") }
+  add_link("{name} (deleted)", "/here/removed/file")
+  add_link(link, "{name} (deleted)")
+}
+
+pub fn add_removed_pipe(pid: Pid, name: Str, mount: Int) {
+  add_removed_file("/proc/{pid}/task/{pid}/fd/9", name, is_pipe: true)
+  put("/proc/{pid}/task/{pid}/fdinfo/9", "flags:\t00\nmnt_id:\t{mount}\n")
 }
 
 pub fn add_removed_lock(pid: Pid, name: Str, device: Int, mount: Int) {
   file = "{(device >> 8).hex(2)}:{(device & 0xff).hex(2)}:77"
   lock = "lock:\t1: FLOCK ADVISORY WRITE 9 {file} 0 EOF"
-  add_removed_file(pid, name, "flags:\t00\nmnt_id:\t{mount}\n{lock}\n")
-  put("removed/file", "")
+  add_removed_file("/proc/{pid}/task/{pid}/fd/9", name)
+  put("/proc/{pid}/task/{pid}/fdinfo/9", "flags:\t00\nmnt_id:\t{mount}\n{lock}\n")
 }
 
 // Returns a socket's sock_diag message. By default it's a stream socket that's listening.

@@ -1,7 +1,6 @@
-import ./entries { Entry, FileId, Folder, Kind, Unexamined }
+import ./entries { Folder, Kind, Unexamined }
 import ./facts { Displaced }
-
-const id = FileId { device: 1, inode: 1 }
+import ./samples { any_id, entry }
 
 test home_of_file {
   "lab/locks/db.lock" => "lab"
@@ -11,14 +10,11 @@ test home_of_file {
 }
 
 fn idle(path: Str, kind: Kind = :lock_file) -> Service {
-  Service {
-    name: path,
-    items: [Item { entry: Entry { path, kind, id, modified: Moment.epoch() } }],
-  }
+  Service { name: path, items: [Item { entry: entry(path, kind) }] }
 }
 
 fn neighbors(all: [Service], blind_spots: [BlindSpot] = []) -> List<Text?> {
-  homes = Homes.of(Listing { folders: [Folder { path: "lab.sock", id, is_sticky: false }] })
+  homes = Homes.of(Listing { folders: [Folder { path: "lab.sock", id: any_id, is_sticky: false }] })
   homes.add_neighbors(all, ServiceList.empty(), blind_spots).map(service => service.neighbor)
 }
 

@@ -1,22 +1,10 @@
 import io
 import system { FakeDisk }
 import unix { FileControl, FileInfo }
-import ./fake_machine { FakeKernel, add_link, our_mount, put, their_mount }
+import ./fake_machine { FakeKernel, add_link, add_removed_file, boot, put, their_mount }
 import ./kernel { Kernel }
 
 with Fs, Disk, FileInfo, FileControl = FakeDisk.new(), Kernel = FakeKernel {}
-
-fn boot() {
-  put("/proc/self/mountinfo", "{our_mount} 1 0:1 / / rw - ext4 /dev/vda rw\n")
-  add_link("/proc/self/root", "/")
-}
-
-// A fake link has to lead somewhere, so the marked name is made a link as well.
-fn run_removed(name: Str) {
-  put("/removed/file", "")
-  add_link("{name} (deleted)", "/removed/file")
-  add_link("/proc/10/exe", "{name} (deleted)")
-}
 
 fn runs(program: Str) -> Bool {
   Programs.find(Set.of([Text(program)])).run_by("10").has(program)
@@ -35,7 +23,7 @@ test "a process runs the file that a program leads to, and no copy of it" {
 
 test "a removed executable counts if the program leads to where it was" {
   boot()
-  run_removed("/usr/bin/lab")
+  add_removed_file("/proc/10/exe", "/usr/bin/lab")
   put("/opt/lab", "")
   add_link("/bin", "usr/bin")
   add_link("/usr/bin/alias", "../../bin/lab")
@@ -58,7 +46,7 @@ test "a file whose real name ends with the mark wasn't removed" {
 
 test "a container's removed executable is a namesake, unless it shares the program's folder" {
   boot()
-  run_removed("/usr/bin/lab")
+  add_removed_file("/proc/10/exe", "/usr/bin/lab")
   io.make_folders("/box/jail")
   io.make_folders("/box/usr/bin")
   add_link("/jail", "/box/jail")
@@ -75,7 +63,7 @@ test "an executable that can't be found out doesn't count" {
 
 test "whichever call fails, a namesake doesn't count" {
   boot()
-  run_removed("/opt/lab")
+  add_removed_file("/proc/10/exe", "/opt/lab")
   put("/usr/bin/lab", "")
   Fs.failing_calls = [each(0..40)]
   expect not runs("/usr/bin/lab")

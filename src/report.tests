@@ -1,12 +1,9 @@
-import ./entries { Entry, FileId, Kind, Unexamined }
+import ./entries { Unexamined }
 import ./facts { Holder, Number }
+import ./samples { entry }
 
 const noon = Moment.from_seconds(1_800_014_400)
 const lab = Process { pid: 10, name: "labd", started: noon }
-
-fn entry(path: Str, kind: Kind) -> Entry {
-  Entry { path, kind, id: FileId { device: 1, inode: 1 }, modified: noon - 1h }
-}
 
 test printable {
   "röntgen 2.pid" => "röntgen 2.pid"
@@ -34,7 +31,7 @@ test "each service is shown with its evidence, and then what the survey couldn't
   }
 
   reused = Item {
-    entry: entry("old.pid", :pid_file),
+    entry: entry("old.pid", :pid_file, noon - 1h),
     contents: :number(Number { pid: 10, bearers: [Bearer { process: lab }] }),
   }
 
@@ -45,7 +42,7 @@ test "each service is shown with its evidence, and then what the survey couldn't
       Service { name: "old", items: [reused] },
       Service {
         name: "pager",
-        items: [Item { entry: entry("pager/in", :pipe) }],
+        items: [Item { entry: entry("pager/in", :pipe, noon - 1h) }],
         unexamined: [Unexamined { path: "pager/a", why: "access is denied" }],
         changed: ["pager/pid"],
       },

@@ -1,4 +1,5 @@
-import ./entries { Entry, FileId, Folder }
+import ./entries { Folder }
+import ./samples { any_id, entry }
 
 test stem {
   "lab.pid"            => "lab"
@@ -12,18 +13,14 @@ test stem {
 }
 
 fn services_of(paths: [Str], list: Str = "") -> List<Text> {
-  id = FileId { device: 1, inode: 1 }
   grouping = Grouping.of(
     Listing {
       folders: ["", "lab", "lab/worker", "php", "lock", "tmp"].map(path => {
-        Folder { path, id, is_sticky: path == "tmp" }
+        Folder { path, id: any_id, is_sticky: path == "tmp" }
       }),
-      entries: paths.map(path => Entry {
-        path,
-        kind: if path.ends_with("pid") { :pid_file } else { :socket },
-        id,
-        modified: Moment.epoch(),
-      }),
+      entries: paths.map(
+        path => entry(path, if path.ends_with("pid") { :pid_file } else { :socket })
+      ),
     },
     ServiceList.parse(list),
   )

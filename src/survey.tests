@@ -1,26 +1,29 @@
 import file_details
 import system { FakeDisk }
 import unix { FakeProcess, FileControl, FileInfo }
-import ./entries { FileId, Kind }
+import ./entries { FileId }
 import ./facts { Holder, Process }
 import ./fake_machine {
-  FakeKernel, add_open_file, add_process, add_removed_file, add_removed_lock, add_thread, our_mount,
-  put, stat_text, their_mount,
+  FakeKernel, add_link, add_open_file, add_process, add_removed_lock, add_removed_pipe, add_thread,
+  boot, our_mount, put, set_mount, stat_text, their_mount,
 }
 import ./kernel { Kernel }
 import ./report
+import ./samples { any_id, entry }
 import ./verdicts { Verdict }
 
 with Fs, Disk, FileInfo, FileControl = FakeDisk.new(), Kernel = FakeKernel {}
 with unix.Process = FakeProcess.new()
 
-fn entry(path: Str, kind: Kind = :socket, inode: Int = 1, seconds: u8 = 0) -> Entry {
-  Entry { path, kind, id: FileId { device: 1, inode }, modified: Moment.from_seconds(seconds) }
-}
-
 test "an entry that came, went, or has another inode or time has changed" {
   items = ["same", "gone", "replaced", "rewritten"].map(path => Item { entry: entry(path) })
-  now = [entry("new"), entry("same"), entry("replaced", inode: 2), entry("rewritten", seconds: 1)]
+  now = [
+    entry("new"),
+    entry("same"),
+    entry("replaced", id: FileId { ..any_id, inode: 2 }),
+    entry("rewritten", modified: Moment.from_seconds(1)),
+  ]
+
   expect changed_paths(items, now) == ["gone", "replaced", "rewritten", "new"]
 }
 
@@ -29,18 +32,12 @@ test "an entry of another kind has changed, even if it has the same inode and ti
 }
 
 test "traffic through a pipe is only a change if no supplied process has it open" {
-  now = [entry("in", :pipe, seconds: 1)]
+  now = [entry("in", :pipe, Moment.from_seconds(1))]
   unheld = Item { entry: entry("in", :pipe) }
   holder = Holder { process: Process { pid: 10 }, grip: each(:pipe_end, :feeding) }
   held = Item { ..unheld, holders: [holder] }
   expect changed_paths([unheld], now) == ["in"]
   expect changed_paths([held], now).is_empty()
-}
-
-fn boot() {
-  put("/proc/locks", "")
-  put("/proc/self/mountinfo", "")
-  io.make_folders("run")
 }
 
 fn verdicts_for(pids: [Pid]) -> List<(Text, Verdict)> {
@@ -124,12 +121,10 @@ test "whichever call fails, a listed service with a file in use is neither stale
 // Returns the surveyed folder's device.
 fn boot_with_container() -> Int {
   boot()
-  put("/proc/self/mountinfo", "{our_mount} 1 0:1 / / rw - ext4 /dev/vda rw\n")
-  file_details.make_symlink("/", "/proc/self/root")
   add_process(10)
   io.make_folders("box/jail")
-  file_details.make_symlink("/here/box/jail", "/jail")
-  file_details.make_symlink("/jail", "/proc/10/task/10/root")
+  add_link("/jail", "/here/box/jail")
+  add_link("/proc/10/task/10/root", "/jail")
   file_details.metadata("run", true)?.device else panic("it's there")
 }
 
@@ -167,26 +162,20 @@ test "whichever call fails, a removed lock is either reported or its process is 
     or found.blind_spots is [:uninspected(10, _)]
 }
 
-fn add_removed_pipe(mount: Int) {
-  add_removed_file(10, "/here/run/lab.fifo", "flags:\t00\nmnt_id:\t{mount}\n")
-  file_details.make_pipe("removed/file", 0o600)
-}
-
 test "a removed pipe is only the folder's if its mount is on the folder's disk" {
   device = boot_with_container()
   (is_on_disk, mount) = (each(true, false), each(our_mount, their_mount))
-  mounts = if mount == our_mount { "/proc/self/mountinfo" } else { "/proc/10/task/10/mountinfo" }
-  listed = if is_on_disk { device } else { device + 1 }
-  put(mounts, "{mount} 1 {listed >> 8}:{listed & 0xff} / / rw - ext4 /dev/vda rw\n")
+  view = if mount == our_mount { "self" } else { "10/task/10" }
+  set_mount(view, mount, if is_on_disk { device } else { device + 1 })
   io.make_folders("box/here/run")
-  add_removed_pipe(mount)
+  add_removed_pipe(10, "/here/run/lab.fifo", mount)
   expect lost_paths(if mount == our_mount { "run" } else { "box" }).size == Int(is_on_disk)
 }
 
 test "whichever call fails, a removed pipe is either reported or its process is uninspected" {
   device = boot_with_container()
-  put("/proc/self/mountinfo", "{our_mount} 1 {device >> 8}:{device & 0xff} / / rw - ext4 a rw\n")
-  add_removed_pipe(our_mount)
+  set_mount("self", our_mount, device)
+  add_removed_pipe(10, "/here/run/lab.fifo", our_mount)
   Fs.failing_calls = [each(0..150)]
   found = run("run", [10]) catch io.Error { .. } { return }
   expect found.services.any(service => service.displaced.any(lost => lost.path == "lab.fifo"))

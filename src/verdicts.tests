@@ -1,5 +1,6 @@
-import ./entries { Entry, FileId, Kind, Unexamined }
+import ./entries { Kind, Unexamined }
 import ./facts { Contents, Displaced, Grip, Holder, Thread }
+import ./samples { entry }
 
 const noon = Moment.from_seconds(1_800_000_000)
 const lab = Process { pid: 10, started: noon - 1s }
@@ -8,7 +9,7 @@ const stranger = Process { pid: 20, started: noon - 1h }
 const denied: BlindSpot = :uninspected(30, "access is denied")
 
 fn unused(kind: Kind, modified: Moment = noon) -> Item {
-  Item { entry: Entry { path: "lab", kind, id: FileId { device: 1, inode: 1 }, modified } }
+  Item { entry: entry("lab", kind, modified) }
 }
 
 fn Item.held(self, process: Process, grip: Grip) -> Item {
