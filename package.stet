@@ -4,7 +4,7 @@ stet 55 sha384:26ddffcae810c9e652173bd82c143449b901fbec22662ef3d37be99e9c436ea6b
 limits src/main.stet
   // The links in /proc/PID/fd lead anywhere, and their metadata says which file is open.
   may read anything
-  only src/processes may use system.any_path
+  only src/proc_files may use system.any_path
   only src/contents may use src/kernel.Kernel.read_regular_file
 
 // It needs netlink and /proc, and the sandbox only grants folders, TCP and UDP.

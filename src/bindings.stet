@@ -5,6 +5,7 @@ import ./kernel_tables { Translator }
 import ./proc_text
 import ./processes { Hold, Inspection }
 import ./socket_table { BoundSocket }
+import ./proc_files { in_proc, metadata_in_proc, read_if_there }
 
 // Adds each process's holds on socket files, and a blind spot if it may have one that isn't known.
 // The table has to be read after the inspections, or it would lack the newest of their sockets.
@@ -41,9 +42,9 @@ fn fileless_sockets(inspections: [Inspection]) -> Set<Int> {
   views = inspections.filter(each => not each.sockets.is_empty()).map(each => each.view)
   for view in ["self"] + views {
     {
-      namespace = processes.metadata_in_proc("{view}/ns/net").map(found => FileId.of(found))
+      namespace = metadata_in_proc("{view}/ns/net").map(found => FileId.of(found))
       if not namespaces.has(namespace) {
-        fileless.extend(proc_text.fileless_sockets(io.read(processes.in_proc("{view}/net/unix"))))
+        fileless.extend(proc_text.fileless_sockets(io.read(in_proc("{view}/net/unix"))))
         namespaces.add(namespace)
       }
     } catch _ {}
@@ -55,9 +56,8 @@ fn fileless_sockets(inspections: [Inspection]) -> Set<Int> {
 // A socket that no table has may be of another family, or may have been closed since.
 fn may_be_open_unix_socket(inspection: Inspection, fd: Str, inode: Int) -> Bool {
   view = inspection.view
-  fdinfo = processes.read_if_there(processes.in_proc("{view}/fdinfo/{fd}"))
-    else return inspection.has_lost_view()
+  fdinfo = read_if_there(in_proc("{view}/fdinfo/{fd}")) else return inspection.has_lost_view()
   if not proc_text.is_unix_socket(fdinfo) { return false }
-  socket = processes.metadata_in_proc("{view}/fd/{fd}") else return inspection.has_lost_view()
+  socket = metadata_in_proc("{view}/fd/{fd}") else return inspection.has_lost_view()
   socket.inode == inode
 }

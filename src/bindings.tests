@@ -18,7 +18,7 @@ fn add_socket(fdinfo: Str) -> Int {
   put("/proc/10/fdinfo/3", fdinfo)
   put("/proc/10/fd/3", "")
   put("/proc/10/ns/net", "")
-  processes.metadata_in_proc("10/fd/3")?.inode else panic("it's there")
+  metadata_in_proc("10/fd/3")?.inode else panic("it's there")
 }
 
 fn traced(inode: Int, table: [BoundSocket] = []) -> Inspection {

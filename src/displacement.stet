@@ -9,6 +9,7 @@ import ./lookups { Place }
 import ./processes { Hold, Inspection }
 import ./removed_files { RemovedFile }
 import ./socket_table { BoundSocket }
+import ./proc_files { metadata_in_proc }
 
 // The inspections' sockets have to be traced first. A process gets a blind spot if one of its
 // sockets' names can't be looked up. `top` is the surveyed folder's full name.
@@ -291,7 +292,7 @@ fn is_from_our_root(name: Str, theirs: Place) -> Bool {
 }
 
 fn is_file_of(place: Place, socket: BoundSocket) -> Bool {
-  found = processes.metadata_in_proc("{place.folder}/{place.rest.join("/")}") else return false
+  found = metadata_in_proc("{place.folder}/{place.rest.join("/")}") else return false
   found.kind is :socket and u32.wrap(found.inode) == socket.file.inode
 }
 

@@ -8,7 +8,7 @@ import ./entries { FileId }
 import ./kernel { Kernel }
 import ./lookups { Place }
 import ./proc_text
-import ./processes { in_proc }
+import ./proc_files { in_proc, metadata_in_proc }
 
 pub const mark = " (deleted)"
 
@@ -42,7 +42,7 @@ pub fn former_name_of(view: Str, place: Place) -> FormerName? {
 
 // If a process's exe, cwd or root has been removed, returns the root of names and the name it had.
 pub fn name_before_removal(view: Str, link: Str) -> (Text, Text)? {
-  file = try processes.metadata_in_proc("{view}/{link}")
+  file = try metadata_in_proc("{view}/{link}")
   target = target_of("{view}/{link}") catch e {
     if e is :name_too_long and file.links > 0 { return none }
     fail e

@@ -3,7 +3,7 @@
 import file_details
 import system
 import ./entries { FileId }
-import ./processes { in_proc, metadata_in_proc }
+import ./proc_files { in_proc, metadata_in_proc }
 
 pub const most_links = 40  // MAXSYMLINKS
 

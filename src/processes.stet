@@ -9,6 +9,7 @@ import ./kernel { Kernel }
 import ./proc_text
 import ./programs { Programs }
 import ./removed_files { RemovedFile }
+import ./proc_files { in_proc, metadata_in_proc, read_if_there }
 
 pub data Hold { file: FileId, grip: Grip }
 
@@ -377,10 +378,6 @@ fn start_time(folder: Path, by_clock: Moment) -> Moment {
   min(by_clock, metadata.modified.moment())
 }
 
-pub fn read_if_there(path: Path) -> List<u8>? {
-  io.read(path) catch io.Error { reason: :missing, .. } { none }
-}
-
 // A read fails if its thread has ended since the file was opened.
 fn read_of_thread(pid: Pid, thread: Str, name: Str) -> List<u8>? {
   read_if_there("/proc/{pid}/task/{thread}/{name}") catch e {
@@ -411,12 +408,6 @@ fn execution_of(pid: Pid, thread: Str) -> Execution? {
   stat = proc_text.stat(try read_of_thread(pid, thread, "stat"))
   if stat.is_exiting { none } else { Execution { start: stat.start, stack: stat.stack } }
 }
-
-// A process's links in /proc may lead anywhere, which an ordinary Path wouldn't allow.
-pub fn in_proc(path: Str) -> Path { system.any_path("/proc/{path}") }
-
-// Follows links, but doesn't open what they lead to.
-pub fn metadata_in_proc(path: Str) -> Metadata? { file_details.metadata(in_proc(path), true) }
 
 // Returns the descriptors that lead to regular files or pipes, whether those are wanted or not.
 fn Inspection.add_open_files(edit self, wanted: Set<FileId>) -> List<(Text, Metadata)> {

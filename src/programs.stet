@@ -4,7 +4,7 @@ import file_details
 import ./entries { FileId }
 import ./kernel_names { Trail, name_before_removal, target_of, trail_of }
 import ./lookups
-import ./processes { in_proc }
+import ./proc_files { in_proc }
 
 // Each list holds PROGRAMs, as the list of services spells them.
 pub type Programs {

@@ -6,7 +6,7 @@ import ./entries { FileId, Kind }
 import ./kernel_names { FormerName, is_named, mark, root_of_names, target_of }
 import ./lookups
 import ./proc_text { HeldFile, KernelId }
-import ./processes { in_proc }
+import ./proc_files { in_proc, read_if_there }
 
 pub data RemovedFile { kind: Kind, file: KernelId, former: FormerName }
 
@@ -41,7 +41,7 @@ pub fn of_descriptor(view: Str, fd: Str, file: Metadata, lock_names: Set<Text>) 
 
 // Returns none if the descriptor has been closed, even if its number has been used again.
 fn held_file(view: Str, fd: Str, file: Metadata) -> HeldFile? {
-  fdinfo = try processes.read_if_there(in_proc("{view}/fdinfo/{fd}"))
+  fdinfo = try read_if_there(in_proc("{view}/fdinfo/{fd}"))
   held = if file.kind is :pipe {
     pipe_being_read(view, fdinfo, file)
   } else {
