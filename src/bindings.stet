@@ -2,10 +2,10 @@
 import io
 import ./entries { FileId }
 import ./kernel_tables { Translator }
+import ./proc_files { in_proc, metadata_in_proc, read_if_there }
 import ./proc_text
 import ./processes { Hold, Inspection }
 import ./socket_table { BoundSocket }
-import ./proc_files { in_proc, metadata_in_proc, read_if_there }
 
 // Adds each process's holds on socket files, and a blind spot if it may have one that isn't known.
 // The table has to be read after the inspections, or it would lack the newest of their sockets.

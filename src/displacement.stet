@@ -6,10 +6,10 @@ import ./facts { Displaced, Grip }
 import ./kernel_names { FormerName }
 import ./kernel_tables { Translator }
 import ./lookups { Place }
+import ./proc_files { metadata_in_proc }
 import ./processes { Hold, Inspection }
 import ./removed_files { RemovedFile }
 import ./socket_table { BoundSocket }
-import ./proc_files { metadata_in_proc }
 
 // The inspections' sockets have to be traced first. A process gets a blind spot if one of its
 // sockets' names can't be looked up. `top` is the surveyed folder's full name.

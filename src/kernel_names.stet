@@ -7,8 +7,8 @@ import unix { Metadata }
 import ./entries { FileId }
 import ./kernel { Kernel }
 import ./lookups { Place }
-import ./proc_text
 import ./proc_files { in_proc, metadata_in_proc }
+import ./proc_text
 
 pub const mark = " (deleted)"
 

@@ -6,16 +6,13 @@ import unix { Metadata }
 import ./entries { FileId }
 import ./facts { BlindSpot, Grip, Pid, Process, Thread }
 import ./kernel { Kernel }
+import ./proc_files { in_proc, metadata_in_proc, read_if_there }
 import ./proc_text
 import ./programs { Programs }
 import ./removed_files { RemovedFile }
-import ./proc_files { in_proc, metadata_in_proc, read_if_there }
+import ./threads { Execution, Interrupted }
 
 pub data Hold { file: FileId, grip: Grip }
-
-// Tells one run of a program from the next. If a thread other than the first executes a program,
-// the first exits, and the other takes over its number and its start. So only the stack shows that.
-pub data Execution { start: Duration, stack: u64 }
 
 pub data Inspection {
   process: Process,
@@ -39,12 +36,6 @@ pub data Listed {
 
 // A process that executes a program gets another chance, but not one that never stops doing so.
 const most_looks = 6
-
-data Interrupted {}
-
-Interrupted is Shown {
-  fn text(self) -> LogLine { "it was exiting or changing" }
-}
 
 // What became of the inspection of a process. One that's gone is a zombie, or has no number now.
 pub spec fn was_inspected(pid: Pid) -> Bool {
@@ -206,7 +197,8 @@ fn Inspection.fill(
       and Inspection.add_removed_files returned _
       and Inspection.add_removed_files never failed
       and Inspection.add_named_threads never failed
-      and is_opening_pipe never failed
+      and threads.wait_of never failed
+      and threads.check_right_to_inspect never failed
   }
 
   // Its numbers in containers are kept, and its threads are gone through unless it's a thread
@@ -217,9 +209,9 @@ fn Inspection.fill(
         and any proc_text.thread_group(_) returned first {
           first != @process.pid
             or any Inspection.add_named_threads(
-              then, threads, asked, is_in_container, _,
+              then, all_threads, asked, is_in_container, _,
             ) returned _ {
-              (any io.list_names(_) returned names { names == threads })
+              (any io.list_names(_) returned names { names == all_threads })
                 and asked == named
                 and is_in_container == (numbers.size > 1)
                 and @named_threads == then.named_threads
@@ -232,84 +224,106 @@ fn Inspection.fill(
   stat = proc_text.stat(io.read("/proc/{pid}/stat"))
   if stat.has_exited { return false }
 
+  identity = @add_identity(stat, boot)
+  names = io.list_names("/proc/{pid}/task")
+
+  // /proc answers to a thread's number too, but supplying one doesn't supply the other threads.
+  if identity.first_thread == pid {
+    @add_named_threads(names, named, identity.is_in_container, identity.boot)
+  }
+
+  (thread, execution) = threads.choose_running(pid, identity.first_thread, names)
+    else fail Interrupted {}
+  @view = "{pid}/task/{thread}"
+  @execution = execution
+  @process.programs = listed.programs.run_by(@view)
+  @look_until_steady(thread, names, wanted, listed.lock_names)
+  true
+}
+
+// What has to be known of a process to go through its threads.
+data Identity { first_thread: Pid, is_in_container: Bool, boot: Moment }
+
+// Adds the process's name, parent, start and numbers.
+fn Inspection.add_identity(edit self, stat: proc_text.Stat, boot: Moment) -> Identity {
+  pid = @process.pid
   @parent = stat.parent
   @process.name = system.decode_file_name(stat.name)
-  started = start_time("/proc/{pid}", boot + stat.start)
+  started = threads.start_time("/proc/{pid}", boot + stat.start)
   @process.started = started
   status = io.read("/proc/{pid}/status")
   numbers = proc_text.namespace_pids(status)
   @inner_pids = numbers.filter(each => each != pid)
-
-  threads = io.list_names("/proc/{pid}/task")
-
-  // /proc answers to a thread's number too, but supplying one doesn't supply the other threads.
-  first = proc_text.thread_group(status)
-  if first == pid {
+  Identity {
+    first_thread: proc_text.thread_group(status),
+    is_in_container: numbers.size > 1,
     // Few programs look at a thread's folder, so any setting of the clock that the process's folder
     // shows is taken off its threads' starts as well.
-    @add_named_threads(
-      threads,
-      named,
-      is_in_container: numbers.size > 1,
-      boot: started - stat.start,
-    )
+    boot: started - stat.start,
   }
+}
 
-  // Threads share their open files, but one that has exited shows none. The first usually outlasts
-  // the others, though not always.
-  for thread in threads.sorted_by(each => each.to_int() != first) {
-    var execution = execution_of(pid, thread) else continue
-    @view = "{pid}/task/{thread}"
-    @process.programs = listed.programs.run_by(@view)
+// A look misses a descriptor that moves as it's made, or a pipe that's closed to be opened again.
+// It misses them all if the thread is exiting, to be replaced by one that has yet to get its new
+// stack. But one such change can't spoil two looks, if the thread is checked after each.
+fn Inspection.look_until_steady(
+  edit self,
+  thread: Str,
+  all_threads: [Text],
+  wanted: Set<FileId>,
+  lock_names: Set<Text>,
+) {
+  var steady_looks = 0
+  for _ in 0..most_looks {
+    @check_rights_and_waits(all_threads)
+    open_files = @add_open_files(wanted)
+    @add_removed_files(open_files, lock_names)
 
-    // A look misses a descriptor that moves as it's made, or a pipe that's closed to be opened
-    // again. It misses them all if the thread is exiting, to be replaced by one that has yet to get
-    // its new stack. But one such change can't spoil two looks, if the thread is checked after
-    // each.
-    var steady_looks = 0
-    for _ in 0..most_looks {
-      @execution = execution
-
-      // Each thread has its own credentials, so each is asked.
-      if threads.count(each => is_opening_pipe(pid, each)) > 0 {
-        @blind_spots.push_unique(:opening_pipe(pid))
-      }
-
-      open_files = @add_open_files(wanted)
-      @add_removed_files(open_files, listed.lock_names)
-
-      latest = execution_of(pid, thread) else fail Interrupted {}
-      if latest.start != execution.start { fail Interrupted {} }
-      steady_looks = if latest == execution { steady_looks + 1 } else { 0 }
-      if steady_looks == 2 { return true }
-      execution = latest
-    }
-
-    break
+    latest = threads.execution_of(@process.pid, thread) else fail Interrupted {}
+    if latest.start != @execution?.start { fail Interrupted {} }
+    steady_looks = if latest == @execution { steady_looks + 1 } else { 0 }
+    if steady_looks == 2 { return }
+    @execution = latest
   }
 
   fail Interrupted {}
 }
 
+// Fails if the survey may not inspect one of the threads, each of which has its own credentials.
+// Otherwise it adds a blind spot if any is waiting to open a pipe.
+fn Inspection.check_rights_and_waits(edit self, all_threads: [Text]) {
+  pid = @process.pid
+  var is_opening_pipe = false
+  for thread in all_threads {
+    match threads.wait_of(pid, thread) {
+      :untold => threads.check_right_to_inspect(pid, thread)
+      :opening_pipe => is_opening_pipe = true
+      :other => {}
+    }
+  }
+
+  if is_opening_pipe { @blind_spots.push_unique(:opening_pipe(pid)) }
+}
+
 // Whether the process may still have a descriptor that has gone from the view since its inspection.
 pub fn Inspection.has_lost_view(self) -> Bool {
   pid = @process.pid
-  execution_of(pid, entries.last_name(@view)) != @execution and Kernel.has_process(pid)
+  threads.execution_of(pid, entries.last_name(@view)) != @execution and Kernel.has_process(pid)
 }
 
 fn Inspection.add_named_threads(
   edit self,
-  threads: [Text],
+  all_threads: [Text],
   named: Set<Pid>,
   is_in_container: Bool,
   boot: Moment,
 ) {
   // Each thread but the first is looked at, and kept if it's named.
   claim if succeeds {
-    every name in threads {
+    every name in all_threads {
       id = proc_text.thread_id(name)
       id == @process.pid
-        or any inspect_thread(owner, asked, numbers, is_contained, _) returned found {
+        or any threads.inspect_if_named(owner, asked, numbers, is_contained, _) returned found {
           owner == @process.pid
             and asked == id
             and numbers == named
@@ -319,94 +333,13 @@ fn Inspection.add_named_threads(
     }
   }
 
-  for name in threads {
+  for name in all_threads {
     id = proc_text.thread_id(name)
     if id == @process.pid { continue }
-    if inspect_thread(@process.pid, id, named, is_in_container, boot) is some(thread) {
+    if threads.inspect_if_named(@process.pid, id, named, is_in_container, boot) is some(thread) {
       @named_threads.push(thread)
     }
   }
-}
-
-// Returns the thread and its inner numbers, unless no file names it or it has ended.
-fn inspect_thread(
-  pid: Pid,
-  id: Pid,
-  named: Set<Pid>,
-  is_in_container: Bool,
-  boot: Moment,
-) -> (Thread, List<Pid>)? {
-  claim if succeeds and io.exists never returned false {
-    match result {
-      some((thread, inner_pids)) => thread.id == id
-        and every proc_text.namespace_pids(_) returned numbers {
-          every number in numbers { number == id or inner_pids.has(number) }
-        }
-      none => not named.has(id) and every proc_text.namespace_pids(_) returned numbers {
-        every number in numbers { not named.has(number) }
-      }
-    }
-  }
-
-  claim if succeeds and is_in_container {
-    proc_text.namespace_pids returned _ or io.exists returned false
-  }
-
-  folder: Path = "/proc/{pid}/task/{id}"
-  {
-    inner_pids: List<Pid> = if is_in_container {
-      proc_text.namespace_pids(io.read("{folder}/status")).filter(each => each != id)
-    } else {
-      []
-    }
-
-    if not named.has(id) and not inner_pids.any(number => named.has(number)) { return none }
-    started = start_time(folder, boot + proc_text.stat(io.read("{folder}/stat")).start)
-    (Thread { id, started }, inner_pids)
-  } catch e {
-    if io.exists(folder) { fail e }
-    none  // The thread has ended, and its number is free.
-  }
-}
-
-// Setting the clock forward makes every process seem to have started later, and so to have reused
-// its own number. But its folder in /proc keeps the time at which someone first looked at it.
-fn start_time(folder: Path, by_clock: Moment) -> Moment {
-  claim if succeeds { result <= by_clock }
-
-  metadata = file_details.metadata(folder, false) else fail Interrupted {}
-  min(by_clock, metadata.modified.moment())
-}
-
-// A read fails if its thread has ended since the file was opened.
-fn read_of_thread(pid: Pid, thread: Str, name: Str) -> List<u8>? {
-  read_if_there("/proc/{pid}/task/{thread}/{name}") catch e {
-    if io.exists("/proc/{pid}/task/{thread}") { fail e }
-    none
-  }
-}
-
-fn is_opening_pipe(pid: Pid, thread: Str) -> Bool {
-  wchan = read_of_thread(pid, thread, "wchan") else []
-
-  // The kernel answers 0 if the thread is running, but also if the survey may not know.
-  if wchan.is_empty() or wchan.starts_with("0") { check_right_to_inspect(pid, thread) }
-  proc_text.is_opening_pipe(wchan)
-}
-
-// Following any of a thread's links takes that right, and this one leads to no disk. A thread that
-// has begun to exit may refuse anyone.
-fn check_right_to_inspect(pid: Pid, thread: Str) {
-  _ = metadata_in_proc("{pid}/task/{thread}/ns/mnt") catch e {
-    if execution_of(pid, thread) is not none { fail e }
-    none
-  }
-}
-
-// Returns none if the thread has begun to exit.
-fn execution_of(pid: Pid, thread: Str) -> Execution? {
-  stat = proc_text.stat(try read_of_thread(pid, thread, "stat"))
-  if stat.is_exiting { none } else { Execution { start: stat.start, stack: stat.stack } }
 }
 
 // Returns the descriptors that lead to regular files or pipes, whether those are wanted or not.

@@ -5,8 +5,8 @@ import unix { Metadata }
 import ./entries { FileId, Kind }
 import ./kernel_names { FormerName, is_named, mark, root_of_names, target_of }
 import ./lookups
-import ./proc_text { HeldFile, KernelId }
 import ./proc_files { in_proc, read_if_there }
+import ./proc_text { HeldFile, KernelId }
 
 pub data RemovedFile { kind: Kind, file: KernelId, former: FormerName }
 
