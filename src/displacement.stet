@@ -2,7 +2,7 @@
 // elsewhere now.
 import system
 import ./entries { Entry, FileId, Kind, Listing, last_name }
-import ./facts { Displaced, Grip }
+import ./facts { Displaced, Grip, Loss }
 import ./kernel_names { FormerName }
 import ./kernel_tables { Translator }
 import ./lookups { Place }
@@ -52,7 +52,7 @@ pub fn find_sockets(
     guesses = places.guess_by_full_name(system.decode_file_name(socket.name)) else continue
     for path in guesses {
       if places.is_lost(path, translator.files_for(socket.file), Set()) {
-        displaced.push(Displaced { path, owner: none, is_certain: false })
+        displaced.push(Displaced { path, loss: :guessed_socket, owner: none })
       }
     }
   }
@@ -76,7 +76,7 @@ pub fn find_files(
       if lock.kind is not :pipe
           and translator.is_on_disk(lock.file)
           and known.path_of_removed(lock) is some(path) {
-        result.has(Displaced { path, kind: lock.kind, owner: inspection.process })
+        result.has(Displaced { path, loss: :locked_file, owner: inspection.process })
           or known.is_out_of_sight(path)
           or any entry in listing.entries {
             entry.path == path and inspection.holds.has(Hold { file: entry.id, grip: :locked })
@@ -85,7 +85,7 @@ pub fn find_files(
     }
   }
 
-  // So is a pipe, unless its process reads the new one too. That's certain if the path is taken.
+  // So is a pipe, unless its process reads the new one too. It was replaced if the path is taken.
   claim every inspection in inspections {
     every pipe in inspection.removed_files {
       if pipe.kind is :pipe
@@ -93,9 +93,8 @@ pub fn find_files(
           and known.former_path(pipe.former) is some(path) {
         result.has(Displaced {
           path,
-          kind: :pipe,
+          loss: if is_taken(path, listing) { :replaced_pipe } else { :removed_pipe },
           owner: inspection.process,
-          is_certain: is_taken(path, listing),
         })
           or known.is_out_of_sight(path)
           or any entry in listing.entries {
@@ -162,14 +161,14 @@ fn Places.lost_by(
   name = system.decode_file_name(socket.name)
 
   // The process may have changed its root or its working folder since it bound the name.
-  (paths, is_certain) = match @look_up(view, name, socket) {
-    some(found) => (found, true)
-    none => (@guess_by_full_name(name) else @guess_by_last_name(name, own), false)
+  (paths, loss) = match @look_up(view, name, socket) {
+    some(found) => (found, Loss.socket)
+    none => (@guess_by_full_name(name) else @guess_by_last_name(name, own), Loss.guessed_socket)
   }
 
   paths
     .filter(path => @is_lost(path, own, holds))
-    .map(path => Displaced { path, owner: copy process, is_certain })
+    .map(path => Displaced { path, loss, owner: copy process })
 }
 
 // Returns the path in the folder, if any, that a socket's name has for its process. Returns none if
@@ -229,26 +228,29 @@ fn Places.files_lost_by(self, inspection: Inspection, translator: Translator) ->
         or @is_out_of_sight(path)
         or result.has(Displaced {
           path,
-          kind: removed.kind,
+          loss: @loss_at(path, removed.kind),
           owner: inspection.process,
-          is_certain: removed.kind is not :pipe or @files.has(path) or @others.has(path),
         })
     }
   }
 
   lost = inspection.removed_files.filter_map(removed => {
-    if translator.is_on_disk(removed.file) { @loss_of(removed, inspection) } else { none }
+    if translator.is_on_disk(removed.file) { @displacement_of(removed, inspection) } else { none }
   })
 
   Set.of(lost).keys()
 }
 
-fn Places.loss_of(self, removed: RemovedFile, inspection: Inspection) -> Displaced? {
+fn Places.displacement_of(self, removed: RemovedFile, inspection: Inspection) -> Displaced? {
   path = try @path_of_removed(removed)
   if @has_successor(inspection, path, removed.kind) or @is_out_of_sight(path) { return none }
 
-  is_certain = removed.kind is not :pipe or @files.has(path) or @others.has(path)
-  Displaced { path, kind: removed.kind, owner: inspection.process, is_certain }
+  Displaced { path, loss: @loss_at(path, removed.kind), owner: inspection.process }
+}
+
+fn Places.loss_at(self, path: Str, kind: Kind) -> Loss {
+  if kind is not :pipe { return :locked_file }
+  if @files.has(path) or @others.has(path) { :replaced_pipe } else { :removed_pipe }
 }
 
 // Returns the path that a removed file had, if it was in the surveyed folder and counts there.

@@ -30,7 +30,7 @@ fn set_working_folder() {
 
 test "a removed socket is only the folder's if it was on the folder's disk" {
   set_working_folder()
-  expect find_removed() == ([Displaced { path: "lab.sock", owner: lab }], [])
+  expect find_removed() == ([Displaced { path: "lab.sock", loss: :socket, owner: lab }], [])
   expect find_removed(disk + 1) == ([], [])
 }
 
@@ -46,7 +46,7 @@ test "a process that has changed its root may have lost a socket under the old o
   add_link("/proc/10/root", "/here/jail")
   add_link("/proc/self/root", "/")
   expect find_removed(name: "/here/run/lab.sock")
-    == ([Displaced { path: "lab.sock", owner: lab, is_certain: false }], [])
+    == ([Displaced { path: "lab.sock", loss: :guessed_socket, owner: lab }], [])
   expect find_removed(name: "/here/elsewhere/lab.sock") == ([], [])
 }
 
@@ -62,7 +62,7 @@ test "a name is looked up within its process's root, whatever links and dots it 
   // Each would lead to the surveyed folder, if it were followed out of the root.
   folder = each("/var/run", "var/run", "/twice", "/var/up", "/../run", "../run", "var/../../run")
   (displaced, blind_spots) = find_removed(name: "{folder}/lab.sock")
-  expect not displaced.any(socket => socket.is_certain) and blind_spots.is_empty()
+  expect displaced.all(lost => lost.loss is :guessed_socket) and blind_spots.is_empty()
 }
 
 test "a name is followed through a link within its process's root" {
@@ -71,7 +71,7 @@ test "a name is followed through a link within its process's root" {
   add_link("/proc/10/root", "/here/jail")
   add_link("jail/var/run", each("/run", "../run", "../../run"))
   expect find_removed(name: "/var/run/lab.sock")
-    == ([Displaced { path: "lab.sock", owner: lab }], [])
+    == ([Displaced { path: "lab.sock", loss: :socket, owner: lab }], [])
 }
 
 test "a name from the old root isn't taken to be below a new one that's in the surveyed folder" {
@@ -80,11 +80,11 @@ test "a name from the old root isn't taken to be below a new one that's in the s
   add_link("/proc/10/root", "/here/run/empty")
   add_link("/proc/self/root", "/")
   (name, expected): (Str, List<Displaced>) = each(
-    ("/here/run/lab.sock", [Displaced { path: "lab.sock", owner: lab, is_certain: false }]),
-    ("/here/run/gone/api", [Displaced { path: "gone/api", owner: lab, is_certain: false }]),
+    ("/here/run/lab.sock", [Displaced { path: "lab.sock", loss: :guessed_socket, owner: lab }]),
+    ("/here/run/gone/api", [Displaced { path: "gone/api", loss: :guessed_socket, owner: lab }]),
     ("/here/elsewhere/lab.sock", []),
-    ("/lab.sock", [Displaced { path: "empty/lab.sock", owner: lab }]),
-    ("/gone/api", [Displaced { path: "empty/gone/api", owner: lab }]),
+    ("/lab.sock", [Displaced { path: "empty/lab.sock", loss: :socket, owner: lab }]),
+    ("/gone/api", [Displaced { path: "empty/gone/api", loss: :socket, owner: lab }]),
   )
 
   expect find_removed(name: name) == (expected, [])

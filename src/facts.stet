@@ -116,16 +116,17 @@ pub fn Item.is_owned_by(self, pid: Pid) -> Bool {
   @holders.any(holder => holder.grip.is_ownership and holder.process.pid == pid)
 }
 
-// A socket that a process bound, a file that it has locked or a pipe that it reads, at `path`,
-// which now leads to another file or to none.
-pub data Displaced {
-  path: Text,
-  kind: Kind = :socket,
-  owner: Process?,  // none if it wasn't inspected
-  // Whether something is surely wrong. It isn't if `path` is only a guess at what a socket's name
-  // meant, or if nothing has taken a pipe's place, since a program may remove its own on purpose.
-  is_certain: Bool = true,
+// What a process still has, though its path now leads to another file or to none.
+pub table Loss   | is_surely_wrong: Bool {
+  socket         | true
+  guessed_socket | false  // The path is only a guess at what the socket's name meant.
+  locked_file    | true
+  replaced_pipe  | true
+  removed_pipe   | false  // Nothing is in its place, and a program may remove its own on purpose.
 }
+
+// `owner` is none if that process wasn't inspected.
+pub data Displaced { path: Text, loss: Loss, owner: Process? }
 
 pub data Service {
   name: Text,

@@ -20,7 +20,10 @@ fn neighbors(all: [Service], blind_spots: [BlindSpot] = []) -> List<Text?> {
 
 test "a path that was replaced, changed or unexamined puts its service in that home" {
   other = each(
-    Service { name: "other", displaced: [Displaced { path: "lab.sock", owner: none }] },
+    Service {
+      name: "other",
+      displaced: [Displaced { path: "lab.sock", loss: :socket, owner: none }],
+    },
     Service { name: "other", changed: ["lab.pid"] },
     Service { name: "other", unexamined: [Unexamined { path: "lab/a", why: "access is denied" }] },
   )

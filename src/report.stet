@@ -158,13 +158,13 @@ fn remarks(service: Service) -> List<(Text, Text)> {
 }
 
 fn describe_displaced(lost: Displaced) -> Text {
-  doubt = if lost.kind is :socket and not lost.is_certain { "may have been " } else { "" }
+  doubt = if lost.loss is :guessed_socket { "may have been " } else { "" }
   owner =
     lost.owner.map(process => describe_process(process)) else "a process that wasn't inspected"
-  what = match lost.kind {
-    :socket => "socket"
-    :pipe => "pipe open for reading"
-    :lock_file | :pid_file => "file locked"
+  what = match lost.loss {
+    :socket | :guessed_socket => "socket"
+    :locked_file => "file locked"
+    :replaced_pipe | :removed_pipe => "pipe open for reading"
   }
 
   "{doubt}replaced or removed under {owner}, which still has the old {what}"

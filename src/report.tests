@@ -37,7 +37,10 @@ test "each service is shown with its evidence, and then what the survey couldn't
 
   report = of(Survey {
     services: [
-      Service { name: "gone", displaced: [Displaced { path: "gone.sock", owner: lab }] },
+      Service {
+        name: "gone",
+        displaced: [Displaced { path: "gone.sock", loss: :socket, owner: lab }],
+      },
       Service { name: "lab", items: [socket] },
       Service { name: "old", items: [reused] },
       Service {

@@ -76,9 +76,7 @@ pub fn judge(service: Service, blind_spots: [BlindSpot]) -> Judgment {
   }
 
   // A socket, locked file or pipe that was replaced makes it inconsistent, unless it's changing.
-  claim if service.changed.is_empty() and any lost in service.displaced { lost.is_certain } {
-    result.verdict is :inconsistent
-  }
+  claim if service.changed.is_empty() and has_sure_loss(service) { result.verdict is :inconsistent }
 
   // A live service has nothing replaced, no dead socket, and no file that names a dead or newer
   // bearer.
@@ -116,9 +114,7 @@ fn judge_settled(service: Service, blind_spots: [BlindSpot]) -> Judgment {
   claim if result.verdict is :stale { is_debris(service) }
   claim if result.verdict is :stale { is_in_sight(service, blind_spots) }
   claim if is_debris(service) and is_in_sight(service, blind_spots) { result.verdict is :stale }
-  claim if service.changed.is_empty() and any lost in service.displaced { lost.is_certain } {
-    result.verdict is :inconsistent
-  }
+  claim if service.changed.is_empty() and has_sure_loss(service) { result.verdict is :inconsistent }
 
   claim if result.verdict is :live {
     service.displaced.is_empty() and service.unexamined.is_empty()
@@ -250,6 +246,10 @@ spec fn shows_its_program(service: Service) -> Bool {
   any item in service.items {
     any process: Process { launches.names_runner(item, process, service) }
   }
+}
+
+spec fn has_sure_loss(service: Service) -> Bool {
+  any lost in service.displaced { lost.loss is :socket | :locked_file | :replaced_pipe }
 }
 
 spec fn is_in_sight(service: Service, blind_spots: [BlindSpot]) -> Bool {
@@ -530,7 +530,7 @@ table weigh(finding: Finding, has_owner: Bool, is_hidden: Bool) -> Verdict {
 fn conclude(service: Service, evidence: [Evidence]) -> Verdict {
   // What was seen of a service that's starting or stopping may never have been true all at once.
   if not service.changed.is_empty() { return :unknown }
-  if service.displaced.any(lost => lost.is_certain) { return :inconsistent }
+  if service.displaced.any(lost => lost.loss.is_surely_wrong) { return :inconsistent }
   if evidence.any(each => each.points_to is :inconsistent) { return :inconsistent }
   if not service.displaced.is_empty() or not service.unexamined.is_empty() { return :unknown }
   if evidence.any(each => each.points_to is :unknown) { return :unknown }

@@ -201,13 +201,18 @@ test "an unused pipe or lock is from another launch only if it's older than ever
 
 test "a displaced socket is inconsistent, whatever is at its path now" {
   items: List<Item> = each([], [unused(:socket)], [unused(:socket).held(stranger, :bound)])
-  service = Service { name: "lab", items, displaced: [Displaced { path: "lab", owner: lab }] }
+  service = Service {
+    name: "lab",
+    items,
+    displaced: [Displaced { path: "lab", loss: :socket, owner: lab }],
+  }
+
   expect judge(service, []).verdict == :inconsistent
   expect judge(Service { ..service, changed: ["lab"] }, []).verdict == :unknown
 }
 
 test "a socket that may have been displaced is unknown, unless something else is inconsistent" {
-  displaced = [Displaced { path: "lab", owner: each(some(lab), none), is_certain: false }]
+  displaced = [Displaced { path: "lab", loss: :guessed_socket, owner: each(some(lab), none) }]
   socket = unused(:socket).held(stranger, :bound)
   items: List<Item> = each([], [unused(:socket)], [socket])
   expect judge(Service { name: "lab", items, displaced }, []).verdict == :unknown
@@ -308,7 +313,7 @@ test "a service that's inconsistent with no owner keeps its pipes and blank file
   service = Service {
     name: "lab",
     items: left + [unused(:pipe), unused(:lock_file)],
-    displaced: [Displaced { path: "lab", owner: lab }],
+    displaced: [Displaced { path: "lab", loss: :socket, owner: lab }],
     unexamined: each([], [Unexamined { path: "lab/sub", why: "access is denied" }]),
   }
 
