@@ -2,7 +2,8 @@
 import io
 import tasks
 import ./contents
-import ./displacement
+import ./displaced_files
+import ./displaced_sockets
 import ./entries { Entry }
 import ./facts { Item, Pid, Service, Survey }
 import ./homes { Homes }
@@ -92,7 +93,7 @@ pub fn run(path: Path, pids: [Pid], list: ServiceList = ServiceList.empty()) -> 
   // Each replaced socket, removed file and change reaches a service, which then can't be live or
   // stale.
   claim if succeeds {
-    any displacement.find_files(_, _, _, _) returned displaced {
+    any displaced_files.find(_, _, _, _) returned displaced {
       every file in displaced {
         any service in result.services { service.displaced.has(file) }
       }
@@ -100,7 +101,7 @@ pub fn run(path: Path, pids: [Pid], list: ServiceList = ServiceList.empty()) -> 
   }
 
   claim if succeeds {
-    (any displacement.find_sockets(_, _, _, _, _) returned displaced {
+    (any displaced_sockets.find(_, _, _, _, _) returned displaced {
       every socket in displaced {
         any service in result.services { service.displaced.has(socket) }
       }

@@ -2,7 +2,8 @@
 part proofs/users
 
 import ./bindings
-import ./displacement
+import ./displaced_files
+import ./displaced_sockets
 import ./entries { FileId, Listing }
 import ./facts { BlindSpot, Contents, Displaced, Grip, Holder, Item, Pid }
 import ./kernel { Kernel }
@@ -50,13 +51,13 @@ pub fn find(
   }
 
   claim if succeeds {
-    any displacement.find_sockets(_, _, _, _, _) returned sockets {
-      any displacement.find_files(_, _, _, _) returned files { result.displaced == sockets + files }
+    any displaced_sockets.find(_, _, _, _, _) returned sockets {
+      any displaced_files.find(_, _, _, _) returned files { result.displaced == sockets + files }
     }
   }
 
   // Removed files are looked for in all that the inspections saw.
-  claim before displacement.find_files(later, listed, folder, _) {
+  claim before displaced_files.find(later, listed, folder, _) {
     listed == listing and folder == top and any processes.inspect_all(_, _, _, _) returned earlier {
       later.size == earlier.size and every at, each in later { each.extends(earlier[at]) }
     }
@@ -114,7 +115,7 @@ pub fn find(
   prove every item in items { is_accounted_for(item) }
   Users {
     items,
-    displaced: sockets.displaced + displacement.find_files(inspections, listing, top, translator),
+    displaced: sockets.displaced + displaced_files.find(inspections, listing, top, translator),
     blind_spots: sockets.blind_spots,
     not_running: supplied.difference(running).keys(),
   }
@@ -187,7 +188,7 @@ fn trace_sockets(
 
   sockets = socket_table.parse(messages)
   bindings.trace_all(edit inspections, sockets, translator)
-  displaced = displacement.find_sockets(edit inspections, sockets, listing, top, translator)
+  displaced = displaced_sockets.find(edit inspections, sockets, listing, top, translator)
   Traced {
     bound: Set.of(sockets.flat_map(socket => translator.files_for(socket.file))),
     displaced,

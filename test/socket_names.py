@@ -17,7 +17,7 @@ THROUGH_SELF = ["through a descriptor", "through /dev/fd"]
 ABSOLUTE = ["absolute", "through a link"]
 
 MOVES = {"stays": lambda: None, "leaves its folder": lambda: os.chdir("/")}
-if os.geteuid() == 0:  # src/displacement.tests has this on a fake, for any user.
+if os.geteuid() == 0:  # src/displaced_sockets.tests has this on a fake, for any user.
     MOVES["changes its root"] = lambda: (os.chroot(tempfile.mkdtemp(dir=START)), os.chdir("/"))
 
 
@@ -87,7 +87,7 @@ class SocketNames(Case):
 
         self.for_each_case(check)
 
-    @unittest.skipUnless("changes its root" in MOVES, "src/displacement.tests has this on a fake")
+    @unittest.skipUnless("changes its root" in MOVES, "src/displaced_sockets.tests has this on a fake")
     def test_an_owner_whose_new_root_is_in_the_folder(self):
         os.mkdir("empty")
         first = start(bind(os.path.abspath("lab.sock")), lambda: os.chroot("empty"))

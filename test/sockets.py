@@ -150,6 +150,16 @@ class Sockets(Case):
             os.chmod("lab", mode)
             self.expect([lab], "unknown", "couldn't be examined", preexec_fn=obey_file_modes)
 
+    def test_a_folder_is_seen_to_be_gone_from_one_that_cannot_be_listed(self):
+        """The lock isn't reported, as a removed file's name is only trusted where the listing saw its whole way."""
+        os.makedirs("lab/worker")
+        self.addCleanup(os.chmod, os.path.abspath("lab"), 0o700)
+        lab = start(bind("lab/worker/api"), lock("lab/worker/lock"))
+        shutil.rmtree("lab/worker")
+        os.chmod("lab", 0o100)
+        self.assertEqual(self.survey(lab, preexec_fn=obey_file_modes), {"lab": "unknown", "lab/worker": "inconsistent"})
+        self.assertIn(f"lab/worker: inconsistent\n{loss('lab/worker/api', lab, OLD_SOCKET)}\n", self.report)
+
     def test_services_are_judged_apart(self):
         os.mkdir("pacs")
         pacs = start(bind("pacs/api"), write_pid("pacs.pid"))

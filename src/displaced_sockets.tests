@@ -18,8 +18,7 @@ fn find_removed(device: Int = disk, name: Str = "lab.sock") -> (List<Displaced>,
   file = KernelId { device, inode: 77 }
   socket = BoundSocket { inode: 5, file, name: name.bytes, is_connection: false }
   listing = entries.list(io.Folder.open_to_read("run"))
-  displaced =
-    find_sockets(edit inspections, [socket], listing, "/here/run", Translator.new([], disk))
+  displaced = find(edit inspections, [socket], listing, "/here/run", Translator.new([], disk))
   (displaced, inspections[0].blind_spots)
 }
 
