@@ -56,6 +56,9 @@ pub fn join(folder: Str, name: Str) -> Text {
 
 pub fn last_name(path: Str) -> Text { path.cut_last('/').1 else path }
 
+// Whether a folder is there for every service to use, as /run/lock is.
+pub fn is_communal(path: Str, is_sticky: Bool) -> Bool { is_sticky or last_name(path) == "lock" }
+
 // Fails only if the top folder can't be listed.
 pub fn list(top: io.Folder, lock_paths: Set<Text> = Set()) -> Listing {
   metadata = file_details.metadata_of(top)

@@ -35,7 +35,7 @@ fn Homes.of_service(self, service: Service) -> List<Text> {
     + service.displaced.map(lost => home_of_file(lost.path))
     + service.changed.map(path => home_of_file(path))
     + service.unexamined.map(part => @home_of_part(part.path))
-  homes.filter(home => home != "lock" and not @sticky_folders.has(home))
+  homes.filter(home => not entries.is_communal(home, @sticky_folders.has(home)))
 }
 
 // Gives a neighbor to each unlisted service that's stale by itself, has only pipes and blank lock
@@ -60,7 +60,8 @@ pub fn Homes.add_neighbors(
           and not list.lines.has(service.name)
           and verdicts.judge(service, blind_spots).verdict is :stale
           and any other in all {
-            @is_shared(service, other) and verdicts.judge(other, blind_spots).verdict is not :stale
+            @are_neighbors(service, other)
+              and verdicts.judge(other, blind_spots).verdict is not :stale
           })
   }
 
@@ -69,7 +70,7 @@ pub fn Homes.add_neighbors(
     every other in result {
       if has_only_idle_files(service)
           and not list.lines.has(service.name)
-          and @is_shared(service, other)
+          and @are_neighbors(service, other)
           and verdicts.judge(other, blind_spots).verdict is :live {
         verdicts.judge(service, blind_spots).verdict is not :stale
       }
@@ -88,7 +89,7 @@ pub fn Homes.add_neighbors(
   settled = all.map(service => @with_neighbor(service, occupants, list, blind_spots))
   prove every service in all {
     (any home in @of_service(service) { occupants.has(home) }) == any other in all {
-      @is_shared(service, other) and verdicts.judge(other, blind_spots).verdict is not :stale
+      @are_neighbors(service, other) and verdicts.judge(other, blind_spots).verdict is not :stale
     }
   }
 
@@ -161,7 +162,7 @@ pub spec fn has_only_idle_files(service: Service) -> Bool {
   }
 }
 
-pub spec fn Homes.is_shared(self, service: Service, other: Service) -> Bool {
+pub spec fn Homes.are_neighbors(self, service: Service, other: Service) -> Bool {
   any home in @of_service(service) { @of_service(other).has(home) }
 }
 

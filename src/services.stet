@@ -18,8 +18,9 @@ pub fn Grouping.of(listing: Listing, list: ServiceList) -> Grouping {
 
   var shared_folders = Set<Text>(), folders_with_pid_file = Set<Text>()
   for folder in listing.folders {
-    (_, name) = split_path(folder.path)
-    if folder.path == "" or folder.is_sticky or name == "lock" { shared_folders.add(folder.path) }
+    if folder.path == "" or entries.is_communal(folder.path, folder.is_sticky) {
+      shared_folders.add(folder.path)
+    }
   }
 
   for entry in listing.entries {
@@ -32,19 +33,23 @@ pub fn Grouping.of(listing: Listing, list: ServiceList) -> Grouping {
   Grouping { list, folders: Set.of(listing.folders.map(folder => folder.path)), shared_folders }
 }
 
-pub fn Grouping.service_of(self, path: Str) -> Text { @list.service_of(path) else @group_of(path) }
+// Returns the service of the file or folder that's at the path.
+pub fn Grouping.service_of(self, path: Str) -> Text {
+  @list.service_of(path) else @name_without_list(path)
+}
 
 // A file that was removed stays its service's, even if a folder has taken its name.
-fn Grouping.service_of_file(self, path: Str) -> Text {
-  @list.service_of(path) else @group_of_file(path)
+fn Grouping.service_that_lost(self, lost: Displaced) -> Text {
+  @list.service_of(lost.path) else @name_from_parent(lost.path)
 }
 
-// Returns the service that a path has without the list.
-fn Grouping.group_of(self, path: Str) -> Text {
-  if @folders.has(path) { path } else { @group_of_file(path) }
+// A folder is a service of its own name.
+fn Grouping.name_without_list(self, path: Str) -> Text {
+  if @folders.has(path) { path } else { @name_from_parent(path) }
 }
 
-fn Grouping.group_of_file(self, path: Str) -> Text {
+// A file belongs to the folder that it's in, unless that's a shared one.
+fn Grouping.name_from_parent(self, path: Str) -> Text {
   (folder, name) = split_path(path)
   if @shared_folders.has(folder) { entries.join(folder, stem(name)) } else { folder }
 }
@@ -63,7 +68,7 @@ pub fn Grouping.gaps(self, listing: Listing) -> List<Gap> {
     }
   }
 
-  own = listing.unexamined.map(part => Gap { service: @group_of(part.path), part })
+  own = listing.unexamined.map(part => Gap { service: @name_without_list(part.path), part })
   listed = out_of_sight(listing).flat_map(part => {
     @list.services_reaching(part.path).map(service => Gap { service, part: copy part })
   })
@@ -104,7 +109,7 @@ pub fn Grouping.group(self, found: Ungrouped) -> List<Service> {
   }
 
   items = found.items.group_by(item => @service_of(item.entry.path))
-  displaced = found.displaced.group_by(lost => @service_of_file(lost.path))
+  displaced = found.displaced.group_by(lost => @service_that_lost(lost))
   gaps = found.gaps.group_by(gap => gap.service)
   changed = found.changed.group_by(path => @service_of(path))
   names = Set.of(items.keys() + displaced.keys() + gaps.keys() + changed.keys()).keys().sorted()
@@ -119,7 +124,7 @@ pub fn Grouping.group(self, found: Ungrouped) -> List<Service> {
 
   prove every name in names {
     (displaced.get(name) else [])
-      == found.displaced.filter(lost => @service_of_file(lost.path) == name)
+      == found.displaced.filter(lost => @service_that_lost(lost) == name)
   }
 
   prove every name in names {
@@ -191,7 +196,7 @@ pub spec fn Grouping.is_grouped(self, found: Ungrouped, services: [Service]) -> 
     and (every service in services { @is_share(found, service) })
     and (every item in found.items { @has_service_for(item.entry.path, services) })
     and (every lost in found.displaced {
-      any service in services { service.name == @service_of_file(lost.path) }
+      any service in services { service.name == @service_that_lost(lost) }
     })
     and (every gap in found.gaps {
       any service in services { service.name == gap.service }
@@ -208,7 +213,7 @@ spec fn Grouping.is_share(self, found: Ungrouped, service: Service) -> Bool {
   program == @list.program_of(name)
     and neighbor is none
     and items == found.items.filter(item => @service_of(item.entry.path) == name)
-    and displaced == found.displaced.filter(lost => @service_of_file(lost.path) == name)
+    and displaced == found.displaced.filter(lost => @service_that_lost(lost) == name)
     and unexamined == found.gaps.filter(gap => gap.service == name).map(gap => gap.part)
     and changed == found.changed.filter(path => @service_of(path) == name)
     and items.size + displaced.size + unexamined.size + changed.size > 0

@@ -120,7 +120,7 @@ pub fn run(path: Path, pids: [Pid], list: ServiceList = ServiceList.empty()) -> 
         every other in result.services {
           if homes.has_only_idle_files(service)
               and not list.lines.has(service.name)
-              and Homes.of(listed).is_shared(service, other)
+              and Homes.of(listed).are_neighbors(service, other)
               and verdicts.judge(other, result.blind_spots).verdict is :live {
             verdicts.judge(service, result.blind_spots).verdict is not :stale
           }
