@@ -1,5 +1,5 @@
 // What a survey has seen of each service. The verdicts are drawn from this alone.
-import ./entries { Entry, Kind, Unexamined }
+import ./entries { Entry, Folder, Kind, Unexamined }
 
 // Linux gives out no higher number than its PID_MAX_LIMIT.
 pub type Pid = Int where 1 <= it <= 4_194_304
@@ -130,18 +130,19 @@ pub data Displaced { path: Text, loss: Loss, owner: Process? }
 
 pub data Service {
   name: Text,
+  is_listed: Bool = false,
   program: Text? = none,  // the one that's listed for it
   items: List<Item> = [],
   displaced: List<Displaced> = [],
   unexamined: List<Unexamined> = [],
   changed: List<Text> = [],  // the paths of entries that came, went or changed during the survey
-  neighbor: Text? = none,    // another service, whose idle files these may be (homes.stet)
 }
 
 pub data Survey {
   services: List<Service>,
   blind_spots: List<BlindSpot> = [],
   not_running: List<Pid> = [],  // of those that were supplied
+  folders: List<Folder> = [],
   other_disks: List<Text> = [],
   not_found: List<Text> = [],  // the names of the listed services that have nothing to report
 }

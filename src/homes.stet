@@ -1,20 +1,62 @@
 // Nothing about an idle pipe or a blank lock file says whose it is. This finds the services that
 // have only those, and that share a home with one that may be running.
-import ./entries { Listing }
-import ./facts { BlindSpot, Item, Service }
+import ./entries
+import ./facts { Item, Service, Survey }
 import ./launches
-import ./service_list { ServiceList }
 import ./services { stem }
-import ./verdicts
+
+// `is_stale` says whether each service is stale when it's judged alone. For each one whose files
+// may be a neighbor's, this returns the first service in its home that isn't stale.
+pub fn find_neighbors(survey: Survey, is_stale: [Bool]) -> List<Text?> {
+  spec known = Homes.of(survey)
+
+  require is_stale.size == survey.services.size
+  claim result.size == survey.services.size
+
+  // Just those get one, so all other debris stays stale.
+  claim every at, service in survey.services {
+    (result[at] is not none)
+      == (is_stale[at]
+        and is_unlisted_and_idle(service)
+        and any other_at, other in survey.services {
+          known.are_neighbors(service, other) and not is_stale[other_at]
+        })
+  }
+
+  all = survey.services
+  is_in_doubt = List.filled_by(all.size, at => is_stale[at] and could_be_anyones(all[at]))
+  if not is_in_doubt.has(true) { return List.filled(all.size, none) }
+
+  homes = Homes.of(survey)
+  occupants = homes.first_occupants(all, is_stale)
+  List.filled_by(all.size, at => {
+    if not is_in_doubt[at] { return none }
+    occupants.get(try homes.of_service(all[at]).first_where(home => occupants.has(home)))
+  })
+}
+
+// Whether neither the list nor the service's own files say whose they are.
+fn could_be_anyones(service: Service) -> Bool {
+  claim result == is_unlisted_and_idle(service)
+
+  not service.is_listed and service.items.all(is_unused_pipe_or_blank_lock)
+}
+
+fn is_unused_pipe_or_blank_lock(item: Item) -> Bool {
+  item.entry.kind is :pipe | :lock_file
+    and item.contents is :nothing
+    and item.holders.is_empty()
+    and not item.is_held_by_other
+}
 
 // A path's home is the subfolder of the surveyed folder that holds it, at any depth. A file that's
 // in none has its name without endings.
 pub type Homes { folders: Set<Text>, sticky_folders: Set<Text> }
 
-pub fn Homes.of(listing: Listing) -> Homes {
-  sticky = listing.folders.filter(folder => folder.is_sticky)
+pub fn Homes.of(survey: Survey) -> Homes {
+  sticky = survey.folders.filter(folder => folder.is_sticky)
   Homes {
-    folders: Set.of(listing.folders.map(folder => folder.path) + listing.other_disks),
+    folders: Set.of(survey.folders.map(folder => folder.path) + survey.other_disks),
     sticky_folders: Set.of(sticky.map(folder => folder.path)),
   }
 }
@@ -38,115 +80,30 @@ fn Homes.of_service(self, service: Service) -> List<Text> {
   homes.filter(home => not entries.is_communal(home, @sticky_folders.has(home)))
 }
 
-// Gives a neighbor to each unlisted service that's stale by itself, has only pipes and blank lock
-// files, and shares its home with one that isn't stale.
-pub fn Homes.add_neighbors(
-  self,
-  all: [Service],
-  list: ServiceList,
-  blind_spots: [BlindSpot],
-) -> List<Service> {
-  claim result.size == all.size
-  claim result.flat_map(service => service.items) == all.flat_map(service => service.items)
-  claim every at, service in all {
-    result[at] == Service { ..service, neighbor: result[at].neighbor }
-  }
-
-  // Just those get one, so all other debris stays stale.
-  claim every at, service in all {
-    service.neighbor is not none
-      or (result[at].neighbor is not none)
-        == (has_only_idle_files(service)
-          and not list.lines.has(service.name)
-          and verdicts.judge(service, blind_spots).verdict is :stale
-          and any other in all {
-            @are_neighbors(service, other)
-              and verdicts.judge(other, blind_spots).verdict is not :stale
-          })
-  }
-
-  // No unlisted service with only idle files is stale in a live service's home.
-  claim every service in result {
-    every other in result {
-      if has_only_idle_files(service)
-          and not list.lines.has(service.name)
-          and @are_neighbors(service, other)
-          and verdicts.judge(other, blind_spots).verdict is :live {
-        verdicts.judge(service, blind_spots).verdict is not :stale
-      }
-    }
-  }
-
-  if not all.any(service => is_anonymous(service, list)) { return all }
-
-  residents = all.map(service => Resident {
-    name: copy service.name,
-    homes: @of_service(service),
-    is_stale: verdicts.judge(service, blind_spots).verdict is :stale,
-  })
-
-  occupants = occupants_of(residents)
-  settled = all.map(service => @with_neighbor(service, occupants, list, blind_spots))
-  prove every service in all {
-    (any home in @of_service(service) { occupants.has(home) }) == any other in all {
-      @are_neighbors(service, other) and verdicts.judge(other, blind_spots).verdict is not :stale
-    }
-  }
-
-  prove every at, service in all {
-    if verdicts.judge(settled[at], blind_spots).verdict is :live { settled[at] == service }
-  }
-
-  prove every at, service in all { @of_service(settled[at]) == @of_service(service) }
-  settled
-}
-
-data Resident { name: Text, homes: List<Text>, is_stale: Bool }
-
-fn Homes.with_neighbor(
-  self,
-  service: Service,
-  occupants: Map<Text, Text>,
-  list: ServiceList,
-  blind_spots: [BlindSpot],
-) -> Service {
-  claim if has_only_idle_files(service)
-      and not list.lines.has(service.name)
-      and verdicts.judge(service, blind_spots).verdict is :stale
-      and any home in @of_service(service) { occupants.has(home) } {
-    result == Service { ..service, neighbor: result.neighbor } and result.neighbor is not none
-  } else {
-    result == service
-  }
-
-  if not is_anonymous(service, list) or verdicts.judge(service, blind_spots).verdict is not :stale {
-    return service
-  }
-
-  home = @of_service(service).first_where(each => occupants.has(each)) else return service
-  Service { ..service, neighbor: occupants.get(home) }
-}
-
-// Returns the first service in each home that isn't stale.
-fn occupants_of(residents: [Resident]) -> Map<Text, Text> {
+// Returns the name of the first service in each home that isn't stale.
+fn Homes.first_occupants(self, all: [Service], is_stale: [Bool]) -> Map<Text, Text> {
+  require is_stale.size == all.size
   claim every home: Text {
-    result.has(home) == any each in residents { each.homes.has(home) and not each.is_stale }
+    result.has(home)
+      == any at, service in all { @of_service(service).has(home) and not is_stale[at] }
   }
 
   var occupants = Map<Text, Text>()
-  for at, resident in residents {
+  for next, service in all {
     invariant every home: Text {
       occupants.has(home)
-        == any each in residents[..at] { each.homes.has(home) and not each.is_stale }
+        == any at in 0..next { @of_service(all[at]).has(home) and not is_stale[at] }
     }
 
-    if not resident.is_stale { move_in(edit occupants, resident.homes, resident.name) }
+    if not is_stale[next] {
+      occupy_vacant_homes(edit occupants, @of_service(service), service.name)
+    }
   }
 
   occupants
 }
 
-fn move_in(edit occupants: Map<Text, Text>, homes: [Text], name: Text) {
+fn occupy_vacant_homes(edit occupants: Map<Text, Text>, homes: [Text], name: Text) {
   claim every home: Text {
     occupants.has(home) == ((old occupants).has(home) or homes.has(home))
   }
@@ -156,20 +113,12 @@ fn move_in(edit occupants: Map<Text, Text>, homes: [Text], name: Text) {
   }
 }
 
-pub spec fn has_only_idle_files(service: Service) -> Bool {
-  every item in service.items {
+pub spec fn is_unlisted_and_idle(service: Service) -> Bool {
+  not service.is_listed and every item in service.items {
     item.entry.kind is :pipe | :lock_file and launches.is_resting(item)
   }
 }
 
 pub spec fn Homes.are_neighbors(self, service: Service, other: Service) -> Bool {
   any home in @of_service(service) { @of_service(other).has(home) }
-}
-
-fn is_anonymous(service: Service, list: ServiceList) -> Bool {
-  not list.lines.has(service.name) and service.items.all(is_pipe_or_blank_lock)
-}
-
-fn is_pipe_or_blank_lock(item: Item) -> Bool {
-  item.entry.kind is :pipe | :lock_file and item.contents is :nothing
 }

@@ -1,6 +1,7 @@
 import ./entries { Folder, Kind, Unexamined }
-import ./facts { Displaced }
+import ./facts { BlindSpot, Displaced }
 import ./samples { any_id, entry }
+import ./verdicts
 
 test home_of_file {
   "lab/locks/db.lock" => "lab"
@@ -14,8 +15,8 @@ fn idle(path: Str, kind: Kind = :lock_file) -> Service {
 }
 
 fn neighbors(all: [Service], blind_spots: [BlindSpot] = []) -> List<Text?> {
-  homes = Homes.of(Listing { folders: [Folder { path: "lab.sock", id: any_id, is_sticky: false }] })
-  homes.add_neighbors(all, ServiceList.empty(), blind_spots).map(service => service.neighbor)
+  folders = [Folder { path: "lab.sock", id: any_id, is_sticky: false }]
+  verdicts.judge_all(Survey { services: all, blind_spots, folders }).map(each => each.neighbor)
 }
 
 test "a path that was replaced, changed or unexamined puts its service in that home" {

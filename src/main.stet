@@ -67,9 +67,8 @@ fn main() -> u8 {
   // It prints that survey's report or its stale files, and nothing else. Either way, the verdicts
   // choose the exit code.
   claim every survey.run(_, _, _) returned found {
-    spec is_all_live = found.not_found.is_empty() and every service in found.services {
-      verdicts.judge(service, found.blind_spots).verdict is :live
-    }
+    spec is_all_live = found.not_found.is_empty()
+      and every judgment in verdicts.judge_all(found) { judgment.verdict is :live }
 
     if io.with_stdout failed _ or Stderr.write returned :failed(_) {
       result == 2

@@ -8,26 +8,27 @@ import ./verdicts { Evidence, Judgment, Verdict, Witness }
 pub data Report { text: Text, is_all_live: Bool }
 
 pub fn of(survey: Survey) -> Report {
-  spec services = survey.services
-  spec judged = services.map(service => verdicts.judge(service, survey.blind_spots).verdict)
+  spec due = verdicts.judge_all(survey)
+  spec judged = due.map(judgment => judgment.verdict)
 
   // Each service has one section, in order, and nothing follows them but the footer.
   claim result.text
-    == services.flat_map(service => section_of(service, survey.blind_spots).bytes)
+    == range_list(0, survey.services.size)
+        .flat_map(at => section(survey.services[at], due[at]).bytes)
       + footer(survey, judged)
   claim result.is_all_live
     == (judged.all(verdict => verdict is :live) and survey.not_found.is_empty())
 
-  var text = "", seen = List<Verdict>()
+  judgments = verdicts.judge_all(survey)
+  var text = ""
   for at, service in survey.services {
-    invariant seen == judged[..at]
-    invariant text == services[..at].flat_map(each => section_of(each, survey.blind_spots).bytes)
+    invariant text
+      == range_list(0, at).flat_map(each => section(survey.services[each], due[each]).bytes)
 
-    judgment = verdicts.judge(service, survey.blind_spots)
-    seen.push(judgment.verdict)
-    text.add(section(service, judgment))
+    text.add(section(service, judgments[at]))
   }
 
+  seen = judgments.map(judgment => judgment.verdict)
   text.add(footer(survey, seen))
   Report {
     text,
@@ -38,33 +39,20 @@ pub fn of(survey: Survey) -> Report {
 // Returns each stale file's exact path and a zero byte. `folder` is spelled as the user typed it.
 pub fn stale_files(survey: Survey, folder: [u8]) -> List<u8> {
   claim result
-    == survey.services
-      .flat_map(service => stale_paths(service, survey.blind_spots))
-      .flat_map(path => {
-        folder
-          + (if folder.ends_with("/") { [] } else { ['/'] })
-          + system.raw_name_bytes(path)
-          + [0]
-      })
+    == verdicts.stale_items(survey).flat_map(items => paths_in_order(items)).flat_map(path => {
+      folder + (if folder.ends_with("/") { [] } else { ['/'] }) + system.raw_name_bytes(path) + [0]
+    })
 
   prefix = concat([folder, if folder.ends_with("/") { "" } else { "/" }])
-  paths = survey.services.flat_map(service => stale_paths(service, survey.blind_spots))
+  paths = verdicts.stale_items(survey).flat_map(items => paths_in_order(items))
   paths.flat_map(path => concat([prefix, system.raw_name_bytes(path), "\0"]))
 }
 
-// They're in the order of the service's section.
-fn stale_paths(service: Service, blind_spots: [BlindSpot]) -> List<Text> {
-  claim is_permutation(
-    result,
-    verdicts.stale_items(service, blind_spots).map(item => item.entry.path),
-  )
+// Returns them in the order of their service's section.
+fn paths_in_order(items: [Item]) -> List<Text> {
+  claim is_permutation(result, items.map(item => item.entry.path))
 
-  verdicts.stale_items(service, blind_spots).map(item => item.entry.path).sorted()
-}
-
-// A service's section, with the judgment that it's due. Only claims call this.
-fn section_of(service: Service, blind_spots: [BlindSpot]) -> Text {
-  section(service, verdicts.judge(service, blind_spots))
+  items.map(item => item.entry.path).sorted()
 }
 
 fn section(service: Service, judgment: Judgment) -> Text {
@@ -131,12 +119,12 @@ fn entry_lines(service: Service, judgment: Judgment) -> List<(Text, Text)> {
   claim every at, item in service.items {
     result[at].0 == item.entry.path
       and result[at].1
-        == describe_item(item, judgment.evidence[at], judgment.witness, service.neighbor)
+        == describe_item(item, judgment.evidence[at], judgment.witness, judgment.neighbor)
   }
 
   var lines = List<(Text, Text)>()
   for at, item in service.items {
-    line = describe_item(item, judgment.evidence[at], judgment.witness, service.neighbor)
+    line = describe_item(item, judgment.evidence[at], judgment.witness, judgment.neighbor)
     lines.push((item.entry.path, line))
   }
 

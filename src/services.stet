@@ -101,7 +101,11 @@ pub fn Grouping.group(self, found: Ungrouped) -> List<Service> {
   // Whatever the names are, no entry is lost or repeated.
   claim is_permutation(result.flat_map(service => service.items), found.items)
 
-  claim every service in result { service.program == @list.program_of(service.name) }
+  claim every service in result {
+    service.is_listed == @list.lines.has(service.name)
+      and service.program == @list.program_of(service.name)
+  }
+
   claim every gap in found.gaps {
     any service in result {
       service.name == gap.service and service.unexamined.has(gap.part)
@@ -137,6 +141,7 @@ pub fn Grouping.group(self, found: Ungrouped) -> List<Service> {
 
   services = names.map(name => Service {
     name,
+    is_listed: @list.lines.has(name),
     program: @list.program_of(name),
     items: items.get(name) else [],
     displaced: displaced.get(name) else [],
@@ -209,9 +214,9 @@ spec fn Grouping.has_service_for(self, path: Str, services: [Service]) -> Bool {
 }
 
 spec fn Grouping.is_share(self, found: Ungrouped, service: Service) -> Bool {
-  Service { name, program, items, displaced, unexamined, changed, neighbor } = service
-  program == @list.program_of(name)
-    and neighbor is none
+  Service { name, is_listed, program, items, displaced, unexamined, changed } = service
+  is_listed == @list.lines.has(name)
+    and program == @list.program_of(name)
     and items == found.items.filter(item => @service_of(item.entry.path) == name)
     and displaced == found.displaced.filter(lost => @service_that_lost(lost) == name)
     and unexamined == found.gaps.filter(gap => gap.service == name).map(gap => gap.part)

@@ -6,7 +6,6 @@ import ./displaced_files
 import ./displaced_sockets
 import ./entries { Entry }
 import ./facts { Item, Pid, Service, Survey }
-import ./homes { Homes }
 import ./kernel_tables { Translator }
 import ./processes { is_gone, lists_uninspected, was_inspected }
 import ./service_list { ServiceList }
@@ -32,8 +31,8 @@ pub fn run(path: Path, pids: [Pid], list: ServiceList = ServiceList.empty()) -> 
 
   // So nothing is stale unless each of them was inspected.
   claim if succeeds {
-    every service in result.services {
-      if verdicts.judge(service, result.blind_spots) returns judgment {
+    if verdicts.judge_all(result) returns judgments {
+      every judgment in judgments {
         judgment.verdict is not :stale or every pid in pids { is_gone(pid) or was_inspected(pid) }
       }
     }
@@ -113,20 +112,15 @@ pub fn run(path: Path, pids: [Pid], list: ServiceList = ServiceList.empty()) -> 
       }
   }
 
-  // No unlisted service with only idle files is stale in a live service's home.
+  // The rule on homes gets the folders that were listed, and knows just which services are listed.
   claim if succeeds {
     any entries.list(_, _) returned listed {
-      every service in result.services {
-        every other in result.services {
-          if homes.has_only_idle_files(service)
-              and not list.lines.has(service.name)
-              and Homes.of(listed).are_neighbors(service, other)
-              and verdicts.judge(other, result.blind_spots).verdict is :live {
-            verdicts.judge(service, result.blind_spots).verdict is not :stale
-          }
-        }
-      }
+      result.folders == listed.folders and result.other_disks == listed.other_disks
     }
+  }
+
+  claim if succeeds {
+    every service in result.services { service.is_listed == list.lines.has(service.name) }
   }
 
   // Each service is judged by its own line's program, if it has one.
@@ -189,25 +183,19 @@ pub fn run(path: Path, pids: [Pid], list: ServiceList = ServiceList.empty()) -> 
     every item in service.items { found.items.has(item) }
   }
 
-  blind_spots = used.blind_spots
-  with_neighbors = Homes.of(listing).add_neighbors(grouped, list, blind_spots)
   prove every each in found.changed {
     any service in grouped { service.changed.has(each) }
   }
 
-  prove every service in with_neighbors {
-    not service.items.is_empty()
-      or not service.displaced.is_empty()
-      or not service.unexamined.is_empty()
-      or not service.changed.is_empty()
-  }
+  prove every service in grouped { not verdicts.is_blank(service) }
 
   Survey {
-    services: with_neighbors,
-    blind_spots,
+    services: grouped,
+    blind_spots: used.blind_spots,
     not_running: used.not_running,
+    folders: listing.folders,
     other_disks: listing.other_disks,
-    not_found: not_found(list, with_neighbors),
+    not_found: not_found(list, grouped),
   }
 }
 

@@ -42,9 +42,8 @@ test "traffic through a pipe is only a change if no supplied process has it open
 
 fn verdicts_for(pids: [Pid]) -> List<(Text, Verdict)> {
   survey = run("run", pids)
-  survey.services.map(
-    service => (service.name, verdicts.judge(service, survey.blind_spots).verdict)
-  )
+  judgments = verdicts.judge_all(survey)
+  List.filled_by(judgments.size, at => (survey.services[at].name, judgments[at].verdict))
 }
 
 test "a number that a process has inside its container isn't taken for dead" {

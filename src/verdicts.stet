@@ -2,7 +2,8 @@
 // verdict, and the service gets the most troubling of those.
 part proofs/verdicts
 
-import ./facts { Bearer, BlindSpot, Holder, Item, Number, Pid, Process, Service }
+import ./facts { Bearer, BlindSpot, Holder, Item, Number, Pid, Process, Service, Survey }
+import ./homes { Homes }
 import ./launches { are_related, is_owned_in_launch, is_owned_lock, owns, writers }
 
 pub type Verdict = live | stale | inconsistent | unknown
@@ -36,12 +37,79 @@ pub data Evidence {
 pub type Witness = open_files | program | program_in_vain
 
 // `evidence` has one element for each of the service's items, in the same order.
-pub data Judgment { verdict: Verdict, evidence: List<Evidence>, witness: Witness }
+pub data Judgment {
+  verdict: Verdict,
+  evidence: List<Evidence>,
+  witness: Witness,
+  neighbor: Text? = none,  // another service, whose idle files these may be
+}
 
+// Returns a judgment for each service, in the same order.
+pub fn judge_all(survey: Survey) -> List<Judgment> {
+  spec known = Homes.of(survey)
+  spec spots = survey.blind_spots
+
+  claim result.size == survey.services.size
+
+  // Each is judged alone, except that one whose idle files may be a neighbor's is unknown.
+  claim every at, service in survey.services { is_due(result[at], judge(service, spots)) }
+  claim every at, service in survey.services {
+    (result[at].neighbor is not none)
+      == (judge(service, spots).verdict is :stale
+        and homes.is_unlisted_and_idle(service)
+        and any other in survey.services {
+          known.are_neighbors(service, other) and judge(other, spots).verdict is not :stale
+        })
+  }
+
+  // No unlisted service with only idle files is stale in a live service's home.
+  claim every at, service in survey.services {
+    every other_at, other in survey.services {
+      if homes.is_unlisted_and_idle(service)
+          and known.are_neighbors(service, other)
+          and result[other_at].verdict is :live {
+        result[at].verdict is not :stale
+      }
+    }
+  }
+
+  // Nothing is stale while a supplied process couldn't be inspected.
+  claim if every service in survey.services { not is_blank(service) } {
+    every judgment in result {
+      judgment.verdict is not :stale or every spot in spots { spot is not :uninspected(_, _) }
+    }
+  }
+
+  var judgments = survey.services.map(service => judge(service, survey.blind_spots))
+  neighbors = homes.find_neighbors(survey, judgments.map(each => each.verdict is :stale))
+  for at, edit judgment in judgments {
+    judgment.neighbor = neighbors[at]
+    if judgment.neighbor is not none { judgment.verdict = :unknown }
+  }
+
+  judgments
+}
+
+// A survey has no such service, as it would have nothing to report.
+pub spec fn is_blank(service: Service) -> Bool {
+  service.items.size + service.displaced.size + service.unexamined.size + service.changed.size == 0
+}
+
+// `alone` is the service's judgment without regard to the others.
+spec fn is_due(judgment: Judgment, alone: Judgment) -> Bool {
+  if judgment.neighbor is none {
+    judgment == alone
+  } else {
+    alone.verdict is :stale
+      and judgment == Judgment { ..alone, verdict: :unknown, neighbor: judgment.neighbor }
+  }
+}
+
+// Judges a service alone, by its own facts.
 pub fn judge(service: Service, blind_spots: [BlindSpot]) -> Judgment {
   spec settled = settle(service)
 
-  claim result.evidence.size == service.items.size
+  claim result.evidence.size == service.items.size and result.neighbor is none
 
   // Nothing is stale while a supplied process couldn't be inspected.
   claim if result.verdict is :stale and not service.items.is_empty() {
@@ -49,7 +117,7 @@ pub fn judge(service: Service, blind_spots: [BlindSpot]) -> Judgment {
   }
 
   // Nor is a pipe that a process may be opening, or a socket that may be bound out of sight.
-  claim if result.verdict is :stale { is_in_sight(service, blind_spots) }
+  claim if result.verdict is :stale { is_in_sight(service.items, blind_spots) }
 
   // Nothing is stale while it's seen in use, or while part of it is unexamined or changing.
   claim if result.verdict is :stale {
@@ -58,9 +126,6 @@ pub fn judge(service: Service, blind_spots: [BlindSpot]) -> Judgment {
       and service.changed.is_empty()
       and every item in service.items { item.holders.is_empty() and not item.is_held_by_other }
   }
-
-  // Nor are idle files that may be a neighbor's.
-  claim if result.verdict is :stale { service.neighbor is none }
 
   // Neither a number alone nor writing to a pipe alone makes anything live.
   claim if result.verdict is :live { shows_an_owner(service) or shows_its_program(service) }
@@ -89,7 +154,9 @@ pub fn judge(service: Service, blind_spots: [BlindSpot]) -> Judgment {
 
   // Debris is called stale when every supplied process was inspected. Other blind spots only matter
   // if it has the kind of entry that they hide.
-  claim if is_debris(service) and is_in_sight(service, blind_spots) { result.verdict is :stale }
+  claim if is_debris(service) and is_in_sight(service.items, blind_spots) {
+    result.verdict is :stale
+  }
 
   // Files from two launches aren't live.
   claim if result.verdict is :live { launches.is_one_launch(settled) }
@@ -110,10 +177,13 @@ pub fn judge(service: Service, blind_spots: [BlindSpot]) -> Judgment {
 }
 
 fn judge_settled(service: Service, blind_spots: [BlindSpot]) -> Judgment {
-  claim result.evidence.size == service.items.size
+  claim result.evidence.size == service.items.size and result.neighbor is none
   claim if result.verdict is :stale { is_debris(service) }
-  claim if result.verdict is :stale { is_in_sight(service, blind_spots) }
-  claim if is_debris(service) and is_in_sight(service, blind_spots) { result.verdict is :stale }
+  claim if result.verdict is :stale { is_in_sight(service.items, blind_spots) }
+  claim if is_debris(service) and is_in_sight(service.items, blind_spots) {
+    result.verdict is :stale
+  }
+
   claim if service.changed.is_empty() and has_sure_loss(service) { result.verdict is :inconsistent }
 
   claim if result.verdict is :live {
@@ -149,31 +219,53 @@ fn judge_settled(service: Service, blind_spots: [BlindSpot]) -> Judgment {
   Judgment { verdict: conclude(service, evidence), evidence, witness: witness_of(service) }
 }
 
-// Returns the entries that a script may remove.
-pub fn stale_items(service: Service, blind_spots: [BlindSpot]) -> List<Item> {
-  claim match judge(service, blind_spots).verdict {
-    :stale => result == service.items
-    :inconsistent => result == service.items.filter(item => is_dead_for_sure(item, blind_spots))
-    :live | :unknown => result.is_empty()
+// Returns the entries that a script may remove, for each service in turn.
+pub fn stale_items(survey: Survey) -> List<List<Item>> {
+  spec spots = survey.blind_spots
+
+  claim result.size == survey.services.size
+  claim every at, service in survey.services {
+    match judge_all(survey)[at].verdict {
+      :stale => result[at] == service.items
+      :inconsistent => result[at] == service.items.filter(item => is_dead_for_sure(item, spots))
+      :live | :unknown => result[at].is_empty()
+    }
   }
 
   // Whatever the verdict, nobody loses a file that they have, or that may hold their number.
-  claim every item in result {
-    item.holders.is_empty() and not item.is_held_by_other and not may_name_its_writer(item)
+  claim every items in result {
+    every item in items {
+      item.holders.is_empty() and not item.is_held_by_other and not may_name_its_writer(item)
+    }
   }
 
   // Nor one that they may have out of the survey's sight.
-  claim is_in_sight(Service { ..service, items: result }, blind_spots)
+  claim every items in result { is_in_sight(items, spots) }
 
-  judgment = judge(service, blind_spots)
-  if judgment.verdict is :live | :unknown { return [] }
-  if judgment.verdict is :stale { return service.items }
+  judgments = judge_all(survey)
+  blind_spots: ProofOnly<List<BlindSpot>> = proof_only(spots)
+  List.filled_by(judgments.size, at => match judgments[at].verdict {
+    :stale => survey.services[at].items
+    :inconsistent => left_behind(survey.services[at].items, judgments[at].evidence, blind_spots)
+    :live | :unknown => []
+  })
+}
+
+// Returns what an earlier launch left in an inconsistent service.
+fn left_behind(
+  items: [Item],
+  evidence: [Evidence],
+  blind_spots: ProofOnly<List<BlindSpot>>,
+) -> List<Item> {
+  proved require evidence.size == items.size
+  proved require every at, item in items { tells_if_dead(evidence[at], item, blind_spots) }
+  claim result == items.filter(item => is_dead_for_sure(item, blind_spots))
 
   var left = List<Item>()
-  for at, item in service.items {
-    invariant left == service.items[..at].filter(each => is_dead_for_sure(each, blind_spots))
+  for at, item in items {
+    invariant left == items[..at].filter(each => is_dead_for_sure(each, blind_spots))
 
-    if is_left_behind(item, judgment.evidence[at]) { left.push(item) }
+    if is_left_behind(item, evidence[at]) { left.push(item) }
   }
 
   left
@@ -252,8 +344,8 @@ spec fn has_sure_loss(service: Service) -> Bool {
   any lost in service.displaced { lost.loss is :socket | :locked_file | :replaced_pipe }
 }
 
-spec fn is_in_sight(service: Service, blind_spots: [BlindSpot]) -> Bool {
-  every item in service.items {
+spec fn is_in_sight(items: [Item], blind_spots: [BlindSpot]) -> Bool {
+  every item in items {
     every spot in blind_spots {
       match spot {
         :uninspected(_, _) => false
@@ -299,7 +391,6 @@ spec fn is_debris(service: Service) -> Bool {
   service.displaced.is_empty()
     and service.unexamined.is_empty()
     and service.changed.is_empty()
-    and service.neighbor is none
     and every item in service.items { is_abandoned(item) }
 }
 
@@ -534,6 +625,5 @@ fn conclude(service: Service, evidence: [Evidence]) -> Verdict {
   if evidence.any(each => each.points_to is :inconsistent) { return :inconsistent }
   if not service.displaced.is_empty() or not service.unexamined.is_empty() { return :unknown }
   if evidence.any(each => each.points_to is :unknown) { return :unknown }
-  if evidence.any(each => each.points_to is :live) { return :live }
-  if service.neighbor is none { :stale } else { :unknown }
+  if evidence.any(each => each.points_to is :live) { :live } else { :stale }
 }

@@ -282,8 +282,12 @@ test "a program changes nothing once an entry has an owner" {
 
 const bound_socket = unused(:socket).held(lab, :bound)
 
+fn stale_in(service: Service, blind_spots: [BlindSpot] = []) -> List<Item> {
+  stale_items(Survey { services: [service], blind_spots })[0]
+}
+
 fn stale_among(items: [Item], blind_spots: [BlindSpot] = []) -> List<Item> {
-  stale_items(Service { name: "lab", items }, blind_spots)
+  stale_in(Service { name: "lab", items }, blind_spots)
 }
 
 test "all of a stale service's entries are stale files, and none of a live or unknown one's" {
@@ -317,8 +321,8 @@ test "a service that's inconsistent with no owner keeps its pipes and blank file
     unexamined: each([], [Unexamined { path: "lab/sub", why: "access is denied" }]),
   }
 
-  expect stale_items(service, []) == left
-  expect stale_items(Service { ..service, changed: ["lab"] }, []).is_empty()
+  expect stale_in(service) == left
+  expect stale_in(Service { ..service, changed: ["lab"] }).is_empty()
 }
 
 test "a file that anyone has isn't stale, whatever number is in it" {

@@ -123,7 +123,7 @@ spec fn is_upheld(service: Service) -> Bool {
 
 proof fn settling_keeps_debris(service: Service, blind_spots: [BlindSpot]) {
   claim is_debris(settle(service)) == is_debris(service)
-  claim is_in_sight(settle(service), blind_spots) == is_in_sight(service, blind_spots)
+  claim is_in_sight(settle(service).items, blind_spots) == is_in_sight(service.items, blind_spots)
 }
 
 proof fn live_needs_an_owner_or_a_program(service: Service) {
