@@ -14,6 +14,17 @@ pub spec fn has_owner(item: Item) -> Bool {
   any holder in item.holders { owns(holder) }
 }
 
+pub spec fn are_owners_of(owners: [Process], items: [Item]) -> Bool {
+  (every item in items {
+    every holder in item.holders { not owns(holder) or owners.has(holder.process) }
+  })
+    and every owner in owners {
+      any item in items {
+        any holder in item.holders { owns(holder) and holder.process == owner }
+      }
+    }
+}
+
 pub spec fn is_owned_lock(item: Item) -> Bool {
   item.entry.kind is :lock_file | :pid_file and has_owner(item)
 }

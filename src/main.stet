@@ -76,7 +76,7 @@ fn main() -> u8 {
       result == (if is_all_live { 0 } else { 1 })
         and every cli.read<Options>(_, _, _, _, _) returned options {
           if options.stale_files {
-            io.printed() == report.stale_files(found, options.folder.setting().exact_bytes())
+            io.printed() == report.stale_paths(found, options.folder.setting().exact_bytes())
           } else {
             io.printed() == report.of(found).text
           }
@@ -100,7 +100,7 @@ fn main() -> u8 {
   }
 
   bytes = if options.stale_files {
-    report.stale_files(found, options.folder.setting().exact_bytes())
+    report.stale_paths(found, options.folder.setting().exact_bytes())
   } else {
     output.text.into_bytes()
   }

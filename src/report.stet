@@ -3,6 +3,7 @@
 import codec
 import system
 import ./facts { Bearer, BlindSpot, Displaced, Grip, Item, Process, Service, Survey }
+import ./stale_files
 import ./verdicts { Evidence, Judgment, Verdict, Witness }
 
 pub data Report { text: Text, is_all_live: Bool }
@@ -37,14 +38,14 @@ pub fn of(survey: Survey) -> Report {
 }
 
 // Returns each stale file's exact path and a zero byte. `folder` is spelled as the user typed it.
-pub fn stale_files(survey: Survey, folder: [u8]) -> List<u8> {
+pub fn stale_paths(survey: Survey, folder: [u8]) -> List<u8> {
   claim result
-    == verdicts.stale_items(survey).flat_map(items => paths_in_order(items)).flat_map(path => {
+    == stale_files.choose(survey).flat_map(items => paths_in_order(items)).flat_map(path => {
       folder + (if folder.ends_with("/") { [] } else { ['/'] }) + system.raw_name_bytes(path) + [0]
     })
 
   prefix = concat([folder, if folder.ends_with("/") { "" } else { "/" }])
-  paths = verdicts.stale_items(survey).flat_map(items => paths_in_order(items))
+  paths = stale_files.choose(survey).flat_map(items => paths_in_order(items))
   paths.flat_map(path => concat([prefix, system.raw_name_bytes(path), "\0"]))
 }
 

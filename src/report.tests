@@ -97,14 +97,14 @@ fn debris(name: Str, paths: [Str]) -> Service {
 
 test "stale files are in the report's order, which isn't that of the listing or of all the paths" {
   services = [debris("lab", ["lab0", "lab/b", "lab.a"]), debris("lab-2", ["lab-2"])]
-  expect stale_files(Survey { services }, each("run", "run/"))
+  expect stale_paths(Survey { services }, each("run", "run/"))
     == "run/lab.a\0run/lab/b\0run/lab0\0run/lab-2\0".bytes
 }
 
 test "a stale file's path has the very bytes of its folder and its name" {
   survey = Survey { services: [debris("lab", [system.decode_file_name(['\n', '\\', 0xff])])] }
-  expect stale_files(survey, "/") == ['/', '\n', '\\', 0xff, 0]
-  expect stale_files(survey, [0xfe, '/', '/']) == [0xfe, '/', '/', '\n', '\\', 0xff, 0]
+  expect stale_paths(survey, "/") == ['/', '\n', '\\', 0xff, 0]
+  expect stale_paths(survey, [0xfe, '/', '/']) == [0xfe, '/', '/', '\n', '\\', 0xff, 0]
 }
 
-expect stale_files(Survey { services: [] }, "run").is_empty()
+expect stale_paths(Survey { services: [] }, "run").is_empty()

@@ -10,6 +10,7 @@ import ./kernel_tables { Translator }
 import ./processes { is_gone, lists_uninspected, was_inspected }
 import ./service_list { ServiceList }
 import ./services { Grouping, Ungrouped }
+import ./terms
 import ./users
 import ./verdicts
 
@@ -187,7 +188,7 @@ pub fn run(path: Path, pids: [Pid], list: ServiceList = ServiceList.empty()) -> 
     any service in grouped { service.changed.has(each) }
   }
 
-  prove every service in grouped { not verdicts.is_blank(service) }
+  prove every service in grouped { not terms.is_blank(service) }
 
   Survey {
     services: grouped,

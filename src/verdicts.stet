@@ -1,30 +1,18 @@
-// Judges a service by the facts about it. Each entry gets a finding, each finding points to a
-// verdict, and the service gets the most troubling of those.
+// Judges a survey by its facts. A service's owners are settled first. Then each entry gets a
+// finding, each finding points to a verdict, and the service gets the most troubling of those.
 part proofs/verdicts
 
-import ./facts { Bearer, BlindSpot, Holder, Item, Number, Pid, Process, Service, Survey }
+import ./facts { BlindSpot, Item, Process, Service, Survey }
+import ./findings { Finding, examine, finds_if_dead, leaders_of }
 import ./homes { Homes }
-import ./launches { are_related, is_owned_in_launch, is_owned_lock, owns, writers }
+import ./launches { are_related, owns }
+import ./owners { confirm_numbers, owners_of, settle, settle_feeders }
+import ./terms {
+  has_sure_loss, is_abandoned, is_blank, is_current, is_debris, is_in_sight, is_unchallenged,
+  may_name_its_writer, shows_an_owner, shows_its_program,
+}
 
 pub type Verdict = live | stale | inconsistent | unknown
-
-pub type Finding =
-  | owned
-  | owned_apart_from(Process)  // Its owners aren't related to the process that leads the service.
-  | idle                       // Nobody has it now, but it dates from an owner's lifetime.
-  | unused
-  | open_but_unowned
-  | only_fed  // It's a pipe, and is open only for writing, in processes that don't own it.
-  | held_by_other
-  | unrecognized
-  | unreadable(why: Text)
-  | names_owner(Bearer)      // or a relative of an owner
-  | names_bystander(Bearer)  // It's old enough to have written the file, but isn't tied to it.
-  | names_newer(Bearer)      // The number has been reused.
-  | names_unsupplied(Pid)
-  | names_nobody(Pid)
-  // It names an owner or an owner's relative, but one that isn't related to the leader.
-  | names_apart_from(Bearer, leader: Process)
 
 pub data Evidence {
   finding: Finding,
@@ -88,11 +76,6 @@ pub fn judge_all(survey: Survey) -> List<Judgment> {
   }
 
   judgments
-}
-
-// A survey has no such service, as it would have nothing to report.
-pub spec fn is_blank(service: Service) -> Bool {
-  service.items.size + service.displaced.size + service.unexamined.size + service.changed.size == 0
 }
 
 // `alone` is the service's judgment without regard to the others.
@@ -214,70 +197,41 @@ fn judge_settled(service: Service, blind_spots: [BlindSpot]) -> Judgment {
       == (not has_owner and is_abandoned(item) and not evidence[at].is_hidden)
   }
 
-  proof healthy_entries_fit(service, owners, leaders)
-  proof fitting_entries_are_one_launch(service, owners, leaders)
+  proof findings.healthy_entries_fit(service, owners, leaders)
+  proof findings.fitting_entries_are_one_launch(service, owners, leaders)
   Judgment { verdict: conclude(service, evidence), evidence, witness: witness_of(service) }
 }
 
-// Returns the entries that a script may remove, for each service in turn.
-pub fn stale_items(survey: Survey) -> List<List<Item>> {
-  spec spots = survey.blind_spots
-
-  claim result.size == survey.services.size
-  claim every at, service in survey.services {
-    match judge_all(survey)[at].verdict {
-      :stale => result[at] == service.items
-      :inconsistent => result[at] == service.items.filter(item => is_dead_for_sure(item, spots))
-      :live | :unknown => result[at].is_empty()
-    }
-  }
-
-  // Whatever the verdict, nobody loses a file that they have, or that may hold their number.
-  claim every items in result {
-    every item in items {
-      item.holders.is_empty() and not item.is_held_by_other and not may_name_its_writer(item)
-    }
-  }
-
-  // Nor one that they may have out of the survey's sight.
-  claim every items in result { is_in_sight(items, spots) }
-
-  judgments = judge_all(survey)
-  blind_spots: ProofOnly<List<BlindSpot>> = proof_only(spots)
-  List.filled_by(judgments.size, at => match judgments[at].verdict {
-    :stale => survey.services[at].items
-    :inconsistent => left_behind(survey.services[at].items, judgments[at].evidence, blind_spots)
-    :live | :unknown => []
-  })
+// `has_owner` is whether a supplied process owns any entry of the service.
+table weigh(finding: Finding, has_owner: Bool, is_hidden: Bool) -> Verdict {
+  :owned or :idle or :names_owner(_)  | true             | _     => :live
+  :names_nobody(_) or :names_newer(_) | true             | _     => :inconsistent
+  :owned_apart_from(_)                | true             | false => :inconsistent
+  :names_apart_from(_, _)             | true             | false => :inconsistent
+  :unused or :names_bystander(_)      | true             | false => :inconsistent
+  :unused or :names_nobody(_) or :names_newer(_) | false | false => :stale
+  _                                   | _                | _     => :unknown
 }
 
-// Returns what an earlier launch left in an inconsistent service.
-fn left_behind(
-  items: [Item],
-  evidence: [Evidence],
-  blind_spots: ProofOnly<List<BlindSpot>>,
-) -> List<Item> {
-  proved require evidence.size == items.size
-  proved require every at, item in items { tells_if_dead(evidence[at], item, blind_spots) }
-  claim result == items.filter(item => is_dead_for_sure(item, blind_spots))
-
-  var left = List<Item>()
-  for at, item in items {
-    invariant left == items[..at].filter(each => is_dead_for_sure(each, blind_spots))
-
-    if is_left_behind(item, evidence[at]) { left.push(item) }
-  }
-
-  left
+fn conclude(service: Service, evidence: [Evidence]) -> Verdict {
+  // What was seen of a service that's starting or stopping may never have been true all at once.
+  if not service.changed.is_empty() { return :unknown }
+  if service.displaced.any(lost => lost.loss.is_surely_wrong) { return :inconsistent }
+  if evidence.any(each => each.points_to is :inconsistent) { return :inconsistent }
+  if not service.displaced.is_empty() or not service.unexamined.is_empty() { return :unknown }
+  if evidence.any(each => each.points_to is :unknown) { return :unknown }
+  if evidence.any(each => each.points_to is :live) { :live } else { :stale }
 }
 
-fn is_left_behind(item: Item, evidence: Evidence) -> Bool {
-  // A finding doesn't rule out a user. A new launch may have locked a file that has the old number.
-  if not item.holders.is_empty() or item.is_held_by_other or evidence.is_hidden { return false }
-
-  // The new launch may yet open a pipe or a blank file, but a socket can't be bound again.
-  evidence.finding is :names_nobody(_) | :names_newer(_)
-    or (evidence.finding is :unused and item.entry.kind is :socket)
+// `service` has been settled.
+fn witness_of(service: Service) -> Witness {
+  if service.program is none { return :open_files }
+  if not service.items.any(item => item.is_owned()) { return :program_in_vain }
+  if service.items.any(item => item.holders.any(holder => holder.grip is :named)) {
+    :program
+  } else {
+    :open_files
+  }
 }
 
 pub proof fn staleness_ignores_the_program(
@@ -315,315 +269,4 @@ pub proof fn two_launches_are_never_live(
   claim judge(service, blind_spots).verdict is not :live
 
   prove not launches.is_one_launch(settled)
-}
-
-// A supplied process owns one of the entries outright, or writes to a pipe while a file names one
-// of its launch.
-spec fn shows_an_owner(service: Service) -> Bool {
-  opaque
-
-  any item in service.items {
-    any holder in item.holders {
-      holder.grip is :bound | :locked | :writing | :pipe_end | :named
-        or (holder.grip is :feeding and any file in service.items {
-          any writer in writers(file) { are_related(holder.process, writer.process) }
-        })
-    }
-  }
-}
-
-spec fn shows_its_program(service: Service) -> Bool {
-  opaque
-
-  any item in service.items {
-    any process: Process { launches.names_runner(item, process, service) }
-  }
-}
-
-spec fn has_sure_loss(service: Service) -> Bool {
-  any lost in service.displaced { lost.loss is :socket | :locked_file | :replaced_pipe }
-}
-
-spec fn is_in_sight(items: [Item], blind_spots: [BlindSpot]) -> Bool {
-  every item in items {
-    every spot in blind_spots {
-      match spot {
-        :uninspected(_, _) => false
-        :opening_pipe(_) => item.entry.kind is not :pipe
-        :untraced_socket(_) | :no_socket_table(_) => item.entry.kind is not :socket
-      }
-    }
-  }
-}
-
-spec fn may_name_its_writer(item: Item) -> Bool {
-  match item.contents {
-    :nothing => false
-    :unrecognized | :unreadable(_) => true
-    :number(number) => number.has_unsupplied_bearer or any bearer in number.bearers {
-      match bearer.thread {
-        some(thread) => thread.started <= item.entry.modified + 2s
-        none => not (bearer.process.started is some(start) and start > item.entry.modified + 2s)
-      }
-    }
-  }
-}
-
-spec fn is_current(item: Item) -> Bool {
-  match item.contents {
-    :number(number) => any bearer in number.bearers {
-      bearer.may_predate(item.entry.modified) or item.is_owned_by(bearer.process.pid)
-    }
-    else => item.entry.kind is not :socket or item.is_owned()
-  }
-}
-
-spec fn is_unchallenged(item: Item) -> Bool {
-  not item.is_held_by_other
-    and if item.contents is :number(number) {
-      any bearer in number.bearers {
-        launches.was_running(bearer.thread?.started else bearer.process.started, item)
-      }
-    }
-}
-
-spec fn is_debris(service: Service) -> Bool {
-  service.displaced.is_empty()
-    and service.unexamined.is_empty()
-    and service.changed.is_empty()
-    and every item in service.items { is_abandoned(item) }
-}
-
-spec fn is_abandoned(item: Item) -> Bool {
-  item.holders.is_empty() and not item.is_held_by_other and not may_name_its_writer(item)
-}
-
-// It's a socket or holds a number, and it's abandoned, with no blind spot that could hide a user.
-spec fn is_dead_for_sure(item: Item, blind_spots: [BlindSpot]) -> Bool {
-  (item.entry.kind is :socket or item.contents is :number(_))
-    and is_abandoned(item)
-    and every spot in blind_spots { not facts.hides(spot, item.entry.kind) }
-}
-
-// Returns the service with all of its owners, including those that only the other facts make so.
-fn settle(service: Service) -> Service {
-  spec fed = settle_feeders(service)
-
-  claim result == Service { ..service, items: result.items }
-  claim result.items.size == service.items.size
-
-  // The program only matters if no entry has an owner without it.
-  claim if any item in fed.items { launches.has_owner(item) } {
-    result == fed
-  } else {
-    result == confirm_numbers(fed)
-  }
-
-  settled = settle_feeders(service)
-  if settled.items.any(item => item.is_owned()) { settled } else { confirm_numbers(settled) }
-}
-
-// Makes a process an owner of each file that rightly names it, if it runs the service's program.
-fn confirm_numbers(take service: Service) -> Service {
-  claim result == Service { ..old service, items: result.items }
-  claim result.items.size == (old service).items.size
-  claim every at, item in (old service).items {
-    launches.is_confirmed(result.items[at], item, old service)
-  }
-
-  program = service.program else return service
-  items = service.items.map(item => Item { ..item, holders: item.holders + runners(item, program) })
-  Service { ..service, items }
-}
-
-fn runners(item: Item, program: Text) -> List<Holder> {
-  :number(number) = item.contents else return []
-  number.bearers
-    .filter(
-      bearer => bearer.may_predate(item.entry.modified) and bearer.process.programs.has(program)
-    )
-    .map(bearer => Holder { process: bearer.process, grip: :named })
-}
-
-// `service` has been settled.
-fn witness_of(service: Service) -> Witness {
-  if service.program is none { return :open_files }
-  if not service.items.any(item => item.is_owned()) { return :program_in_vain }
-  if service.items.any(item => item.holders.any(holder => holder.grip is :named)) {
-    :program
-  } else {
-    :open_files
-  }
-}
-
-// A process that feeds a pipe may be the service, writing its output, or a mere client. This makes
-// it an owner of the pipe if something else ties its launch to the service.
-fn settle_feeders(service: Service) -> Service {
-  claim result == Service { ..service, items: result.items }
-  claim result.items.size == service.items.size
-  claim every at, item in service.items { launches.is_settled(result.items[at], item, service) }
-  claim if any item in result.items { launches.has_owner(item) } { shows_an_owner(service) }
-
-  anchors = anchors_of(service)
-  items = service.items.map(item => {
-    holders = item.holders.map(holder => {
-      is_owner = holder.grip is :feeding and anchors.any(each => each.is_related_to(holder.process))
-      Holder { ..holder, grip: if is_owner { :pipe_end } else { holder.grip } }
-    })
-
-    Item { ..item, holders }
-  })
-
-  Service { ..service, items }
-}
-
-// Returns each process that owns an entry outright or is rightly named by one, once.
-fn anchors_of(service: Service) -> List<Process> {
-  claim every process: Process {
-    launches.is_tied_to(process, service) == any anchor in result { are_related(anchor, process) }
-  }
-
-  named = service.items.flat_map(item => possible_writers(item).map(bearer => bearer.process))
-  anchors = Set.of(owners_of(service.items) + named).keys()
-  prove every item in service.items {
-    (every holder in item.holders { not owns(holder) or anchors.has(holder.process) })
-      and every writer in writers(item) { anchors.has(writer.process) }
-  }
-
-  anchors
-}
-
-// Returns those who go by a file's number, unless it was reused to give it to them.
-fn possible_writers(item: Item) -> List<Bearer> {
-  claim result == writers(item)
-
-  :number(number) = item.contents else return []
-
-  // Owning the file itself outweighs the times, which are off if the clock has been set since.
-  number.bearers.filter(bearer => {
-    bearer.may_predate(item.entry.modified) or item.is_owned_by(bearer.process.pid)
-  })
-}
-
-// Returns each process that owns any of the items, once.
-fn owners_of(items: [Item]) -> List<Process> {
-  claim result.is_empty() == not items.any(item => item.is_owned())
-  claim are_owners_of(result, items)
-
-  var owners = Set<Process>()
-  for item in items {
-    for holder in item.holders {
-      if holder.grip.is_ownership { owners.add(holder.process) }
-    }
-  }
-
-  owners.keys()
-}
-
-// Returns the processes that stand for the service's launch: the one that a file rightly names, or
-// else those that own a lock. Without either, a service may be the work of unrelated processes.
-fn leaders_of(items: [Item], owners: [Process]) -> List<Process> {
-  claim are_leaders_of(result, items, owners)
-
-  for item in items {
-    :number(number) = item.contents else continue
-    if examine_number(item, number, owners) is :names_owner(bearer) { return [bearer.process] }
-  }
-
-  lock = items.first_where(item => item.entry.kind is :lock_file | :pid_file and item.is_owned())
-  if lock is some(item) { owners_of([item]) } else { [] }
-}
-
-fn examine(item: Item, owners: [Process], leaders: [Process]) -> Finding {
-  spec fits = result is :owned | :idle | :names_owner(_)
-  claim if must_fit(item, owners, leaders) { fits }
-  claim if fits and not owners.is_empty() { may_fit(item, owners, leaders) and is_current(item) }
-  claim if owners.is_empty() and not launches.has_owner(item) {
-    (result is :unused | :names_nobody(_) | :names_newer(_)) == is_abandoned(item)
-  }
-
-  claim finds_if_dead(result, item)
-
-  if leaders.first() is some(leader) and item.is_owned() and not is_led_by(item, leaders) {
-    // An owner that has nothing open would otherwise be left out of the evidence.
-    for writer in possible_writers(item) {
-      is_named_owner = item.holders.has(Holder { process: writer.process, grip: :named })
-      if is_named_owner { return :names_apart_from(writer, leader) }
-    }
-
-    return :owned_apart_from(leader)
-  }
-
-  // Once the service has an owner, what matters most about a file is whom it names.
-  if item.contents is :number(number) and not owners.is_empty() {
-    finding = examine_number(item, number, owners)
-    :names_owner(bearer) = finding else return finding
-    if leaders.first() is some(leader) and not leader.is_related_to(bearer.process) {
-      return :names_apart_from(bearer, leader)
-    }
-
-    // A second launch may have written its number in a file that the first has locked.
-    return if item.is_held_by_other { :held_by_other } else { finding }
-  }
-
-  if item.is_owned() { return :owned }
-  if not item.holders.is_empty() and item.holders.all(holder => holder.grip is :feeding) {
-    return :only_fed
-  }
-
-  if item.is_held_by_other { return :held_by_other }
-  if not item.holders.is_empty() { return :open_but_unowned }
-  match item.contents {
-    :number(number) => examine_number(item, number, owners)
-    :unrecognized => :unrecognized
-    :unreadable(why) => :unreadable(why)
-    :nothing => if is_idle(item, owners) { :idle } else { :unused }
-  }
-}
-
-fn is_led_by(item: Item, leaders: [Process]) -> Bool {
-  item.holders.any(holder => {
-    holder.grip.is_ownership and leaders.any(leader => leader.is_related_to(holder.process))
-  })
-}
-
-// A service may open a pipe or take a lock now and then, but a socket can't be bound again.
-fn is_idle(item: Item, owners: [Process]) -> Bool {
-  item.entry.kind is not :socket and owners.any(owner => owner.may_predate(item.entry.modified))
-}
-
-fn examine_number(item: Item, number: Number, owners: [Process]) -> Finding {
-  claim if item.contents == :number(number) {
-    (result is :names_owner(_)) == names_an_owner(item, owners)
-      and if result is :names_owner(bearer) { writers(item).has(bearer) }
-  }
-
-  candidates = possible_writers(item)
-  owner = candidates.first_where(writer => owners.any(each => each.is_related_to(writer.process)))
-  if owner is some(bearer) { return :names_owner(bearer) }
-  if number.has_unsupplied_bearer { return :names_unsupplied(number.pid) }
-  if candidates.first() is some(bearer) { return :names_bystander(bearer) }
-  if number.bearers.first() is some(bearer) { return :names_newer(bearer) }
-  :names_nobody(number.pid)
-}
-
-// `has_owner` is whether a supplied process owns any entry of the service.
-table weigh(finding: Finding, has_owner: Bool, is_hidden: Bool) -> Verdict {
-  :owned or :idle or :names_owner(_)  | true             | _     => :live
-  :names_nobody(_) or :names_newer(_) | true             | _     => :inconsistent
-  :owned_apart_from(_)                | true             | false => :inconsistent
-  :names_apart_from(_, _)             | true             | false => :inconsistent
-  :unused or :names_bystander(_)      | true             | false => :inconsistent
-  :unused or :names_nobody(_) or :names_newer(_) | false | false => :stale
-  _                                   | _                | _     => :unknown
-}
-
-fn conclude(service: Service, evidence: [Evidence]) -> Verdict {
-  // What was seen of a service that's starting or stopping may never have been true all at once.
-  if not service.changed.is_empty() { return :unknown }
-  if service.displaced.any(lost => lost.loss.is_surely_wrong) { return :inconsistent }
-  if evidence.any(each => each.points_to is :inconsistent) { return :inconsistent }
-  if not service.displaced.is_empty() or not service.unexamined.is_empty() { return :unknown }
-  if evidence.any(each => each.points_to is :unknown) { return :unknown }
-  if evidence.any(each => each.points_to is :live) { :live } else { :stale }
 }

@@ -1,25 +1,8 @@
 import ./entries { Kind, Unexamined }
-import ./facts { Contents, Displaced, Grip, Holder, Thread }
-import ./samples { entry }
+import ./facts { Bearer, Contents, Displaced, Grip, Holder, Number, Pid, Thread }
+import ./samples { denied, lab, noon, pid_file, stranger, thread_file, unused, with_holder, worker }
 
-const noon = Moment.from_seconds(1_800_000_000)
-const lab = Process { pid: 10, started: noon - 1s }
-const worker = Process { pid: 11, started: noon, ancestors: [10] }
-const stranger = Process { pid: 20, started: noon - 1h }
-const denied: BlindSpot = :uninspected(30, "access is denied")
-
-fn unused(kind: Kind, modified: Moment = noon) -> Item {
-  Item { entry: entry("lab", kind, modified) }
-}
-
-fn Item.held(self, process: Process, grip: Grip) -> Item {
-  Item { ..self, holders: @holders + [Holder { process, grip }] }
-}
-
-fn pid_file(pid: Pid, processes: [Process], modified: Moment = noon) -> Item {
-  bearers = processes.map(process => Bearer { process })
-  Item { ..unused(:pid_file, modified), contents: :number(Number { pid, bearers }) }
-}
+fn Item.held(self, process: Process, grip: Grip) -> Item { with_holder(self, process, grip) }
 
 fn verdict(items: [Item], blind_spots: [BlindSpot] = []) -> Verdict {
   judge(Service { name: "lab", items }, blind_spots).verdict
@@ -84,12 +67,6 @@ test "a number is reused if its process started over two seconds after the file 
   expect verdict([pid_file(10, [lab], noon - 3001ms)]) == :stale
   expect verdict([pid_file(10, [lab], noon - 3s)]) == :unknown
   expect verdict([pid_file(10, [lab], noon + 1_000_000h)]) == :unknown
-}
-
-// A file that was written at noon, and names a thread of a process that's an hour older.
-fn thread_file(started: Moment) -> Item {
-  bearer = Bearer { process: stranger, thread: Thread { id: 21, started } }
-  Item { ..unused(:pid_file), contents: :number(Number { pid: 21, bearers: [bearer] }) }
 }
 
 test "a thread's number goes by the thread's start, and by what its process owns" {
@@ -278,67 +255,4 @@ test "a program changes nothing once an entry has an owner" {
 
   items = [pid_file(10, [runner]), other]
   expect judge_listed(items, each(labd, "/usr/bin/pacs")) == judge_listed(items, none)
-}
-
-const bound_socket = unused(:socket).held(lab, :bound)
-
-fn stale_in(service: Service, blind_spots: [BlindSpot] = []) -> List<Item> {
-  stale_items(Survey { services: [service], blind_spots })[0]
-}
-
-fn stale_among(items: [Item], blind_spots: [BlindSpot] = []) -> List<Item> {
-  stale_in(Service { name: "lab", items }, blind_spots)
-}
-
-test "all of a stale service's entries are stale files, and none of a live or unknown one's" {
-  debris = [unused(:pipe), unused(:lock_file), pid_file(30, []), unused(:socket)]
-  expect stale_among(debris) == debris
-  expect stale_among(debris, [:opening_pipe(30)]).is_empty()
-  expect stale_among(debris + [pid_file(10, [lab])]).is_empty()
-  expect stale_among([bound_socket, unused(:pipe), pid_file(10, [lab])]).is_empty()
-}
-
-test "an inconsistent service's stale files are its dead sockets and its dead or reused numbers" {
-  left = [unused(:socket), pid_file(30, []), pid_file(10, [lab], noon - 1h), thread_file(noon + 3s)]
-  kept = [
-    bound_socket,
-    unused(:pipe, noon - 1h),
-    unused(:lock_file, noon - 1h),
-    pid_file(20, [stranger]),
-    Item { ..unused(:pid_file), contents: :number(Number { pid: 1, has_unsupplied_bearer: true }) },
-    Item { ..unused(:pid_file), contents: each(:unrecognized, :unreadable("why")) },
-  ]
-
-  expect stale_among(each(left[..] + kept, kept[..] + left)) == left
-}
-
-test "a service that's inconsistent with no owner keeps its pipes and blank files too" {
-  left = [unused(:socket), pid_file(30, [])]
-  service = Service {
-    name: "lab",
-    items: left + [unused(:pipe), unused(:lock_file)],
-    displaced: [Displaced { path: "lab", loss: :socket, owner: lab }],
-    unexamined: each([], [Unexamined { path: "lab/sub", why: "access is denied" }]),
-  }
-
-  expect stale_in(service) == left
-  expect stale_in(Service { ..service, changed: ["lab"] }).is_empty()
-}
-
-test "a file that anyone has isn't stale, whatever number is in it" {
-  file = each(pid_file(30, []), pid_file(20, [Process { pid: 20, started: noon + 1h }]))
-  held =
-    each(file.held(lab, each(:locked, :writing, :open)), Item { ..file, is_held_by_other: true })
-
-  expect verdict([bound_socket, held]) == :inconsistent
-  expect stale_among([bound_socket, held]).is_empty()
-}
-
-test "a file isn't stale if a blind spot could hide its user, though its service is inconsistent" {
-  (socket, file) = (unused(:socket), pid_file(30, []))
-  items = [unused(:lock_file).held(lab, :locked), socket, file]
-  expect verdict(items, [denied]) == :inconsistent
-  expect stale_among(items, [denied]).is_empty()
-  expect stale_among(items, [each(:untraced_socket(30), :no_socket_table("why"))]) == [file]
-  expect stale_among(items, [:opening_pipe(30)]) == [socket, file]
 }
