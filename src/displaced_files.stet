@@ -45,7 +45,8 @@ pub fn find(
         })
           or known.is_out_of_sight(path)
           or any entry in listing.entries {
-            entry.path == path and inspection.holds.has(Hold { file: entry.id, grip: :pipe_end })
+            entry.path == path
+              and inspection.holds.has(Hold { file: entry.id, grip: :reading_pipe })
           }
       }
     }
@@ -122,7 +123,7 @@ fn Search.path_of(self, removed: RemovedFile) -> Text? {
 
 // A process that has locked the new file too, or reads the new pipe too, has replaced its own.
 fn Search.has_successor(self, inspection: Inspection, path: Str, kind: Kind) -> Bool {
-  grip: Grip = if kind is :pipe { :pipe_end } else { :locked }
+  grip: Grip = if kind is :pipe { :reading_pipe } else { :locked }
   @places.files.get(path) is some(file) and inspection.holds.has(Hold { file, grip })
 }
 

@@ -50,16 +50,14 @@ pub fn Bearer.may_predate(self, time: Moment) -> Bool {
   may_have_started_by(@started(), time)
 }
 
-// How a process has an entry open. Any reader may open a file, and a connection can outlast the
-// socket's listener, so only some grips show whose the entry is. A process that has a pipe open
-// only for writing is feeding it, as any client may. One that a file names and that runs the listed
-// program has nothing open, and only gets its grip as the service is judged.
+// How a process was seen to have an entry open. Any reader may open a file, and a connection can
+// outlast the socket's listener, so only some grips show whose the entry is. A process that has a
+// pipe open only for writing is feeding it, as any client may.
 pub table Grip | is_ownership: Bool | label: Str {
   bound        | true               | "bound by"
   locked       | true               | "locked by"
   writing      | true               | "open for writing in"
-  pipe_end     | true               | "held open by"
-  named        | true               | "named for"
+  reading_pipe | true               | "held open by"
   feeding      | false              | "held open by"
   connected    | false              | "has a connection in"
   open         | false              | "open in"
@@ -98,22 +96,6 @@ pub data Item {
   contents: Contents = :nothing,
   holders: List<Holder> = [],
   is_held_by_other: Bool = false,  // The kernel has it bound or locked, by none of the holders.
-}
-
-pub fn Item.is_owned(self) -> Bool {
-  claim result == any holder in @holders {
-    holder.grip is :bound | :locked | :writing | :pipe_end | :named
-  }
-
-  @holders.any(holder => holder.grip.is_ownership)
-}
-
-pub fn Item.is_owned_by(self, pid: Pid) -> Bool {
-  claim result == any holder in @holders {
-    holder.process.pid == pid and holder.grip is :bound | :locked | :writing | :pipe_end | :named
-  }
-
-  @holders.any(holder => holder.grip.is_ownership and holder.process.pid == pid)
 }
 
 // What a process still has, though its path now leads to another file or to none.

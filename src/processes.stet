@@ -394,7 +394,7 @@ fn Inspection.add_removed_files(edit self, open_files: [(Text, Metadata)], lock_
 fn grip_of(kind: system.FileKind, descriptor: proc_text.Descriptor) -> Grip {
   if descriptor.access is :path_only { return :open }
   if kind is :pipe {
-    return if descriptor.access is :write_only { :feeding } else { :pipe_end }
+    return if descriptor.access is :write_only { :feeding } else { :reading_pipe }
   }
 
   if descriptor.is_locked { return :locked }

@@ -120,7 +120,7 @@ test "a descriptor that only pins a pipe, or that has just been closed, doesn't 
   add_open_file(10, "run/a.lock", "flags:\t010000000\n")
   expect grips(inspect_lab()) == [:open]
   put("/proc/10/task/10/fdinfo/0", fake_machine.reading)
-  expect grips(inspect_lab()) == [:pipe_end]
+  expect grips(inspect_lab()) == [:reading_pipe]
   put("/proc/10/task/10/fdinfo/0", fake_machine.writing)
   expect grips(inspect_lab()) == [:feeding]
   io.remove("/proc/10/task/10/fdinfo/0")

@@ -3,8 +3,9 @@
 import codec
 import system
 import ./facts { Bearer, BlindSpot, Displaced, Grip, Item, Process, Service, Survey }
+import ./settlement { Witness }
 import ./stale_files
-import ./verdicts { Evidence, Judgment, Verdict, Witness }
+import ./verdicts { Evidence, Judgment, Verdict }
 
 pub data Report { text: Text, is_all_live: Bool }
 

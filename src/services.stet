@@ -3,11 +3,11 @@ import ./entries { Listing, Unexamined }
 import ./facts { Displaced, Item, Service }
 import ./service_list { ServiceList }
 
-const socket_and_pipe_endings: List<Text> = [
+const socket_and_reading_pipeings: List<Text> = [
   ".sock", "-sock", "_sock", ".socket", ".fifo", ".pipe", ".ctl", ".control", ".in", ".out",
 ]
 
-const endings: List<Text> = entries.pid_endings + entries.lock_endings + socket_and_pipe_endings
+const endings: List<Text> = entries.pid_endings + entries.lock_endings + socket_and_reading_pipeings
 
 // The list comes first. Then in a shared folder, each file's name says whose it is. Any other
 // folder is one service's.

@@ -222,7 +222,7 @@ fn changed_paths(items: [Item], now: [Entry]) -> List<Text> {
 
 // Traffic moves a pipe's time. That's only news if no supplied process has the pipe open.
 fn is_unchanged(item: Item, now: Entry) -> Bool {
-  is_open_pipe = item.holders.any(holder => holder.grip is :pipe_end | :feeding)
+  is_open_pipe = item.holders.any(holder => holder.grip is :reading_pipe | :feeding)
   now.id == item.entry.id
     and now.kind == item.entry.kind
     and (is_open_pipe or now.modified == item.entry.modified)

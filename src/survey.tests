@@ -34,7 +34,7 @@ test "an entry of another kind has changed, even if it has the same inode and ti
 test "traffic through a pipe is only a change if no supplied process has it open" {
   now = [entry("in", :pipe, Moment.from_seconds(1))]
   unheld = Item { entry: entry("in", :pipe) }
-  holder = Holder { process: Process { pid: 10 }, grip: each(:pipe_end, :feeding) }
+  holder = Holder { process: Process { pid: 10 }, grip: each(:reading_pipe, :feeding) }
   held = Item { ..unheld, holders: [holder] }
   expect changed_paths([unheld], now) == ["in"]
   expect changed_paths([held], now).is_empty()

@@ -1,7 +1,8 @@
 // The terms in which the claims speak of use and of debris. Only claims use this, and it calls none
 // of the code that they're about. launches.stet has the terms for owners and launches.
 import ./facts { BlindSpot, Item, Process, Service }
-import ./launches { are_related, writers }
+import ./launches { has_owner, is_timely, names_a_relative }
+import ./settlement { SettledItem }
 
 // A supplied process owns one of the entries outright, or writes to a pipe while a file names one
 // of its launch.
@@ -10,10 +11,9 @@ pub spec fn shows_an_owner(service: Service) -> Bool {
 
   any item in service.items {
     any holder in item.holders {
-      holder.grip is :bound | :locked | :writing | :pipe_end | :named
-        or (holder.grip is :feeding and any file in service.items {
-          any writer in writers(file) { are_related(holder.process, writer.process) }
-        })
+      holder.grip is :bound | :locked | :writing | :reading_pipe
+        or (holder.grip is :feeding
+          and any file in service.items { names_a_relative(file, holder.process) })
     }
   }
 }
@@ -55,29 +55,29 @@ pub spec fn may_name_its_writer(item: Item) -> Bool {
   }
 }
 
-pub spec fn is_current(item: Item) -> Bool {
-  match item.contents {
+pub spec fn is_current(item: SettledItem) -> Bool {
+  match item.seen.contents {
     :number(number) => any bearer in number.bearers {
-      bearer.may_predate(item.entry.modified) or item.is_owned_by(bearer.process.pid)
+      bearer.may_predate(item.seen.entry.modified) or item.is_owned_by(bearer.process.pid)
     }
-    else => item.entry.kind is not :socket or item.is_owned()
+    else => item.seen.entry.kind is not :socket or has_owner(item)
   }
 }
 
 pub spec fn is_unchallenged(item: Item) -> Bool {
   not item.is_held_by_other
     and if item.contents is :number(number) {
-      any bearer in number.bearers {
-        launches.was_running(bearer.thread?.started else bearer.process.started, item)
-      }
+      any bearer in number.bearers { is_timely(bearer, item) }
     }
 }
 
+// Nothing of it was replaced, couldn't be examined or has changed.
+pub spec fn is_intact(service: Service) -> Bool {
+  service.displaced.is_empty() and service.unexamined.is_empty() and service.changed.is_empty()
+}
+
 pub spec fn is_debris(service: Service) -> Bool {
-  service.displaced.is_empty()
-    and service.unexamined.is_empty()
-    and service.changed.is_empty()
-    and every item in service.items { is_abandoned(item) }
+  is_intact(service) and every item in service.items { is_abandoned(item) }
 }
 
 pub spec fn is_abandoned(item: Item) -> Bool {
@@ -89,6 +89,11 @@ pub spec fn is_dead_for_sure(item: Item, blind_spots: [BlindSpot]) -> Bool {
   (item.entry.kind is :socket or item.contents is :number(_))
     and is_abandoned(item)
     and every spot in blind_spots { not facts.hides(spot, item.entry.kind) }
+}
+
+// It has no owner without a fact to show for it.
+pub spec fn is_grounded(item: SettledItem) -> Bool {
+  not (has_owner(item) and is_abandoned(item.seen))
 }
 
 // A survey has no such service, as it would have nothing to report.

@@ -5,11 +5,12 @@ part proofs/verdicts
 import ./facts { BlindSpot, Item, Process, Service, Survey }
 import ./findings { Finding, examine, finds_if_dead, leaders_of }
 import ./homes { Homes }
-import ./launches { are_related, owns }
-import ./owners { confirm_numbers, owners_of, settle, settle_feeders }
+import ./launches { are_related }
+import ./owners { owners_of, settle }
+import ./settlement { SettledItem, Settlement, Witness }
 import ./terms {
-  has_sure_loss, is_abandoned, is_blank, is_current, is_debris, is_in_sight, is_unchallenged,
-  may_name_its_writer, shows_an_owner, shows_its_program,
+  has_sure_loss, is_abandoned, is_blank, is_current, is_debris, is_grounded, is_in_sight, is_intact,
+  is_unchallenged, may_name_its_writer, shows_an_owner, shows_its_program,
 }
 
 pub type Verdict = live | stale | inconsistent | unknown
@@ -19,10 +20,6 @@ pub data Evidence {
   is_hidden: Bool,  // A blind spot could hide a use of the entry.
   points_to: Verdict,
 }
-
-// What the service's numbers are checked against. The program is only asked if nothing has an
-// owner.
-pub type Witness = open_files | program | program_in_vain
 
 // `evidence` has one element for each of the service's items, in the same order.
 pub data Judgment {
@@ -90,7 +87,7 @@ spec fn is_due(judgment: Judgment, alone: Judgment) -> Bool {
 
 // Judges a service alone, by its own facts.
 pub fn judge(service: Service, blind_spots: [BlindSpot]) -> Judgment {
-  spec settled = settle(service)
+  spec settled = settle(service).items
 
   claim result.evidence.size == service.items.size and result.neighbor is none
 
@@ -129,7 +126,7 @@ pub fn judge(service: Service, blind_spots: [BlindSpot]) -> Judgment {
   // A live service has nothing replaced, no dead socket, and no file that names a dead or newer
   // bearer.
   claim if result.verdict is :live {
-    service.displaced.is_empty() and every item in settled.items { is_current(item) }
+    service.displaced.is_empty() and every item in settled { is_current(item) }
   }
 
   // Nor has it a part that couldn't be examined.
@@ -144,62 +141,61 @@ pub fn judge(service: Service, blind_spots: [BlindSpot]) -> Judgment {
   // Files from two launches aren't live.
   claim if result.verdict is :live { launches.is_one_launch(settled) }
   claim if result.verdict is :live {
-    every item in settled.items { not launches.may_be_anothers(item, settled) }
+    every item in settled { not launches.may_be_anothers(item, settled) }
   }
 
   // A healthy service is live, whatever blind spots there are.
-  claim if launches.is_healthy(settled) { result.verdict is :live }
+  claim if is_intact(service) and launches.are_healthy(settled) { result.verdict is :live }
 
   // The evidence shows which sockets and numbers are dead, whatever the verdict is.
   claim every at, item in service.items { tells_if_dead(result.evidence[at], item, blind_spots) }
 
-  proof settling_keeps_the_dead(service, blind_spots)
-  proof settling_keeps_debris(service, blind_spots)
+  proof settled_owners_are_grounded(service)
   proof live_needs_an_owner_or_a_program(service)
-  judge_settled(settle(service), blind_spots)
+  settlement = settle(service)
+  evidence = gather_evidence(settlement, blind_spots)
+  Judgment { verdict: conclude(service, evidence), evidence, witness: settlement.witness }
 }
 
-fn judge_settled(service: Service, blind_spots: [BlindSpot]) -> Judgment {
-  claim result.evidence.size == service.items.size and result.neighbor is none
-  claim if result.verdict is :stale { is_debris(service) }
-  claim if result.verdict is :stale { is_in_sight(service.items, blind_spots) }
-  claim if is_debris(service) and is_in_sight(service.items, blind_spots) {
-    result.verdict is :stale
+fn gather_evidence(settlement: Settlement, blind_spots: [BlindSpot]) -> List<Evidence> {
+  spec settled = settlement.items
+  spec is_unowned = every item in settled { not launches.has_owner(item) }
+
+  claim result.size == settled.size
+  claim every at, item in settled {
+    (result[at].points_to is :stale)
+      == (is_unowned and is_abandoned(item.seen) and not result[at].is_hidden)
   }
 
-  claim if service.changed.is_empty() and has_sure_loss(service) { result.verdict is :inconsistent }
-
-  claim if result.verdict is :live {
-    service.displaced.is_empty() and service.unexamined.is_empty()
+  claim every at, item in settled {
+    not is_grounded(item) or tells_if_dead(result[at], item.seen, blind_spots)
   }
 
-  claim if result.verdict is :live { is_upheld(service) }
-  claim if result.verdict is :live { launches.is_one_launch(service) }
-  claim if result.verdict is :live {
-    every item in service.items { not launches.may_be_anothers(item, service) }
+  // Nothing points to a live service without an owner, or to a stale one with an owner.
+  claim every each in result {
+    if is_unowned { each.points_to is not :live } else { each.points_to is not :stale }
   }
 
-  claim if launches.is_healthy(service) { result.verdict is :live }
-  claim every at, item in service.items { tells_if_dead(result.evidence[at], item, blind_spots) }
+  claim if not is_unowned and every each in result { each.points_to is :live } {
+    is_upheld(settled)
+      and launches.is_one_launch(settled)
+      and every item in settled { not launches.may_be_anothers(item, settled) }
+  }
 
-  items = service.items
+  claim if launches.are_healthy(settled) {
+    every each in result { each.points_to is :live }
+  }
+
+  Settlement { items, witness } = settlement
   owners = owners_of(items)
   leaders = leaders_of(items, owners)
-  has_owner = items.any(item => item.is_owned())
-  evidence = items.map(item => {
-    finding = examine(item, owners, leaders)
-    is_hidden = blind_spots.any(spot => facts.hides(spot, item.entry.kind))
-    Evidence { finding, is_hidden, points_to: weigh(finding, has_owner, is_hidden) }
+  proof findings.healthy_entries_fit(items, owners, leaders)
+  proof findings.fitting_entries_are_one_launch(items, owners, leaders)
+  items.map(item => {
+    finding = examine(item, owners, leaders, witness)
+    is_hidden = blind_spots.any(spot => facts.hides(spot, item.seen.entry.kind))
+    Evidence { finding, is_hidden, points_to: weigh(finding, not owners.is_empty(), is_hidden) }
   })
-
-  prove every at, item in items {
-    (evidence[at].points_to is :stale)
-      == (not has_owner and is_abandoned(item) and not evidence[at].is_hidden)
-  }
-
-  proof findings.healthy_entries_fit(service, owners, leaders)
-  proof findings.fitting_entries_are_one_launch(service, owners, leaders)
-  Judgment { verdict: conclude(service, evidence), evidence, witness: witness_of(service) }
 }
 
 // `has_owner` is whether a supplied process owns any entry of the service.
@@ -223,17 +219,6 @@ fn conclude(service: Service, evidence: [Evidence]) -> Verdict {
   if evidence.any(each => each.points_to is :live) { :live } else { :stale }
 }
 
-// `service` has been settled.
-fn witness_of(service: Service) -> Witness {
-  if service.program is none { return :open_files }
-  if not service.items.any(item => item.is_owned()) { return :program_in_vain }
-  if service.items.any(item => item.holders.any(holder => holder.grip is :named)) {
-    :program
-  } else {
-    :open_files
-  }
-}
-
 pub proof fn staleness_ignores_the_program(
   service: Service,
   blind_spots: [BlindSpot],
@@ -251,16 +236,16 @@ pub proof fn two_launches_are_never_live(
   first: [Process],
   second: [Process],
 ) {
-  spec settled = settle(service)
+  spec settled = settle(service).items
 
   require every a in first {
     every b in second { not are_related(a, b) }
   }
 
-  require any item in settled.items { launches.belongs_to(item, first) }
-  require any item in settled.items { launches.belongs_to(item, second) }
-  require any item in settled.items { launches.is_lock_or_number(item) }
-  require every item in settled.items {
+  require any item in settled { launches.belongs_to(item, first) }
+  require any item in settled { launches.belongs_to(item, second) }
+  require any item in settled { launches.is_lock_or_number(item) }
+  require every item in settled {
     if launches.is_lock_or_number(item) {
       launches.belongs_to(item, first) or launches.belongs_to(item, second)
     }

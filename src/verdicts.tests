@@ -42,7 +42,7 @@ test "a dead socket beside a held lock is inconsistent, unless it might not be d
 
 test "a service with an unexamined part is unknown" {
   unexamined = [Unexamined { path: "lab", why: "access is denied" }]
-  item = each(unused(:pipe), unused(:pipe).held(lab, :pipe_end))
+  item = each(unused(:pipe), unused(:pipe).held(lab, :reading_pipe))
   expect judge(Service { name: "lab", items: [item], unexamined }, []).verdict == :unknown
 }
 
@@ -113,7 +113,7 @@ test "entries that unrelated processes own are from two launches" {
 }
 
 test "files that name unrelated processes are from two launches, even if those share an entry" {
-  pipe = unused(:pipe).held(lab, :pipe_end).held(stranger, :pipe_end)
+  pipe = unused(:pipe).held(lab, :reading_pipe).held(stranger, :reading_pipe)
   items = [pipe, pid_file(10, [lab]), pid_file(20, [stranger])]
   expect verdict(items) == :inconsistent
   expect verdict(items, [denied]) == :unknown
@@ -146,7 +146,7 @@ test "a process that only writes to a pipe owns it if its launch owns another en
   other = each(
     pid_file(relative.pid, [relative]),
     unused(:socket).held(relative, :bound),
-    unused(:pipe).held(relative, :pipe_end),
+    unused(:pipe).held(relative, :reading_pipe),
   )
 
   expect verdict([unused(:pipe).held(writer, :feeding), other]) == :live

@@ -1,13 +1,13 @@
 // Why examining each entry against the leaders tells one launch from two.
 part of findings
 
-spec fn names_an_owner(item: Item, owners: [Process]) -> Bool {
+spec fn names_an_owner(item: SettledItem, owners: [Process]) -> Bool {
   any writer in writers(item) {
     any owner in owners { are_related(owner, writer.process) }
   }
 }
 
-spec fn are_leaders_of(leaders: [Process], items: [Item], owners: [Process]) -> Bool {
+spec fn are_leaders_of(leaders: [Process], items: [SettledItem], owners: [Process]) -> Bool {
   opaque
 
   if any item in items { names_an_owner(item, owners) } {
@@ -22,24 +22,24 @@ spec fn are_leaders_of(leaders: [Process], items: [Item], owners: [Process]) -> 
 }
 
 // Whether an entry fits the launch, apart from how the process that it names stands to the leader.
-spec fn is_in_place(item: Item, owners: [Process], leaders: [Process]) -> Bool {
-  if launches.has_owner(item)
+spec fn is_in_place(item: SettledItem, owners: [Process], leaders: [Process]) -> Bool {
+  if has_owner(item)
       and not leaders.is_empty()
       and not any leader in leaders { is_owned_in_launch(item, leader) } {
     return false
   }
 
-  if item.contents is :number(_) {
-    return names_an_owner(item, owners) and not item.is_held_by_other
+  if has_number(item) {
+    return names_an_owner(item, owners) and not item.seen.is_held_by_other
   }
 
-  launches.has_owner(item)
-    or (launches.is_resting(item)
-      and any owner in owners { launches.was_running(owner.started, item) })
+  has_owner(item)
+    or (launches.is_resting(item.seen)
+      and any owner in owners { launches.was_running(owner.started, item.seen) })
 }
 
 // These two differ only if a number has several bearers, in containers.
-spec fn must_fit(item: Item, owners: [Process], leaders: [Process]) -> Bool {
+spec fn must_fit(item: SettledItem, owners: [Process], leaders: [Process]) -> Bool {
   opaque
 
   is_in_place(item, owners, leaders)
@@ -47,61 +47,66 @@ spec fn must_fit(item: Item, owners: [Process], leaders: [Process]) -> Bool {
       or every writer in writers(item) { are_related(leaders[0], writer.process) })
 }
 
-spec fn may_fit(item: Item, owners: [Process], leaders: [Process]) -> Bool {
+spec fn may_fit(item: SettledItem, owners: [Process], leaders: [Process]) -> Bool {
   opaque
 
   is_in_place(item, owners, leaders)
     and (leaders.is_empty()
-      or item.contents is not :number(_)
+      or not has_number(item)
       or any writer in writers(item) { are_related(leaders[0], writer.process) })
 }
 
-pub proof fn healthy_entries_fit(service: Service, owners: [Process], leaders: [Process]) {
-  require are_owners_of(owners, service.items), are_leaders_of(leaders, service.items, owners)
-  claim if launches.is_healthy(service) {
-    every item in service.items { must_fit(item, owners, leaders) }
+pub proof fn healthy_entries_fit(items: [SettledItem], owners: [Process], leaders: [Process]) {
+  require are_owners_of(owners, items), are_leaders_of(leaders, items, owners)
+  claim if launches.are_healthy(items) {
+    every item in items { must_fit(item, owners, leaders) }
   }
 
-  if launches.is_healthy(service) {
-    prove every item in service.items { must_fit(item, owners, leaders) } by {
-      healthy_entry_fits(service, owners, leaders, item)
+  if launches.are_healthy(items) {
+    prove every item in items { must_fit(item, owners, leaders) } by {
+      healthy_entry_fits(items, owners, leaders, item)
     }
   }
 }
 
-proof fn healthy_entry_fits(service: Service, owners: [Process], leaders: [Process], item: Item) {
-  require are_owners_of(owners, service.items), are_leaders_of(leaders, service.items, owners)
-  require launches.is_healthy(service), service.items.has(item)
+proof fn healthy_entry_fits(
+  items: [SettledItem],
+  owners: [Process],
+  leaders: [Process],
+  item: SettledItem,
+) {
+  require are_owners_of(owners, items), are_leaders_of(leaders, items, owners)
+  require launches.are_healthy(items), items.has(item)
   claim must_fit(item, owners, leaders)
 
-  if service.items.first_where(each => each.contents is :number(_)) is some(file) {
-    healthy_file_names_an_owner(service, owners, file)
-    if item.contents is :number(_) { healthy_file_names_an_owner(service, owners, item) }
-    prove leaders.size == 1 and launches.is_in_one_line(service, leaders[0])
+  if items.first_where(each => has_number(each)) is some(file) {
+    healthy_file_names_an_owner(items, owners, file)
+    if has_number(item) { healthy_file_names_an_owner(items, owners, item) }
+    prove leaders.size == 1 and launches.is_in_one_line(items, leaders[0])
   } else {
-    prove every each in service.items { writers(each).is_empty() }
+    prove every each in items { writers(each).is_empty() }
   }
 
   prove is_in_place(item, owners, leaders)
 }
 
-proof fn healthy_file_names_an_owner(service: Service, owners: [Process], file: Item) {
-  require are_owners_of(owners, service.items), launches.is_healthy(service)
-  require service.items.has(file), file.contents is :number(_)
+proof fn healthy_file_names_an_owner(items: [SettledItem], owners: [Process], file: SettledItem) {
+  require are_owners_of(owners, items), launches.are_healthy(items)
+  require items.has(file), has_number(file)
   claim names_an_owner(file, owners)
 
-  prove launches.is_in_one_line(service, writers(file)[0].process)
+  prove launches.is_in_one_line(items, writers(file)[0].process)
 }
 
 pub proof fn fitting_entries_are_one_launch(
-  service: Service,
+  items: [SettledItem],
   owners: [Process],
   leaders: [Process],
 ) {
-  require are_owners_of(owners, service.items), are_leaders_of(leaders, service.items, owners)
-  claim if every item in service.items { may_fit(item, owners, leaders) } {
-    launches.is_one_launch(service)
-      and every item in service.items { not launches.may_be_anothers(item, service) }
+  require are_owners_of(owners, items), are_leaders_of(leaders, items, owners)
+  claim if every item in items { may_fit(item, owners, leaders) } {
+    launches.is_one_launch(items)
+      and every item in items { not launches.may_be_anothers(item, items) }
   }
 }
 
