@@ -1,4 +1,6 @@
 // Decides which service an entry belongs to, from its path and the list of services.
+part proofs/services
+
 import ./entries { Listing, Unexamined }
 import ./facts { Displaced, Item, Service }
 import ./service_list { ServiceList }
@@ -112,86 +114,47 @@ pub fn Grouping.group(self, found: Ungrouped) -> List<Service> {
     }
   }
 
-  items = found.items.group_by(item => @service_of(item.entry.path))
-  displaced = found.displaced.group_by(lost => @service_that_lost(lost))
-  gaps = found.gaps.group_by(gap => gap.service)
-  changed = found.changed.group_by(path => @service_of(path))
-  names = Set.of(items.keys() + displaced.keys() + gaps.keys() + changed.keys()).keys().sorted()
-  prove every name: Text {
-    names.has(name)
-      == (items.has(name) or displaced.has(name) or gaps.has(name) or changed.has(name))
-  }
-
-  prove every name in names {
-    (items.get(name) else []) == found.items.filter(item => @service_of(item.entry.path) == name)
-  }
-
-  prove every name in names {
-    (displaced.get(name) else [])
-      == found.displaced.filter(lost => @service_that_lost(lost) == name)
-  }
-
-  prove every name in names {
-    (gaps.get(name) else []) == found.gaps.filter(gap => gap.service == name)
-  }
-
-  prove every name in names {
-    (changed.get(name) else []) == found.changed.filter(item => @service_of(item) == name)
-  }
-
-  services = names.map(name => Service {
-    name,
-    is_listed: @list.lines.has(name),
-    program: @list.program_of(name),
-    items: items.get(name) else [],
-    displaced: displaced.get(name) else [],
-    unexamined: (gaps.get(name) else []).map(gap => gap.part),
-    changed: changed.get(name) else [],
-  })
-
-  prove services.all_distinct(service => service.name)
-  prove every service in services { @is_share(found, service) }
-  prove every name in names {
-    any service in services { service.name == name }
-  }
-
-  prove every item in found.items { @has_service_for(item.entry.path, services) }
-  prove every item: Item {
-    services.flat_map(service => service.items).count_of(item) == found.items.count_of(item)
-  } by {
-    counts_add_up(self, found, services, item)
-  }
-
-  prove every gap in found.gaps {
-    every service in services {
-      service.name != gap.service or service.unexamined.has(gap.part)
-    }
-  } by {
-    gap_is_shared(self, found, services, gap)
-  }
-
+  shares = @share_out(found)
+  services = shares.names().map(name => @service_named(name, shares))
+  proof shares_make_a_grouping(self, found, shares, services)
   services
 }
 
-proof fn gap_is_shared(grouping: Grouping, found: Ungrouped, services: [Service], gap: Gap) {
-  require found.gaps.has(gap), every service in services { grouping.is_share(found, service) }
-  claim every service in services {
-    service.name != gap.service or service.unexamined.has(gap.part)
+// What was found, by the name of the service that it belongs to.
+data Shares {
+  items: Map<Text, List<Item>>,
+  displaced: Map<Text, List<Displaced>>,
+  gaps: Map<Text, List<Gap>>,
+  changed: Map<Text, List<Text>>,
+}
+
+fn Grouping.share_out(self, found: Ungrouped) -> Shares {
+  claim @are_shares_of(result, found)
+
+  Shares {
+    items: found.items.group_by(item => @service_of(item.entry.path)),
+    displaced: found.displaced.group_by(lost => @service_that_lost(lost)),
+    gaps: found.gaps.group_by(gap => gap.service),
+    changed: found.changed.group_by(path => @service_of(path)),
   }
 }
 
-proof fn counts_add_up(grouping: Grouping, found: Ungrouped, services: [Service], item: Item) {
-  require services.all_distinct(service => service.name)
-  require every service in services { grouping.is_share(found, service) }
-  claim services.flat_map(service => service.items).count_of(item)
-    == if grouping.has_service_for(item.entry.path, services) {
-      found.items.count_of(item)
-    } else {
-      0
-    }
+fn Shares.names(self) -> List<Text> {
+  claim result.all_distinct(name => name)
+  claim every name: Text { result.has(name) == @has(name) }
 
-  if services.size > 0 {
-    counts_add_up(grouping, found, services[..services.size - 1], item)
+  Set.of(@items.keys() + @displaced.keys() + @gaps.keys() + @changed.keys()).keys().sorted()
+}
+
+fn Grouping.service_named(self, name: Text, shares: Shares) -> Service {
+  Service {
+    name,
+    is_listed: @list.lines.has(name),
+    program: @list.program_of(name),
+    items: shares.items.get(name) else [],
+    displaced: shares.displaced.get(name) else [],
+    unexamined: (shares.gaps.get(name) else []).map(gap => gap.part),
+    changed: shares.changed.get(name) else [],
   }
 }
 

@@ -1,4 +1,6 @@
 // Gathers the facts about a folder and the supplied processes.
+part proofs/survey
+
 import io
 import tasks
 import ./contents
@@ -169,27 +171,7 @@ pub fn run(path: Path, pids: [Pid], list: ServiceList = ServiceList.empty()) -> 
   }
 
   grouped = grouping.group(found)
-  proof permutation_map(grouped.flat_map(service => service.items), found.items, item => item.entry)
-  prove every lost in found.displaced {
-    any service in grouped { service.displaced.has(lost) }
-  }
-
-  prove every gap in found.gaps {
-    any service in grouped {
-      service.name == gap.service and service.unexamined.has(gap.part)
-    }
-  }
-
-  prove every service in grouped {
-    every item in service.items { found.items.has(item) }
-  }
-
-  prove every each in found.changed {
-    any service in grouped { service.changed.has(each) }
-  }
-
-  prove every service in grouped { not terms.is_blank(service) }
-
+  proof grouping_loses_nothing(grouping, found, grouped)
   Survey {
     services: grouped,
     blind_spots: used.blind_spots,
