@@ -1,5 +1,5 @@
 import ./entries { Kind, Unexamined }
-import ./facts { Bearer, Contents, Displaced, Grip, Holder, Number, Pid, Thread }
+import ./facts { Bearer, Contents, Displaced, Grip, Number, Thread }
 import ./samples { denied, lab, noon, pid_file, stranger, thread_file, unused, with_holder, worker }
 
 fn Item.held(self, process: Process, grip: Grip) -> Item { with_holder(self, process, grip) }

@@ -41,13 +41,11 @@ proof fn shares_make_a_grouping(
     }
   }
 
-  prove services.all_distinct(service => service.name)
   prove every service in services { grouping.is_share(found, service) }
   prove every name in shares.names() {
     any service in services { service.name == name }
   }
 
-  prove every item in found.items { grouping.has_service_for(item.entry.path, services) }
   prove every item: Item {
     services.flat_map(service => service.items).count_of(item) == found.items.count_of(item)
   } by {

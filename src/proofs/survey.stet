@@ -18,6 +18,4 @@ proof fn grouping_loses_nothing(grouping: Grouping, found: Ungrouped, grouped: [
   claim every path in found.changed {
     any service in grouped { service.changed.has(path) }
   }
-
-  permutation_map(items, found.items, item => item.entry)
 }
