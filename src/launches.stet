@@ -25,12 +25,10 @@ pub spec fn owns(holder: Holder) -> Bool {
 pub spec fn is_tied_to(process: Process, service: Service) -> Bool {
   opaque
 
-  any item in service.items { ties(item, process) }
-}
-
-pub spec fn ties(item: Item, process: Process) -> Bool {
-  (any holder in item.holders { owns(holder) and are_related(process, holder.process) })
-    or names_a_relative(item, process)
+  any item in service.items {
+    (any holder in item.holders { owns(holder) and are_related(process, holder.process) })
+      or names_a_relative(item, process)
+  }
 }
 
 pub spec fn names_a_relative(item: Item, process: Process) -> Bool {

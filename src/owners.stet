@@ -1,7 +1,7 @@
 // Settles which processes own a service's entries. Most grips show that by themselves, but a pipe's
 // writer and a listed program only do along with the service's other facts.
 import ./facts { Bearer, Item, Process, Service }
-import ./launches { are_owners_of, are_related, has_owner, is_tied_to, names_runner }
+import ./launches { are_owners_of, are_related, has_owner, is_tied_to, names_runner, owns }
 import ./settlement { SettledItem, Settlement }
 import ./terms { shows_an_owner }
 
@@ -43,12 +43,13 @@ fn settle_by_holders(service: Service) -> List<SettledItem> {
 
   anchors = anchors_of(service)
   service.items.map(item => {
-    owning = item.holders.filter(holder => {
-      holder.grip.is_ownership
+    owners = item.holders.filter_map(holder => {
+      is_owner = holder.grip.is_ownership
         or (holder.grip is :feeding and anchors.any(each => each.is_related_to(holder.process)))
+      if is_owner { holder.process } else { none }
     })
 
-    SettledItem { seen: item, owners: owning.map(holder => holder.process) }
+    SettledItem { seen: item, owners }
   })
 }
 
@@ -58,21 +59,32 @@ fn anchors_of(service: Service) -> List<Process> {
     is_tied_to(process, service) == any anchor in result { are_related(anchor, process) }
   }
 
-  anchors = Set.of(service.items.flat_map(anchors_in)).keys()
+  named = service.items.flat_map(item => timely_bearers(item).map(bearer => bearer.process))
+  anchors = Set.of(outright_owners(service.items) + named).keys()
   prove every item in service.items {
-    every anchor in anchors_in(item) { anchors.has(anchor) }
+    (every holder in item.holders { not owns(holder) or anchors.has(holder.process) })
+      and every bearer in timely_bearers(item) { anchors.has(bearer.process) }
   }
 
   anchors
 }
 
-fn anchors_in(item: Item) -> List<Process> {
+// Returns each process whose grip on any of the items shows ownership, once.
+fn outright_owners(items: [Item]) -> List<Process> {
   claim every process: Process {
-    launches.ties(item, process) == any anchor in result { are_related(anchor, process) }
+    result.has(process) == any item in items {
+      any holder in item.holders { owns(holder) and holder.process == process }
+    }
   }
 
-  item.holders.filter_map(holder => if holder.grip.is_ownership { holder.process } else { none })
-    + timely_bearers(item).map(bearer => bearer.process)
+  var owners = Set<Process>()
+  for item in items {
+    for holder in item.holders {
+      if holder.grip.is_ownership { owners.add(holder.process) }
+    }
+  }
+
+  owners.keys()
 }
 
 // Returns the processes that a file rightly names, and that run the program.
