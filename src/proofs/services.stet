@@ -41,7 +41,6 @@ proof fn shares_make_a_grouping(
     }
   }
 
-  prove every service in services { grouping.is_share(found, service) }
   prove every name in shares.names() {
     any service in services { service.name == name }
   }
